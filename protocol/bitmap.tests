@@ -1,0 +1,27 @@
+test "it agrees with a Set" (toggles: List<u8>) {
+  var bitmap = Bitmap.new(256), model = Set<Int>()
+  for number in toggles {
+    expect bitmap.has(number) == model.has(number)
+    if model.has(number) {
+      bitmap.remove(number)
+      _ = model.swap_remove(number)
+    } else {
+      bitmap.add(number)
+      bitmap.add(number)
+      model.add(number)
+    }
+
+    expect bitmap.least == model.keys().min()
+  }
+}
+
+test "the least is found across words" {
+  var bitmap = Bitmap.new(321)
+  for number in [320, 64, 0, 63] { bitmap.add(number) }
+  for number in [0, 63, 64, 320] {
+    expect bitmap.least == number
+    bitmap.remove(number)
+  }
+
+  expect bitmap.least is none
+}
