@@ -2,6 +2,7 @@
 
 pub module
 
+import ./protocol/scheduler
 import ./task_set
 
 pub type Time = task_set.Time
@@ -13,3 +14,6 @@ pub type Step = task_set.Step
 pub type Task = task_set.Task
 pub type TaskSet = task_set.TaskSet
 pub type Problem = task_set.Problem
+
+pub type Scheduler = scheduler.Scheduler
+pub type Activity = scheduler.Activity

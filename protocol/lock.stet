@@ -31,21 +31,19 @@ pub fn Lock.holder(self) -> Ticket? {
   if @queue.size == 0 { none } else { @queue.at(0) }
 }
 
-// Puts a running task at the back of the queue, and offers its core.
+// Puts a task at the back of the queue.
 pub fn Lock.join(edit self, ticket: Ticket) {
   claim @queue.size == old @queue.size + 1 and @queue.at(old @queue.size) == ticket
   claim every place in 0..old @queue.size { @queue.at(place) == (old @queue).at(place) }
 
   @queue.push(ticket)
-  @offer(ticket.home)
 }
 
-// Hands the lock to the next in line, and withdraws the last holder's core.
+// Hands the lock to the next in line.
 pub fn Lock.leave(edit self) {
   claim @queue.size == old @queue.size - 1
   claim every place in 0..@queue.size { @queue.at(place) == (old @queue).at(place + 1) }
 
-  @offers.remove(@queue.at(0).home)
   @queue.drop_first()
   @host = choose_host(@queue, @offers)
 }

@@ -1,0 +1,67 @@
+import ../task_set { Step, Task }
+
+const writer = 0
+const brake = 1
+const reader = 2
+const alarm = 3
+const chore = 4
+const position = 0
+
+// The writer and the reader share a lock from two cores, and each has a more urgent neighbor.
+fn two_cores() -> Scheduler {
+  uses_lock: List<Step> = [:hold("position", 1)]
+  Scheduler.new(
+    TaskSet.new(
+      2,
+      ["position"],
+      [
+        Task { name: "writer", core: 0, priority: 1, period: 9, steps: uses_lock },
+        Task { name: "brake", core: 0, priority: 2, period: 9, steps: [:work(1)] },
+        Task { name: "reader", core: 1, priority: 1, period: 9, steps: uses_lock },
+        Task { name: "alarm", core: 1, priority: 2, period: 9, steps: [:work(1)] },
+        Task { name: "chore", core: 0, priority: 0, period: 9, steps: [:work(1)] },
+      ],
+    )
+  )
+}
+
+fn Scheduler.both(self) -> (Activity, Activity) { (@activity(0), @activity(1)) }
+
+fn writer_on_loan() -> Scheduler {
+  var scheduler = two_cores()
+  for task in [writer, reader] {
+    scheduler.wake(task)
+    scheduler.request(task, position)
+  }
+
+  expect scheduler.both() == (:holding(writer, position), :spinning(reader, position))
+  scheduler.wake(brake)
+  expect scheduler.both() == (:running(brake), :lending(reader, position, writer))
+  scheduler
+}
+
+test "a preempted holder finishes on a waiter's core, and then returns home" {
+  var scheduler = writer_on_loan()
+  scheduler.release(position)
+  expect scheduler.both() == (:running(brake), :holding(reader, position))
+  scheduler.sleep(brake)
+  expect scheduler.both() == (:running(writer), :holding(reader, position))
+}
+
+test "a borrowed core's own urgent task preempts the guest, which takes the next core that's free" {
+  var scheduler = writer_on_loan()
+  scheduler.wake(alarm)
+  expect scheduler.both() == (:running(brake), :running(alarm))
+  scheduler.sleep(brake)
+  expect scheduler.both() == (:holding(writer, position), :running(alarm))
+}
+
+test "a less urgent task can't start on the core of a holder that's away" {
+  var scheduler = writer_on_loan()
+  scheduler.wake(chore)
+  scheduler.sleep(brake)
+  expect scheduler.both() == (:reserved(writer, position), :lending(reader, position, writer))
+  scheduler.release(position)
+  scheduler.sleep(writer)
+  expect scheduler.activity(0) == :running(chore)
+}
