@@ -2,6 +2,7 @@
 
 pub module
 
+import ./bounds
 import ./protocol/scheduler
 import ./task_set
 
@@ -17,3 +18,9 @@ pub type Problem = task_set.Problem
 
 pub type Scheduler = scheduler.Scheduler
 pub type Activity = scheduler.Activity
+
+pub type TaskBounds = bounds.TaskBounds
+pub type LockBounds = bounds.LockBounds
+
+// Calculates each task's worst case, without simulating. They're in the order of the set's tasks.
+pub fn bounds_of(set: TaskSet) -> List<TaskBounds> { bounds.bounds_of(set) }

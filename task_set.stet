@@ -120,3 +120,8 @@ internal fn TaskSet.ceilings_on(self, core: CoreId) -> List<Rank?> {
 
   ceilings
 }
+
+// Returns the locks that a task holds, in the order that it first uses them.
+internal fn TaskSet.locks_of(self, task: TaskId) -> List<LockId> {
+  Set.of(@segments[task].filter_map(segment => segment.lock)).keys()
+}
