@@ -4,6 +4,7 @@ pub module
 
 import ./bounds
 import ./protocol/scheduler
+import ./simulation/simulation
 import ./task_set
 
 pub type Time = task_set.Time
@@ -24,3 +25,5 @@ pub type LockBounds = bounds.LockBounds
 
 // Calculates each task's worst case, without simulating. They're in the order of the set's tasks.
 pub fn bounds_of(set: TaskSet) -> List<TaskBounds> { bounds.bounds_of(set) }
+
+pub type Simulation = simulation.Simulation
