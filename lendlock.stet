@@ -4,6 +4,7 @@ pub module
 
 import ./bounds
 import ./protocol/scheduler
+import ./simulation/report
 import ./simulation/simulation
 import ./task_set
 
@@ -27,3 +28,15 @@ pub type LockBounds = bounds.LockBounds
 pub fn bounds_of(set: TaskSet) -> List<TaskBounds> { bounds.bounds_of(set) }
 
 pub type Simulation = simulation.Simulation
+
+pub type Report = report.Report
+pub type TaskReport = report.TaskReport
+pub type LockReport = report.LockReport
+pub type Measure = report.Measure
+
+// Runs the tasks from time 0 to `duration`, and reports the measured waits beside their bounds.
+pub fn simulate_for(set: TaskSet, duration: Time) -> Report {
+  var run = Simulation.new(set)
+  run.run_until(duration)
+  Report.of(run)
+}

@@ -1,0 +1,43 @@
+fn shared_position() -> TaskSet {
+  TaskSet.new(
+    2,
+    ["position"],
+    [
+      Task { name: "writer", core: 0, priority: 1, period: 100, steps: [:hold("position", 5)] },
+      Task { name: "brake", core: 0, priority: 2, period: 100, offset: 2, steps: [:work(50)] },
+      Task { name: "reader", core: 1, priority: 1, period: 100, steps: [:hold("position", 2)] },
+    ],
+  )
+}
+
+test "the report sets measured waits beside their bounds" {
+  report = simulate_for(shared_position(), 999)
+  expect report.guarantees_deadlines()
+  expect "{report}" == """
+    Longest measured / calculated bound, over 999 ticks
+
+    task    lock      requests   spin    wait  loans  borrowed
+    writer  position        10  0 / 2  0 / 52     10        30
+    reader  position        10  5 / 5   5 / 5      0         0
+
+    task    core  jobs  response  deadline  missed  guaranteed
+    writer     0    10    5 / 57       100       0  yes
+    brake      0    10   50 / 50       100       0  yes
+    reader     1    10     7 / 7       100       0  yes
+
+    """
+}
+
+test "a deadline is only guaranteed if the bound meets it, whatever was measured" {
+  var tasks = copy shared_position().tasks
+  tasks[0].deadline = each(56, 57)
+  report = simulate_for(TaskSet.new(2, ["position"], tasks), 999)
+  expect report.tasks[0].missed == 0
+  expect report.guarantees_deadlines() == (tasks[0].deadline == 57)
+}
+
+test "a task without a bound has no guarantee" {
+  task = Task { name: "too long", core: 0, priority: 1, period: 2, steps: [:work(3)] }
+  report = simulate_for(TaskSet.new(1, [], [task]), 6)
+  expect "{report.tasks[0].response}" == "4 / none" and not report.guarantees_deadlines()
+}

@@ -1,0 +1,127 @@
+// Sets what a simulation measured beside the calculated bounds.
+
+import unicode
+import ../bounds { LockBounds, bounds_of }
+import ./progress { LockRecord }
+import ./simulation { Simulation }
+import ../task_set { CoreId, Length, TaskSet, Time }
+
+// The longest time that was seen, even if it hasn't ended, and the longest that's possible. The
+// bound is none if the analysis found none (see LockBounds).
+pub data Measure { longest: Time, bound: Time? }
+
+pub data LockReport {
+  name: Text,
+  requests: Int,
+  spin: Measure,   // The time that one request spent spinning or lending its core.
+  wait: Measure,   // The time from a request to its grant, which includes being preempted.
+  loans: Int,      // How often the task moved to a borrowed core while it held this lock.
+  borrowed: Time,  // How long it ran on borrowed cores, in all.
+}
+
+pub data TaskReport {
+  name: Text,
+  core: CoreId,
+  finished: Int,
+  missed: Int,        // The jobs that ended late, or can no longer end in time.
+  response: Measure,  // The time from a job's arrival to its end.
+  deadline: Length,
+  locks: List<LockReport>,
+}
+
+// The tasks are in the order that they were given.
+pub data Report { duration: Time, tasks: List<TaskReport> }
+
+// Says whether the bounds show that no job can be late, however long the system runs.
+pub fn Report.guarantees_deadlines(self) -> Bool { @tasks.all(task => task.guarantees_deadline()) }
+
+pub fn TaskReport.guarantees_deadline(self) -> Bool {
+  @response.bound is some(bound) and bound <= @deadline
+}
+
+pub fn Report.of(simulation: Simulation) -> Report {
+  set = simulation.set
+  var tasks = List<TaskReport>()
+  for id, bounds in bounds_of(set) {
+    task = set.tasks[id]
+    record = simulation.record_of(id)
+    tasks.push(TaskReport {
+      name: task.name,
+      core: task.core,
+      finished: record.finished,
+      missed: record.missed,
+      response: Measure { longest: record.longest_response, bound: bounds.response },
+      deadline: task.time_allowed(),
+      locks: List.filled_by(
+        record.locks.size,
+        at => lock_report(set, record.locks[at], bounds.locks[at]),
+      ),
+    })
+  }
+
+  Report { duration: simulation.now, tasks }
+}
+
+fn lock_report(set: TaskSet, record: LockRecord, bounds: LockBounds) -> LockReport {
+  require record.lock == bounds.lock
+
+  LockReport {
+    name: set.locks[record.lock],
+    requests: record.requests,
+    spin: Measure { longest: record.longest_spin, bound: bounds.spin },
+    wait: Measure { longest: record.longest_wait, bound: bounds.wait },
+    loans: record.loans,
+    borrowed: record.borrowed,
+  }
+}
+
+Measure is Shown {
+  fn text(self) -> Text {
+    if @bound is some(bound) { "{@longest} / {bound}" } else { "{@longest} / none" }
+  }
+}
+
+Report is Shown {
+  fn text(self) -> Text {
+    "Longest measured / calculated bound, over {@duration} ticks\n\n{lock_table(@tasks)}\n{task_table(@tasks)}"
+  }
+}
+
+fn lock_table(tasks: [TaskReport]) -> Text {
+  var rows: List<List<Text>> = [["task", "lock", "requests", "spin", "wait", "loans", "borrowed"]]
+  for task in tasks {
+    for lock in task.locks {
+      rows.push([
+        task.name,
+        lock.name,
+        "{lock.requests}",
+        "{lock.spin}",
+        "{lock.wait}",
+        "{lock.loans}",
+        "{lock.borrowed}",
+      ])
+    }
+  }
+
+  unicode.format_table(rows, [:left, :left, :right, :right, :right, :right, :right])
+}
+
+fn task_table(tasks: [TaskReport]) -> Text {
+  var rows: List<List<Text>> = [
+    ["task", "core", "jobs", "response", "deadline", "missed", "guaranteed"],
+  ]
+  for task in tasks {
+    guaranteed = if task.guarantees_deadline() { "yes" } else { "no" }
+    rows.push([
+      task.name,
+      "{task.core}",
+      "{task.finished}",
+      "{task.response}",
+      "{task.deadline}",
+      "{task.missed}",
+      guaranteed,
+    ])
+  }
+
+  unicode.format_table(rows, [:left, :right, :right, :right, :right, :right, :left])
+}
