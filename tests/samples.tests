@@ -6,27 +6,30 @@ import random { Rng }
 pub fn sample_set(edit rng: Rng) -> TaskSet {
   cores = rng.between(1, 5)
   locks = List.filled_by(rng.between(1, 3), id => "lock {id}")
-  var priorities = List.filled_by(rng.between(1, 4 * cores), id => id - 5)
+  var priorities = List.filled_by(rng.between(1, 4 * cores), id => id)
   rng.shuffle(edit priorities)
 
   longest_period = rng.between(20, 250)
   var tasks = List<Task>()
   for id, priority in priorities {
+    // Only a task that's above a lock's ceiling can preempt its users, so the urgent ones seldom
+    // lock.
+    hold_chance = if priority >= priorities.size / 2 { 0.15 } else { 0.6 }
     tasks.push(Task {
       name: "task {id}",
       core: rng.below(cores),
-      priority,
+      priority: priority - 5,
       period: rng.between(5, longest_period),
       offset: rng.below(12),
       deadline: if rng.chance(0.3) { rng.between(1, 100) } else { none },
-      steps: List.filled_by(rng.between(1, 3), _ => sample_step(edit rng, locks)),
+      steps: List.filled_by(rng.between(1, 3), _ => sample_step(edit rng, locks, hold_chance)),
     })
   }
 
   TaskSet.new(cores, locks, tasks)
 }
 
-fn sample_step(edit rng: Rng, locks: [Text]) -> Step {
+fn sample_step(edit rng: Rng, locks: [Text], hold_chance: F64) -> Step {
   length = rng.between(1, 5)
-  if rng.chance(0.5) { :work(length) } else { :hold(locks[rng.below(locks.size)], length) }
+  if rng.chance(hold_chance) { :hold(locks[rng.below(locks.size)], length) } else { :work(length) }
 }

@@ -1,0 +1,112 @@
+// Checks that nothing a simulation measures exceeds its calculated bound.
+
+import lendlock { Measure, Report, Step, Task, TaskSet }
+import random
+import ./samples { sample_set }
+
+fn checked_report(set: TaskSet, duration: Int) -> Report {
+  report = lendlock.simulate_for(set, duration)
+  for task in report.tasks {
+    expect is_within(task.response)
+    expect task.missed == 0 or not task.guarantees_deadline()
+    for lock in task.locks {
+      expect lock.spin.bound is not none and is_within(lock.spin) and is_within(lock.wait)
+    }
+  }
+
+  report
+}
+
+fn is_within(measure: Measure) -> Bool { measure.longest <= (measure.bound else measure.longest) }
+
+fn random_report(seed: Int) -> Report {
+  var rng = random.new(seed)
+  checked_report(sample_set(edit rng), 3000)
+}
+
+test "no measured time exceeds its bound" (seed: Int) { _ = random_report(seed) }
+
+// Bounds that were missing or far too large would pass the test above.
+test "most tasks get bounds, and long runs often reach them" {
+  tasks = List.filled_by(200, seed => random_report(seed)).flat_map(report => report.tasks)
+  expect tasks.count(task => task.response.bound is not none) > tasks.size / 2
+
+  contended = tasks.flat_map(task => task.locks).filter(lock => lock.spin.longest > 0)
+  expect contended.count(lock => lock.spin.bound == lock.spin.longest) > contended.size / 10
+  expect contended.count(lock => lock.wait.longest > lock.spin.longest) > contended.size / 10
+  expect contended.count(lock => lock.loans > 0) > contended.size / 10
+}
+
+test "the bounds hold for every way that a small set's tasks can line up" {
+  short: List<Step> = [:hold("x", 1), :work(1), :hold("y", 1)]
+  for line_up in 0..6 * 6 * 6 * 6 {
+    offset = [line_up % 6, line_up / 6 % 6, line_up / 36 % 6, line_up / 216]
+    report = checked_report(
+      TaskSet.new(
+        2,
+        ["x", "y"],
+        [
+          Task { name: "a", core: 0, priority: 1, period: 60, steps: [:hold("x", 3)], offset: 2 },
+          Task {
+            name: "b",
+            core: 0,
+            priority: 2,
+            period: 60,
+            steps: [:hold("y", 2)],
+            offset: offset[0],
+          },
+          Task {
+            name: "c",
+            core: 0,
+            priority: 3,
+            period: 60,
+            steps: [:work(9)],
+            offset: offset[1],
+          },
+          Task {
+            name: "d",
+            core: 1,
+            priority: 1,
+            period: 60,
+            steps: [:hold("x", 2)],
+            offset: offset[2],
+          },
+          Task { name: "e", core: 1, priority: 2, period: 60, steps: short, offset: offset[3] },
+        ],
+      ),
+      70,
+    )
+
+    expect report.guarantees_deadlines()
+  }
+}
+
+// Past 64, a core's ready tasks and the simulation's stopped cores each take several words.
+test "the last of 200 cores to ask waits for exactly one hold from each of the others" {
+  var tasks = List<Task>()
+  for core in 0..200 {
+    tasks.push(Task {
+      name: "user {core}",
+      core,
+      priority: 0,
+      period: 9000,
+      steps: [:hold("x", 3)],
+    })
+  }
+
+  for n in 1..=100 {
+    tasks.push(Task {
+      name: "urgent {n}",
+      core: 0,
+      priority: n,
+      period: 9000,
+      offset: 1,
+      steps: [:work(50)],
+    })
+  }
+
+  report = checked_report(TaskSet.new(200, ["x"], tasks), 8999)
+  expect report.tasks[0].locks[0].borrowed == 2
+  expect report.tasks[199].locks[0].wait == Measure { longest: 597, bound: 597 }
+  expect report.tasks[200].response == Measure { longest: 5000, bound: 5000 }
+}
