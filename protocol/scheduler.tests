@@ -1,3 +1,5 @@
+import sim
+import tasks
 import ../task_set { Step, Task }
 
 const writer = 0
@@ -64,4 +66,40 @@ test "a less urgent task can't start on the core of a holder that's away" {
   scheduler.release(position)
   scheduler.sleep(writer)
   expect scheduler.activity(0) == :running(chore)
+}
+
+type Misuse =
+  | request_while_preempted
+  | request_while_asleep
+  | request_twice
+  | request_above_ceiling
+  | sleep_with_lock
+  | sleep_while_asleep
+  | release_while_stopped
+  | release_free_lock
+
+fn commit(misuse: Misuse) {
+  var scheduler = writer_on_loan()
+  match misuse {
+    :request_while_preempted => {
+      scheduler.release(position)
+      scheduler.request(writer, position)
+    }
+    :request_while_asleep => scheduler.request(chore, position)
+    :request_twice => scheduler.request(reader, position)
+    :request_above_ceiling => scheduler.request(brake, position)
+    :sleep_with_lock => scheduler.sleep(writer)
+    :sleep_while_asleep => scheduler.sleep(alarm)
+    :release_while_stopped => {
+      scheduler.wake(alarm)
+      scheduler.release(position)
+    }
+    :release_free_lock => for _ in 0..3 { scheduler.release(position) }
+  }
+}
+
+test "a call that would break the protocol panics" {
+  misuse = each(Misuse.all)
+  sim.allow_panics(1)
+  expect tasks.isolated(() => commit(misuse)) fails tasks.StopReport { .. }
 }
