@@ -6,6 +6,7 @@ import ./core { Core }
 import ./core_set { CoreSet }
 import ./lock { Lock }
 import ./queue { Ticket }
+import cost
 
 // What a core is doing. The task always belongs to that core.
 pub type Activity =
@@ -43,6 +44,7 @@ pub fn Scheduler.new(set: TaskSet) -> Scheduler {
 
 pub fn Scheduler.activity(self, core: CoreId) -> Activity {
   claim never allocates
+  claim cost.steps() <= 100
 
   match @cores[core].owner() {
     :nobody => :idle
@@ -66,6 +68,7 @@ pub fn Scheduler.holder(self, lock: LockId) -> TaskId? { @locks[lock].holder()?.
 // cores to interrupt.
 pub fn Scheduler.next_changed(edit self) -> CoreId? {
   claim never allocates
+  claim cost.steps() <= 100
 
   core = try @changed.pick()
   @changed.remove(core)
@@ -76,6 +79,7 @@ pub fn Scheduler.next_changed(edit self) -> CoreId? {
 // core.
 pub fn Scheduler.wake(edit self, task: TaskId) {
   claim never allocates
+  claim cost.steps() <= 100
 
   Place { core, rank } = @places[task]
   before = @cores[core].offered_to()
@@ -97,6 +101,7 @@ pub fn Scheduler.sleep(edit self, task: TaskId) {
 // `running(task)`.
 pub fn Scheduler.request(edit self, task: TaskId, lock: LockId) {
   claim never allocates
+  claim cost.steps() <= 100
 
   Place { core, rank } = @places[task]
   before = @cores[core].offered_to()
@@ -110,6 +115,7 @@ pub fn Scheduler.request(edit self, task: TaskId, lock: LockId) {
 pub fn Scheduler.release(edit self, lock: LockId) {
   require @locks[lock].host is not none
   claim never allocates
+  claim cost.steps() <= 100
 
   holder = @holder(lock) else panic("a lock that has a host has a holder")
   Place { core, rank } = @places[holder]
