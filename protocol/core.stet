@@ -15,7 +15,17 @@ pub type Owner = nobody | task(Rank) | request(Request)
 // on a borrowed core leaves from wherever it is.
 type Link { request: Request? = none, above: Rank? = none, below: Rank? = none }
 
-pub type Core { ceilings: List<Rank?>, ready: Bitmap, pile: List<Link>, top: Request? }
+pub type Core { pub readonly ceilings: List<Rank?>, ready: Bitmap, pile: List<Link>, top: Request? }
+  claim has_its_ceiling(@top, @ceilings)
+  claim every link in @pile { has_its_ceiling(link.request, @ceilings) }
+
+spec fn has_its_ceiling(entry: Request?, ceilings: [Rank?]) -> Bool {
+  if entry is some(request) {
+    request.lock < ceilings.size and ceilings[request.lock] == request.ceiling
+  } else {
+    true
+  }
+}
 
 pub fn Core.new(tasks: Size, take ceilings: List<Rank?>) -> Core {
   Core { ceilings, ready: Bitmap.new(tasks), pile: List.filled(tasks, Link {}), top: none }

@@ -50,7 +50,10 @@ pub fn Lock.leave(edit self) {
 
 // A holder that's already running stays where it is, even if this core is its own.
 pub fn Lock.offer(edit self, core: CoreId) {
-  claim @queue == old @queue and @offers.has(core)
+  claim @queue == old @queue
+  claim every other: CoreId {
+    @offers.has(other) == (other == core or (old @offers).has(other))
+  }
 
   @offers.add(core)
   if @host is none { @host = core }
@@ -58,7 +61,10 @@ pub fn Lock.offer(edit self, core: CoreId) {
 
 // The holder moves at once if it was running there.
 pub fn Lock.withdraw(edit self, core: CoreId) {
-  claim @queue == old @queue and not @offers.has(core)
+  claim @queue == old @queue
+  claim every other: CoreId {
+    @offers.has(other) == (other != core and (old @offers).has(other))
+  }
 
   @offers.remove(core)
   if @host == core { @host = choose_host(@queue, @offers) }

@@ -1,22 +1,21 @@
 // The locking protocol. It has no clock: its caller says what the tasks do, and it says what each
 // core should run.
 
+import cost
 import ../task_set { CoreId, LockId, Rank, TaskId, TaskSet }
 import ./core { Core }
 import ./core_set { CoreSet }
 import ./lock { Lock }
 import ./queue { Ticket }
-import cost
 
 // What a core is doing. The task always belongs to that core.
 pub type Activity =
   | idle
-  | running(TaskId)  // The task has no request.
-  | holding(TaskId, LockId)
-  | spinning(TaskId, LockId)         // The task waits, and the holder is running on another core.
-  | lending(TaskId, LockId, TaskId)  // The task waits, and the holder, which is last, runs here.
-  // The task holds the lock on a borrowed core, and this one waits for it.
-  | reserved(TaskId, LockId)
+  | running(TaskId)                  // It has no request.
+  | holding(TaskId, LockId)          // It runs here with the lock.
+  | spinning(TaskId, LockId)         // It waits, and the holder is running on another core.
+  | lending(TaskId, LockId, TaskId)  // It waits, and the holder, which comes last, runs here.
+  | reserved(TaskId, LockId)         // It runs with the lock on a borrowed core.
 
 type Place { core: CoreId, rank: Rank }
 
@@ -27,6 +26,12 @@ pub type Scheduler {
   locks: List<Lock>,
   changed: CoreSet,
 }
+  // Each lock knows exactly which cores its holder could run on.
+  claim every id, lock in @locks {
+    every core: CoreId {
+      lock.offers.has(core) == (core < @cores.size and @cores[core].offered_to() == id)
+    }
+  }
 
 // Every task starts asleep. This is the only call that allocates.
 pub fn Scheduler.new(set: TaskSet) -> Scheduler {
@@ -46,6 +51,25 @@ pub fn Scheduler.activity(self, core: CoreId) -> Activity {
   claim never allocates
   claim cost.steps() <= 100
 
+  // A lock's one host runs the task at the front of its line, and no other core runs with the lock.
+  claim every id, lock in @locks {
+    if lock.host == core {
+      running_with(result, id) is some(task) and @holder(id) == task
+    } else {
+      running_with(result, id) is none
+    }
+  }
+
+  // Nobody spins behind a holder that has stopped.
+  claim if result is :spinning(_, lock) | :reserved(_, lock) {
+    @locks[lock].host is some(host) and host < @cores.size
+  }
+
+  // A core is only lent, spun on or kept if none of its ready tasks is above the lock's ceiling.
+  claim every rank: Rank {
+    if @is_ready(Place { core, rank }) { @respects_ready_task(core, rank, result) }
+  }
+
   match @cores[core].owner() {
     :nobody => :idle
     :task(rank) => :running(@by_rank[core][rank])
@@ -62,7 +86,11 @@ pub fn Scheduler.activity(self, core: CoreId) -> Activity {
   }
 }
 
-pub fn Scheduler.holder(self, lock: LockId) -> TaskId? { @locks[lock].holder()?.task }
+pub fn Scheduler.holder(self, lock: LockId) -> TaskId? {
+  claim result == @line(lock).first()
+
+  @locks[lock].holder()?.task
+}
 
 // Returns and forgets a core whose activity may have changed, as a kernel would to decide which
 // cores to interrupt.
@@ -80,6 +108,10 @@ pub fn Scheduler.next_changed(edit self) -> CoreId? {
 pub fn Scheduler.wake(edit self, task: TaskId) {
   claim never allocates
   claim cost.steps() <= 100
+  claim every id, lock in @locks { lock.queue == (old @locks)[id].queue }
+  claim every place: Place {
+    @is_ready(place) == (place == @places[task] or (old self).is_ready(place))
+  }
 
   Place { core, rank } = @places[task]
   before = @cores[core].offered_to()
@@ -90,6 +122,10 @@ pub fn Scheduler.wake(edit self, task: TaskId) {
 // Ends a task's job. The task has to be ready, and mustn't be waiting for a lock or holding one.
 pub fn Scheduler.sleep(edit self, task: TaskId) {
   claim never allocates
+  claim every id, lock in @locks { lock.queue == (old @locks)[id].queue }
+  claim every place: Place {
+    @is_ready(place) == (place != @places[task] and (old self).is_ready(place))
+  }
 
   Place { core, rank } = @places[task]
   before = @cores[core].offered_to()
@@ -102,6 +138,9 @@ pub fn Scheduler.sleep(edit self, task: TaskId) {
 pub fn Scheduler.request(edit self, task: TaskId, lock: LockId) {
   claim never allocates
   claim cost.steps() <= 100
+  claim @line(lock) == (old self).line(lock) + [task]
+  claim every id, other in @locks { id == lock or other.queue == (old @locks)[id].queue }
+  claim every place: Place { @is_ready(place) == (old self).is_ready(place) }
 
   Place { core, rank } = @places[task]
   before = @cores[core].offered_to()
@@ -116,6 +155,9 @@ pub fn Scheduler.release(edit self, lock: LockId) {
   require @locks[lock].host is not none
   claim never allocates
   claim cost.steps() <= 100
+  claim @line(lock) == (old self).line(lock)[1..]
+  claim every id, other in @locks { id == lock or other.queue == (old @locks)[id].queue }
+  claim every place: Place { @is_ready(place) == (old self).is_ready(place) }
 
   holder = @holder(lock) else panic("a lock that has a host has a holder")
   Place { core, rank } = @places[holder]
@@ -149,4 +191,36 @@ fn update_offer(
 
 fn mark_host(edit changed: CoreSet, lock: Lock) {
   if lock.host is some(core) { changed.add(core) }
+}
+
+// The claims above are written in these terms, which are never compiled.
+
+// Returns the tasks that have requested a lock and not yet released it, in the order that they
+// asked.
+spec fn Scheduler.line(self, lock: LockId) -> [TaskId] {
+  queue = @locks[lock].queue
+  range_list(0, queue.size).map(place => queue.at(place).task)
+}
+
+spec fn Scheduler.is_ready(self, place: Place) -> Bool {
+  place.core < @cores.size and @cores[place.core].is_ready(place.rank)
+}
+
+// Returns the task that a core is running with this lock held, if there is one.
+spec fn running_with(activity: Activity, lock: LockId) -> TaskId? {
+  match activity {
+    :holding(task, held) | :lending(_, held, task) if held == lock => task
+    else => none
+  }
+}
+
+// Says whether a core may do this while one of its tasks is ready.
+spec fn Scheduler.respects_ready_task(self, core: CoreId, ready: Rank, activity: Activity) -> Bool {
+  match activity {
+    :idle => false
+    :running(task) =>
+      @cores[core].owner() is :task(rank) and rank <= ready and @by_rank[core].get(rank) == task
+    :holding(_, lock) | :spinning(_, lock) | :lending(_, lock, _) | :reserved(_, lock) =>
+      @cores[core].ceilings.get(lock) is some(some(ceiling)) and ceiling <= ready
+  }
 }
