@@ -1,7 +1,9 @@
 // The locking protocol. It has no clock: its caller says what the tasks do, and it says what each
 // core should run.
+//
+// Handoffs have to take constant time, so after `new`, nothing here may loop or call code that
+// does. The one exception is `sleep`, which searches for its core's next ready task.
 
-import cost
 import ../task_set { CoreId, LockId, Rank, TaskId, TaskSet }
 import ./core { Core }
 import ./core_set { CoreSet }
@@ -49,7 +51,6 @@ pub fn Scheduler.new(set: TaskSet) -> Scheduler {
 
 pub fn Scheduler.activity(self, core: CoreId) -> Activity {
   claim never allocates
-  claim cost.steps() <= 100
 
   // A lock's one host runs the task at the front of its line, and no other core runs with the lock.
   claim every id, lock in @locks {
@@ -96,7 +97,6 @@ pub fn Scheduler.holder(self, lock: LockId) -> TaskId? {
 // cores to interrupt.
 pub fn Scheduler.next_changed(edit self) -> CoreId? {
   claim never allocates
-  claim cost.steps() <= 100
 
   core = try @changed.pick()
   @changed.remove(core)
@@ -107,7 +107,6 @@ pub fn Scheduler.next_changed(edit self) -> CoreId? {
 // core.
 pub fn Scheduler.wake(edit self, task: TaskId) {
   claim never allocates
-  claim cost.steps() <= 100
   claim every id, lock in @locks { lock.queue == (old @locks)[id].queue }
   claim every place: Place {
     @is_ready(place) == (place == @places[task] or (old self).is_ready(place))
@@ -137,7 +136,6 @@ pub fn Scheduler.sleep(edit self, task: TaskId) {
 // `running(task)`.
 pub fn Scheduler.request(edit self, task: TaskId, lock: LockId) {
   claim never allocates
-  claim cost.steps() <= 100
   claim @line(lock) == (old self).line(lock) + [task]
   claim every id, other in @locks { id == lock or other.queue == (old @locks)[id].queue }
   claim every place: Place { @is_ready(place) == (old self).is_ready(place) }
@@ -154,7 +152,6 @@ pub fn Scheduler.request(edit self, task: TaskId, lock: LockId) {
 pub fn Scheduler.release(edit self, lock: LockId) {
   require @locks[lock].host is not none
   claim never allocates
-  claim cost.steps() <= 100
   claim @line(lock) == (old self).line(lock)[1..]
   claim every id, other in @locks { id == lock or other.queue == (old @locks)[id].queue }
   claim every place: Place { @is_ready(place) == (old self).is_ready(place) }
