@@ -13,3 +13,16 @@
 5. A holder that borrowed a core is back home, at its own priority, once it releases the lock.
 6. Handoffs take constant time, and don't allocate.
 7. No measured wait is longer than the bound that's reported beside it.
+
+## Other rules
+- Two tasks on one core can't have the same priority. `TaskSet.new` refuses that, along with repeated names, unknown cores and locks, and a task with no steps.
+- While a holder is on a borrowed core, its own core runs nothing at or below the lock's ceiling, even if it's otherwise idle.
+- A holder stays on a borrowed core until it finishes or is preempted there. When it has to move, it prefers its own core, and otherwise takes any waiter's.
+- A waiter that's preempted keeps its place in line. If its turn comes meanwhile, it's helped like any other preempted holder.
+- Within one instant, steps end first, then jobs arrive, and then requests are made, in order of core number.
+- Every step takes exactly its stated length. A job that arrives before its task's last one has ended waits for it, and a late job still runs to its end.
+- A job that ends exactly at its deadline is on time.
+- A run includes the events at its last instant. Waits and jobs that haven't ended count toward the longest times, and a job that can no longer end in time counts as missed.
+- A deadline may be longer than the period, but it's only guaranteed if the response bound is within the period too.
+- A Scheduler accepts a request for a lock that isn't in the task's steps, as long as the task isn't above that lock's ceiling. The bounds only cover the steps.
+- Memory grows with the number of cores times the number of locks.
