@@ -1,0 +1,119 @@
+// Where a holder runs when several things happen at one instant.
+
+import lendlock { Activity, CoreId, Length, Report, Scheduler, Simulation, Task, TaskSet, Time }
+
+const writer = 0
+const reader = 1
+const position = 0
+
+fn user(name: Str, core: CoreId, offset: Time, length: Length) -> Task {
+  Task { name, core, priority: 1, period: 100, offset, steps: [:hold("position", length)] }
+}
+
+fn timer(core: CoreId, offset: Time, length: Length) -> Task {
+  Task { name: "timer {core}", core, priority: 2, period: 100, offset, steps: [:work(length)] }
+}
+
+// The writer holds the lock and the reader spins, until both cores are interrupted from 2 to 7.
+fn interrupted_pair(home: CoreId = 0) -> List<Task> {
+  [user("writer", home, 0, 10), user("reader", 1 - home, 1, 2), timer(0, 2, 5), timer(1, 2, 5)]
+}
+
+fn start(cores: Size, tasks: List<Task>) -> Simulation {
+  Simulation.new(TaskSet.new(cores, ["position"], tasks))
+}
+
+fn activities_at(edit run: Simulation, time: Time) -> List<Activity> {
+  run.run_until(time)
+  List.filled_by(run.set.core_count, core => run.scheduler.activity(core))
+}
+
+data Figures { spin: Time = 0, wait: Time = 0, loans: Int = 0, borrowed: Time = 0, response: Time }
+
+fn final_figures(edit run: Simulation, id: Size) -> Figures {
+  run.run_until(99)
+  task = Report.of(run).tasks[id]
+  lock = task.locks[0]
+  Figures {
+    spin: lock.spin.longest,
+    wait: lock.wait.longest,
+    loans: lock.loans,
+    borrowed: lock.borrowed,
+    response: task.response.longest,
+  }
+}
+
+test "a holder carries on at home when its core and a waiter's come free together" {
+  home = each(0, 1)
+  var run = start(2, interrupted_pair(home))
+  cores = activities_at(edit run, 7)
+  expect cores[home] == :holding(writer, position)
+  expect cores[1 - home] == :spinning(reader, position)
+  expect final_figures(edit run, writer) == Figures { response: 15 }
+  expect final_figures(edit run, reader) == Figures { spin: 9, wait: 14, response: 16 }
+}
+
+test "the next holder starts at home when its core comes free as the lock is handed on" {
+  second = 1
+  third = 2
+  var run = start(3, [
+    user("first", 1, 0, 10),
+    user("second", 0, 1, 8),
+    user("third", 2, 2, 2),
+    timer(0, 5, 5),
+  ])
+
+  expect activities_at(edit run, 10)
+    == [:holding(second, position), :idle, :spinning(third, position)]
+  expect final_figures(edit run, second) == Figures { spin: 4, wait: 9, response: 17 }
+}
+
+test "a holder stays on a borrowed core when its own comes free a tick later" {
+  var tasks = interrupted_pair()
+  tasks[2] = timer(0, 2, 6)
+  var run = start(2, tasks)
+  expect activities_at(edit run, 7) == [:running(2), :lending(reader, position, writer)]
+  expect activities_at(edit run, 8)
+    == [:reserved(writer, position), :lending(reader, position, writer)]
+  expect final_figures(edit run, writer) == Figures { loans: 1, borrowed: 8, response: 15 }
+}
+
+test "a holder borrows a core when its own is taken again at the instant that it comes free" {
+  brake = Task { name: "brake", core: 0, priority: 3, period: 100, offset: 7, steps: [:work(3)] }
+  var run = start(2, interrupted_pair() + [brake])
+  expect activities_at(edit run, 7) == [:running(4), :lending(reader, position, writer)]
+  expect final_figures(edit run, writer) == Figures { loans: 1, borrowed: 8, response: 15 }
+}
+
+test "a holder that was stopped on a borrowed core goes home when both come free together" {
+  home = each(0, 1)
+  away = 1 - home
+  var run = start(2, [
+    user("writer", home, 0, 10),
+    user("reader", away, 1, 2),
+    timer(home, 2, 5),
+    timer(away, 4, 3),
+  ])
+
+  expect activities_at(edit run, 3)[away] == :lending(reader, position, writer)
+  expect activities_at(edit run, 7)[home] == :holding(writer, position)
+  expect final_figures(edit run, writer) == Figures { loans: 1, borrowed: 2, response: 13 }
+}
+
+test "each call takes effect at once when the protocol is driven by hand" {
+  timer_0 = 2
+  timer_1 = 3
+  var scheduler = Scheduler.new(TaskSet.new(2, ["position"], interrupted_pair()))
+  for task in [writer, reader] {
+    scheduler.wake(task)
+    scheduler.request(task, position)
+  }
+
+  scheduler.wake(timer_0)
+  scheduler.wake(timer_1)
+  scheduler.sleep(timer_1)
+  expect scheduler.activity(1) == :lending(reader, position, writer)
+  scheduler.sleep(timer_0)
+  expect scheduler.activity(0) == :reserved(writer, position)
+  expect scheduler.activity(1) == :lending(reader, position, writer)
+}
