@@ -61,6 +61,20 @@ pub fn Model.check(self, scheduler: Scheduler) -> List<CoreId?> {
   hosts
 }
 
+// A holder that can stay where it was running does, and any other runs at home if it can.
+pub fn Model.check_moves(self, old_lines: [List<TaskId>], old_hosts: [CoreId?], hosts: [CoreId?]) {
+  for lock, line in @lines {
+    holder = line.first() else continue
+    helpers = @helpers(lock)
+    home = @set.tasks[holder].core
+    if old_lines[lock].first() == holder and old_hosts[lock] is some(core) and helpers.has(core) {
+      expect hosts[lock] == core
+    } else if helpers.has(home) {
+      expect hosts[lock] == home
+    }
+  }
+}
+
 fn Model.activity(self, core: CoreId, hosts: [CoreId?]) -> Activity {
   task = @owner(core) else return :idle
   lock = @requested_by(task) else return :running(task)

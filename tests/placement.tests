@@ -1,6 +1,8 @@
 // Where a holder runs when several things happen at one instant.
 
 import lendlock { Activity, CoreId, Length, Report, Scheduler, Simulation, Task, TaskSet, Time }
+import random
+import ./samples { sample_set, with_interrupt }
 
 const writer = 0
 const reader = 1
@@ -116,4 +118,30 @@ test "each call takes effect at once when the protocol is driven by hand" {
   scheduler.sleep(timer_0)
   expect scheduler.activity(0) == :reserved(writer, position)
   expect scheduler.activity(1) == :lending(reader, position, writer)
+}
+
+// Watches a run as a user would, with no model, and returns the number of loans that started.
+fn watch_loans(seed: Int) -> Int {
+  var rng = random.new(seed), loans = 0
+  set = with_interrupt(sample_set(edit rng), edit rng)
+  var run = Simulation.new(set), before = List.filled(set.core_count, Activity.idle)
+  for now in 0..300 {
+    cores = activities_at(edit run, now)
+    for core, activity in cores {
+      if activity is :lending(_, lock, holder) and activity != before[core] {
+        expect cores[set.tasks[holder].core] != :reserved(holder, lock)
+        loans += 1
+      }
+    }
+
+    before = cores
+  }
+
+  loans
+}
+
+test "no loan starts while the holder's own core could run it" (seed: Int) { _ = watch_loans(seed) }
+
+test "loans still start in those runs" {
+  expect List.filled_by(200, seed => watch_loans(seed)).sum() > 100
 }

@@ -1,6 +1,6 @@
 // Has the tasks of several cores act in a random order, and compares the scheduler with the model.
 
-import lendlock { Activity, CoreId, LockId, Scheduler, TaskId }
+import lendlock { Activity, Scheduler, TaskId }
 import random { Rng }
 import ./model { Model, is_user }
 import ./samples { sample_set }
@@ -33,18 +33,6 @@ fn act(edit scheduler: Scheduler, edit model: Model, task: TaskId, edit rng: Rng
   }
 }
 
-// A holder that can stay where it is does, and one that has to move goes home if it can.
-fn check_move(model: Model, lock: LockId, stayed_from: CoreId?, host: CoreId?) {
-  holder = model.lines[lock].first() else return
-  helpers = model.helpers(lock)
-  home = model.set.tasks[holder].core
-  if stayed_from is some(core) and helpers.has(core) {
-    expect host == core
-  } else if helpers.has(home) {
-    expect host == home
-  }
-}
-
 fn activities(scheduler: Scheduler, cores: Size) -> List<Activity> {
   List.filled_by(cores, core => scheduler.activity(core))
 }
@@ -59,11 +47,7 @@ fn compare_with_model(seed: Int) -> Int {
     lines = copy model.lines
     act(edit scheduler, edit model, rng.below(set.tasks.size), edit rng)
     new_hosts = model.check(scheduler)
-    for lock, line in lines {
-      has_same_holder = line.first() == model.lines[lock].first()
-      check_move(model, lock, if has_same_holder { hosts[lock] } else { none }, new_hosts[lock])
-    }
-
+    model.check_moves(lines, hosts, new_hosts)
     hosts = new_hosts
 
     // A caller that only looks at the cores that it's told about misses nothing.

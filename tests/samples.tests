@@ -29,6 +29,24 @@ pub fn sample_set(edit rng: Rng) -> TaskSet {
   TaskSet.new(cores, locks, tasks)
 }
 
+// Adds a timer interrupt that every core takes at the same moment, so that cores often come free
+// together. On some cores it takes a tick longer.
+pub fn with_interrupt(set: TaskSet, edit rng: Rng) -> TaskSet {
+  period = rng.between(4, 12)
+  offset = rng.below(12)
+  length = rng.between(1, 2)
+  timers = List.filled_by(set.core_count, core => Task {
+    name: "timer {core}",
+    core,
+    priority: Int.max_value(),
+    period,
+    offset,
+    steps: [:work(length + Int(rng.chance(0.2)))],
+  })
+
+  TaskSet.new(set.core_count, set.locks, set.tasks + timers)
+}
+
 fn sample_step(edit rng: Rng, locks: [Text], hold_chance: F64) -> Step {
   length = rng.between(1, 5)
   if rng.chance(hold_chance) { :hold(locks[rng.below(locks.size)], length) } else { :work(length) }

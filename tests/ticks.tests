@@ -1,9 +1,9 @@
 // Compares the simulation with a plain one, which goes a tick at a time and keeps every job.
 
-import lendlock { CoreId, LockId, Report, Simulation, Step, TaskId, TaskReport }
+import lendlock { CoreId, LockId, Report, Simulation, Step, TaskId, TaskReport, TaskSet }
 import random
 import ./model { Model }
-import ./samples { sample_set }
+import ./samples { sample_set, with_interrupt }
 
 data Job { task: TaskId, arrival: Int, step: Size = 0, ticks_run: Int = 0, end: Int? = none }
 
@@ -119,15 +119,16 @@ fn Plain.check_report(self, id: TaskId, report: TaskReport, now: Int) {
   }
 }
 
-test "the simulation agrees with one that goes a tick at a time" (seed: Int) {
-  var rng = random.new(seed)
-  set = sample_set(edit rng)
-  duration = rng.below(150)
+fn compare_with_plain(set: TaskSet, duration: Int) {
   var simulation = Simulation.new(set), plain = Plain { model: Model.new(set) }
+  var hosts = List<CoreId?>.filled(set.locks.size, none)
   for now in 0..=duration {
+    lines = copy plain.model.lines
     simulation.run_until(now)
     plain.handle_events(now)
-    hosts = plain.model.check(simulation.scheduler)
+    new_hosts = plain.model.check(simulation.scheduler)
+    plain.model.check_moves(lines, hosts, new_hosts)
+    hosts = new_hosts
     plain.note_hosts(hosts)
     if now < duration { plain.run_tick(hosts) }
   }
@@ -137,4 +138,16 @@ test "the simulation agrees with one that goes a tick at a time" (seed: Int) {
 
   // Stopping at each tick made no difference.
   expect report == lendlock.simulate_for(set, duration)
+}
+
+test "the simulation agrees with one that goes a tick at a time" (seed: Int) {
+  var rng = random.new(seed)
+  set = sample_set(edit rng)
+  compare_with_plain(set, rng.below(150))
+}
+
+test "they agree when every core is interrupted at the same moment" (seed: Int) {
+  var rng = random.new(seed)
+  set = with_interrupt(sample_set(edit rng), edit rng)
+  compare_with_plain(set, rng.below(150))
 }
