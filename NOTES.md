@@ -13,11 +13,13 @@
 5. A holder that borrowed a core is back home, at its own priority, once it releases the lock.
 6. Handoffs take constant time, and don't allocate.
 7. No measured wait is longer than the bound that's reported beside it.
+8. In a simulation, a holder never starts a loan at a tick when its own core could run it.
 
 ## Other rules
 - Two tasks on one core can't have the same priority. `TaskSet.new` refuses that, along with repeated names, unknown cores and locks, and a task with no steps.
 - While a holder is on a borrowed core, its own core runs nothing at or below the lock's ceiling, even if it's otherwise idle.
 - A holder stays on a borrowed core until it finishes or is preempted there. When it has to move, it prefers its own core, and otherwise takes any waiter's.
+- A simulation judges where a holder runs once all of an instant's events have happened. It stays where it ran with the lock in the tick before, if it still can. Otherwise it runs on its own core if it can, and otherwise on any waiter's. When a Scheduler is driven by hand, each call takes effect at once.
 - A waiter that's preempted keeps its place in line. If its turn comes meanwhile, it's helped like any other preempted holder.
 - Within one instant, steps end first, then jobs arrive, and then requests are made, in order of core number.
 - Every step takes exactly its stated length. A job that arrives before its task's last one has ended waits for it, and a late job still runs to its end.

@@ -47,6 +47,8 @@ The brake takes the writer's core for 50 ticks in the middle of its hold, but th
 
 The bounds hold for any offsets. One is `none` if the analysis can't keep it within the task's period. Moves and context switches take no simulated time, so add your hardware's costs to the steps. A task holds one lock at a time.
 
+Where a holder runs is judged once all of an instant's events have happened, so it never starts a loan at a tick when its own core could run it. Once it's running on a borrowed core, it stays until it finishes or is preempted there.
+
 The Report has all of these as fields, and `lendlock.bounds_of(set)` gives the bounds without a run. To watch a run, step a `Simulation` with `next_event` and `run_until`, and take `Report.of` it at any point. demo/main.stet does that for a trailer that steers three axles under a turbine blade:
 
     stet build demo/main.stet -o tmp/demo && tmp/demo
@@ -66,7 +68,7 @@ Console.print("{scheduler.activity(1)}")  // lending(2, 0, 0): the reader's core
 scheduler.release(0)
 Console.print("{scheduler.activity(1)}")  // holding(2, 0)
 ```
-`sleep` ends a task's job, and `next_changed` lists the cores that may have to switch. A call that would break the protocol, such as a request from a task that isn't running, panics.
+`sleep` ends a task's job, and `next_changed` lists the cores that may have to switch. Each call takes effect at once, so if two cores come free together, a stopped holder takes the one that you report first. A call that would break the protocol, such as a request from a task that isn't running, panics.
 
 ## What's proved
 These hold after any sequence of a Scheduler's calls that return.
@@ -79,6 +81,7 @@ The compiler also checks that a Scheduler's calls after `new`, and a Simulation'
 
 ## What's only tested
 - That the right task runs on each core, that a holder returns to its own core and priority, and that correct calls don't panic. Random runs are compared with a plain model.
+- That a simulated holder never starts a loan while its own core could run it. Every tick of random runs is checked, including runs where all the cores are interrupted together.
 - The measurements, which are compared with a simulation that goes a tick at a time.
 - The bounds, which are compared with cases worked by hand, and with what random sets measure.
 - That handoffs take constant time. `wake`, `request` and `release` have no loops, and `sleep` reads at most one word for each 64 tasks on its core. In bench/main.stet, a loan and a handoff together took about 37 ns, with 2 cores or 1,024. Simulating a job took about 90 ns with 2 cores, and 400 ns with 1,024.

@@ -70,6 +70,13 @@ pub fn Lock.withdraw(edit self, core: CoreId) {
   if @host == core { @host = choose_host(@queue, @offers) }
 }
 
+// Moves the holder to its own core, if that's offered.
+pub fn Lock.prefer_home(edit self) {
+  claim @queue == old @queue and @offers == old @offers
+
+  if @holder() is some(ticket) and @offers.has(ticket.home) { @host = ticket.home }
+}
+
 // The holder's own core comes first, so that it never borrows one without need.
 fn choose_host(queue: Queue, offers: CoreSet) -> CoreId? {
   if queue.size > 0 and offers.has(queue.at(0).home) { queue.at(0).home } else { offers.pick() }

@@ -167,6 +167,20 @@ pub fn Scheduler.release(edit self, lock: LockId) {
   mark_host(edit @changed, @locks[lock])
 }
 
+// Moves a lock's holder to its own core, if it can run there. The simulation uses this to take back
+// a loan that hasn't begun. It isn't a method, so that the package's users don't get it.
+pub fn prefer_home(edit scheduler: Scheduler, lock: LockId) {
+  claim never allocates
+  claim every id, each in scheduler.locks { each.queue == (old scheduler.locks)[id].queue }
+  claim scheduler.cores == old scheduler.cores
+
+  host = scheduler.locks[lock].host else return
+  scheduler.locks[lock].prefer_home()
+  if scheduler.locks[lock].host == host { return }
+  scheduler.changed.add(host)
+  mark_host(edit scheduler.changed, scheduler.locks[lock])
+}
+
 // Tells the locks that a core, which was offered to `before`, is now offered to `after`.
 fn update_offer(
   edit locks: List<Lock>,

@@ -1,7 +1,7 @@
 // Runs a task set under the protocol, by jumping from each event to the next.
 
 import ../protocol/bitmap { Bitmap }
-import ../protocol/scheduler { Activity, Scheduler }
+import ../protocol/scheduler { Activity, Scheduler, prefer_home }
 import ../task_set { CoreId, TaskId, TaskSet, Time }
 import ./progress { Progress, TaskRecord }
 import ./timers { Timers, unset }
@@ -69,7 +69,11 @@ fn Simulation.handle_instant(edit self) {
   while @arrivals.earliest().due == @now { @arrive(@arrivals.earliest().id) }
 
   // Every core stops before any starts, so a holder that has moved has been charged for its time.
-  while @scheduler.next_changed() is some(core) { @stop(core) }
+  while @scheduler.next_changed() is some(core) {
+    @review_loan(core)
+    @stop(core)
+  }
+
   while @stopped.least is some(core) { @start(core) }
 }
 
@@ -90,6 +94,16 @@ fn Simulation.arrive(edit self, task: TaskId) {
   @tasks[task].arrive(@now)
   @scheduler.wake(task)
   @arrivals.set(task, u64(@now) + u64(@tasks[task].period))
+}
+
+// The scheduler hears of an instant's events one at a time, so it may have lent this core before it
+// heard that the holder's own was free. Only a loan that ran in the last tick has to stand. The
+// requests that are still to come can't free or take the holder's core.
+fn Simulation.review_loan(edit self, core: CoreId) {
+  activity = @scheduler.activity(core)
+  if activity is :lending(_, lock, _) and activity != @stints[core].activity {
+    prefer_home(edit @scheduler, lock)
+  }
 }
 
 fn Simulation.stop(edit self, core: CoreId) {
