@@ -1,22 +1,23 @@
 # Notes
 
 ## Open questions
-- **Which tasks are "higher-priority" on a borrowed core?** We take it to mean those above the lock's ceiling on that core, which is the priority that the waiter raised itself to. A task between the waiter's own priority and the ceiling waits, just as it would if the core weren't lent. Otherwise a core could have two requests in one queue, and the bounds wouldn't hold.
-- **May a task hold two locks at once?** The spec doesn't say. We don't allow it, since help would have to follow a chain of holders, and a handoff would no longer take constant time.
-- **Does moving to another core take simulated time?** We take "constant time" to be about the package's own code. In the simulation and the bounds, moves, handoffs and context switches take no time.
+None.
 
 ## Rules that must always hold
 1. Each lock is granted in the order that it was requested.
 2. A lock has at most one holder, which runs on at most one core at a time.
 3. My task never keeps spinning behind a preempted holder that it could help.
-4. A borrowed core remains available to its own higher-priority tasks.
+4. A borrowed core remains available to its own higher-priority tasks, which are those above the lock's ceiling on that core.
 5. A holder that borrowed a core is back home, at its own priority, once it releases the lock.
 6. Handoffs take constant time, and don't allocate.
 7. No measured wait is longer than the bound that's reported beside it.
 8. In a simulation, a holder never starts a loan at a tick when its own core could run it.
+9. A task holds one lock at a time.
 
 ## Other rules
 - Two tasks on one core can't have the same priority. `TaskSet.new` refuses that, along with repeated names, unknown cores and locks, and a task with no steps.
+- On a borrowed core, a task that's above the waiter's own priority but not above the lock's ceiling waits, just as it would if the core weren't lent.
+- In the simulation and the bounds, moves, handoffs and context switches take no time.
 - While a holder is on a borrowed core, its own core runs nothing at or below the lock's ceiling, even if it's otherwise idle.
 - A holder stays on a borrowed core until it finishes or is preempted there. When it has to move, it prefers its own core, and otherwise takes any waiter's.
 - A simulation judges where a holder runs once all of an instant's events have happened. It stays where it ran with the lock in the tick before, if it still can. Otherwise it runs on its own core if it can, and otherwise on any waiter's. When a Scheduler is driven by hand, each call takes effect at once.
