@@ -176,6 +176,8 @@ pub fn prefer_home(edit scheduler: Scheduler, lock: LockId) {
 
   host = scheduler.locks[lock].host else return
   scheduler.locks[lock].prefer_home()
+
+  // The caller is draining `changed`, and would never finish if a core that's still lent came back.
   if scheduler.locks[lock].host == host { return }
   scheduler.changed.add(host)
   mark_host(edit scheduler.changed, scheduler.locks[lock])
