@@ -75,7 +75,7 @@ pub fn Model.check_moves(self, old_lines: [List<TaskId>], old_hosts: [CoreId?], 
   }
 }
 
-fn Model.activity(self, core: CoreId, hosts: [CoreId?]) -> Activity {
+pub fn Model.activity(self, core: CoreId, hosts: [CoreId?]) -> Activity {
   task = @owner(core) else return :idle
   lock = @requested_by(task) else return :running(task)
   holder = @lines[lock][0]

@@ -1,22 +1,25 @@
-// Has the tasks of several cores act in a random order, and compares the scheduler with the model.
+// Has the tasks of several cores act in a random order, and compares the scheduler with the model,
+// and with the plain scheduler.
 
 import lendlock { Activity, Scheduler, TaskId }
 import random { Rng }
-import ./model { Model, is_user }
-import ./samples { sample_set }
+import ./model { is_user }
+import ./plain_scheduler { PlainScheduler }
+import ./samples { crowded_set, sample_set }
 
 // Has a task do one thing that the protocol allows it to, if there is one.
-fn act(edit scheduler: Scheduler, edit model: Model, task: TaskId, edit rng: Rng) {
+fn act(edit scheduler: Scheduler, edit plain: PlainScheduler, task: TaskId, edit rng: Rng) {
+  model = plain.model
   if not model.ready[task] {
     scheduler.wake(task)
-    model.ready[task] = true
+    plain.wake(task)
     return
   }
 
   if model.requested_by(task) is some(lock) {
     if model.lines[lock][0] == task and not model.helpers(lock).is_empty() {
       scheduler.release(lock)
-      _ = model.lines[lock].remove(0)
+      plain.release(lock)
     }
 
     return
@@ -26,10 +29,10 @@ fn act(edit scheduler: Scheduler, edit model: Model, task: TaskId, edit rng: Rng
   is_running = model.owner(model.set.tasks[task].core) == task
   if is_running and is_user(model.set.tasks[task], model.set.locks[lock]) and rng.chance(0.7) {
     scheduler.request(task, lock)
-    model.lines[lock].push(task)
+    plain.request(task, lock)
   } else if is_running or rng.chance(0.5) {
     scheduler.sleep(task)
-    model.ready[task] = false
+    plain.sleep(task)
   }
 }
 
@@ -41,13 +44,13 @@ fn activities(scheduler: Scheduler, cores: Size) -> List<Activity> {
 fn compare_with_model(seed: Int) -> Int {
   var rng = random.new(seed), loans = 0
   set = sample_set(edit rng)
-  var scheduler = Scheduler.new(set), model = Model.new(set)
-  var hosts = model.check(scheduler), seen = activities(scheduler, set.core_count)
+  var scheduler = Scheduler.new(set), plain = PlainScheduler.new(set)
+  var hosts = plain.model.check(scheduler), seen = activities(scheduler, set.core_count)
   for _ in 0..200 {
-    lines = copy model.lines
-    act(edit scheduler, edit model, rng.below(set.tasks.size), edit rng)
-    new_hosts = model.check(scheduler)
-    model.check_moves(lines, hosts, new_hosts)
+    lines = copy plain.model.lines
+    act(edit scheduler, edit plain, rng.below(set.tasks.size), edit rng)
+    new_hosts = plain.model.check(scheduler)
+    plain.model.check_moves(lines, hosts, new_hosts)
     hosts = new_hosts
 
     // A caller that only looks at the cores that it's told about misses nothing.
@@ -65,4 +68,17 @@ test "the random runs often lend a core" {
   var loans = 0
   for seed in 0..100 { loans += compare_with_model(seed) }
   expect loans > 200
+}
+
+test "it lends the same cores as the plain one, and lists changes in the same order" (seed: Int) {
+  var rng = random.new(seed)
+  set = crowded_set(edit rng)
+  var scheduler = Scheduler.new(set), plain = PlainScheduler.new(set)
+  for _ in 0..300 {
+    act(edit scheduler, edit plain, rng.below(set.tasks.size), edit rng)
+    for core in 0..set.core_count { expect scheduler.activity(core) == plain.activity(core) }
+
+    // A caller needn't read every change before its next call.
+    for _ in 0..rng.below(4) { expect scheduler.next_changed() == plain.changed.pop() }
+  }
 }

@@ -47,6 +47,36 @@ pub fn with_interrupt(set: TaskSet, edit rng: Rng) -> TaskSet {
   TaskSet.new(set.core_count, set.locks, set.tasks + timers)
 }
 
+// Makes a set whose cores line up for one or two locks in bursts, with calm between them. Its
+// periods and offsets are multiples of one beat, so that many events share an instant.
+pub fn crowded_set(edit rng: Rng) -> TaskSet {
+  cores = rng.between(3, 9)
+  locks = List.filled_by(rng.between(1, 2), id => "lock {id}")
+  beat = rng.between(2, 6)
+  slowness = rng.between(2, 12)
+  var tasks = List<Task>()
+  for core in 0..cores {
+    for priority in 0..rng.between(1, 4) {
+      is_urgent = priority > rng.below(2)
+      tasks.push(Task {
+        name: "task {core}.{priority}",
+        core,
+        priority,
+        period: beat * rng.between(2, 6) * if is_urgent { 1 } else { slowness },
+        offset: beat * rng.below(3),
+        steps: if is_urgent {
+          [:work(rng.between(1, 2))]
+        } else {
+          List.filled_by(rng.between(1, 3), _ => sample_step(edit rng, locks, 0.6))
+        },
+      })
+    }
+  }
+
+  if rng.chance(0.5) { rng.shuffle(edit tasks) }
+  TaskSet.new(cores, locks, tasks)
+}
+
 fn sample_step(edit rng: Rng, locks: [Text], hold_chance: F64) -> Step {
   length = rng.between(1, 5)
   if rng.chance(hold_chance) { :hold(locks[rng.below(locks.size)], length) } else { :work(length) }

@@ -1,0 +1,207 @@
+// The simulation, written plainly. It handles every event in turn, and settles the order of those
+// that share an instant, which decides whose core is borrowed when there's a choice.
+
+import lendlock {
+  Activity, CoreId, LockId, LockReport, Measure, Report, TaskId, TaskReport, TaskSet,
+}
+import ./plain_scheduler { PlainScheduler }
+
+// A tournament tree, in which a tie goes to the side that was set last.
+pub data PlainTimers { nodes: List<(i128, Size)> }
+
+const unset: i128 = 1 << 100
+
+pub fn PlainTimers.new(count: Size) -> PlainTimers {
+  PlainTimers { nodes: List.filled(2 * max(count, 1), (unset, 0)) }
+}
+
+pub fn PlainTimers.set(edit self, id: Size, due: i128) {
+  var node = @nodes.size / 2 + id
+  @nodes[node] = (due, id)
+  while node > 1 {
+    @nodes[node / 2] = @nodes[if @nodes[node ^ 1].0 < @nodes[node].0 { node ^ 1 } else { node }]
+    node /= 2
+  }
+}
+
+pub fn PlainTimers.due_at(self, time: Int) -> Size? {
+  if @nodes[1].0 == time { @nodes[1].1 } else { none }
+}
+
+data PlainTask {
+  report: TaskReport,
+  jobs: Deque<Int> = Deque(),  // When each unfinished job arrived.
+  step: Size = 0,
+  ticks_run: Int = 0,
+  lock: Size = 0,  // The place in the report of the lock that it last requested.
+  asked: Int = 0,
+  spun: Int = 0,
+  host: CoreId? = none,
+}
+
+pub data PlainSimulation {
+  set: TaskSet,
+  scheduler: PlainScheduler,
+  tasks: List<PlainTask>,
+  activities: List<Activity>,
+  arrivals: PlainTimers,
+  step_ends: PlainTimers,
+  now: Int = 0,
+}
+
+pub fn PlainSimulation.new(set: TaskSet) -> PlainSimulation {
+  var run = PlainSimulation {
+    set,
+    scheduler: PlainScheduler.new(set),
+    tasks: [],
+    activities: List.filled(set.core_count, Activity.idle),
+    arrivals: PlainTimers.new(set.tasks.size),
+    step_ends: PlainTimers.new(set.core_count),
+  }
+
+  for id, bounds in lendlock.bounds_of(set) {
+    task = set.tasks[id]
+    run.arrivals.set(id, task.offset)
+    run.tasks.push(PlainTask {
+      report: TaskReport {
+        name: task.name,
+        core: task.core,
+        finished: 0,
+        missed: 0,
+        response: Measure { longest: 0, bound: bounds.response },
+        deadline: task.deadline else task.period,
+        locks: bounds.locks.map(lock => LockReport {
+          name: set.locks[lock.lock],
+          requests: 0,
+          spin: Measure { longest: 0, bound: lock.spin },
+          wait: Measure { longest: 0, bound: lock.wait },
+          loans: 0,
+          borrowed: 0,
+        }),
+      },
+    })
+  }
+
+  run
+}
+
+pub fn PlainSimulation.next_event(self) -> i128 { min(@arrivals.nodes[1].0, @step_ends.nodes[1].0) }
+
+pub fn PlainSimulation.run_until(edit self, time: Int) {
+  while @next_event() <= time {
+    @pass_time(Int(@next_event()))
+    @handle_instant()
+  }
+
+  @pass_time(time)
+}
+
+pub fn PlainSimulation.report(self) -> Report {
+  tasks = @tasks.map(task => {
+    var report = copy task.report
+    for arrival in task.jobs {
+      report.response.longest = max(report.response.longest, @now - arrival)
+      report.missed += Int(@now - arrival >= report.deadline)
+    }
+
+    report
+  })
+
+  Report { duration: @now, tasks }
+}
+
+fn PlainSimulation.pass_time(edit self, time: Int) {
+  ticks = time - replace(edit @now, time)
+  for activity in @activities {
+    if executing(activity) is some(task) { @tasks[task].ticks_run += ticks }
+    if activity is :lending(_, _, holder) { @tasks[holder].lock_report().borrowed += ticks }
+    if activity is :spinning(waiter, _) | :lending(waiter, _, _) { @tasks[waiter].spun += ticks }
+  }
+
+  for line in @scheduler.model.lines {
+    for place in 1..line.size {
+      PlainTask { spun, asked, .. } = @tasks[line[place]]
+      edit report = @tasks[line[place]].lock_report()
+      report.spin.longest = max(report.spin.longest, spun)
+      report.wait.longest = max(report.wait.longest, time - asked)
+    }
+  }
+}
+
+fn PlainTask.lock_report(self) -> edit LockReport { @report.locks[@lock] }
+
+fn PlainSimulation.handle_instant(edit self) {
+  var stopped = List<CoreId>()
+  while @step_ends.due_at(@now) is some(core) {
+    @end_step(executing(@activities[core]) else panic("only a core that runs a task has a timer"))
+    @step_ends.set(core, unset)
+    @activities[core] = :idle
+    stopped.push_unique(core)
+  }
+
+  while @arrivals.due_at(@now) is some(task) {
+    @tasks[task].jobs.push_back(@now)
+    @scheduler.wake(task)
+    @arrivals.set(task, i128(@now) + @set.tasks[task].period)
+  }
+
+  while @scheduler.changed.pop() is some(core) {
+    activity = @scheduler.activity(core)
+    if activity is :lending(_, lock, _) and activity != @activities[core] {
+      @scheduler.prefer_home(lock)
+    }
+
+    stopped.push_unique(core)
+  }
+
+  for core in stopped.sorted() { @start(core) }
+  @scheduler.changed.clear()
+}
+
+fn PlainSimulation.end_step(edit self, id: TaskId) {
+  if @lock_needed(id) is some(lock) { @scheduler.release(lock) }
+  edit task = @tasks[id]
+  task.ticks_run = 0
+  task.step = (task.step + 1) % @set.tasks[id].steps.size
+  if task.step > 0 { return }
+
+  response = @now - (task.jobs.pop_front() else panic("a task that runs has a job"))
+  task.report.finished += 1
+  task.report.missed += Int(response > task.report.deadline)
+  task.report.response.longest = max(task.report.response.longest, response)
+  if task.jobs.is_empty() { @scheduler.sleep(id) }
+}
+
+fn PlainSimulation.start(edit self, core: CoreId) {
+  if @scheduler.activity(core) is :running(id) and @lock_needed(id) is some(lock) {
+    @scheduler.request(id, lock)
+    edit task = @tasks[id]
+    task.lock = task.report.locks.find_where(each => each.name == @set.locks[lock])
+      else panic("each lock in a task's steps is in its report")
+    task.lock_report().requests += 1
+    (task.asked, task.spun, task.host) = (@now, 0, none)
+  }
+
+  @activities[core] = @scheduler.activity(core)
+  id = executing(@activities[core]) else return @step_ends.set(core, unset)
+  edit task = @tasks[id]
+  if core != task.report.core and task.host != core { task.lock_report().loans += 1 }
+  task.host = core
+  length = match @set.tasks[id].steps[task.step] {
+    :work(length) | :hold(_, length) => length
+  }
+
+  @step_ends.set(core, i128(@now) + length - task.ticks_run)
+}
+
+fn PlainSimulation.lock_needed(self, task: TaskId) -> LockId? {
+  :hold(name, _) = @set.tasks[task].steps[@tasks[task].step] else return none
+  try @set.locks.find(name)
+}
+
+fn executing(activity: Activity) -> TaskId? {
+  match activity {
+    :running(task) | :holding(task, _) | :lending(_, _, task) => task
+    :idle | :spinning(_, _) | :reserved(_, _) => none
+  }
+}
