@@ -60,6 +60,11 @@ pub type TaskSet {
   segments: List<List<Segment>>,
   by_rank: List<List<TaskId>>,
 }
+  // Each task is listed once, on its own core.
+  tested claim every id, task in @tasks {
+    task.core < @core_count and @by_rank.get(task.core) is some(ids) and ids.has(id)
+  }
+  tested claim @by_rank.sum(ids => ids.size) == @tasks.size
 
 pub fn TaskSet.new(cores: Size, take locks: List<Text>, take tasks: List<Task>) -> TaskSet
     fails Problem {

@@ -11,7 +11,8 @@ test "it agrees with a Set" (toggles: List<u8>) {
       model.add(number)
     }
 
-    expect bitmap.least == model.keys().min()
+    expect bitmap.first_from(0) == model.keys().min()
+    expect bitmap.first_from(number) == model.keys().filter(other => other >= number).min()
   }
 }
 
@@ -19,9 +20,9 @@ test "the least is found across words" {
   var bitmap = Bitmap.new(321)
   for number in [320, 64, 0, 63] { bitmap.add(number) }
   for number in [0, 63, 64, 320] {
-    expect bitmap.least == number
+    expect bitmap.first_from(0) == number
     bitmap.remove(number)
   }
 
-  expect bitmap.least is none
+  expect bitmap.first_from(0) is none
 }

@@ -1,14 +1,14 @@
 // The locking protocol. It has no clock: its caller says what the tasks do, and it says what each
 // core should run.
 //
+// A core is *offered* to a lock while the task that it would run is waiting for that lock or holds
+// it. The holder runs on one of the offered cores, its *host*.
+//
 // Handoffs have to take constant time, so after `new`, nothing here may loop or call code that
 // does. The one exception is `sleep`, which searches for its core's next ready task.
 
-import ../task_set { CoreId, LockId, Rank, TaskId, TaskSet }
-import ./core { Core }
-import ./core_set { CoreSet }
-import ./lock { Lock }
-import ./queue { Ticket }
+import ../task_set { CoreId, LockId, TaskId, TaskSet }
+import ./bitmap { Bitmap }
 
 // What a core is doing. The task always belongs to that core.
 pub type Activity =
@@ -19,41 +19,142 @@ pub type Activity =
   | lending(TaskId, LockId, TaskId)  // It waits, and the holder, which comes last, runs here.
   | reserved(TaskId, LockId)         // It runs with the lock on a borrowed core.
 
-type Place { core: CoreId, rank: Rank }
+// The number of a task, a core or a lock, or `nil`. It's quicker to store and test than an
+// optional.
+type Link = Int where nil <= it <= 1 << 56
+
+const nil = -1
+
+// A task's position among all the tasks. Each core's are together, from the most urgent to the
+// least, and are followed by one more position, which is always ready and stands for idling.
+type Position = Size
+
+type TaskState {
+  core: CoreId,
+  position: Position,
+
+  // The rest describes its request, while it has one.
+  lock: Link = nil,
+  ceiling: Position = 0,
+  next_in_line: Link = nil,
+
+  // A task can only make a request after preempting those that already have one, so a core's
+  // requests pile up with the most urgent ceiling on top. The pile is linked both ways, because a
+  // task that finishes on a borrowed core leaves from wherever it is.
+  above: Link = nil,
+  below: Link = nil,
+}
+
+// A request keeps its core even while its task runs on another, so that no less urgent task can
+// start there and block the core's tasks a second time.
+type Core {
+  ceiling_row: Size,       // Where its ceilings start.
+  most_urgent: Position,   // Of those that are ready.
+  ready_task: Link = nil,  // The task at that position.
+  top: Link = nil,         // The task whose request is on top of the pile.
+  offered_to: Link = nil,  // That request's lock, unless a ready task is above its ceiling.
+  place: Size = 0,         // Where the core is in that lock's offers.
+  is_changed: Bool = false,
+  next_changed: Link = nil,
+}
+
+// The line runs from `holder` to `last`, and the first `offer_count` of `offers` are in use.
+type Lock {
+  holder: Link = nil,
+  last: Link = nil,
+  host: Link = nil,
+  offer_count: Size = 0,
+  offers: List<CoreId>,
+}
 
 pub type Scheduler {
-  places: List<Place>,
-  by_rank: List<List<TaskId>>,
+  tasks: List<TaskState>,
   cores: List<Core>,
   locks: List<Lock>,
-  changed: CoreSet,
+  task_at: List<Link>,  // By position.
+  ready: Bitmap,        // By position.
+  changed: Link = nil,  // The top of a stack of cores.
+
+  // These are by core and then by lock. If a core doesn't use a lock, its ceiling is past the end.
+  ceilings: List<Position>,
 }
   // Each lock knows exactly which cores its holder could run on.
-  claim every id, lock in @locks {
-    every core: CoreId {
-      lock.offers.has(core) == (core < @cores.size and @cores[core].offered_to() == id)
+  tested claim every id, lock in @locks {
+    lock.offer_count <= lock.offers.size and every place in 0..lock.offer_count {
+      @cores.get(lock.offers[place]) is some(core) and core.offered_to == id and core.place == place
     }
+  }
+  tested claim every id, core in @cores {
+    core.offered_to == nil
+      or (@locks.get(core.offered_to) is some(lock)
+        and core.place < lock.offer_count
+        and lock.offers.get(core.place) == id)
+  }
+
+  // The holder only runs on an offered core, and it's only stopped if there is none.
+  tested claim every id, lock in @locks {
+    if lock.host == nil { lock.offer_count == 0 } else { @cores.get(lock.host)?.offered_to == id }
+  }
+
+  // Each task has a position of its own, and is in the line of the lock that it has requested.
+  tested claim every id, task in @tasks {
+    @task_at.get(task.position) == id and every lock in 0..@locks.size {
+      @line(lock).count(each => each == id) == Int(task.lock == lock)
+    }
+  }
+  tested claim every id, lock in @locks {
+    lock.holder == nil or (lock.holder < @tasks.size and @line(id).last() == lock.last)
+  }
+
+  // A core knows its most urgent task, and is only offered if that isn't above the ceiling.
+  tested claim every core in @cores {
+    @task_at.get(core.most_urgent) == core.ready_task
+      and (core.offered_to == nil
+        or (@ceilings.get(core.ceiling_row + core.offered_to) is some(ceiling)
+          and ceiling <= core.most_urgent))
+  }
+  tested claim every task in @tasks {
+    @cores.get(task.core) is some(core)
+      and (not @ready.has(task.position)
+        or (core.most_urgent <= task.position and core.ready_task != nil))
   }
 
 // Every task starts asleep. This is the only call that allocates.
 pub fn Scheduler.new(set: TaskSet) -> Scheduler {
-  by_rank = List.filled_by(set.core_count, core => copy set.tasks_on(core))
-  var places = List.filled(set.tasks.size, Place { core: 0, rank: 0 })
-  for core, tasks in by_rank {
-    for rank, task in tasks { places[task] = Place { core, rank } }
+  positions = set.tasks.size + set.core_count
+  var tasks = List.filled(set.tasks.size, TaskState { core: 0, position: 0 })
+  var cores = List.filled(set.core_count, Core { ceiling_row: 0, most_urgent: 0 })
+  var task_at = List<Link>.filled(positions, nil), ready = Bitmap.new(positions)
+  var ceilings = List<Position>.filled(set.core_count * set.locks.size, positions)
+  var position = 0
+  for core in 0..set.core_count {
+    ceiling_row = core * set.locks.size
+    for task in set.tasks_on(core) {
+      tasks[task] = TaskState { core, position }
+      task_at[position] = task
+      for segment in set.segments_of(task) {
+        lock = segment.lock else continue
+        ceilings[ceiling_row + lock] = min(ceilings[ceiling_row + lock], position)
+      }
+
+      position += 1
+    }
+
+    ready.add(position)
+    cores[core] = Core { ceiling_row, most_urgent: position }
+    position += 1
   }
 
-  cores =
-    List.filled_by(set.core_count, core => Core.new(by_rank[core].size, set.ceilings_on(core)))
-  locks = List.filled_by(set.locks.size, _ => Lock.new(set.core_count))
-  Scheduler { places, by_rank, cores, locks, changed: CoreSet.new(set.core_count) }
+  // Ceilings keep each core to one request for a lock at a time.
+  locks = List.filled_by(set.locks.size, _ => Lock { offers: List.filled(set.core_count, 0) })
+  Scheduler { tasks, cores, locks, task_at, ready, ceilings }
 }
 
-pub fn Scheduler.activity(self, core: CoreId) -> Activity {
+pub inline fn Scheduler.activity(self, core: CoreId) -> Activity {
   claim never allocates
 
   // A lock's one host runs the task at the front of its line, and no other core runs with the lock.
-  claim every id, lock in @locks {
+  tested claim every id, lock in @locks {
     if lock.host == core {
       running_with(result, id) is some(task) and @holder(id) == task
     } else {
@@ -62,44 +163,42 @@ pub fn Scheduler.activity(self, core: CoreId) -> Activity {
   }
 
   // Nobody spins behind a holder that has stopped.
-  claim if result is :spinning(_, lock) | :reserved(_, lock) {
-    @locks[lock].host is some(host) and host < @cores.size
+  tested claim if result is :spinning(_, lock) | :reserved(_, lock) {
+    0 <= @locks[lock].host < @cores.size
   }
 
   // A core is only lent, spun on or kept if none of its ready tasks is above the lock's ceiling.
-  claim every rank: Rank {
-    if @is_ready(Place { core, rank }) { @respects_ready_task(core, rank, result) }
+  tested claim every task in @tasks {
+    if task.core == core and @ready.has(task.position) { @respects_ready_task(task, result) }
   }
 
-  match @cores[core].owner() {
-    :nobody => :idle
-    :task(rank) => :running(@by_rank[core][rank])
-    :request(request) => {
-      task = @by_rank[core][request.rank]
-      holder = @holder(request.lock) else panic("a lock that's requested has a holder")
-      match (holder == task, @locks[request.lock].host == core) {
-        (true, true) => :holding(task, request.lock)
-        (true, false) => :reserved(task, request.lock)
-        (false, true) => :lending(task, request.lock, holder)
-        (false, false) => :spinning(task, request.lock)
-      }
-    }
+  Core { ready_task, top, offered_to: lock, .. } = @cores[core]
+  if lock == nil {
+    return if ready_task == nil { :idle } else { :running(ready_task) }
+  }
+
+  holder = @locks[lock].holder
+  if @locks[lock].host == core {
+    if holder == top { :holding(top, lock) } else { :lending(top, lock, holder) }
+  } else {
+    if holder == top { :reserved(top, lock) } else { :spinning(top, lock) }
   }
 }
 
 pub fn Scheduler.holder(self, lock: LockId) -> TaskId? {
-  claim result == @line(lock).first()
+  tested claim result == @line(lock).first()
 
-  @locks[lock].holder()?.task
+  TaskId.of(@locks[lock].holder)
 }
 
 // Returns and forgets a core whose activity may have changed, as a kernel would to decide which
 // cores to interrupt.
-pub fn Scheduler.next_changed(edit self) -> CoreId? {
+pub inline fn Scheduler.next_changed(edit self) -> CoreId? {
   claim never allocates
 
-  core = try @changed.pick()
-  @changed.remove(core)
+  core = try CoreId.of(@changed)
+  @cores[core].is_changed = false
+  @changed = @cores[core].next_changed
   core
 }
 
@@ -107,103 +206,175 @@ pub fn Scheduler.next_changed(edit self) -> CoreId? {
 // core.
 pub fn Scheduler.wake(edit self, task: TaskId) {
   claim never allocates
-  claim every id, lock in @locks { lock.queue == (old @locks)[id].queue }
-  claim every place: Place {
-    @is_ready(place) == (place == @places[task] or (old self).is_ready(place))
+  tested claim every id in 0..@locks.size { @line(id) == (old self).line(id) }
+  tested claim every id in 0..@tasks.size {
+    @is_ready(id) == (id == task or (old self).is_ready(id))
   }
 
-  Place { core, rank } = @places[task]
-  before = @cores[core].offered_to()
-  @cores[core].wake(rank)
-  update_offer(edit @locks, edit @changed, core, before, @cores[core].offered_to())
+  TaskState { core: home, position, .. } = @tasks[task]
+  @ready.add(position)
+  edit core = @cores[home]
+  core.mark(home, edit @changed)
+  if position >= core.most_urgent { return }
+  core.most_urgent = position
+  core.ready_task = task
+  if core.offered_to == nil or position >= @tasks[core.top].ceiling { return }
+
+  id = core.offered_to
+  edit lock = @locks[id]
+  lock.withdraw(edit @cores, home)
+  if lock.host == home { lock.choose_host(id, @tasks, @cores) }
+  lock.mark_host(edit @cores, edit @changed)
 }
 
 // Ends a task's job. The task has to be ready, and mustn't be waiting for a lock or holding one.
 pub fn Scheduler.sleep(edit self, task: TaskId) {
+  require @ready.has(@tasks[task].position), @tasks[task].lock == nil
   claim never allocates
-  claim every id, lock in @locks { lock.queue == (old @locks)[id].queue }
-  claim every place: Place {
-    @is_ready(place) == (place != @places[task] and (old self).is_ready(place))
+  tested claim every id in 0..@locks.size { @line(id) == (old self).line(id) }
+  tested claim every id in 0..@tasks.size {
+    @is_ready(id) == (id != task and (old self).is_ready(id))
   }
 
-  Place { core, rank } = @places[task]
-  before = @cores[core].offered_to()
-  @cores[core].sleep(rank)
-  update_offer(edit @locks, edit @changed, core, before, @cores[core].offered_to())
+  TaskState { core: home, position, .. } = @tasks[task]
+  @ready.remove(position)
+  edit core = @cores[home]
+  core.mark(home, edit @changed)
+  if position != core.most_urgent { return }
+  core.most_urgent = @ready.first_from(position) else panic("a core can always idle")
+  core.ready_task = @task_at[core.most_urgent]
+  if core.top == nil or core.offered_to != nil { return }
+
+  TaskState { lock, ceiling, .. } = @tasks[core.top]
+  if ceiling <= core.most_urgent { @locks[lock].offer(lock, edit core, home) }
 }
 
 // Puts a task in line for a lock that's in its steps. Its core's activity has to be
 // `running(task)`.
 pub fn Scheduler.request(edit self, task: TaskId, lock: LockId) {
   claim never allocates
-  claim @line(lock) == (old self).line(lock) + [task]
-  claim every id, other in @locks { id == lock or other.queue == (old @locks)[id].queue }
-  claim every place: Place { @is_ready(place) == (old self).is_ready(place) }
+  tested claim @line(lock) == (old self).line(lock) + [task]
+  tested claim every id in 0..@locks.size { id == lock or @line(id) == (old self).line(id) }
+  tested claim every id in 0..@tasks.size { @is_ready(id) == (old self).is_ready(id) }
 
-  Place { core, rank } = @places[task]
-  before = @cores[core].offered_to()
-  @cores[core].raise(rank, lock)
-  @locks[lock].join(Ticket { task, home: core })
-  update_offer(edit @locks, edit @changed, core, before, @cores[core].offered_to())
+  edit wanted = @locks[lock]
+  edit state = @tasks[task]
+  home = state.core
+  edit core = @cores[home]
+  if core.ready_task != task or core.offered_to != nil { panic("the task isn't running") }
+  ceiling = @ceilings[core.ceiling_row + lock]
+  if state.position < ceiling {
+    panic("the task is above the lock's ceiling, so it wasn't declared to use it")
+  }
+
+  below = replace(edit core.top, task)
+  state.lock = lock
+  state.ceiling = ceiling
+  state.below = below
+  if below != nil { @tasks[below].above = task }
+
+  if wanted.holder == nil { wanted.holder = task } else { @tasks[wanted.last].next_in_line = task }
+  wanted.last = task
+  wanted.offer(lock, edit core, home)
+  core.mark(home, edit @changed)
 }
 
 // Passes a lock to the next in line. Its holder has to be running, at home or on a borrowed core,
 // and goes back to its own core and priority.
 pub fn Scheduler.release(edit self, lock: LockId) {
-  require @locks[lock].host is not none
+  require @locks[lock].host != nil
   claim never allocates
-  claim @line(lock) == (old self).line(lock)[1..]
-  claim every id, other in @locks { id == lock or other.queue == (old @locks)[id].queue }
-  claim every place: Place { @is_ready(place) == (old self).is_ready(place) }
+  tested claim @line(lock) == (old self).line(lock)[1..]
+  tested claim every id in 0..@locks.size { id == lock or @line(id) == (old self).line(id) }
+  tested claim every id in 0..@tasks.size { @is_ready(id) == (old self).is_ready(id) }
 
-  holder = @holder(lock) else panic("a lock that has a host has a holder")
-  Place { core, rank } = @places[holder]
-  before = @cores[core].offered_to()
-  @cores[core].lower(rank)
-  update_offer(edit @locks, edit @changed, core, before, @cores[core].offered_to())
+  edit released = @locks[lock]
+  edit state = @tasks[released.holder]
+  TaskState { core: home, above, below, .. } = state
+  released.holder = replace(edit state.next_in_line, nil)
+  state.lock = nil
+  state.above = nil
 
-  mark_host(edit @changed, @locks[lock])
-  @locks[lock].leave()
-  mark_host(edit @changed, @locks[lock])
+  // The task is above the ceilings of the requests below its own, so none of those gets the core.
+  edit core = @cores[home]
+  core.mark(home, edit @changed)
+  if below != nil { @tasks[below].above = above }
+  if above == nil { core.top = below } else { @tasks[above].below = below }
+  if core.offered_to == lock { released.withdraw(edit @cores, home) }
+
+  if released.offer_count == 0 {
+    released.host = nil
+    return
+  }
+
+  if released.host == home { released.host = released.last_offer() }
+  released.mark_host(edit @cores, edit @changed)
+  released.choose_host(lock, @tasks, @cores)
+  released.mark_host(edit @cores, edit @changed)
 }
 
 // Moves a lock's holder to its own core, if it can run there. The simulation uses this to take back
 // a loan that hasn't begun. It isn't a method, so that the package's users don't get it.
 pub fn prefer_home(edit scheduler: Scheduler, lock: LockId) {
   claim never allocates
-  claim every id, each in scheduler.locks { each.queue == (old scheduler.locks)[id].queue }
-  claim scheduler.cores == old scheduler.cores
-
-  host = scheduler.locks[lock].host else return
-  scheduler.locks[lock].prefer_home()
-
-  // The caller is draining `changed`, and would never finish if a core that's still lent came back.
-  if scheduler.locks[lock].host == host { return }
-  scheduler.changed.add(host)
-  mark_host(edit scheduler.changed, scheduler.locks[lock])
-}
-
-// Tells the locks that a core, which was offered to `before`, is now offered to `after`.
-fn update_offer(
-  edit locks: List<Lock>,
-  edit changed: CoreSet,
-  core: CoreId,
-  before: LockId?,
-  after: LockId?,
-) {
-  changed.add(core)
-  if before == after { return }
-
-  if before is some(lock) {
-    locks[lock].withdraw(core)
-    mark_host(edit changed, locks[lock])
+  tested claim every id in 0..scheduler.locks.size {
+    scheduler.line(id) == (old scheduler).line(id)
   }
 
-  if after is some(lock) { locks[lock].offer(core) }
+  tested claim scheduler.ready == old scheduler.ready
+
+  edit held = scheduler.locks[lock]
+  if held.host == nil { return }
+  home = scheduler.tasks[held.holder].core
+
+  // The caller is draining `changed`, and would never finish if a core that's still lent came back.
+  if held.host == home or scheduler.cores[home].offered_to != lock { return }
+  held.mark_host(edit scheduler.cores, edit scheduler.changed)
+  held.host = home
+  held.mark_host(edit scheduler.cores, edit scheduler.changed)
 }
 
-fn mark_host(edit changed: CoreSet, lock: Lock) {
-  if lock.host is some(core) { changed.add(core) }
+// Puts a core on the stack of changed ones, unless it's there already.
+inline fn Core.mark(edit self, id: CoreId, edit changed: Link) {
+  if @is_changed { return }
+  @is_changed = true
+  @next_changed = replace(edit changed, id)
+}
+
+inline fn Lock.mark_host(self, edit cores: [Core], edit changed: Link) {
+  if @host != nil { cores[@host].mark(@host, edit changed) }
+}
+
+// A holder that's already running stays where it is, even if this core is its own.
+inline fn Lock.offer(edit self, id: LockId, edit core: Core, core_id: CoreId) {
+  core.offered_to = id
+  core.place = @offer_count
+  @offers[@offer_count] = core_id
+  @offer_count += 1
+  if @host == nil { @host = core_id }
+}
+
+// Takes a core's offer back. If that was the host, the caller has to choose another.
+inline fn Lock.withdraw(edit self, edit cores: [Core], core: CoreId) {
+  place = cores[core].place
+  cores[core].offered_to = nil
+  last = @last_offer()
+  @offers[place] = last
+  cores[last].place = place
+  @offer_count -= 1
+}
+
+inline fn Lock.last_offer(self) -> CoreId { @offers[@offer_count - 1] }
+
+// The holder's own core comes first, so that it never borrows one without need.
+inline fn Lock.choose_host(edit self, id: LockId, tasks: [TaskState], cores: [Core]) {
+  if @offer_count == 0 {
+    @host = nil
+    return
+  }
+
+  home = tasks[@holder].core
+  @host = if cores[home].offered_to == id { home } else { @last_offer() }
 }
 
 // The claims above are written in these terms, which are never compiled.
@@ -211,13 +382,15 @@ fn mark_host(edit changed: CoreSet, lock: Lock) {
 // Returns the tasks that have requested a lock and not yet released it, in the order that they
 // asked.
 spec fn Scheduler.line(self, lock: LockId) -> [TaskId] {
-  queue = @locks[lock].queue
-  range_list(0, queue.size).map(place => queue.at(place).task)
+  line_from(@tasks, @locks[lock].holder, @tasks.size)
 }
 
-spec fn Scheduler.is_ready(self, place: Place) -> Bool {
-  place.core < @cores.size and @cores[place.core].is_ready(place.rank)
+spec fn line_from(tasks: [TaskState], first: Int, most: Int) -> [TaskId] {
+  if most <= 0 or not 0 <= first < tasks.size { return [] }
+  [first] + line_from(tasks, tasks[first].next_in_line, most - 1)
 }
+
+spec fn Scheduler.is_ready(self, task: TaskId) -> Bool { @ready.has(@tasks[task].position) }
 
 // Returns the task that a core is running with this lock held, if there is one.
 spec fn running_with(activity: Activity, lock: LockId) -> TaskId? {
@@ -228,12 +401,12 @@ spec fn running_with(activity: Activity, lock: LockId) -> TaskId? {
 }
 
 // Says whether a core may do this while one of its tasks is ready.
-spec fn Scheduler.respects_ready_task(self, core: CoreId, ready: Rank, activity: Activity) -> Bool {
+spec fn Scheduler.respects_ready_task(self, ready: TaskState, activity: Activity) -> Bool {
   match activity {
     :idle => false
-    :running(task) =>
-      @cores[core].owner() is :task(rank) and rank <= ready and @by_rank[core].get(rank) == task
+    :running(task) => task < @tasks.size and @tasks[task].position <= ready.position
     :holding(_, lock) | :spinning(_, lock) | :lending(_, lock, _) | :reserved(_, lock) =>
-      @cores[core].ceilings.get(lock) is some(some(ceiling)) and ceiling <= ready
+      @ceilings.get(@cores[ready.core].ceiling_row + lock) is some(ceiling)
+        and ceiling <= ready.position
   }
 }

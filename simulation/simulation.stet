@@ -74,7 +74,11 @@ fn Simulation.handle_instant(edit self) {
     @stop(core)
   }
 
-  while @stopped.least is some(core) { @start(core) }
+  var from = 0
+  while @stopped.first_from(from) is some(core) {
+    @start(core)
+    from = core
+  }
 }
 
 fn Simulation.end_step(edit self, core: CoreId) {
