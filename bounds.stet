@@ -6,7 +6,7 @@
 // with priority ceilings, which the usual response-time analysis covers.
 
 import ./demand { Load, time_to_finish }
-import ./task_set { CoreId, LockId, Rank, TaskId, TaskSet, Time }
+import ./task_set { LockId, Rank, Span, TaskId, TaskSet, Time }
 
 // A bound is none if it's too large for an Int, or for `wait` and `response`, if it's longer than
 // the task's period.
@@ -23,77 +23,73 @@ pub data TaskBounds {
 
 // Returns the bounds of each task, in the order that the tasks were given.
 pub fn bounds_of(set: TaskSet) -> List<TaskBounds> {
-  var whole_line = List.filled(set.locks.size, i128(0))
+  var analysis = Analysis { spins: longest_spins(set) }
+  var bounds = List.filled_by(set.tasks.size, _ => TaskBounds { response: none, locks: [] })
   for core in 0..set.core_count {
-    for lock, length in longest_holds(set, core) { whole_line[lock] += length }
-  }
-
-  var bounds = List.filled(set.tasks.size, TaskBounds { response: none, locks: [] })
-  for core in 0..set.core_count {
-    own = longest_holds(set, core)
-    spins = List.filled_by(own.size, lock => whole_line[lock] - own[lock])
-    analysis = CoreAnalysis.new(set, core, spins)
-    for rank, task in set.tasks_on(core) { bounds[task] = analysis.bounds(set, task, rank) }
+    tasks = set.tasks_on(core)
+    analysis.loads.clear()
+    analysis.blocking.clear()
+    for task in tasks { analysis.add_task(set, task) }
+    for rank, task in tasks { bounds[task] = analysis.bounds(set, task, rank) }
   }
 
   bounds
 }
 
-// Returns how long a core's tasks hold each lock at most, which is 0 if they don't use it.
-fn longest_holds(set: TaskSet, core: CoreId) -> List<Int> {
-  var longest = List.filled(set.locks.size, 0)
-  for task in set.tasks_on(core) {
-    for segment in set.segments_of(task) {
-      if segment.lock is some(lock) { longest[lock] = max(longest[lock], segment.length) }
-    }
+// The longest hold of one lock on the core that's being looked at, and the sum of every core's.
+type Holds { longest_here: Int = 0, whole_line: i128 = 0 }
+
+// Returns the longest that each of the set's uses can spin, which is one hold from each other core.
+fn longest_spins(set: TaskSet) -> List<i128> {
+  var locks = List.filled(set.locks.size, Holds {}), spins = List.filled(set.uses.size, i128(0))
+  for core in 0..set.core_count {
+    set.each_use_on(core, (_, use) => {
+      edit holds = locks[use.lock]
+      growth = max(use.longest_hold - holds.longest_here, 0)
+      holds.longest_here += growth
+      holds.whole_line += growth
+    })
+
+    set.each_use_on(core, (at, use) => { spins[at] = -locks[use.lock].longest_here })
+    set.each_use_on(core, (_, use) => { locks[use.lock].longest_here = 0 })
   }
 
-  longest
+  for at, use in set.uses { spins[at] += locks[use.lock].whole_line }
+  spins
 }
 
-// `spins` and `ceilings` are by lock, and `loads` and `blocking` by rank.
-type CoreAnalysis {
-  spins: List<i128>,
-  ceilings: List<Rank?>,
-  loads: List<Load>,
-  blocking: List<i128>,
-}
+// `spins` is by use. `loads` and `blocking` are by rank, for one core at a time.
+type Analysis { spins: List<i128>, loads: List<Load> = [], blocking: List<i128> = [] }
 
-fn CoreAnalysis.new(set: TaskSet, core: CoreId, take spins: List<i128>) -> CoreAnalysis {
-  tasks = set.tasks_on(core)
-  blocking = List.filled(tasks.size, i128(0))
-  var analysis = CoreAnalysis { spins, ceilings: set.ceilings_on(core), loads: [], blocking }
-  for task in tasks { analysis.add_task(set, task) }
-  analysis
-}
-
-fn CoreAnalysis.add_task(edit self, set: TaskSet, task: TaskId) {
+fn Analysis.add_task(edit self, set: TaskSet, task: TaskId) {
   rank = @loads.size
   var cost = i128(0)
   for segment in set.segments_of(task) {
     cost += segment.length
-    lock = segment.lock else continue
-    cost += @spins[lock]
+    if segment.lock is not none { cost += @spins[segment.use] }
+  }
 
-    // A request holds up the more urgent tasks as far as its ceiling, though each only once a job.
-    for blocked in @ceiling(lock)..rank {
-      @blocking[blocked] = max(@blocking[blocked], @spins[lock] + segment.length)
-    }
+  // A request holds up the more urgent tasks as far as its ceiling, though each only once a job.
+  for at, use in set.uses_of(task) {
+    request = @spins[set.use_spans[task].start + at] + use.longest_hold
+    for edit blocking in @blocking[use.ceiling..rank] { blocking = max(blocking, request) }
   }
 
   @loads.push(Load { cost, period: set.tasks[task].period })
+  @blocking.push(0)
 }
 
-fn CoreAnalysis.ceiling(self, lock: LockId) -> Rank {
-  @ceilings[lock] else panic("a lock has a ceiling on each core that uses it")
-}
-
-fn CoreAnalysis.bounds(self, set: TaskSet, task: TaskId, rank: Rank) -> TaskBounds {
+fn Analysis.bounds(self, set: TaskSet, task: TaskId, rank: Rank) -> TaskBounds {
   Load { cost, period } = @loads[rank]
-  locks = set.locks_of(task).map(lock => LockBounds {
-    lock,
-    spin: Time.of(@spins[lock]),
-    wait: time_to_finish(@spins[lock], @loads[..@ceiling(lock)], period),
+  Span { start, end } = set.use_spans[task]
+  locks = List.filled_by(end - start, at => {
+    use = set.uses[start + at]
+    spin = @spins[start + at]
+    LockBounds {
+      lock: use.lock,
+      spin: Time.of(spin),
+      wait: time_to_finish(spin, @loads[..use.ceiling], period),
+    }
   })
 
   TaskBounds { response: time_to_finish(cost + @blocking[rank], @loads[..rank], period), locks }

@@ -1,4 +1,4 @@
-import ./task_set { Step, Task }
+import ./task_set { CoreId, Step, Task }
 
 fn task(name: Str, core: CoreId, priority: Int, period: Int, steps: List<Step>) -> Task {
   Task { name, core, priority, period, steps }

@@ -8,25 +8,47 @@ pub data Load { cost: i128, period: Length } where cost >= 0
 // Shares of a core are fixed-point numbers, in which this is the whole core.
 const whole_core: i128 = 1 << 126
 
+// Most searches end within this many rounds, which cost less than a good starting point does.
+const quick_rounds = 16
+
 // Returns the shortest time that has room for the work and for every job that can arrive during it,
 // or none if that's longer than `limit`.
 pub fn time_to_finish(work: i128, loads: [Load], limit: Time) -> Time? {
   require work >= 0
 
   if work == 0 { return 0 }
-  var window = try earliest_finish(work, loads, limit)
+  if work > limit { return none }
+
+  // Every task has a job at the start.
+  var window = Int(work)
+  for load in loads {
+    if load.cost >= load.period or load.cost > limit - window { return none }
+    window += Int(load.cost)
+  }
+
+  var round = 0
   loop {
-    needed = try Time.of(demand(work, loads, window))
-    if needed > limit { return none }
+    needed = try demand(Int(work), loads, window, limit)
     if needed <= window { return window }
-    window = needed
+    round += 1
+    window = if round == quick_rounds {
+      max(needed, try earliest_finish(work, loads, limit))
+    } else {
+      needed
+    }
   }
 }
 
-fn demand(work: i128, loads: [Load], window: Time) -> i128 {
-  var total = work
-  for load in loads { total += i128(window.ceil_div(load.period)) * load.cost }
-  total
+// Each load's cost has to be less than its period, so that its demand fits in a u64.
+inline fn demand(work: Time, loads: [Load], window: Length, limit: Time) -> Time? {
+  var room = u64(limit - work)
+  for load in loads {
+    taken = (u64(window - 1) / u64(load.period) + 1) * u64(load.cost)
+    if taken > room { return none }
+    room -= taken
+  }
+
+  limit - Int(room)
 }
 
 // Work can't finish sooner than the core's spare share allows. Without this, the search would creep
@@ -34,7 +56,6 @@ fn demand(work: i128, loads: [Load], window: Time) -> i128 {
 fn earliest_finish(work: i128, loads: [Load], limit: Time) -> Time? {
   var spare = whole_core
   for load in loads {
-    if load.cost >= load.period { return none }
     spare -= share(load)
     if spare <= 0 { return none }
   }

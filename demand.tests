@@ -9,6 +9,15 @@ test "it finds the shortest time that has room" (work: Small, tasks: List<(Small
   expect time_to_finish(work, loads, 200) == fitting
 }
 
+test "a search that takes many rounds ends at the same time" {
+  nearly_full = [Load { cost: 49, period: 100 }, Load { cost: 50, period: 101 }]
+  work = each(1, 7, 1000)
+  var window = 1
+  while work + 49 * window.ceil_div(100) + 50 * window.ceil_div(101) > window { window += 1 }
+  expect time_to_finish(work, nearly_full, window) == window
+  expect time_to_finish(work, nearly_full, window - 1) is none
+}
+
 test "a full core is noticed at once, however far off the limit is" {
   thirds = List.filled(3, Load { cost: 1, period: 3 })
   expect time_to_finish(1, thirds, Int.max_value()) is none

@@ -50,46 +50,99 @@ Problem is Shown {
   }
 }
 
-// A step whose lock has been looked up.
-internal data Segment { length: Length, lock: LockId? }
+// A step whose lock has been looked up. If it has one, `use` is its place among all the set's uses.
+internal data Segment { length: Length, lock: LockId? = none, use: Size = 0 }
+
+// One task's use of one lock, in however many steps. The ceiling is the rank of the most urgent
+// task on that core which uses the lock.
+internal data LockUse { lock: LockId, longest_hold: Length, ceiling: Rank = 0 }
+
+// Where one task's or one core's items are in a list of everyone's.
+internal data Span { start: Size = 0, end: Size = 0 }
 
 pub type TaskSet {
   pub readonly core_count: Size,
   pub readonly locks: List<Text>,
   pub readonly tasks: List<Task>,
-  segments: List<List<Segment>>,
-  by_rank: List<List<TaskId>>,
+  ranked: List<TaskId>,
+  core_spans: List<Span>,
+  internal readonly segments: List<Segment>,
+  internal readonly segment_spans: List<Span>,
+  internal readonly uses: List<LockUse>,
+  internal readonly use_spans: List<Span>,
 }
   // Each task is listed once, on its own core.
   tested claim every id, task in @tasks {
-    task.core < @core_count and @by_rank.get(task.core) is some(ids) and ids.has(id)
+    task.core < @core_count
+      and @core_spans.get(task.core) is some(span)
+      and span.start <= span.end <= @ranked.size
+      and @ranked[span.start..span.end].has(id)
   }
-  tested claim @by_rank.sum(ids => ids.size) == @tasks.size
+  tested claim @core_spans.sum(span => span.end - span.start) == @tasks.size
 
 pub fn TaskSet.new(cores: Size, take locks: List<Text>, take tasks: List<Task>) -> TaskSet
     fails Problem {
-  var lock_ids = Map<Text, LockId>()
+  lock_ids = number_locks(locks)
+  check_tasks(tasks, cores)
+  (ranked, core_spans) = rank_tasks(tasks, cores)
+  var steps = resolve_steps(tasks, lock_ids)
+  steps.find_ceilings(ranked, core_spans, locks.size)
+  Steps { segments, segment_spans, uses, use_spans } = take steps
+  TaskSet {
+    core_count: cores,
+    locks,
+    tasks,
+    ranked,
+    core_spans,
+    segments,
+    segment_spans,
+    uses,
+    use_spans,
+  }
+}
+
+fn number_locks(locks: [Text]) -> Map<Str, LockId> {
+  var ids = Map<Str, LockId>()
   for id, lock in locks {
-    if lock_ids.has(lock) { fail Problem.duplicate_lock(lock) }
-    lock_ids[lock] = id
+    if ids.get_or_insert(lock, id) != id { fail Problem.duplicate_lock(lock) }
   }
 
-  var names = Set<Text>(), by_rank = List.filled(cores, List<TaskId>())
+  ids
+}
+
+fn check_tasks(tasks: [Task], cores: Size) {
+  var names = Set<Str>()
+  names.reserve(tasks.size)
   for id, task in tasks {
-    if names.has(task.name) { fail Problem.duplicate_task(task.name) }
+    names.add(task.name)
+    if names.size == id { fail Problem.duplicate_task(task.name) }
     if task.steps.is_empty() { fail Problem.no_steps(task.name) }
     if task.core >= cores { fail Problem.unknown_core(task.name, task.core) }
-    names.add(task.name)
-    by_rank[task.core].push(id)
+  }
+}
+
+// Lists the tasks by core and then by rank, and says where each core's are.
+fn rank_tasks(tasks: [Task], cores: Size) -> (List<TaskId>, List<Span>) {
+  var spans = List.filled(cores, Span {}), total = 0
+  for task in tasks { spans[task.core].end += 1 }
+  for edit span in spans {
+    count = span.end
+    span = Span { start: total, end: total }
+    total += count
   }
 
-  for edit ids in by_rank { sort_by_priority(edit ids, tasks) }
-  segments = tasks.map(task => task.steps.map(step => resolve(step, task.name, lock_ids)))
-  TaskSet { core_count: cores, locks, tasks, segments, by_rank }
+  var ranked = List<TaskId>.filled(tasks.size, 0)
+  for id, task in tasks {
+    ranked[spans[task.core].end] = id
+    spans[task.core].end += 1
+  }
+
+  for span in spans { sort_by_priority(edit ranked[span.start..span.end], tasks) }
+  (ranked, spans)
 }
 
 // A tie is refused, because whichever way we broke it would silently decide both tasks' bounds.
-fn sort_by_priority(edit ids: List<TaskId>, tasks: [Task]) {
+fn sort_by_priority(edit ids: [TaskId], tasks: [Task]) {
   ids.sort_with((a, b) => tasks[a].priority > tasks[b].priority)
   for rank in 1..ids.size {
     above = tasks[ids[rank - 1]]
@@ -98,35 +151,77 @@ fn sort_by_priority(edit ids: List<TaskId>, tasks: [Task]) {
   }
 }
 
-fn resolve(step: Step, task: Str, lock_ids: Map<Text, LockId>) -> Segment {
-  match step {
-    :work(length) => Segment { length, lock: none }
-    :hold(name, length) => {
-      lock = lock_ids.get(name) else fail Problem.unknown_lock(task, name)
-      Segment { length, lock }
+type Steps {
+  segments: List<Segment> = [],
+  segment_spans: List<Span> = [],
+  uses: List<LockUse> = [],
+  use_spans: List<Span> = [],
+}
+
+fn resolve_steps(tasks: [Task], lock_ids: Map<Str, LockId>) -> Steps {
+  var steps = Steps {}, latest_uses = List.filled(lock_ids.size, -1)
+  steps.segments.reserve(tasks.sum(task => task.steps.size))
+  steps.segment_spans.reserve(tasks.size)
+  steps.use_spans.reserve(tasks.size)
+  steps.uses.reserve(tasks.size)
+  for task in tasks {
+    first_segment = steps.segments.size
+    first_use = steps.uses.size
+    for step in task.steps {
+      match step {
+        :work(length) => steps.segments.push(Segment { length })
+        :hold(name, length) => {
+          lock = lock_ids.get(name) else fail Problem.unknown_lock(task.name, name)
+          if latest_uses[lock] < first_use {
+            latest_uses[lock] = steps.uses.size
+            steps.uses.push(LockUse { lock, longest_hold: length })
+          }
+
+          use = latest_uses[lock]
+          steps.uses[use].longest_hold = max(steps.uses[use].longest_hold, length)
+          steps.segments.push(Segment { length, lock, use })
+        }
+      }
+    }
+
+    steps.segment_spans.push(Span { start: first_segment, end: steps.segments.size })
+    steps.use_spans.push(Span { start: first_use, end: steps.uses.size })
+  }
+
+  steps
+}
+
+fn Steps.find_ceilings(edit self, ranked: [TaskId], core_spans: [Span], lock_count: Size) {
+  // Each lock's first user on the last core that had one, as a place in `ranked`.
+  var first_users = List.filled(lock_count, -1)
+  for core in core_spans {
+    for place in core.start..core.end {
+      Span { start, end } = @use_spans[ranked[place]]
+      for edit use in @uses[start..end] {
+        if first_users[use.lock] < core.start { first_users[use.lock] = place }
+        use.ceiling = first_users[use.lock] - core.start
+      }
     }
   }
 }
 
-internal fn TaskSet.segments_of(self, task: TaskId) -> [Segment] { @segments[task] }
-
 // Returns a core's tasks, from the highest priority to the lowest.
-internal fn TaskSet.tasks_on(self, core: CoreId) -> [TaskId] { @by_rank[core] }
+internal fn TaskSet.tasks_on(self, core: CoreId) -> [TaskId] {
+  @ranked[@core_spans[core].start..@core_spans[core].end]
+}
 
-// Returns each lock's ceiling on a core, which is the rank of the most urgent task there that uses
-// it, or none if no task there does.
-internal fn TaskSet.ceilings_on(self, core: CoreId) -> List<Rank?> {
-  var ceilings = List<Rank?>.filled(@locks.size, none)
-  for rank, task in reverse @by_rank[core] {
-    for segment in @segments[task] {
-      if segment.lock is some(lock) { ceilings[lock] = rank }
-    }
-  }
-
-  ceilings
+internal fn TaskSet.segments_of(self, task: TaskId) -> [Segment] {
+  @segments[@segment_spans[task].start..@segment_spans[task].end]
 }
 
 // Returns the locks that a task holds, in the order that it first uses them.
-internal fn TaskSet.locks_of(self, task: TaskId) -> List<LockId> {
-  Set.of(@segments[task].filter_map(segment => segment.lock)).keys()
+internal fn TaskSet.uses_of(self, task: TaskId) -> [LockUse] {
+  @uses[@use_spans[task].start..@use_spans[task].end]
+}
+
+// Visits the uses of all of a core's tasks, each with its place among the set's.
+internal inline fn TaskSet.each_use_on(self, core: CoreId, visit: fn(Size, LockUse)) {
+  for task in @tasks_on(core) {
+    for at in @use_spans[task].start..@use_spans[task].end { visit(at, @uses[at]) }
+  }
 }

@@ -29,7 +29,8 @@ test "a lock has its own ceiling on each core" {
     ],
   )
 
-  expect set.ceilings_on(0) == [some(1), some(2)] and set.ceilings_on(1) == [none, some(0)]
+  ceilings = List.filled_by(4, id => set.uses_of(id).map(use => (use.lock, use.ceiling)))
+  expect ceilings == [[(0, 1), (1, 2)], [(0, 1)], [], [(1, 0)]]
 }
 
 test "a description that makes no sense is refused" {

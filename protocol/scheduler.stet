@@ -129,14 +129,11 @@ pub fn Scheduler.new(set: TaskSet) -> Scheduler {
   var position = 0
   for core in 0..set.core_count {
     ceiling_row = core * set.locks.size
+    first = position
     for task in set.tasks_on(core) {
       tasks[task] = TaskState { core, position }
       task_at[position] = task
-      for segment in set.segments_of(task) {
-        lock = segment.lock else continue
-        ceilings[ceiling_row + lock] = min(ceilings[ceiling_row + lock], position)
-      }
-
+      for use in set.uses_of(task) { ceilings[ceiling_row + use.lock] = first + use.ceiling }
       position += 1
     }
 

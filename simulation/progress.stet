@@ -43,7 +43,7 @@ pub type Progress {
 
 pub fn Progress.new(set: TaskSet, id: TaskId) -> Progress {
   task = set.tasks[id]
-  locks = set.locks_of(id)
+  locks = set.uses_of(id).map(use => use.lock)
   stages = set.segments_of(id).map(segment => Stage {
     length: segment.length,
     slot: if segment.lock is some(lock) { locks.find(lock) } else { none },

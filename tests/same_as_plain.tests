@@ -1,12 +1,14 @@
-// Checks that the simulation gives exactly the plain one's answers.
+// Checks that the bounds and the simulation give exactly the plain ones' answers.
 
 import lendlock { Report, Simulation, TaskSet }
 import random { Rng }
+import ./plain_bounds { plain_bounds }
 import ./plain_simulation { PlainSimulation }
 import ./samples { crowded_set, sample_set, with_interrupt }
 
 // Stops both runs at a few drawn times, and compares all that a caller can see.
 fn compare(set: TaskSet, duration: Int, edit rng: Rng) {
+  expect lendlock.bounds_of(set) == plain_bounds(set)
   var run = Simulation.new(set), plain = PlainSimulation.new(set)
   for time in List.filled_by(rng.below(4), _ => rng.below(duration)).sorted() + [duration] {
     run.run_until(time)
