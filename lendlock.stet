@@ -4,6 +4,7 @@ pub module
 
 import ./bounds
 import ./protocol/scheduler
+import ./simulation/events
 import ./simulation/report
 import ./simulation/simulation
 import ./task_set
@@ -36,7 +37,8 @@ pub type Measure = report.Measure
 
 // Runs the tasks from time 0 to `duration`, and reports the measured waits beside their bounds.
 pub fn simulate_for(set: TaskSet, duration: Time) -> Report {
-  var run = Simulation.new(set)
-  run.run_until(duration)
-  Report.of(run)
+  // A Simulation would have to copy the set.
+  var run = events.Events.new(set), protocol = Scheduler.new(set)
+  run.run_until(edit protocol, duration)
+  report.report_of(set, run.ledger, duration)
 }

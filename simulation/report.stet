@@ -2,7 +2,7 @@
 
 import unicode
 import ../bounds { LockBounds, bounds_of }
-import ./progress { LockRecord }
+import ./ledger { Ledger, LockRecord }
 import ./simulation { Simulation }
 import ../task_set { CoreId, Length, TaskSet, Time }
 
@@ -40,11 +40,15 @@ pub fn TaskReport.guarantees_deadline(self) -> Bool {
 }
 
 pub fn Report.of(simulation: Simulation) -> Report {
-  set = simulation.set
+  report_of(simulation.set, simulation.events.ledger, simulation.now)
+}
+
+pub fn report_of(set: TaskSet, ledger: Ledger, now: Time) -> Report {
   var tasks = List<TaskReport>()
+  tasks.reserve(set.tasks.size)
   for id, bounds in bounds_of(set) {
     task = set.tasks[id]
-    record = simulation.record_of(id)
+    record = ledger.record_of(set, id, now)
     tasks.push(TaskReport {
       name: task.name,
       core: task.core,
@@ -59,7 +63,7 @@ pub fn Report.of(simulation: Simulation) -> Report {
     })
   }
 
-  Report { duration: simulation.now, tasks }
+  Report { duration: now, tasks }
 }
 
 fn lock_report(set: TaskSet, record: LockRecord, bounds: LockBounds) -> LockReport {

@@ -1,5 +1,9 @@
-import ../task_set { Task }
-import ./progress { LockRecord }
+import ../task_set { Task, TaskId }
+import ./ledger { LockRecord, TaskRecord }
+
+fn Simulation.record_of(self, task: TaskId) -> TaskRecord {
+  @events.ledger.record_of(@set, task, @now)
+}
 
 // The writer takes the lock at 0, the reader asks for it at 1, and the brake preempts the writer
 // at 2.

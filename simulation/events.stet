@@ -1,0 +1,144 @@
+// Runs a task set under the protocol, by jumping from each event to the next.
+
+import ../protocol/bitmap { Bitmap }
+import ../protocol/scheduler { Activity, Scheduler, prefer_home }
+import ../task_set { CoreId, TaskId, TaskSet, Time }
+import ./ledger { Ledger }
+import ./timers { Timers, unset }
+
+// What a core has been doing since its time was last charged to a task.
+type Stint { activity: Activity = :idle, since: Time = 0 }
+
+// Each call has to be given the same scheduler, which nothing else may change.
+pub type Events {
+  pub readonly now: Time = 0,
+  pub readonly ledger: Ledger,
+  stints: List<Stint>,
+  arrivals: Timers,   // There's one for each task.
+  step_ends: Timers,  // There's one for each core.
+  stopped: Bitmap,    // The cores that need a new stint before time moves on.
+}
+
+pub fn Events.new(set: TaskSet) -> Events {
+  var arrivals = Timers.new(set.tasks.size)
+  for id, task in set.tasks { arrivals.set(id, u64(task.offset)) }
+
+  Events {
+    ledger: Ledger.new(set),
+    stints: List.filled(set.core_count, Stint {}),
+    arrivals,
+    step_ends: Timers.new(set.core_count),
+    stopped: Bitmap.new(set.core_count),
+  }
+}
+
+// Returns when a job will next arrive or a step end, or none if that's beyond the last Time.
+pub fn Events.next(self) -> Time? {
+  Time.of(min(@arrivals.earliest().due, @step_ends.earliest().due))
+}
+
+// Handles every event up to and including `time`.
+pub fn Events.run_until(edit self, edit scheduler: Scheduler, time: Time) {
+  while @next() is some(next) and next <= time {
+    @now = next
+    @handle_instant(edit scheduler)
+  }
+
+  @now = time
+  for core in 0..@stints.size { @charge(core) }
+}
+
+// The bounds rely on this order. A step that has had all of its time ends before anything can
+// preempt it, and a task only makes a request if it's still the one to run once the new jobs have
+// arrived.
+fn Events.handle_instant(edit self, edit scheduler: Scheduler) {
+  while @step_ends.earliest().due == @now { @end_step(edit scheduler, @step_ends.earliest().id) }
+  while @arrivals.earliest().due == @now { @arrive(edit scheduler, @arrivals.earliest().id) }
+
+  // Every core stops before any starts, so a holder that has moved has been charged for its time.
+  while scheduler.next_changed() is some(core) {
+    @review_loan(edit scheduler, core)
+    @stop(core)
+  }
+
+  var from = 0
+  while @stopped.first_from(from) is some(core) {
+    @start(edit scheduler, core)
+    from = core
+  }
+}
+
+fn Events.end_step(edit self, edit scheduler: Scheduler, core: CoreId) {
+  task = executing(@stints[core].activity) else panic("only a core that runs a task has a timer")
+  @stop(core)
+  @step_ends.set(core, unset)
+  if @ledger.lock(task) is some(lock) {
+    scheduler.release(lock)
+    if scheduler.holder(lock) is some(next) { @ledger.grant(next, @now) }
+  }
+
+  @ledger.end_step(task, @now)
+  if @ledger.accounts[task].progress.unfinished == 0 { scheduler.sleep(task) }
+}
+
+fn Events.arrive(edit self, edit scheduler: Scheduler, task: TaskId) {
+  @ledger.accounts[task].progress.unfinished += 1
+  scheduler.wake(task)
+  @arrivals.set(task, u64(@now) + u64(@ledger.accounts[task].period))
+}
+
+// The scheduler hears of an instant's events one at a time, so it may have lent this core before it
+// heard that the holder's own was free. Only a loan that ran in the last tick has to stand. The
+// requests that are still to come can't free or take the holder's core.
+fn Events.review_loan(self, edit scheduler: Scheduler, core: CoreId) {
+  activity = scheduler.activity(core)
+  if activity is :lending(_, lock, _) and activity != @stints[core].activity {
+    prefer_home(edit scheduler, lock)
+  }
+}
+
+fn Events.stop(edit self, core: CoreId) {
+  @charge(core)
+  @stints[core].activity = :idle
+  @stopped.add(core)
+}
+
+fn Events.start(edit self, edit scheduler: Scheduler, core: CoreId) {
+  @stopped.remove(core)
+  var activity = scheduler.activity(core)
+  if activity is :running(task) and @ledger.lock(task) is some(lock) {
+    scheduler.request(task, lock)
+    @ledger.request(task, @now)
+    if scheduler.holder(lock) == task { @ledger.grant(task, @now) }
+
+    // A request changes no other core, and this one is being dealt with.
+    _ = scheduler.next_changed()
+    activity = scheduler.activity(core)
+  }
+
+  @stints[core].activity = activity
+  task = executing(activity) else return @step_ends.set(core, unset)
+  @ledger.run_next_on(task, core, is_borrowed: activity is :lending(_, _, _))
+  @step_ends.set(core, u64(@now) + u64(@ledger.accounts[task].progress.time_left))
+}
+
+fn Events.charge(edit self, core: CoreId) {
+  ticks = @now - replace(edit @stints[core].since, @now)
+  match @stints[core].activity {
+    :idle | :reserved(_, _) => {}
+    :running(task) | :holding(task, _) => @ledger.run(task, ticks)
+    :spinning(waiter, _) => @ledger.spin(waiter, ticks)
+    :lending(waiter, _, holder) => {
+      @ledger.spin(waiter, ticks)
+      @ledger.run_on_loan(holder, ticks)
+    }
+  }
+}
+
+// Returns the task that's getting work done.
+fn executing(activity: Activity) -> TaskId? {
+  match activity {
+    :running(task) | :holding(task, _) | :lending(_, _, task) => task
+    :idle | :spinning(_, _) | :reserved(_, _) => none
+  }
+}

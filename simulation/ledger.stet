@@ -1,0 +1,186 @@
+// Follows each task through its jobs, and measures how long it waits.
+
+import ../task_set { CoreId, Length, LockId, Segment, Span, TaskId, TaskSet, Time }
+
+// The longest times include a wait or a job that hasn't ended, so that starvation can't hide.
+pub data LockRecord {
+  lock: LockId,
+  requests: Int = 0,
+  longest_spin: Time = 0,
+  longest_wait: Time = 0,
+  loans: Int = 0,
+  borrowed: Time = 0,
+}
+
+// The locks are in the order that the task first uses them.
+pub data TaskRecord {
+  finished: Int = 0,
+  missed: Int = 0,
+  longest_response: Time = 0,
+  locks: List<LockRecord>,
+}
+
+// How far a task has got. Jobs that arrive before the last has ended wait their turn, and the rest
+// describes the oldest.
+pub data Progress {
+  finished: Int = 0,
+  unfinished: Int = 0,
+  segment: Size,  // Its step, as a place among the set's segments.
+  time_left: Time,
+}
+
+// What has been measured of a task's jobs that have ended.
+pub data JobTally { missed: Int = 0, longest_response: Time = 0 }
+
+// What has been measured of a task's requests for one lock.
+pub data LockTally {
+  longest_spin: Time = 0,
+  longest_wait: Time = 0,
+  loans: Int = 0,
+  borrowed: Time = 0,
+}
+
+pub data Account {
+  period: Length,
+  offset: Time,
+  time_allowed: Length,
+  segments: Span,
+  progress: Progress,
+  tally: JobTally = JobTally {},
+
+  // These describe its request, while it has one.
+  has_request: Bool = false,
+  waiting_since: Time? = none,
+  spun: Time = 0,
+  last_loan: CoreId? = none,  // The core that it last ran on, if that was borrowed.
+}
+
+// The accounts are by task, and the tallies by use.
+pub data Ledger { accounts: List<Account>, segments: List<Segment>, tallies: List<LockTally> }
+
+pub fn Ledger.new(set: TaskSet) -> Ledger {
+  accounts = List.filled_by(set.tasks.size, id => {
+    task = set.tasks[id]
+    segments = set.segment_spans[id]
+    Account {
+      period: task.period,
+      offset: task.offset,
+      time_allowed: task.time_allowed(),
+      segments,
+      progress: Progress {
+        segment: segments.start,
+        time_left: set.segments[segments.start].length,
+      },
+    }
+  })
+
+  Ledger { accounts, segments: set.segments, tallies: List.filled(set.uses.size, LockTally {}) }
+}
+
+// Returns the lock that the task's current step needs.
+pub fn Ledger.lock(self, task: TaskId) -> LockId? {
+  @segments[@accounts[task].progress.segment].lock
+}
+
+fn Ledger.tally(self, task: TaskId) -> edit LockTally {
+  @tallies[@segments[@accounts[task].progress.segment].use]
+}
+
+pub fn Ledger.request(edit self, task: TaskId, now: Time) {
+  edit account = @accounts[task]
+  account.has_request = true
+  account.waiting_since = now
+  account.spun = 0
+  account.last_loan = none
+}
+
+pub fn Ledger.grant(edit self, task: TaskId, now: Time) {
+  since = @accounts[task].waiting_since.take()
+    else panic("a lock is only granted to a task that's waiting")
+  edit tally = @tally(task)
+  tally.longest_wait = max(tally.longest_wait, now - since)
+}
+
+pub fn Ledger.spin(edit self, task: TaskId, ticks: Time) {
+  @accounts[task].spun += ticks
+  spun = @accounts[task].spun
+  edit tally = @tally(task)
+  tally.longest_spin = max(tally.longest_spin, spun)
+}
+
+pub fn Ledger.run(edit self, task: TaskId, ticks: Time) {
+  @accounts[task].progress.time_left -= ticks
+}
+
+pub fn Ledger.run_on_loan(edit self, task: TaskId, ticks: Time) {
+  @run(task, ticks)
+  @tally(task).borrowed += ticks
+}
+
+// Notes the core that the task is about to run on.
+pub fn Ledger.run_next_on(edit self, task: TaskId, core: CoreId, is_borrowed: Bool) {
+  if is_borrowed and @accounts[task].last_loan != core { @tally(task).loans += 1 }
+  @accounts[task].last_loan = if is_borrowed { core } else { none }
+}
+
+pub fn Ledger.end_step(edit self, task: TaskId, now: Time) {
+  edit account = @accounts[task]
+  account.has_request = false
+  account.progress.segment += 1
+  if account.progress.segment == account.segments.end {
+    account.tally.add(now - account.oldest_arrival(), account.time_allowed)
+    account.progress.finished += 1
+    account.progress.unfinished -= 1
+    account.progress.segment = account.segments.start
+  }
+
+  account.progress.time_left = @segments[account.progress.segment].length
+}
+
+pub fn JobTally.add(edit self, response: Time, time_allowed: Length) {
+  @missed += Int(response > time_allowed)
+  @longest_response = max(@longest_response, response)
+}
+
+// The task has to have an unfinished job.
+fn Account.oldest_arrival(self) -> Time { @offset + @progress.finished * @period }
+
+// Returns what has been measured, counting the waits and jobs that are still going on.
+pub fn Ledger.record_of(self, set: TaskSet, task: TaskId, now: Time) -> TaskRecord {
+  account = @accounts[task]
+  JobTally { missed, longest_response } = account.tally
+  locks = @lock_records(set, task, now)
+  var record = TaskRecord { finished: account.progress.finished, missed, longest_response, locks }
+  if account.progress.unfinished > 0 {
+    age = now - account.oldest_arrival()
+    record.longest_response = max(longest_response, age)
+    if age >= account.time_allowed {
+      record.missed += (age - account.time_allowed) / account.period + 1
+    }
+  }
+
+  record
+}
+
+fn Ledger.lock_records(self, set: TaskSet, task: TaskId, now: Time) -> List<LockRecord> {
+  account = @accounts[task]
+  Span { start: first, end } = set.use_spans[task]
+  var records = List.filled_by(end - first, at => {
+    LockTally { longest_spin, longest_wait, loans, borrowed } = @tallies[first + at]
+    LockRecord { lock: set.uses[first + at].lock, longest_spin, longest_wait, loans, borrowed }
+  })
+
+  // Every job makes the same requests, so they needn't be counted as they're made.
+  reached = account.progress.segment + Int(account.has_request)
+  for at in account.segments.start..account.segments.end {
+    if @segments[at].lock is none { continue }
+    records[@segments[at].use - first].requests += account.progress.finished + Int(at < reached)
+  }
+
+  if account.waiting_since is some(since) {
+    edit record = records[@segments[account.progress.segment].use - first]
+    record.longest_wait = max(record.longest_wait, now - since)
+  }
+
+  records
+}
