@@ -3,6 +3,7 @@
 import ../protocol/bitmap { Bitmap }
 import ../protocol/scheduler { Activity, Scheduler, prefer_home }
 import ../task_set { CoreId, TaskId, TaskSet, Time }
+import ./arrivals { Arrivals }
 import ./ledger { Ledger }
 import ./timers { Timers, unset }
 
@@ -14,19 +15,16 @@ pub type Events {
   pub readonly now: Time = 0,
   pub readonly ledger: Ledger,
   stints: List<Stint>,
-  arrivals: Timers,   // There's one for each task.
+  arrivals: Arrivals,
   step_ends: Timers,  // There's one for each core.
   stopped: Bitmap,    // The cores that need a new stint before time moves on.
 }
 
 pub fn Events.new(set: TaskSet) -> Events {
-  var arrivals = Timers.new(set.tasks.size)
-  for id, task in set.tasks { arrivals.set(id, u64(task.offset)) }
-
   Events {
     ledger: Ledger.new(set),
     stints: List.filled(set.core_count, Stint {}),
-    arrivals,
+    arrivals: Arrivals.new(set),
     step_ends: Timers.new(set.core_count),
     stopped: Bitmap.new(set.core_count),
   }
@@ -34,7 +32,7 @@ pub fn Events.new(set: TaskSet) -> Events {
 
 // Returns when a job will next arrive or a step end, or none if that's beyond the last Time.
 pub fn Events.next(self) -> Time? {
-  Time.of(min(@arrivals.earliest().due, @step_ends.earliest().due))
+  Time.of(min(@arrivals.next_due(), @step_ends.earliest().due))
 }
 
 // Handles every event up to and including `time`.
@@ -53,7 +51,7 @@ pub fn Events.run_until(edit self, edit scheduler: Scheduler, time: Time) {
 // arrived.
 fn Events.handle_instant(edit self, edit scheduler: Scheduler) {
   while @step_ends.earliest().due == @now { @end_step(edit scheduler, @step_ends.earliest().id) }
-  while @arrivals.earliest().due == @now { @arrive(edit scheduler, @arrivals.earliest().id) }
+  while @arrivals.next_due() == @now { @arrive(edit scheduler) }
 
   // Every core stops before any starts, so a holder that has moved has been charged for its time.
   while scheduler.next_changed() is some(core) {
@@ -81,10 +79,10 @@ fn Events.end_step(edit self, edit scheduler: Scheduler, core: CoreId) {
   if @ledger.accounts[task].progress.unfinished == 0 { scheduler.sleep(task) }
 }
 
-fn Events.arrive(edit self, edit scheduler: Scheduler, task: TaskId) {
+fn Events.arrive(edit self, edit scheduler: Scheduler) {
+  task = @arrivals.take_next()
   @ledger.accounts[task].progress.unfinished += 1
   scheduler.wake(task)
-  @arrivals.set(task, u64(@now) + u64(@ledger.accounts[task].period))
 }
 
 // The scheduler hears of an instant's events one at a time, so it may have lent this core before it

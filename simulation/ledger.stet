@@ -1,6 +1,7 @@
 // Follows each task through its jobs, and measures how long it waits.
 
 import ../task_set { CoreId, Length, LockId, Segment, Span, TaskId, TaskSet, Time }
+import ./arrivals { Beat }
 
 // The longest times include a wait or a job that hasn't ended, so that starvation can't hide.
 pub data LockRecord {
@@ -41,8 +42,7 @@ pub data LockTally {
 }
 
 pub data Account {
-  period: Length,
-  offset: Time,
+  beat: Beat,
   time_allowed: Length,
   segments: Span,
   progress: Progress,
@@ -63,8 +63,7 @@ pub fn Ledger.new(set: TaskSet) -> Ledger {
     task = set.tasks[id]
     segments = set.segment_spans[id]
     Account {
-      period: task.period,
-      offset: task.offset,
+      beat: Beat.of(task),
       time_allowed: task.time_allowed(),
       segments,
       progress: Progress {
@@ -143,7 +142,7 @@ pub fn JobTally.add(edit self, response: Time, time_allowed: Length) {
 }
 
 // The task has to have an unfinished job.
-fn Account.oldest_arrival(self) -> Time { @offset + @progress.finished * @period }
+fn Account.oldest_arrival(self) -> Time { Time(@beat.arrival_of(@progress.finished)) }
 
 // Returns what has been measured, counting the waits and jobs that are still going on.
 pub fn Ledger.record_of(self, set: TaskSet, task: TaskId, now: Time) -> TaskRecord {
@@ -155,7 +154,7 @@ pub fn Ledger.record_of(self, set: TaskSet, task: TaskId, now: Time) -> TaskReco
     age = now - account.oldest_arrival()
     record.longest_response = max(longest_response, age)
     if age >= account.time_allowed {
-      record.missed += (age - account.time_allowed) / account.period + 1
+      record.missed += (age - account.time_allowed) / account.beat.period + 1
     }
   }
 

@@ -1,0 +1,45 @@
+import random
+
+fn arrivals_of(beats: [Beat]) -> Arrivals {
+  Arrivals.new(TaskSet.new(beats.size, [], List.filled_by(beats.size, id => Task {
+    name: "task {id}",
+    core: id,
+    priority: 0,
+    period: beats[id].period,
+    offset: beats[id].offset,
+    steps: [:work(1)],
+  })))
+}
+
+fn check_skips(beats: [Beat], times: [Int]) {
+  var skipping = arrivals_of(beats), stepping = arrivals_of(beats)
+  for time in times {
+    skipping.skip_to(time)
+    while stepping.next_due() < time { _ = stepping.take_next() }
+    expect skipping.timers == stepping.timers
+  }
+}
+
+test "skipping leaves every tie as taking each arrival would" (seed: Int) {
+  var rng = random.new(seed)
+  kinds = List.filled_by(rng.between(1, 6), _ => Beat {
+    offset: rng.below(4) * rng.below(4),
+    period: rng.between(1, 4) * rng.between(1, 6),
+  })
+
+  beats = List.filled_by(rng.between(1, 13), _ => kinds[rng.below(kinds.size)])
+  check_skips(beats, List.filled_by(4, _ => rng.below(600)).sorted())
+}
+
+test "a tie that goes back too far is settled by taking each arrival" {
+  twins = List.filled_by(4, id => Beat { offset: 0, period: 2 + id % 2 })
+  var arrivals = arrivals_of(twins)
+  expect not rebuild(edit arrivals.spare, twins, 1000)
+  check_skips(twins, [1000, 1001, 2003])
+}
+
+test "timers that always arrive together are skipped at once" {
+  var arrivals = arrivals_of(List.filled(5, Beat { offset: 3, period: 10 }))
+  arrivals.skip_to(Int.max_value())
+  expect arrivals.next_due() == u64(Int.max_value()) + 6
+}
