@@ -38,7 +38,7 @@ pub type Measure = report.Measure
 // Runs the tasks from time 0 to `duration`, and reports the measured waits beside their bounds.
 pub fn simulate_for(set: TaskSet, duration: Time) -> Report {
   // A Simulation would have to copy the set.
-  var run = events.Events.new(set), protocol = Scheduler.new(set)
+  var run = events.Events.new(set, duration), protocol = Scheduler.new(set)
   run.run_until(edit protocol, duration)
   report.report_of(set, run.ledger, duration)
 }

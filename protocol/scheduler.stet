@@ -331,6 +331,15 @@ pub fn prefer_home(edit scheduler: Scheduler, lock: LockId) {
   held.mark_host(edit scheduler.cores, edit scheduler.changed)
 }
 
+// Wakes a task or puts it to sleep, whichever it is now. The simulation uses this after a leap.
+pub fn set_ready(edit scheduler: Scheduler, task: TaskId, is_ready: Bool) {
+  if is_ready {
+    scheduler.wake(task)
+  } else if scheduler.ready.has(scheduler.tasks[task].position) {
+    scheduler.sleep(task)
+  }
+}
+
 // Puts a core on the stack of changed ones, unless it's there already.
 inline fn Core.mark(edit self, id: CoreId, edit changed: Link) {
   if @is_changed { return }

@@ -1,9 +1,11 @@
-// Runs a task set under the protocol, by jumping from each event to the next.
+// Runs a task set under the protocol, by going from each event to the next. It leaves long
+// stretches to a Leaper where it can.
 
 import ../protocol/bitmap { Bitmap }
-import ../protocol/scheduler { Activity, Scheduler, prefer_home }
+import ../protocol/scheduler { Activity, Scheduler, prefer_home, set_ready }
 import ../task_set { CoreId, TaskId, TaskSet, Time }
 import ./arrivals { Arrivals }
+import ./leaper { Leaper }
 import ./ledger { Ledger }
 import ./timers { Timers, unset }
 
@@ -16,17 +18,21 @@ pub type Events {
   pub readonly ledger: Ledger,
   stints: List<Stint>,
   arrivals: Arrivals,
-  step_ends: Timers,  // There's one for each core.
-  stopped: Bitmap,    // The cores that need a new stint before time moves on.
+  step_ends: Timers,   // There's one for each core.
+  stopped: Bitmap,     // The cores that need a new stint before time moves on.
+  requests: Size = 0,  // How many tasks are waiting for a lock or holding one.
+  leaper: Leaper?,
 }
 
-pub fn Events.new(set: TaskSet) -> Events {
+// `duration` is the longest that the run may be.
+pub fn Events.new(set: TaskSet, duration: Time) -> Events {
   Events {
     ledger: Ledger.new(set),
     stints: List.filled(set.core_count, Stint {}),
     arrivals: Arrivals.new(set),
     step_ends: Timers.new(set.core_count),
     stopped: Bitmap.new(set.core_count),
+    leaper: Leaper.new(set, duration),
   }
 }
 
@@ -38,12 +44,43 @@ pub fn Events.next(self) -> Time? {
 // Handles every event up to and including `time`.
 pub fn Events.run_until(edit self, edit scheduler: Scheduler, time: Time) {
   while @next() is some(next) and next <= time {
-    @now = next
+    @now = if @requests == 0 and @leaper is some(leaper) and leaper.is_worthwhile(@now, time) {
+      @leap(edit scheduler, time) else next
+    } else {
+      next
+    }
+
     @handle_instant(edit scheduler)
   }
 
   @now = time
   for core in 0..@stints.size { @charge(core) }
+}
+
+// Leaps toward `time`. If that gets anywhere, it returns the instant where it landed, whose steps
+// have ended and whose other events are still to be handled.
+//
+// Which of two steps ends first at one instant depends on which timers were set last, and that's
+// lost here. But it only matters among the cores in one lock's line, and no line has anyone in it.
+// By the time that one does, a timer that decides the order will have been set afresh.
+fn Events.leap(edit self, edit scheduler: Scheduler, time: Time) -> Time? {
+  for core in 0..@stints.size { @charge(core) }
+  edit leaper = @leaper else return none
+  landing = leaper.leap(edit @ledger, @now, time)
+  if landing == @now { return none }
+
+  @arrivals.skip_to(landing)
+  for task, account in @ledger.accounts {
+    set_ready(edit scheduler, task, account.progress.unfinished > 0)
+  }
+
+  for core in 0..@stints.size {
+    @stints[core] = Stint { since: landing }
+    @step_ends.set(core, unset)
+    @stopped.add(core)
+  }
+
+  landing
 }
 
 // The bounds rely on this order. A step that has had all of its time ends before anything can
@@ -72,6 +109,7 @@ fn Events.end_step(edit self, edit scheduler: Scheduler, core: CoreId) {
   @step_ends.set(core, unset)
   if @ledger.lock(task) is some(lock) {
     scheduler.release(lock)
+    @requests -= 1
     if scheduler.holder(lock) is some(next) { @ledger.grant(next, @now) }
   }
 
@@ -106,6 +144,7 @@ fn Events.start(edit self, edit scheduler: Scheduler, core: CoreId) {
   var activity = scheduler.activity(core)
   if activity is :running(task) and @ledger.lock(task) is some(lock) {
     scheduler.request(task, lock)
+    @requests += 1
     @ledger.request(task, @now)
     if scheduler.holder(lock) == task { @ledger.grant(task, @now) }
 

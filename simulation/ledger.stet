@@ -136,6 +136,13 @@ pub fn Ledger.end_step(edit self, task: TaskId, now: Time) {
   account.progress.time_left = @segments[account.progress.segment].length
 }
 
+pub fn LockTally.add(edit self, other: LockTally) {
+  @longest_spin = max(@longest_spin, other.longest_spin)
+  @longest_wait = max(@longest_wait, other.longest_wait)
+  @loans += other.loans
+  @borrowed += other.borrowed
+}
+
 pub fn JobTally.add(edit self, response: Time, time_allowed: Length) {
   @missed += Int(response > time_allowed)
   @longest_response = max(@longest_response, response)

@@ -13,7 +13,12 @@ pub type Simulation {
 
 // Starts at time 0, with that instant's events already handled.
 pub fn Simulation.new(take set: TaskSet) -> Simulation {
-  var simulation = Simulation { scheduler: Scheduler.new(set), events: Events.new(set), set }
+  var simulation = Simulation {
+    scheduler: Scheduler.new(set),
+    events: Events.new(set, Int.max_value()),
+    set,
+  }
+
   simulation.run_until(0)
   simulation
 }

@@ -4,7 +4,7 @@ import lendlock { Report, Simulation, TaskSet }
 import random { Rng }
 import ./plain_bounds { plain_bounds }
 import ./plain_simulation { PlainSimulation }
-import ./samples { crowded_set, sample_set, with_interrupt }
+import ./samples { crowded_set, roomy_set, sample_set, with_interrupt }
 
 // Stops both runs at a few drawn times, and compares all that a caller can see.
 fn compare(set: TaskSet, duration: Int, edit rng: Rng) {
@@ -32,4 +32,10 @@ test "small sets, which are often overloaded" (seed: Int) {
 test "sets in which a holder often has several cores to choose from" (seed: Int) {
   var rng = random.new(seed)
   compare(crowded_set(edit rng), 600, edit rng)
+}
+
+test "sets with time to spare, which leap for most of a run" (seed: Int) {
+  var rng = random.new(seed), set = roomy_set(edit rng)
+  if rng.chance(0.3) { set = with_interrupt(set, edit rng) }
+  compare(set, 3000, edit rng)
 }

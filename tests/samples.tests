@@ -81,3 +81,31 @@ fn sample_step(edit rng: Rng, locks: [Text], hold_chance: F64) -> Step {
   length = rng.between(1, 5)
   if rng.chance(hold_chance) { :hold(locks[rng.below(locks.size)], length) } else { :work(length) }
 }
+
+// Makes a set like those of real use, whose cores have time to spare and whose locks are often all
+// free, so that long runs leap. It may have up to 40 tasks on a core.
+pub fn roomy_set(edit rng: Rng) -> TaskSet {
+  most_tasks = [3, 3, 8, 8, 8, 12, 20, 40][rng.below(8)]
+  cores = rng.between(1, max(2, 24 / most_tasks))
+  locks = List.filled_by(rng.between(1, 3), id => "lock {id}")
+  hold_chance = [0.0, 0.1, 0.3, 0.6][rng.below(4)]
+  beat = rng.between(1, 10)
+  var tasks = List<Task>()
+  for core in 0..cores {
+    count = rng.between(most_tasks / 2, most_tasks)
+    for priority in 0..count {
+      period = (count * rng.between(6, 60)).round_up(beat)
+      tasks.push(Task {
+        name: "task {core}.{priority}",
+        core,
+        priority,
+        period,
+        offset: beat * rng.below(2 * period / beat),
+        deadline: if rng.chance(0.2) { rng.between(1, 2 * period) } else { none },
+        steps: List.filled_by(rng.between(1, 4), _ => sample_step(edit rng, locks, hold_chance)),
+      })
+    }
+  }
+
+  TaskSet.new(cores, locks, tasks)
+}

@@ -1,0 +1,167 @@
+// Builds a leap's tables from a set, fills them from the ledger, and writes them back.
+
+part of leap
+
+// A task, in its lane.
+type Seat {
+  task: TaskId? = none,
+  cost: Int = 0,  // The length of a job, in marks.
+  holds: Span = Span {},
+  time_allowed: Int = 1,
+  tally: JobTally = JobTally {},
+}
+
+// Where a hold came from, and its lead.
+type HoldSource { segment: Size, use: Size, lead: i32 }
+
+// Returns none if a core has more than n tasks, or if the set's times are too long for the lanes.
+pub fn Leap.new<n>(set: TaskSet) -> Leap<n>? {
+  if [set.core_count, set.segments.size, set.locks.size].any(count => count >= u32.max_value()) {
+    return none
+  }
+
+  for core in 0..set.core_count {
+    tasks = set.tasks_on(core)
+    work = tasks.sum(task => set.segments_of(task).sum(segment => i128(segment.length)))
+    if tasks.size > n or work >= reach / n { return none }
+    if tasks.any(task => set.tasks[task].period >= reach / n) { return none }
+  }
+
+  var leap = Leap<n> {
+    cores: List.filled(set.core_count, Backlog<n>.new()),
+    seats: List.filled(set.core_count * n, Seat {}),
+    holds: [],
+    sources: [],
+    bookings: List.filled(set.locks.size + 1, Booking {}),
+    agenda: Agenda.new(set.core_count),
+  }
+
+  hold_count = set.segments.count(segment => segment.lock is not none)
+  leap.holds.reserve(hold_count + 1)
+  leap.sources.reserve(hold_count)
+  for core in 0..set.core_count {
+    for rank, task in set.tasks_on(core) { leap.add_task(set, task, core, rank) }
+  }
+
+  // A lane that's past its last hold still aims at something, which `book` reads and then refuses.
+  leap.holds.push(Hold { lock: u32(set.locks.size), length: i32(n), next_lead: no_request })
+  leap
+}
+
+fn Leap.add_task<n>(edit self, set: TaskSet, task: TaskId, core: CoreId, rank: Size) {
+  cost = set.segments_of(task).sum(segment => segment.length) * n
+  first = @holds.size
+  var lead = cost
+  for at in set.segment_spans[task].start..set.segment_spans[task].end {
+    segment = set.segments[at]
+    if segment.lock is some(lock) {
+      if @holds.size > first { @holds[@holds.size - 1].next_lead = i32(lead) }
+      @holds.push(Hold { lock: u32(lock), length: i32(segment.length * n), next_lead: no_request })
+      @sources.push(HoldSource { segment: at, use: segment.use, lead: i32(lead) })
+    }
+
+    lead -= segment.length * n
+  }
+
+  period = set.tasks[task].period
+  time_allowed = set.tasks[task].time_allowed()
+  holds = Span { start: first, end: @holds.size }
+  @seats[core * n + rank] = Seat { task, cost, holds, time_allowed }
+
+  edit backlog = @cores[core]
+  backlog.period[rank] = i32(period * n)
+  backlog.costs[rank][rank..].fill(i32(cost))
+  backlog.lanes[rank] = Lane {
+    first_aim: aim_at(@sources, first, holds),
+    wants_lock: u32(holds.end > first) << rank,
+    slack: i32((min(time_allowed, period) - period) * n),
+  }
+}
+
+fn aim_at(sources: [HoldSource], hold: Size, holds: Span) -> Aim {
+  Aim { hold: u32(hold), lead: if hold < holds.end { sources[hold].lead } else { no_request } }
+}
+
+// Returns false if the ledger's state is one that a leap can't start from.
+fn Leap.load<n>(edit self, ledger: Ledger, start: Time) -> Bool {
+  for id, edit core in @cores {
+    var done = origin
+    core.wanting = 0
+    for rank in 0..n {
+      edit seat = @seats[id * n + rank]
+      core.job_end[rank] = 0
+      core.next[rank] = i32(origin + 2 * reach + rank)
+      if seat.task is some(task) {
+        account = ledger.accounts[task]
+        progress = account.progress
+        wait = account.beat.arrival_of(progress.finished + progress.unfinished) - u64(start)
+        if progress.unfinished > 1 or wait >= reach / n { return false }
+        core.next[rank] = i32(origin + Int(wait) * n + rank)
+
+        var hold = seat.holds.end
+        if progress.unfinished > 0 {
+          later = ledger.segments[progress.segment + 1..account.segments.end]
+          done += (progress.time_left + later.sum(segment => segment.length)) * n
+          core.job_end[rank] = i32(done)
+          hold -= later.count(segment => segment.lock is not none)
+            + Int(ledger.lock(task) is not none)
+        }
+
+        edit lane = core.lanes[rank]
+        lane.aim = aim_at(@sources, hold, seat.holds)
+        core.wanting |= u32(hold < seat.holds.end) << rank
+        longest = min(account.tally.longest_response, account.beat.period)
+        lane.worst = min(i32((longest - account.beat.period) * n), lane.slack)
+        seat.tally = account.tally
+      }
+
+      core.done[rank] = i32(done)
+    }
+  }
+
+  for edit hold in @holds { hold.longest_spin = 0 }
+  @bookings.fill(Booking {})
+  @busy_until = origin
+  true
+}
+
+fn Leap.store<n>(edit self, edit ledger: Ledger, start: Time, ticks: Time) {
+  now = origin + ticks * n
+  for id, core in @cores {
+    for rank in 0..n {
+      edit seat = @seats[id * n + rank]
+      task = seat.task else break
+      is_unfinished = core.job_end[rank] > now
+      if not is_unfinished { seat.tally_latest(core, rank) }
+
+      // The core gets to this task once the more urgent ones are done.
+      begins = if rank == 0 { now } else { max(now, Int(core.done[rank - 1])) }
+      work_left = if is_unfinished { core.done[rank] - begins } else { seat.cost }
+      edit account = ledger.accounts[task]
+      var segment = account.segments.end - 1, time_left = work_left / n
+      while time_left > ledger.segments[segment].length {
+        time_left -= ledger.segments[segment].length
+        segment -= 1
+      }
+
+      unfinished = Int(is_unfinished)
+      finished = account.beat.count_before(start + ticks) - unfinished
+      account.progress = Progress { finished, unfinished, segment, time_left }
+      account.tally = seat.tally
+      worst = account.beat.period + core.lanes[rank].worst / n
+      account.tally.longest_response = max(seat.tally.longest_response, worst)
+    }
+  }
+
+  for place, source in @sources {
+    spin = @holds[place].longest_spin / n
+    ledger.tallies[source.use].add(LockTally { longest_spin: spin, longest_wait: spin })
+  }
+}
+
+// Counts a task's latest job, if it has had one in this leap. It has to have ended.
+inline fn Seat.tally_latest<n>(edit self, core: Backlog<n>, rank: Int) {
+  if core.job_end[rank] == 0 { return }
+  arrival = core.next[rank] - rank - core.period[rank]
+  @tally.add((core.job_end[rank] - arrival) / n, @time_allowed)
+}

@@ -1,0 +1,26 @@
+import ../task_set { Step, Task }
+
+fn task(core: Size, priority: Int, period: Int, offset: Int, steps: List<Step>) -> Task {
+  Task { name: "{core}.{priority}", core, priority, period, offset, steps }
+}
+
+// Returns how much of a run is covered by leaps before the first trouble.
+fn leapt(set: TaskSet, duration: Time) -> Time {
+  var leaper = Leaper.new(set, duration) else return 0
+  var ledger = Ledger.new(set)
+  leaper.leap(edit ledger, 0, duration)
+}
+
+test "a run whose holders are never preempted is leapt nearly to its end" {
+  count = each(1, 8, 9, 16, 17, 32)
+  users = List.filled_by(2, core => task(core, 0, 1000, 0, [:hold("x", 5), :work(1)]))
+  others = List.filled_by(count - 1, at => task(0, 1 + at, 1000, 500, [:work(3)]))
+  expect leapt(TaskSet.new(2, ["x"], users + others), 100_000) > 98_000
+}
+
+test "a set that doesn't fit the lanes is left to the event loop" {
+  many = List.filled_by(33, at => task(0, at, 1000, 0, [:work(1)]))
+  expect leapt(TaskSet.new(1, [], many), 100_000) == 0
+  expect leapt(TaskSet.new(1, [], [task(0, 0, 1 << 25, 0, [:work(1)])]), 1 << 40) == 0
+  expect leapt(TaskSet.new(1, [], [task(0, 0, 10, 0, [:work(1 << 25)])]), 1 << 40) == 0
+}
