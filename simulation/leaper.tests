@@ -18,6 +18,12 @@ test "a run whose holders are never preempted is leapt nearly to its end" {
   expect leapt(TaskSet.new(2, ["x"], users + others), 100_000) > 98_000
 }
 
+test "so is one whose holders are preempted, and borrow cores" {
+  users = List.filled_by(3, core => task(core, 0, 100, core, [:hold("x", 5)]))
+  brake = task(0, 1, 100, 2, [:work(50)])
+  expect leapt(TaskSet.new(3, ["x"], users + [brake]), 100_000) > 99_000
+}
+
 test "a set that doesn't fit the lanes is left to the event loop" {
   many = List.filled_by(33, at => task(0, at, 1000, 0, [:work(1)]))
   expect leapt(TaskSet.new(1, [], many), 100_000) == 0

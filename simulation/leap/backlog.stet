@@ -85,7 +85,7 @@ pub inline fn Backlog.run_ahead<n>(edit self, horizon: Int) -> Int {
 }
 
 // Notes the response of a task's latest job as the next arrives, unless it's remarkable.
-inline fn Backlog.accept_response<n>(edit self, rank: Int, now: Int) -> Bool {
+pub inline fn Backlog.accept_response<n>(edit self, rank: Int, now: Int) -> Bool {
   overshoot = @job_end[rank] - now
   if overshoot <= @lanes[rank].worst { return true }
   if overshoot > @lanes[rank].slack { return false }
@@ -132,6 +132,32 @@ pub inline fn Backlog.spin<n>(edit self, now: i32, length: i32) {
   for k in 0..n {
     done[k] += length
     job_end[k] += length & mask(job_end[k] > now)
+  }
+
+  @done = done
+  @job_end = job_end
+}
+
+// Takes a hold that's requested now out of the work of its task, and of those that wait for that.
+pub inline fn Backlog.take_out<n>(edit self, rank: Int, now: i32, length: i32) {
+  var done = @done, job_end = @job_end
+  for k in 0..n {
+    taken = length & mask(i32(k) >= i32(rank))
+    done[k] -= taken
+    job_end[k] -= taken & mask(job_end[k] > now)
+  }
+
+  @done = done
+  @job_end = job_end
+}
+
+// Puts off the work at or below a ceiling, for a stretch in which a request had the core.
+pub inline fn Backlog.occupy<n>(edit self, ceiling: Int, start: i32, length: i32) {
+  var done = @done, job_end = @job_end
+  for k in 0..n {
+    added = length & mask(i32(k) >= i32(ceiling))
+    done[k] = max(done[k], start) + added
+    job_end[k] += added & mask(job_end[k] > start)
   }
 
   @done = done

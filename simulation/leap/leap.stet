@@ -5,12 +5,13 @@
 // when no task has a request, to another. If it meets something that it can't settle, it's
 // abandoned.
 
-part tables
+part tables, watched
 
 import ../../task_set { CoreId, Span, TaskId, TaskSet, Time }
 import ../ledger { JobTally, Ledger, LockTally, Progress }
-import ./agenda { Agenda, Entry, entry, id_of, key_of }
+import ./agenda { Agenda, Entry, entry, id_of, key_of, nothing }
 import ./backlog { Aim, Backlog, Lane, Phase, no_request, origin, reach }
+import ./line { Line, Unsettled, booked, nobody }
 
 // A step that holds a lock. `next_lead` is the lead of the job's next hold, if it has one.
 type Hold { lock: u32, length: i32, next_lead: i32, longest_spin: i32 = 0 }
@@ -19,13 +20,24 @@ type Hold { lock: u32, length: i32, next_lead: i32, longest_spin: i32 = 0 }
 type Booking { start: Int = 0, end: Int = 0 }
 
 pub type Leap<n> {
+  // These are by core, and the seats then by lane.
   cores: List<Backlog<n>>,
-  seats: List<Seat>,  // By core and then by lane.
-  holds: List<Hold>,
-  sources: List<HoldSource>,  // By hold.
-  bookings: List<Booking>,    // By lock.
+  watches: List<Watch>,
+  seats: List<Seat>,
   agenda: Agenda,
-  busy_until: Int = 0,  // When the last of the requests so far ends.
+
+  // These are by hold.
+  holds: List<Hold>,
+  sources: List<HoldSource>,
+
+  // These are by lock.
+  bookings: List<Booking>,
+  lines: List<Line>,
+  releases: Agenda,
+
+  open_requests: Size = 0,
+  busy_until: Int = 0,  // When the last of the other requests so far ends.
+  last_quiet: Int = 0,
 }
 
 // How a leap ended, in ticks from its start. If it was abandoned at `at`, then one that aims for
@@ -57,23 +69,32 @@ pub fn Leap.attempt<n>(
 simd fn Leap.run<n>(edit self, horizon: Int, limit: Int) -> Outcome {
   for id in 0..@cores.size { _ = @run_ahead(id, horizon) }
 
-  var first = @agenda.first()
   loop {
-    now = key_of(first) & ~(n - 1)
-    if now >= horizon {
-      landing = max(horizon, @busy_until)
-      if landing > limit { return @abandon(limit) }
-      if landing <= now { return :landed((landing - origin) / n) }
+    // Most of the time goes here.
+    var first = @agenda.first()
+    gate = min(@releases.first(), entry(horizon, 0))
+    while first < gate and @book(id_of(first), key_of(first) & -n) {
+      first = @run_ahead(id_of(first), horizon)
     }
 
-    id = id_of(first)
-    if not @book(id, now) and not @handle(first) { return @abandon(now) }
-    first = @run_ahead(id, horizon)
+    event = min(first, @releases.first())
+    now = key_of(event) & -n
+    if now >= horizon {
+      landing = max(horizon, @busy_until)
+      if landing <= min(now, limit) and @open_requests == 0 {
+        return :landed((landing - origin) / n)
+      }
+
+      if now > limit { return @abandon(limit) }
+    }
+
+    free_core = @handle(event) catch Unsettled(_) { return @abandon(now) }
+    if free_core is some(id) { _ = @run_ahead(id, horizon) }
   }
 }
 
 fn Leap.abandon<n>(self, now: Int) -> Outcome {
-  :abandoned(Trouble { at: (now - origin) / n, last_quiet: 0 })
+  :abandoned(Trouble { at: (now - origin) / n, last_quiet: (@last_quiet - origin) / n })
 }
 
 inline fn Leap.run_ahead<n>(edit self, id: CoreId, horizon: Int) -> Entry {
@@ -100,19 +121,5 @@ inline fn Leap.book<n>(edit self, id: CoreId, now: Int) -> Bool {
   core.spin(i32(now), spin)
   core.lanes[rank].aim = Aim { hold: place + 1, lead: hold.next_lead }
   core.wanting &= core.wanting - u32(hold.next_lead == no_request)
-  true
-}
-
-// Handles an event that `book` couldn't, or returns false if it can't either.
-simd fn Leap.handle<n>(edit self, event: Entry) -> Bool {
-  if (key_of(event) & (n - 1)) != Int(Phase.arrival) { return false }
-
-  id = id_of(event)
-  edit core = @cores[id]
-  (rank, now) = core.next_arrival()
-  if core.job_end[rank] > now { return false }
-  @seats[id * n + rank].tally_latest(core, rank)
-  core.add_next_job(rank)
-  core.aim_at_first(rank)
   true
 }

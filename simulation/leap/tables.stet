@@ -9,10 +9,11 @@ type Seat {
   holds: Span = Span {},
   time_allowed: Int = 1,
   tally: JobTally = JobTally {},
+  request: Request = Request {},
 }
 
-// Where a hold came from, and its lead.
-type HoldSource { segment: Size, use: Size, lead: i32 }
+// What's seldom needed of a hold. The tally is of its open requests, in marks.
+type HoldSource { use: Size, ceiling: Int, lead: i32, tally: LockTally = LockTally {} }
 
 // Returns none if a core has more than n tasks, or if the set's times are too long for the lanes.
 pub fn Leap.new<n>(set: TaskSet) -> Leap<n>? {
@@ -34,6 +35,9 @@ pub fn Leap.new<n>(set: TaskSet) -> Leap<n>? {
     sources: [],
     bookings: List.filled(set.locks.size + 1, Booking {}),
     agenda: Agenda.new(set.core_count),
+    watches: List.filled(set.core_count, Watch {}),
+    lines: List.filled(set.locks.size, Line.new()),
+    releases: Agenda.new(set.locks.size),
   }
 
   hold_count = set.segments.count(segment => segment.lock is not none)
@@ -52,12 +56,15 @@ fn Leap.add_task<n>(edit self, set: TaskSet, task: TaskId, core: CoreId, rank: S
   cost = set.segments_of(task).sum(segment => segment.length) * n
   first = @holds.size
   var lead = cost
-  for at in set.segment_spans[task].start..set.segment_spans[task].end {
-    segment = set.segments[at]
+  for segment in set.segments_of(task) {
     if segment.lock is some(lock) {
       if @holds.size > first { @holds[@holds.size - 1].next_lead = i32(lead) }
       @holds.push(Hold { lock: u32(lock), length: i32(segment.length * n), next_lead: no_request })
-      @sources.push(HoldSource { segment: at, use: segment.use, lead: i32(lead) })
+      @sources.push(HoldSource {
+        use: segment.use,
+        ceiling: set.uses[segment.use].ceiling,
+        lead: i32(lead),
+      })
     }
 
     lead -= segment.length * n
@@ -120,8 +127,11 @@ fn Leap.load<n>(edit self, ledger: Ledger, start: Time) -> Bool {
   }
 
   for edit hold in @holds { hold.longest_spin = 0 }
+  for edit source in @sources { source.tally = LockTally {} }
+  @watches.fill(Watch {})
   @bookings.fill(Booking {})
-  @busy_until = origin
+  @releases.clear()
+  (@open_requests, @busy_until, @last_quiet) = (0, origin, origin)
   true
 }
 
@@ -154,8 +164,13 @@ fn Leap.store<n>(edit self, edit ledger: Ledger, start: Time, ticks: Time) {
   }
 
   for place, source in @sources {
-    spin = @holds[place].longest_spin / n
-    ledger.tallies[source.use].add(LockTally { longest_spin: spin, longest_wait: spin })
+    booked_spin = Int(@holds[place].longest_spin)
+    ledger.tallies[source.use].add(LockTally {
+      longest_spin: max(source.tally.longest_spin, booked_spin) / n,
+      longest_wait: max(source.tally.longest_wait, booked_spin) / n,
+      loans: source.tally.loans,
+      borrowed: source.tally.borrowed / n,
+    })
   }
 }
 
