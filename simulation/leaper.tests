@@ -24,6 +24,15 @@ test "so is one whose holders are preempted, and borrow cores" {
   expect leapt(TaskSet.new(3, ["x"], users + [brake]), 100_000) > 99_000
 }
 
+test "so is one in which jobs queue up, until they're beyond its reach" {
+  hog = task(0, 1, 1000, 0, [:work(300)])
+  late = task(0, 0, 100, 0, [:work(10), :hold("x", 5)])
+  expect leapt(TaskSet.new(1, ["x"], [hog, late]), 100_000) > 99_000
+
+  hopeless = task(0, 0, 1 << 16, 0, [:work(1 << 17)])
+  expect 1 << 23 < leapt(TaskSet.new(1, [], [hopeless]), 1 << 30) < 1 << 26
+}
+
 test "a set that doesn't fit the lanes is left to the event loop" {
   many = List.filled_by(33, at => task(0, at, 1000, 0, [:work(1)]))
   expect leapt(TaskSet.new(1, [], many), 100_000) == 0

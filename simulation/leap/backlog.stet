@@ -99,6 +99,10 @@ pub inline fn Backlog.next_arrival<n>(self) -> (Int, Int) {
   (Int(first & (n - 1)), Int(first & ~(n - 1)))
 }
 
+pub inline fn Backlog.latest_arrival<n>(self, rank: Int) -> Int {
+  @next[rank] - rank - @period[rank]
+}
+
 pub inline fn Backlog.add_next_job<n>(edit self, rank: Int) {
   var next = @next
   @add_job(edit next, [next[rank]; n], rank)

@@ -67,7 +67,9 @@ pub fn Leap.attempt<n>(
 }
 
 simd fn Leap.run<n>(edit self, horizon: Int, limit: Int) -> Outcome {
-  for id in 0..@cores.size { _ = @run_ahead(id, horizon) }
+  for id in 0..@cores.size {
+    if not @watch(id) { _ = @run_ahead(id, horizon) }
+  }
 
   loop {
     // Most of the time goes here.

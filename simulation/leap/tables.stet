@@ -9,6 +9,7 @@ type Seat {
   holds: Span = Span {},
   time_allowed: Int = 1,
   tally: JobTally = JobTally {},
+  queued: Int = 0,  // How many jobs wait for an earlier one to end.
   request: Request = Request {},
 }
 
@@ -89,50 +90,64 @@ fn aim_at(sources: [HoldSource], hold: Size, holds: Span) -> Aim {
   Aim { hold: u32(hold), lead: if hold < holds.end { sources[hold].lead } else { no_request } }
 }
 
-// Returns false if the ledger's state is one that a leap can't start from.
+// Returns false if the ledger's state is beyond the lanes' reach.
 fn Leap.load<n>(edit self, ledger: Ledger, start: Time) -> Bool {
-  for id, edit core in @cores {
+  @watches.fill(Watch {})
+  for id in 0..@cores.size {
     var done = origin
-    core.wanting = 0
     for rank in 0..n {
-      edit seat = @seats[id * n + rank]
-      core.job_end[rank] = 0
-      core.next[rank] = i32(origin + 2 * reach + rank)
-      if seat.task is some(task) {
-        account = ledger.accounts[task]
-        progress = account.progress
-        wait = account.beat.arrival_of(progress.finished + progress.unfinished) - u64(start)
-        if progress.unfinished > 1 or wait >= reach / n { return false }
-        core.next[rank] = i32(origin + Int(wait) * n + rank)
-
-        var hold = seat.holds.end
-        if progress.unfinished > 0 {
-          later = ledger.segments[progress.segment + 1..account.segments.end]
-          done += (progress.time_left + later.sum(segment => segment.length)) * n
-          core.job_end[rank] = i32(done)
-          hold -= later.count(segment => segment.lock is not none)
-            + Int(ledger.lock(task) is not none)
-        }
-
-        edit lane = core.lanes[rank]
-        lane.aim = aim_at(@sources, hold, seat.holds)
-        core.wanting |= u32(hold < seat.holds.end) << rank
-        longest = min(account.tally.longest_response, account.beat.period)
-        lane.worst = min(i32((longest - account.beat.period) * n), lane.slack)
-        seat.tally = account.tally
+      @cores[id].job_end[rank] = 0
+      @cores[id].next[rank] = i32(origin + 2 * reach + rank)
+      if @seats[id * n + rank].task is some(task) {
+        done = @load_task(ledger, task, start, id, rank, done) else return false
       }
 
-      core.done[rank] = i32(done)
+      @cores[id].done[rank] = i32(done)
     }
   }
 
   for edit hold in @holds { hold.longest_spin = 0 }
   for edit source in @sources { source.tally = LockTally {} }
-  @watches.fill(Watch {})
   @bookings.fill(Booking {})
   @releases.clear()
   (@open_requests, @busy_until, @last_quiet) = (0, origin, origin)
   true
+}
+
+// Given when the more urgent tasks' work will be done, this returns when this task's will be too.
+inline fn Leap.load_task<n>(
+  edit self,
+  ledger: Ledger,
+  task: TaskId,
+  start: Time,
+  id: CoreId,
+  rank: Int,
+  begins: Int,
+) -> Int? {
+  account = ledger.accounts[task]
+  Progress { finished, unfinished, segment, time_left } = account.progress
+  wait = account.beat.arrival_of(finished + unfinished) - u64(start)
+  if wait >= reach / n or unfinished >= reach { return none }
+
+  edit core = @cores[id]
+  core.next[rank] = i32(origin + Int(wait) * n + rank)
+  longest = min(account.tally.longest_response, account.beat.period)
+  core.lanes[rank].worst = min(i32((longest - account.beat.period) * n), core.lanes[rank].slack)
+
+  edit seat = @seats[id * n + rank]
+  seat.tally = account.tally
+  seat.queued = max(unfinished - 1, 0)
+  var hold = seat.holds.end, done = begins
+  if unfinished > 0 {
+    steps = ledger.segments[segment..account.segments.end]
+    hold -= steps.count(step => step.lock is not none)
+    done += (time_left + steps[1..].sum(step => step.length)) * n + seat.queued * seat.cost
+    if done >= origin + reach { return none }
+    core.job_end[rank] = i32(done)
+  }
+
+  @aim(id, rank, hold)
+  done
 }
 
 fn Leap.store<n>(edit self, edit ledger: Ledger, start: Time, ticks: Time) {
@@ -146,7 +161,12 @@ fn Leap.store<n>(edit self, edit ledger: Ledger, start: Time, ticks: Time) {
 
       // The core gets to this task once the more urgent ones are done.
       begins = if rank == 0 { now } else { max(now, Int(core.done[rank - 1])) }
-      work_left = if is_unfinished { core.done[rank] - begins } else { seat.cost }
+      work_left = if is_unfinished {
+        core.done[rank] - begins - seat.queued * seat.cost
+      } else {
+        seat.cost
+      }
+
       edit account = ledger.accounts[task]
       var segment = account.segments.end - 1, time_left = work_left / n
       while time_left > ledger.segments[segment].length {
@@ -154,7 +174,7 @@ fn Leap.store<n>(edit self, edit ledger: Ledger, start: Time, ticks: Time) {
         segment -= 1
       }
 
-      unfinished = Int(is_unfinished)
+      unfinished = Int(is_unfinished) + seat.queued
       finished = account.beat.count_before(start + ticks) - unfinished
       account.progress = Progress { finished, unfinished, segment, time_left }
       account.tally = seat.tally
@@ -177,6 +197,5 @@ fn Leap.store<n>(edit self, edit ledger: Ledger, start: Time, ticks: Time) {
 // Counts a task's latest job, if it has had one in this leap. It has to have ended.
 inline fn Seat.tally_latest<n>(edit self, core: Backlog<n>, rank: Int) {
   if core.job_end[rank] == 0 { return }
-  arrival = core.next[rank] - rank - core.period[rank]
-  @tally.add((core.job_end[rank] - arrival) / n, @time_allowed)
+  @tally.add((core.job_end[rank] - core.latest_arrival(rank)) / n, @time_allowed)
 }

@@ -4,10 +4,15 @@
 // it may run anywhere. A core with an open request is *watched*, and doesn't run ahead. The time
 // that it spends offered to a lock is added back to its backlog afterward, as work at the lock's
 // ceiling.
+//
+// A core is also watched while one of its tasks is *behind*, with jobs queued after an unfinished
+// one. A lane only knows when its latest job ends, so the last tick of each earlier job is made an
+// event.
 
 part of leap
 
 type Watch {
+  behind: u32 = 0,
   open: u32 = 0,          // The lanes that have an open request. The most urgent is on top.
   ceiling: Int = 0,       // The top one's.
   offered: Int = nobody,  // The top one's lane, unless it's preempted.
@@ -30,26 +35,32 @@ simd fn Leap.handle<n>(edit self, event: Entry) -> CoreId? {
   } else {
     @catch_up(id, now)
     if phase == Int(Phase.arrival) { @arrive(id, now) }
-    if phase == Int(Phase.request) { @open_request(id, now) }
+    if phase == Int(Phase.request) { @request_or_end_job(id, now) }
   }
 
   @update_offer(id, now, is_move: phase != Int(Phase.request))
-  if @watches[id].open == 0 { return id }
-
-  @cores[id].calm_until = 0
-  _ = @agenda.set(id, entry(@next_watched_event(id), id))
-  none
+  if @watch(id) { none } else { id }
 }
 
-inline fn Leap.next_watched_event<n>(self, id: CoreId) -> Int {
-  core = @cores[id]
+// Puts a core's next event on the agenda if it's watched, and says whether it is.
+inline fn Leap.watch<n>(edit self, id: CoreId) -> Bool {
   watch = @watches[id]
-  var key = core.next_arrival().1 + Int(Phase.arrival)
-  if watch.offered != nobody { return key }
+  if (watch.open | watch.behind) == 0 { return false }
 
-  key = min(key, core.done[watch.ceiling - 1] + Int(Phase.resumption))
+  edit core = @cores[id]
+  core.calm_until = 0
+  var key = core.next_arrival().1 + Int(Phase.arrival)
   rank = core.requester()
-  if rank < watch.ceiling { min(key, core.request_time(rank) + Int(Phase.request)) } else { key }
+  if watch.open == 0 or rank < watch.ceiling {
+    key = min(key, core.request_time(rank) + Int(Phase.request))
+  }
+
+  if watch.open != 0 and watch.offered == nobody {
+    key = min(key, core.done[watch.ceiling - 1] + Int(Phase.resumption))
+  }
+
+  _ = @agenda.set(id, entry(key, id))
+  true
 }
 
 inline fn Leap.catch_up<n>(edit self, id: CoreId, now: Int) {
@@ -64,21 +75,57 @@ inline fn Leap.catch_up<n>(edit self, id: CoreId, now: Int) {
 inline fn Leap.arrive<n>(edit self, id: CoreId, now: Int) {
   edit core = @cores[id]
   rank = core.next_arrival().0
-  if core.job_end[rank] > now or (@watches[id].open & bit(rank)) != 0 { fail Unsettled {} }
+  if core.job_end[rank] > now or (@watches[id].open & bit(rank)) != 0 {
+    if core.done[n - 1] - now >= reach { fail Unsettled {} }
+    core.add_next_job(rank)
+    @seats[id * n + rank].queued += 1
+    @aim(id, rank, Int(@cores[id].lanes[rank].aim.hold))
+    return
+  }
+
   if not core.accept_response(rank, now) { @seats[id * n + rank].tally_latest(core, rank) }
   core.add_next_job(rank)
   core.aim_at_first(rank)
 }
 
-inline fn Leap.open_request<n>(edit self, id: CoreId, now: Int) {
+// Points a lane at a hold of its oldest job. If that job has no more, and others are queued, the
+// lane's next "request" is the job's last tick.
+inline fn Leap.aim<n>(edit self, id: CoreId, rank: Int, hold: Size) {
+  Seat { holds, queued, cost, .. } = @seats[id * n + rank]
+  var aim = aim_at(@sources, hold, holds)
+  if queued > 0 { aim.lead = i32(max(Int(aim.lead), n) + queued * cost) }
+
   edit core = @cores[id]
-  rank = core.requester()
-  place = Int(core.lanes[rank].aim.hold)
+  core.lanes[rank].aim = aim
+  core.wanting = with_bit(core.wanting, rank, aim.lead != no_request)
+  @watches[id].behind = with_bit(@watches[id].behind, rank, queued > 0)
+}
+
+inline fn Leap.request_or_end_job<n>(edit self, id: CoreId, now: Int) {
+  rank = @cores[id].requester()
+  hold = Int(@cores[id].lanes[rank].aim.hold)
+  if hold < @seats[id * n + rank].holds.end {
+    @open_request(id, rank, hold, now)
+  } else {
+    @busy_until = max(@busy_until, now + n)
+    @end_oldest_job(id, rank, now + n)
+  }
+}
+
+fn Leap.end_oldest_job<n>(edit self, id: CoreId, rank: Int, end: Int) {
+  edit seat = @seats[id * n + rank]
+  arrival = @cores[id].latest_arrival(rank) - seat.queued * @cores[id].period[rank]
+  seat.tally.add((end - arrival) / n, seat.time_allowed)
+  seat.queued -= 1
+  @aim(id, rank, copy seat.holds.start)
+}
+
+inline fn Leap.open_request<n>(edit self, id: CoreId, rank: Int, place: Size, now: Int) {
   Hold { lock, length, .. } = @holds[place]
   ceiling = @sources[place].ceiling
   ticket = id * n + rank
   @seats[ticket].request = Request { lock, hold: place, ceiling, time: now }
-  core.take_out(rank, i32(now), length)
+  @cores[id].take_out(rank, i32(now), length)
   @watches[id].open |= bit(rank)
   @watches[id].ceiling = ceiling
 
@@ -134,12 +181,13 @@ inline fn Leap.close_request<n>(edit self, id: CoreId, rank: Int, now: Int) {
   }
 
   // A job whose last step is a hold ends with it, even if its own core is busy.
-  edit core = @cores[id]
-  place = core.lanes[rank].aim.hold
-  hold = @holds[place]
-  if core.lanes[rank].aim.lead == hold.length { core.job_end[rank] = i32(now) }
-  core.lanes[rank].aim = Aim { hold: place + 1, lead: hold.next_lead }
-  if hold.next_lead == no_request { core.wanting &= ~bit(rank) }
+  Seat { request, queued, .. } = @seats[id * n + rank]
+  if @sources[request.hold].lead == @holds[request.hold].length {
+    if queued > 0 { return @end_oldest_job(id, rank, now) }
+    @cores[id].job_end[rank] = i32(now)
+  }
+
+  @aim(id, rank, request.hold + 1)
 }
 
 // Tells a line if the core has been preempted, or has come free. One event can't do both.
@@ -177,3 +225,7 @@ inline fn Leap.schedule_release<n>(edit self, lock: Size) {
 }
 
 inline fn bit(rank: Int) -> u32 { u32(1) << rank }
+
+inline fn with_bit(bits: u32, rank: Int, is_set: Bool) -> u32 {
+  (bits & ~bit(rank)) | (u32(is_set) << rank)
+}
