@@ -12,26 +12,27 @@ pub inline fn key_of(listed: Entry) -> Int { Int(listed >> 32) }
 pub inline fn id_of(listed: Entry) -> Int { Int(listed & 0xffff_ffff) }
 
 // A tournament tree, whose size is a power of two so that every path to its root is as long.
-pub type Agenda { nodes: List<Entry> } where nodes.size >= 2
+pub type Agenda { nodes: List<Entry>, pub readonly first: Entry = nothing }
+  where nodes.size >= 2, nodes.size % 2 == 0
 
 pub fn Agenda.new(count: Size) -> Agenda {
   Agenda { nodes: List.filled(2 << (max(count, 1) - 1).bit_width(), nothing) }
 }
 
-pub fn Agenda.clear(edit self) { @nodes.fill(nothing) }
+pub fn Agenda.clear(edit self) {
+  @nodes.fill(nothing)
+  @first = nothing
+}
 
-pub inline fn Agenda.first(self) -> Entry { @nodes[1] }
+pub inline fn Agenda.set(edit self, id: Size, listed: Entry) {
+  require id < @nodes.size >> 1
 
-// Replaces an id's entry, and returns the first.
-pub inline fn Agenda.set(edit self, id: Size, listed: Entry) -> Entry {
-  edit nodes = @nodes[..]
-  var node = (nodes.size >> 1) + id, least = listed
-  nodes[node] = least
+  var node = (@nodes.size >> 1) + id, least = listed
   while node > 1 {
-    least = min(least, nodes[node ^ 1])
+    @nodes[node] = least
+    least = min(least, @nodes[node ^ 1])
     node >>= 1
-    nodes[node] = least
   }
 
-  least
+  @first = least
 }

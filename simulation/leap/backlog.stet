@@ -10,6 +10,8 @@
 pub const reach = 1 << 28
 pub const origin = reach
 
+pub type Horizon = Int where origin <= it < origin + reach
+
 // What happens at one instant, in order. Adding its number to a time makes a key.
 pub type Phase = release | resumption | arrival | request
 
@@ -21,37 +23,46 @@ pub const no_request = -(1 << 30)
 // `hold` is the task's next hold, as a place in the leap's list, and `lead` is that hold's.
 pub data Aim { hold: u32 = 0, lead: i32 = no_request }
 
-pub data Lane {
-  aim: Aim = Aim {},
-  first_aim: Aim = Aim {},
-  wants_lock: u32 = 0,  // The lane's bit, if the task holds any lock.
+// A core's next request. If its hold starts by `latest_start`, it ends before anything arrives.
+pub data Upcoming { hold: u32 = 0, lock: u32 = 0, length: i32 = 0, latest_start: i32 = 0 }
 
-  // These are responses less the period: the longest so far, and the longest that's unremarkable,
-  // since the job neither missed its deadline nor ran into the next.
-  worst: i32 = 0,
-  slack: i32 = 0,
-}
+// Where running ahead stopped: before a request of this lane, or else before the next arrival.
+pub data Stop { rank: Int, request: Int, arrival: Int }
+
+type Period = i32 where 0 <= it < reach
 
 pub data Backlog<n> {
   next: Row<n>,  // When the task's next job arrives, plus the lane's number.
-  period: Row<n>,
-  done: Row<n>,        // When the work of this lane and those before it will be done.
-  job_end: Row<n>,     // When the task's latest job ends, or 0 if it has had none.
+  period: [Period; n],
+  done: Row<n>,     // When the work of this lane and those before it will be done.
+  job_end: Row<n>,  // When the task's latest job ends, or 0 if it has had none.
+  aims: [Aim; n],
+  first_aims: [Aim; n],
+  wants_lock: [u32; n],  // The lane's bit, if the task holds any lock.
+
+  // These are responses less the period: the longest so far, and the longest that's unremarkable,
+  // since the job neither missed its deadline nor ran into the next.
+  worst: Row<n>,
+  slack: Row<n>,
+
   costs: [Row<n>; n],  // What each task's job adds to `done`.
-  lanes: [Lane; n],
-  wanting: u32 = 0,     // The lanes that have a request to come.
-  calm_until: Int = 0,  // Nothing arrives before this.
+  wanting: u32 = 0,    // The lanes that have a request to come.
+  upcoming: Upcoming = Upcoming {},
 }
 
 pub fn Backlog.new<n>() -> Backlog<n> {
   zeros = [i32(0); n]
   Backlog {
     next: zeros,
-    period: zeros,
+    period: [0; n],
     done: zeros,
     job_end: zeros,
+    aims: [Aim {}; n],
+    first_aims: [Aim {}; n],
+    wants_lock: [0; n],
+    worst: zeros,
+    slack: zeros,
     costs: [zeros; n],
-    lanes: [Lane {}; n],
   }
 }
 
@@ -61,22 +72,22 @@ pub inline fn Backlog.requester<n>(self) -> Int {
 }
 
 pub inline fn Backlog.request_time<n>(self, rank: Int) -> Int {
-  Int(@done[rank]) - @lanes[rank].aim.lead
+  Int(@done[rank]) - @aims[rank].lead
 }
 
-// Takes in the arrivals that concern no other core, and returns the key of the first event that
-// does. That's a request, an arrival from `horizon` on, or one that follows a remarkable job.
-pub inline fn Backlog.run_ahead<n>(edit self, horizon: Int) -> Int {
+// Takes in the arrivals that concern no other core, up to the first event that does. That's a
+// request, an arrival from `horizon` on, or one that follows a remarkable job.
+pub inline fn Backlog.run_ahead<n>(edit self, horizon: Horizon) -> Stop {
   var next = @next
   loop {
     first = least_in_each(next)
     now = Int(first[0] & i32(-n))
     rank = Int(first[0] & (n - 1))
-    request = @request_time(@requester())
-    if (request < now) | (now >= horizon) or not @accept_response(rank, now) {
+    requester = @requester()
+    request = @request_time(requester)
+    if request < now or now >= horizon or not @accept_response(rank, now) {
       @next = next
-      @calm_until = now
-      return min(request + Int(Phase.request), now + Int(Phase.arrival))
+      return Stop { rank: requester, request, arrival: now }
     }
 
     @add_job(edit next, first, rank)
@@ -87,9 +98,9 @@ pub inline fn Backlog.run_ahead<n>(edit self, horizon: Int) -> Int {
 // Notes the response of a task's latest job as the next arrives, unless it's remarkable.
 pub inline fn Backlog.accept_response<n>(edit self, rank: Int, now: Int) -> Bool {
   overshoot = @job_end[rank] - now
-  if overshoot <= @lanes[rank].worst { return true }
-  if overshoot > @lanes[rank].slack { return false }
-  @lanes[rank].worst = i32(overshoot)
+  if overshoot <= @worst[rank] { return true }
+  if overshoot > @slack[rank] { return false }
+  @worst[rank] = i32(overshoot)
   true
 }
 
@@ -110,62 +121,48 @@ pub inline fn Backlog.add_next_job<n>(edit self, rank: Int) {
 }
 
 inline fn Backlog.add_job<n>(edit self, edit next: Row<n>, first: Row<n>, rank: Int) {
+  require every k in 0..n { first[k] < origin + 2 * reach }
+
   cost = @costs[rank]
-  var done = @done, job_end = @job_end
   for k in 0..n {
     now = first[k] & i32(-n)
     arrives = mask(next[k] == first[k])
     next[k] += @period[k] & arrives
-    done[k] = max(done[k], now) + cost[k]
-    job_end[k] = max(job_end[k], done[k] & (arrives | mask(job_end[k] > now)))
+    @done[k] = max(@done[k], now) + cost[k]
+    @job_end[k] = max(@job_end[k], @done[k] & (arrives | mask(@job_end[k] > now)))
   }
-
-  @done = done
-  @job_end = job_end
 }
 
 pub inline fn Backlog.aim_at_first<n>(edit self, rank: Int) {
-  @lanes[rank].aim = @lanes[rank].first_aim
-  @wanting |= @lanes[rank].wants_lock
+  @aims[rank] = @first_aims[rank]
+  @wanting |= @wants_lock[rank]
 }
 
 // Puts off all of the core's work by a spin that starts now. Nothing may arrive until the spin and
 // its hold are over, so it doesn't matter that the lanes with no work move too.
 pub inline fn Backlog.spin<n>(edit self, now: i32, length: i32) {
-  var done = @done, job_end = @job_end
   for k in 0..n {
-    done[k] += length
-    job_end[k] += length & mask(job_end[k] > now)
+    @done[k] += length
+    @job_end[k] += length & mask(@job_end[k] > now)
   }
-
-  @done = done
-  @job_end = job_end
 }
 
 // Takes a hold that's requested now out of the work of its task, and of those that wait for that.
 pub inline fn Backlog.take_out<n>(edit self, rank: Int, now: i32, length: i32) {
-  var done = @done, job_end = @job_end
   for k in 0..n {
     taken = length & mask(i32(k) >= i32(rank))
-    done[k] -= taken
-    job_end[k] -= taken & mask(job_end[k] > now)
+    @done[k] -= taken
+    @job_end[k] -= taken & mask(@job_end[k] > now)
   }
-
-  @done = done
-  @job_end = job_end
 }
 
 // Puts off the work at or below a ceiling, for a stretch in which a request had the core.
 pub inline fn Backlog.occupy<n>(edit self, ceiling: Int, start: i32, length: i32) {
-  var done = @done, job_end = @job_end
   for k in 0..n {
     added = length & mask(i32(k) >= i32(ceiling))
-    done[k] = max(done[k], start) + added
-    job_end[k] += added & mask(job_end[k] > start)
+    @done[k] = max(@done[k], start) + added
+    @job_end[k] += added & mask(@job_end[k] > start)
   }
-
-  @done = done
-  @job_end = job_end
 }
 
 inline fn mask(condition: Bool) -> i32 {
@@ -174,6 +171,8 @@ inline fn mask(condition: Bool) -> i32 {
 
 // Returns a row whose every lane has the least of this one's.
 inline fn least_in_each<n>(row: Row<n>) -> Row<n> {
+  claim every k in 0..n { result[k] == result[0] }
+
   var least = row
   if n > 16 { least = paired<n, 16>(least) }
   if n > 8 { least = paired<n, 8>(least) }

@@ -10,14 +10,14 @@ part tables, watched
 import ../../task_set { CoreId, Span, TaskId, TaskSet, Time }
 import ../ledger { JobTally, Ledger, LockTally, Progress }
 import ./agenda { Agenda, Entry, entry, id_of, key_of, nothing }
-import ./backlog { Aim, Backlog, Lane, Phase, no_request, origin, reach }
+import ./backlog { Aim, Backlog, Horizon, Phase, Stop, Upcoming, no_request, origin, reach }
 import ./line { Line, Unsettled, booked, nobody }
 
 // A step that holds a lock. `next_lead` is the lead of the job's next hold, if it has one.
 type Hold { lock: u32, length: i32, next_lead: i32, longest_spin: i32 = 0 }
 
 // When the last request that a lock has taken is granted, and when it ends.
-type Booking { start: Int = 0, end: Int = 0 }
+type Booking { start: i32 = 0, end: i32 = 0 }
 
 pub type Leap<n> {
   // These are by core, and the seats then by lane.
@@ -66,20 +66,19 @@ pub fn Leap.attempt<n>(
   outcome
 }
 
-simd fn Leap.run<n>(edit self, horizon: Int, limit: Int) -> Outcome {
+simd fn Leap.run<n>(edit self, horizon: Horizon, limit: Int) -> Outcome {
   for id in 0..@cores.size {
-    if not @watch(id) { _ = @run_ahead(id, horizon) }
+    if not @watch(id) { @run_ahead(id, horizon) }
   }
 
   loop {
     // Most of the time goes here.
-    var first = @agenda.first()
-    gate = min(@releases.first(), entry(horizon, 0))
-    while first < gate and @book(id_of(first), key_of(first) & -n) {
-      first = @run_ahead(id_of(first), horizon)
+    gate = min(@releases.first, entry(horizon, 0))
+    while @agenda.first < gate and @book(id_of(@agenda.first), i32(key_of(@agenda.first) & -n)) {
+      @run_ahead(id_of(@agenda.first), horizon)
     }
 
-    event = min(first, @releases.first())
+    event = min(@agenda.first, @releases.first)
     now = key_of(event) & -n
     if now >= horizon {
       landing = max(horizon, @busy_until)
@@ -91,7 +90,7 @@ simd fn Leap.run<n>(edit self, horizon: Int, limit: Int) -> Outcome {
     }
 
     free_core = @handle(event) catch Unsettled(_) { return @abandon(now) }
-    if free_core is some(id) { _ = @run_ahead(id, horizon) }
+    if free_core is some(id) { @run_ahead(id, horizon) }
   }
 }
 
@@ -99,29 +98,40 @@ fn Leap.abandon<n>(self, now: Int) -> Outcome {
   :abandoned(Trouble { at: (now - origin) / n, last_quiet: (@last_quiet - origin) / n })
 }
 
-inline fn Leap.run_ahead<n>(edit self, id: CoreId, horizon: Int) -> Entry {
-  @agenda.set(id, entry(@cores[id].run_ahead(horizon), id))
+// Runs a core ahead, and puts its next event on the agenda. All that `book` needs is looked up now,
+// while the processor has other work to overlap with it.
+inline fn Leap.run_ahead<n>(edit self, id: CoreId, horizon: Horizon) {
+  edit core = @cores[id]
+  Stop { rank, request, arrival } = core.run_ahead(horizon)
+  if request >= arrival {
+    core.upcoming.latest_start = 0
+    return @agenda.set(id, entry(arrival + Int(Phase.arrival), id))
+  }
+
+  @agenda.set(id, entry(request + Int(Phase.request), id))
+  hold = core.aims[rank].hold
+  Hold { lock, length, next_lead, .. } = @holds[hold]
+  core.upcoming = Upcoming { hold, lock, length, latest_start: i32(arrival - length) }
+  core.aims[rank] = Aim { hold: hold + 1, lead: next_lead }
+  core.wanting ^= u32(next_lead == no_request) << rank
 }
 
 // Settles a core's next request at once, if nothing arrives there before its hold would end. Then
 // nothing can preempt it, and those that join the line after it make no difference to it. This
-// returns false if something does arrive, which includes the case that the event is an arrival.
-inline fn Leap.book<n>(edit self, id: CoreId, now: Int) -> Bool {
+// returns false if something does arrive, or if the core's next event isn't a request.
+inline fn Leap.book<n>(edit self, id: CoreId, now: i32) -> Bool {
   edit core = @cores[id]
-  rank = core.requester()
-  place = core.lanes[rank].aim.hold
-  edit hold = @holds[place]
-  edit booking = @bookings[hold.lock]
+  Upcoming { hold, lock, length, latest_start } = core.upcoming
+  edit booking = @bookings[lock]
   start = max(now, booking.end)
-  end = start + hold.length
-  if end > core.calm_until { return false }
+  if start > latest_start { return false }
 
-  booking = Booking { start, end }
-  @busy_until = max(@busy_until, end)
-  spin = i32(start - now)
-  hold.longest_spin = max(hold.longest_spin, spin)
-  core.spin(i32(now), spin)
-  core.lanes[rank].aim = Aim { hold: place + 1, lead: hold.next_lead }
-  core.wanting &= core.wanting - u32(hold.next_lead == no_request)
+  booking = Booking { start, end: start + length }
+  @busy_until = max(@busy_until, Int(booking.end))
+  if start > now {
+    @holds[hold].longest_spin = max(@holds[hold].longest_spin, start - now)
+    core.spin(now, start - now)
+  }
+
   true
 }

@@ -14,7 +14,7 @@ type Seat {
 }
 
 // What's seldom needed of a hold. The tally is of its open requests, in marks.
-type HoldSource { use: Size, ceiling: Int, lead: i32, tally: LockTally = LockTally {} }
+type HoldSource { use: Size, rank: Int, ceiling: Int, lead: i32, tally: LockTally = LockTally {} }
 
 // Returns none if a core has more than n tasks, or if the set's times are too long for the lanes.
 pub fn Leap.new<n>(set: TaskSet) -> Leap<n>? {
@@ -42,14 +42,12 @@ pub fn Leap.new<n>(set: TaskSet) -> Leap<n>? {
   }
 
   hold_count = set.segments.count(segment => segment.lock is not none)
-  leap.holds.reserve(hold_count + 1)
+  leap.holds.reserve(hold_count)
   leap.sources.reserve(hold_count)
   for core in 0..set.core_count {
     for rank, task in set.tasks_on(core) { leap.add_task(set, task, core, rank) }
   }
 
-  // A lane that's past its last hold still aims at something, which `book` reads and then refuses.
-  leap.holds.push(Hold { lock: u32(set.locks.size), length: i32(n), next_lead: no_request })
   leap
 }
 
@@ -63,6 +61,7 @@ fn Leap.add_task<n>(edit self, set: TaskSet, task: TaskId, core: CoreId, rank: S
       @holds.push(Hold { lock: u32(lock), length: i32(segment.length * n), next_lead: no_request })
       @sources.push(HoldSource {
         use: segment.use,
+        rank,
         ceiling: set.uses[segment.use].ceiling,
         lead: i32(lead),
       })
@@ -79,11 +78,9 @@ fn Leap.add_task<n>(edit self, set: TaskSet, task: TaskId, core: CoreId, rank: S
   edit backlog = @cores[core]
   backlog.period[rank] = i32(period * n)
   backlog.costs[rank][rank..].fill(i32(cost))
-  backlog.lanes[rank] = Lane {
-    first_aim: aim_at(@sources, first, holds),
-    wants_lock: u32(holds.end > first) << rank,
-    slack: i32((min(time_allowed, period) - period) * n),
-  }
+  backlog.first_aims[rank] = aim_at(@sources, first, holds)
+  backlog.wants_lock[rank] = u32(holds.end > first) << rank
+  backlog.slack[rank] = i32((min(time_allowed, period) - period) * n)
 }
 
 fn aim_at(sources: [HoldSource], hold: Size, holds: Span) -> Aim {
@@ -132,7 +129,7 @@ inline fn Leap.load_task<n>(
   edit core = @cores[id]
   core.next[rank] = i32(origin + Int(wait) * n + rank)
   longest = min(account.tally.longest_response, account.beat.period)
-  core.lanes[rank].worst = min(i32((longest - account.beat.period) * n), core.lanes[rank].slack)
+  core.worst[rank] = min(i32((longest - account.beat.period) * n), core.slack[rank])
 
   edit seat = @seats[id * n + rank]
   seat.tally = account.tally
@@ -178,7 +175,7 @@ fn Leap.store<n>(edit self, edit ledger: Ledger, start: Time, ticks: Time) {
       finished = account.beat.count_before(start + ticks) - unfinished
       account.progress = Progress { finished, unfinished, segment, time_left }
       account.tally = seat.tally
-      worst = account.beat.period + core.lanes[rank].worst / n
+      worst = account.beat.period + core.worst[rank] / n
       account.tally.longest_response = max(seat.tally.longest_response, worst)
     }
   }

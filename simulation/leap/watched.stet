@@ -23,7 +23,7 @@ type Watch {
 type Request { lock: Size = 0, hold: Size = 0, ceiling: Int = 0, time: Int = 0, spun: Int = 0 }
 
 // No request can be booked on a lock that has a line.
-const lined_up = Booking { start: 0, end: 1 << 40 }
+const lined_up = Booking { start: 0, end: i32.max_value() }
 
 // Handles an event, and returns its core if that's now free to run ahead.
 simd fn Leap.handle<n>(edit self, event: Entry) -> CoreId? {
@@ -48,9 +48,9 @@ inline fn Leap.watch<n>(edit self, id: CoreId) -> Bool {
   if (watch.open | watch.behind) == 0 { return false }
 
   edit core = @cores[id]
-  core.calm_until = 0
   var key = core.next_arrival().1 + Int(Phase.arrival)
   rank = core.requester()
+  core.upcoming = Upcoming { hold: core.aims[rank].hold }
   if watch.open == 0 or rank < watch.ceiling {
     key = min(key, core.request_time(rank) + Int(Phase.request))
   }
@@ -59,7 +59,7 @@ inline fn Leap.watch<n>(edit self, id: CoreId) -> Bool {
     key = min(key, core.done[watch.ceiling - 1] + Int(Phase.resumption))
   }
 
-  _ = @agenda.set(id, entry(key, id))
+  @agenda.set(id, entry(key, id))
   true
 }
 
@@ -79,7 +79,7 @@ inline fn Leap.arrive<n>(edit self, id: CoreId, now: Int) {
     if core.done[n - 1] - now >= reach { fail Unsettled {} }
     core.add_next_job(rank)
     @seats[id * n + rank].queued += 1
-    @aim(id, rank, Int(@cores[id].lanes[rank].aim.hold))
+    @aim(id, rank, Int(@cores[id].aims[rank].hold))
     return
   }
 
@@ -96,14 +96,14 @@ inline fn Leap.aim<n>(edit self, id: CoreId, rank: Int, hold: Size) {
   if queued > 0 { aim.lead = i32(max(Int(aim.lead), n) + queued * cost) }
 
   edit core = @cores[id]
-  core.lanes[rank].aim = aim
+  core.aims[rank] = aim
   core.wanting = with_bit(core.wanting, rank, aim.lead != no_request)
   @watches[id].behind = with_bit(@watches[id].behind, rank, queued > 0)
 }
 
 inline fn Leap.request_or_end_job<n>(edit self, id: CoreId, now: Int) {
-  rank = @cores[id].requester()
-  hold = Int(@cores[id].lanes[rank].aim.hold)
+  hold = Int(@cores[id].upcoming.hold)
+  rank = if @watches[id].behind == 0 { @sources[hold].rank } else { @cores[id].requester() }
   if hold < @seats[id * n + rank].holds.end {
     @open_request(id, rank, hold, now)
   } else {
@@ -218,7 +218,7 @@ inline fn Leap.update_offer<n>(edit self, id: CoreId, now: Int, is_move: Bool) {
 
 inline fn Leap.schedule_release<n>(edit self, lock: Size) {
   time = @lines[lock].release_time()
-  _ = @releases.set(
+  @releases.set(
     lock,
     if time is some(end) { entry(end + Int(Phase.release), lock) } else { nothing },
   )
