@@ -4,7 +4,7 @@ pub module
 
 import ./bounds
 import ./protocol/scheduler
-import ./simulation/events
+import ./simulation/pieces
 import ./simulation/report
 import ./simulation/simulation
 import ./task_set
@@ -35,10 +35,8 @@ pub type TaskReport = report.TaskReport
 pub type LockReport = report.LockReport
 pub type Measure = report.Measure
 
-// Runs the tasks from time 0 to `duration`, and reports the measured waits beside their bounds.
+// Runs the tasks from time 0 to `duration`, and reports the measured waits beside their bounds. A
+// long run is shared among the machine's processors, which makes no difference to the report.
 pub fn simulate_for(set: TaskSet, duration: Time) -> Report {
-  // A Simulation would have to copy the set.
-  var run = events.Events.new(set, duration), protocol = Scheduler.new(set)
-  run.run_until(edit protocol, duration)
-  report.report_of(set, run.ledger, duration)
+  report.report_of(set, pieces.run_for(set, duration), duration)
 }

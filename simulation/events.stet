@@ -6,7 +6,7 @@ import ../protocol/scheduler { Activity, Scheduler, prefer_home, set_ready }
 import ../task_set { CoreId, TaskId, TaskSet, Time }
 import ./arrivals { Arrivals }
 import ./leaper { Leaper }
-import ./ledger { Ledger }
+import ./ledger { Checkpoint, Ledger }
 import ./timers { Timers, unset }
 
 // What a core has been doing since its time was last charged to a task.
@@ -15,7 +15,7 @@ type Stint { activity: Activity = :idle, since: Time = 0 }
 // Each call has to be given the same scheduler, which nothing else may change.
 pub type Events {
   pub readonly now: Time = 0,
-  pub readonly ledger: Ledger,
+  pub ledger: Ledger,  // Others may change its tallies, but nothing else.
   stints: List<Stint>,
   arrivals: Arrivals,
   step_ends: Timers,   // There's one for each core.
@@ -44,12 +44,9 @@ pub fn Events.next(self) -> Time? {
 // Handles every event up to and including `time`.
 pub fn Events.run_until(edit self, edit scheduler: Scheduler, time: Time) {
   while @next() is some(next) and next <= time {
-    @now = if @requests == 0 and @leaper is some(leaper) and leaper.is_worthwhile(@now, time) {
-      @leap(edit scheduler, time) else next
-    } else {
-      next
-    }
-
+    is_worth_a_leap = @is_quiet() and @leaper is some(leaper) and leaper.is_worthwhile(@now, time)
+    if is_worth_a_leap and @leap(edit scheduler, time) { continue }
+    @now = next
     @handle_instant(edit scheduler)
   }
 
@@ -57,30 +54,53 @@ pub fn Events.run_until(edit self, edit scheduler: Scheduler, time: Time) {
   for core in 0..@stints.size { @charge(core) }
 }
 
-// Leaps toward `time`. If that gets anywhere, it returns the instant where it landed, whose steps
-// have ended and whose other events are still to be handled.
+// Says whether no task is waiting for a lock or holding one.
+pub fn Events.is_quiet(self) -> Bool { @requests == 0 }
+
+pub fn Events.checkpoint(self) -> Checkpoint? {
+  if not @is_quiet() { return none }
+  Checkpoint { time: @now, progress: @ledger.accounts.map(account => account.progress) }
+}
+
+// Goes from a quiet moment straight to a later checkpoint, measuring nothing on the way.
+pub fn Events.jump(edit self, edit scheduler: Scheduler, checkpoint: Checkpoint) {
+  require @is_quiet(), checkpoint.time > @now
+
+  for task, progress in checkpoint.progress { @ledger.accounts[task].progress = progress }
+  @arrivals.skip_to(checkpoint.time + 1)
+  @restart(edit scheduler, checkpoint.time)
+}
+
+// Leaps toward `time`, and says whether that got anywhere.
+fn Events.leap(edit self, edit scheduler: Scheduler, time: Time) -> Bool {
+  for core in 0..@stints.size { @charge(core) }
+  edit leaper = @leaper else return false
+  landing = leaper.leap(edit @ledger, @now, time)
+  if landing == @now { return false }
+
+  @arrivals.skip_to(landing)
+  @restart(edit scheduler, landing)
+  true
+}
+
+// Starts every core afresh from the ledger, at a quiet moment whose steps have already ended.
 //
 // Which of two steps ends first at one instant depends on which timers were set last, and that's
 // lost here. But it only matters among the cores in one lock's line, and no line has anyone in it.
-// By the time that one does, a timer that decides the order will have been set afresh.
-fn Events.leap(edit self, edit scheduler: Scheduler, time: Time) -> Time? {
-  for core in 0..@stints.size { @charge(core) }
-  edit leaper = @leaper else return none
-  landing = leaper.leap(edit @ledger, @now, time)
-  if landing == @now { return none }
-
-  @arrivals.skip_to(landing)
+// By the time that one does, a timer that decides the order will have been set again.
+fn Events.restart(edit self, edit scheduler: Scheduler, now: Time) {
+  @now = now
   for task, account in @ledger.accounts {
     set_ready(edit scheduler, task, account.progress.unfinished > 0)
   }
 
   for core in 0..@stints.size {
-    @stints[core] = Stint { since: landing }
+    @stints[core] = Stint { since: now }
     @step_ends.set(core, unset)
     @stopped.add(core)
   }
 
-  landing
+  @handle_instant(edit scheduler)
 }
 
 // The bounds rely on this order. A step that has had all of its time ends before anything can

@@ -76,6 +76,42 @@ pub fn Ledger.new(set: TaskSet) -> Ledger {
   Ledger { accounts, segments: set.segments, tallies: List.filled(set.uses.size, LockTally {}) }
 }
 
+// How far every task had got at a moment when none had a request, once its events were handled.
+pub data Checkpoint { time: Time, progress: List<Progress> }
+
+// Returns the checkpoint at which every job that has arrived has ended.
+pub fn Ledger.idle_at(self, time: Time) -> Checkpoint {
+  Checkpoint {
+    time,
+    progress: @accounts.map(account => Progress {
+      finished: account.beat.count_before(time + 1),
+      segment: account.segments.start,
+      time_left: @segments[account.segments.start].length,
+    }),
+  }
+}
+
+// All that has been measured, by task and by use.
+pub data Tallies { jobs: List<JobTally>, locks: List<LockTally> }
+
+pub fn Ledger.all_tallies(self) -> Tallies {
+  Tallies { jobs: @accounts.map(account => account.tally), locks: @tallies }
+}
+
+pub fn Ledger.clear_tallies(edit self) {
+  for edit account in @accounts { account.tally = JobTally {} }
+  @tallies.fill(LockTally {})
+}
+
+pub fn Ledger.add_tallies(edit self, tallies: Tallies) {
+  for use, tally in tallies.locks { @tallies[use].add(tally) }
+  for task, other in tallies.jobs {
+    edit tally = @accounts[task].tally
+    tally.missed += other.missed
+    tally.longest_response = max(tally.longest_response, other.longest_response)
+  }
+}
+
 // Returns the lock that the task's current step needs.
 pub fn Ledger.lock(self, task: TaskId) -> LockId? {
   @segments[@accounts[task].progress.segment].lock

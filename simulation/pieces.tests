@@ -1,0 +1,60 @@
+import random
+import ../task_set { Task }
+import /tests/samples { crowded_set, roomy_set, sample_set, with_interrupt }
+import ./report { report_of }
+
+// Compares a run that follows a plan with a whole one, and returns how many of its pieces could be
+// used.
+fn follow(set: TaskSet, plan: Plan) -> Size {
+  duration = plan.joint(plan.count) + plan.warm_up
+  var run = Run.new(set, duration), whole = Run.new(set, duration)
+  used = run.follow(plan, set)
+  run.run_until(duration)
+  whole.run_until(duration)
+
+  expect report_of(set, run.events.ledger, duration)
+    == report_of(set, whole.events.ledger, duration)
+  used
+}
+
+// The warm-ups are short, so that some pieces start in the wrong state.
+fn pieces_used(seed: Int) -> Size {
+  var rng = random.new(seed)
+  var set = match rng.below(3) {
+    0 => sample_set(edit rng)
+    1 => crowded_set(edit rng)
+    else => roomy_set(edit rng)
+  }
+
+  if rng.chance(0.3) { set = with_interrupt(set, edit rng) }
+  warm_up = rng.between(2, 100)
+  follow(set, Plan { count: 4, warm_up, length: warm_up + rng.below(400) })
+}
+
+test "a run in pieces measures the same as a whole one" (seed: Int) { _ = pieces_used(seed) }
+
+test "those runs use all of their pieces, some of them and none" {
+  counts = List.filled_by(100, seed => pieces_used(seed))
+  expect counts.count(used => used == 4) > 10 and counts.count(used => used == 0) > 10
+  expect counts.count(used => 0 < used < 4) > 3
+}
+
+fn pair(period: Int) -> TaskSet {
+  TaskSet.new(2, ["x"], List.filled_by(2, core => Task {
+    name: "user {core}",
+    core,
+    priority: 0,
+    period: period + core,
+    steps: [:work(3), :hold("x", 2)],
+  }))
+}
+
+test "only a run that's long, in jobs and in periods, is split" {
+  expect Plan.new(pair(10), 50_000) is none
+  expect Plan.new(pair(1 << 62), Int.max_value()) is none
+  expect Plan.new(pair(10), Int.max_value())?.count == most_pieces
+
+  plan = Plan.new(pair(10), 110_000) else panic("that's 21,000 jobs")
+  expect plan.count == 2 and follow(pair(10), plan) == 2
+  expect run_for(pair(10), 110_000).accounts[1].progress.finished == 10_000
+}
