@@ -1,9 +1,10 @@
 // Sets what a simulation measured beside the calculated bounds.
 
-import unicode
+import arrays
 import ../bounds { LockBounds, bounds_of }
 import ./ledger { Ledger, LockRecord }
 import ./simulation { Simulation }
+import ./table { Cell, Row, add_table, columns }
 import ../task_set { CoreId, Length, TaskSet, Time }
 
 // The longest time that was seen, even if it hasn't ended, and the longest that's possible. The
@@ -80,52 +81,59 @@ fn lock_report(set: TaskSet, record: LockRecord, bounds: LockBounds) -> LockRepo
 }
 
 Measure is Shown {
-  fn text(self) -> Text {
-    if @bound is some(bound) { "{@longest} / {bound}" } else { "{@longest} / none" }
-  }
+  fn text(self) -> Text { @cell().text() }
 }
+
+fn Measure.cell(self) -> Cell { :pair(@longest, @bound) }
 
 Report is Shown {
   fn text(self) -> Text {
-    "Longest measured / calculated bound, over {@duration} ticks\n\n{lock_table(@tasks)}\n{task_table(@tasks)}"
+    var text = "Longest measured / calculated bound, over {@duration} ticks\n\n".into_bytes()
+    add_table(edit text, lock_rows(@tasks), [:left, :left, :right, :right, :right, :right, :right])
+    text.push('\n')
+    add_table(edit text, task_rows(@tasks), [:left, :right, :right, :right, :right, :right, :left])
+    text.into_text() else panic("the tables are made of whole names and of ASCII")
   }
 }
 
-fn lock_table(tasks: [TaskReport]) -> Text {
-  var rows: List<List<Text>> = [["task", "lock", "requests", "spin", "wait", "loans", "borrowed"]]
+fn lock_rows(tasks: [TaskReport]) -> List<Row> {
+  var rows = List<Row>()
+  rows.reserve(1 + tasks.sum(task => task.locks.size))
+  rows.push(heading(["task", "lock", "requests", "spin", "wait", "loans", "borrowed"]))
   for task in tasks {
     for lock in task.locks {
       rows.push([
-        task.name,
-        lock.name,
-        "{lock.requests}",
-        "{lock.spin}",
-        "{lock.wait}",
-        "{lock.loans}",
-        "{lock.borrowed}",
+        :word(task.name),
+        :word(lock.name),
+        :number(lock.requests),
+        lock.spin.cell(),
+        lock.wait.cell(),
+        :number(lock.loans),
+        :number(lock.borrowed),
       ])
     }
   }
 
-  unicode.format_table(rows, [:left, :left, :right, :right, :right, :right, :right])
+  rows
 }
 
-fn task_table(tasks: [TaskReport]) -> Text {
-  var rows: List<List<Text>> = [
-    ["task", "core", "jobs", "response", "deadline", "missed", "guaranteed"],
-  ]
+fn task_rows(tasks: [TaskReport]) -> List<Row> {
+  var rows = List<Row>()
+  rows.reserve(1 + tasks.size)
+  rows.push(heading(["task", "core", "jobs", "response", "deadline", "missed", "guaranteed"]))
   for task in tasks {
-    guaranteed = if task.guarantees_deadline() { "yes" } else { "no" }
     rows.push([
-      task.name,
-      "{task.core}",
-      "{task.finished}",
-      "{task.response}",
-      "{task.deadline}",
-      "{task.missed}",
-      guaranteed,
+      :word(task.name),
+      :number(task.core),
+      :number(task.finished),
+      task.response.cell(),
+      :number(task.deadline),
+      :number(task.missed),
+      :word(if task.guarantees_deadline() { "yes" } else { "no" }),
     ])
   }
 
-  unicode.format_table(rows, [:left, :right, :right, :right, :right, :right, :left])
+  rows
 }
+
+fn heading(words: [Str; columns]) -> Row { arrays.map(words, word => Cell.word(word)) }

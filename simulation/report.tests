@@ -1,0 +1,73 @@
+import random
+import unicode
+import /tests/samples { sample_set }
+import ./pieces { run_for }
+
+fn plain_text(report: Report) -> Text {
+  title = "Longest measured / calculated bound, over {report.duration} ticks"
+  "{title}\n\n{lock_table(report.tasks)}\n{task_table(report.tasks)}"
+}
+
+fn measure(of: Measure) -> Text {
+  if of.bound is some(bound) { "{of.longest} / {bound}" } else { "{of.longest} / none" }
+}
+
+fn lock_table(tasks: [TaskReport]) -> Text {
+  var rows: List<List<Text>> = [["task", "lock", "requests", "spin", "wait", "loans", "borrowed"]]
+  for task in tasks {
+    for lock in task.locks {
+      rows.push([
+        task.name,
+        lock.name,
+        "{lock.requests}",
+        measure(lock.spin),
+        measure(lock.wait),
+        "{lock.loans}",
+        "{lock.borrowed}",
+      ])
+    }
+  }
+
+  unicode.format_table(rows, [:left, :left, :right, :right, :right, :right, :right])
+}
+
+fn task_table(tasks: [TaskReport]) -> Text {
+  var rows: List<List<Text>> = [
+    ["task", "core", "jobs", "response", "deadline", "missed", "guaranteed"],
+  ]
+  for task in tasks {
+    guaranteed = if task.guarantees_deadline() { "yes" } else { "no" }
+    rows.push([
+      task.name,
+      "{task.core}",
+      "{task.finished}",
+      measure(task.response),
+      "{task.deadline}",
+      "{task.missed}",
+      guaranteed,
+    ])
+  }
+
+  unicode.format_table(rows, [:left, :right, :right, :right, :right, :right, :left])
+}
+
+test "any report is laid out as the plain version does it" (report: Report) {
+  expect "{report}" == plain_text(report)
+}
+
+test "so is one with any numbers and plain names" (report: Report) {
+  var renamed = copy report
+  for edit task in renamed.tasks {
+    task.name = "a ".repeat(task.name.size % 4)
+    for edit lock in task.locks { lock.name = " ~".repeat(lock.name.size % 4) }
+  }
+
+  expect "{renamed}" == plain_text(renamed)
+}
+
+test "so is a run's" (seed: Int) {
+  var rng = random.new(seed)
+  set = sample_set(edit rng)
+  report = report_of(set, run_for(set, 500), 500)
+  expect "{report}" == plain_text(report)
+}
