@@ -19,11 +19,11 @@ pub type Activity =
   | lending(TaskId, LockId, TaskId)  // It waits, and the holder, which comes last, runs here.
   | reserved(TaskId, LockId)         // It runs with the lock on a borrowed core.
 
-// The number of a task, a core or a lock, or `nil`. It's quicker to store and test than an
-// optional.
-type Link = Int where nil <= it <= 1 << 56
+// The number of a task, a core or a lock, or `nil`, which is past the end of any list. It's quicker
+// to store than an optional, and one comparison both tests it and checks it as an index.
+type Link = Size
 
-const nil = -1
+const nil = 1 << 56
 
 // A task's position among all the tasks. Each core's are together, from the most urgent to the
 // least, and are followed by one more position, which is always ready and stands for idling.
@@ -161,7 +161,7 @@ pub inline fn Scheduler.activity(self, core: CoreId) -> Activity {
 
   // Nobody spins behind a holder that has stopped.
   tested claim if result is :spinning(_, lock) | :reserved(_, lock) {
-    0 <= @locks[lock].host < @cores.size
+    @locks[lock].host < @cores.size
   }
 
   // A core is only lent, spun on or kept if none of its ready tasks is above the lock's ceiling.
@@ -170,7 +170,7 @@ pub inline fn Scheduler.activity(self, core: CoreId) -> Activity {
   }
 
   Core { ready_task, top, offered_to: lock, .. } = @cores[core]
-  if lock == nil {
+  if lock >= @locks.size {
     return if ready_task == nil { :idle } else { :running(ready_task) }
   }
 
@@ -185,7 +185,7 @@ pub inline fn Scheduler.activity(self, core: CoreId) -> Activity {
 pub fn Scheduler.holder(self, lock: LockId) -> TaskId? {
   tested claim result == @line(lock).first()
 
-  TaskId.of(@locks[lock].holder)
+  if @locks[lock].holder == nil { none } else { @locks[lock].holder }
 }
 
 // Returns and forgets a core whose activity may have changed, as a kernel would to decide which
@@ -193,7 +193,8 @@ pub fn Scheduler.holder(self, lock: LockId) -> TaskId? {
 pub inline fn Scheduler.next_changed(edit self) -> CoreId? {
   claim never allocates
 
-  core = try CoreId.of(@changed)
+  core = @changed
+  if core >= @cores.size { return none }
   @cores[core].is_changed = false
   @changed = @cores[core].next_changed
   core
@@ -201,7 +202,7 @@ pub inline fn Scheduler.next_changed(edit self) -> CoreId? {
 
 // Makes a task ready, if it isn't already. Should it preempt a holder, that moves to a waiter's
 // core.
-pub fn Scheduler.wake(edit self, task: TaskId) {
+pub inline fn Scheduler.wake(edit self, task: TaskId) {
   claim never allocates
   tested claim every id in 0..@locks.size { @line(id) == (old self).line(id) }
   tested claim every id in 0..@tasks.size {
@@ -225,7 +226,7 @@ pub fn Scheduler.wake(edit self, task: TaskId) {
 }
 
 // Ends a task's job. The task has to be ready, and mustn't be waiting for a lock or holding one.
-pub fn Scheduler.sleep(edit self, task: TaskId) {
+pub inline fn Scheduler.sleep(edit self, task: TaskId) {
   require @ready.has(@tasks[task].position), @tasks[task].lock == nil
   claim never allocates
   tested claim every id in 0..@locks.size { @line(id) == (old self).line(id) }
@@ -248,7 +249,7 @@ pub fn Scheduler.sleep(edit self, task: TaskId) {
 
 // Puts a task in line for a lock that's in its steps. Its core's activity has to be
 // `running(task)`.
-pub fn Scheduler.request(edit self, task: TaskId, lock: LockId) {
+pub inline fn Scheduler.request(edit self, task: TaskId, lock: LockId) {
   claim never allocates
   tested claim @line(lock) == (old self).line(lock) + [task]
   tested claim every id in 0..@locks.size { id == lock or @line(id) == (old self).line(id) }
@@ -268,7 +269,7 @@ pub fn Scheduler.request(edit self, task: TaskId, lock: LockId) {
   state.lock = lock
   state.ceiling = ceiling
   state.below = below
-  if below != nil { @tasks[below].above = task }
+  if below < @tasks.size { @tasks[below].above = task }
 
   if wanted.holder == nil { wanted.holder = task } else { @tasks[wanted.last].next_in_line = task }
   wanted.last = task
@@ -278,7 +279,7 @@ pub fn Scheduler.request(edit self, task: TaskId, lock: LockId) {
 
 // Passes a lock to the next in line. Its holder has to be running, at home or on a borrowed core,
 // and goes back to its own core and priority.
-pub fn Scheduler.release(edit self, lock: LockId) {
+pub inline fn Scheduler.release(edit self, lock: LockId) {
   require @locks[lock].host != nil
   claim never allocates
   tested claim @line(lock) == (old self).line(lock)[1..]
@@ -295,10 +296,16 @@ pub fn Scheduler.release(edit self, lock: LockId) {
   // The task is above the ceilings of the requests below its own, so none of those gets the core.
   edit core = @cores[home]
   core.mark(home, edit @changed)
-  if below != nil { @tasks[below].above = above }
-  if above == nil { core.top = below } else { @tasks[above].below = below }
-  if core.offered_to == lock { released.withdraw(edit @cores, home) }
+  if below < @tasks.size { @tasks[below].above = above }
+  if above < @tasks.size { @tasks[above].below = below } else { core.top = below }
 
+  // A holder that has nobody behind it can only be running at home.
+  if released.holder == nil {
+    (core.offered_to, released.offer_count, released.host) = (nil, 0, nil)
+    return
+  }
+
+  if core.offered_to == lock { released.withdraw(edit @cores, home) }
   if released.offer_count == 0 {
     released.host = nil
     return
@@ -348,7 +355,7 @@ inline fn Core.mark(edit self, id: CoreId, edit changed: Link) {
 }
 
 inline fn Lock.mark_host(self, edit cores: [Core], edit changed: Link) {
-  if @host != nil { cores[@host].mark(@host, edit changed) }
+  if @host < cores.size { cores[@host].mark(@host, edit changed) }
 }
 
 // A holder that's already running stays where it is, even if this core is its own.
@@ -392,7 +399,7 @@ spec fn Scheduler.line(self, lock: LockId) -> [TaskId] {
 }
 
 spec fn line_from(tasks: [TaskState], first: Int, most: Int) -> [TaskId] {
-  if most <= 0 or not 0 <= first < tasks.size { return [] }
+  if most <= 0 or first >= tasks.size { return [] }
   [first] + line_from(tasks, tasks[first].next_in_line, most - 1)
 }
 
