@@ -66,6 +66,34 @@ pub fn Backlog.new<n>() -> Backlog<n> {
   }
 }
 
+// All that running ahead changes.
+pub type Saved<n> {
+  next: Row<n>,
+  done: Row<n>,
+  job_end: Row<n>,
+  aims: [Aim; n],
+  worst: Row<n>,
+  wanting: u32,
+  upcoming: Upcoming,
+}
+
+pub inline fn Backlog.saved<n>(self) -> Saved<n> {
+  Saved {
+    next: @next,
+    done: @done,
+    job_end: @job_end,
+    aims: @aims,
+    worst: @worst,
+    wanting: @wanting,
+    upcoming: @upcoming,
+  }
+}
+
+pub inline fn Backlog.restore<n>(edit self, saved: Saved<n>) {
+  (@next, @done, @job_end, @aims) = (saved.next, saved.done, saved.job_end, saved.aims)
+  (@worst, @wanting, @upcoming) = (saved.worst, saved.wanting, saved.upcoming)
+}
+
 // Returns the lane that makes the next request, since a more urgent task's work is done first.
 pub inline fn Backlog.requester<n>(self) -> Int {
   (@wanting | (u32(1) << (n - 1))).trailing_zeros()
@@ -93,6 +121,34 @@ pub inline fn Backlog.run_ahead<n>(edit self, horizon: Horizon) -> Stop {
     @add_job(edit next, first, rank)
     @aim_at_first(rank)
   }
+}
+
+// Looks ahead at a hold that would end at `end` if nothing preempted it. Returns when its last
+// preemption is over and when it really ends. Returns none if that's after `horizon`, or if a task
+// arrives first that's as urgent as the holder and either takes locks or isn't above the ceiling.
+pub inline fn Backlog.preempted_hold<n>(
+  self,
+  holder: Int,
+  ceiling: Int,
+  end: Int,
+  horizon: Horizon,
+) -> (Int, Int)? {
+  var next = copy @next, resumes = 0, ends = end
+  while ends <= horizon {
+    first = least_in_each(next)
+    now = Int(first[0] & i32(-n))
+    rank = Int(first[0] & (n - 1))
+    if now >= ends { return (resumes, ends) }
+    if rank <= holder {
+      if rank >= ceiling or @wants_lock[rank] != 0 { return none }
+      resumes = max(resumes, now) + @costs[rank][rank]
+      ends += @costs[rank][rank]
+    }
+
+    for k in 0..n { next[k] += @period[k] & mask(next[k] == first[k]) }
+  }
+
+  none
 }
 
 // Notes the response of a task's latest job as the next arrives, unless it's remarkable.

@@ -5,19 +5,20 @@
 // when no task has a request, to another. If it meets something that it can't settle, it's
 // abandoned.
 
-part tables, watched
+part tables, tentative, watched
 
 import ../../task_set { CoreId, Span, TaskId, TaskSet, Time }
 import ../ledger { JobTally, Ledger, LockTally, Progress }
 import ./agenda { Agenda, Entry, entry, id_of, key_of, nothing }
-import ./backlog { Aim, Backlog, Horizon, Phase, Stop, Upcoming, no_request, origin, reach }
+import ./backlog { Aim, Backlog, Horizon, Phase, Saved, Stop, Upcoming, no_request, origin, reach }
 import ./line { Line, Unsettled, booked, nobody }
 
 // A step that holds a lock. `next_lead` is the lead of the job's next hold, if it has one.
 type Hold { lock: u32, length: i32, next_lead: i32, longest_spin: i32 = 0 }
 
-// When the last request that a lock has taken is granted, and when it ends.
-type Booking { start: i32 = 0, end: i32 = 0 }
+// When the last request that a lock has taken is granted, and when it ends. If its booking is
+// tentative, no other can be made before `firm_at`.
+type Booking { start: i32 = 0, end: i32 = 0, firm_at: i32 = 0 }
 
 pub type Leap<n> {
   // These are by core, and the seats then by lane.
@@ -32,6 +33,7 @@ pub type Leap<n> {
 
   // These are by lock.
   bookings: List<Booking>,
+  undos: List<Undo<n>>,
   lines: List<Line>,
   releases: Agenda,
 
@@ -89,7 +91,7 @@ simd fn Leap.run<n>(edit self, horizon: Horizon, limit: Int) -> Outcome {
       if now > limit { return @abandon(limit) }
     }
 
-    free_core = @handle(event) catch Unsettled(_) { return @abandon(now) }
+    free_core = @handle(event, horizon) catch Unsettled(_) { return @abandon(now) }
     if free_core is some(id) { @run_ahead(id, horizon) }
   }
 }
@@ -126,12 +128,14 @@ inline fn Leap.book<n>(edit self, id: CoreId, now: i32) -> Bool {
   start = max(now, booking.end)
   if start > latest_start { return false }
 
-  booking = Booking { start, end: start + length }
-  @busy_until = max(@busy_until, Int(booking.end))
   if start > now {
+    if now < booking.firm_at { return false }
     @holds[hold].longest_spin = max(@holds[hold].longest_spin, start - now)
     core.spin(now, start - now)
   }
 
+  booking.start = start
+  booking.end = start + length
+  @busy_until = max(@busy_until, Int(booking.end))
   true
 }

@@ -37,6 +37,7 @@ pub fn Leap.new<n>(set: TaskSet) -> Leap<n>? {
     bookings: List.filled(set.locks.size + 1, Booking {}),
     agenda: Agenda.new(set.core_count),
     watches: List.filled(set.core_count, Watch {}),
+    undos: List.filled(set.locks.size, Undo { backlog: Backlog<n>.new().saved() }),
     lines: List.filled(set.locks.size, Line.new()),
     releases: Agenda.new(set.locks.size),
   }

@@ -17,6 +17,7 @@ type Watch {
   ceiling: Int = 0,       // The top one's.
   offered: Int = nobody,  // The top one's lane, unless it's preempted.
   since: Int = 0,         // When the backlog was last brought up to date.
+  tentative: Tentative = Tentative {},
 }
 
 // An open request. While its core is offered, `spun` is less by the time when that began.
@@ -26,13 +27,19 @@ type Request { lock: Size = 0, hold: Size = 0, ceiling: Int = 0, time: Int = 0, 
 const lined_up = Booking { start: 0, end: i32.max_value() }
 
 // Handles an event, and returns its core if that's now free to run ahead.
-simd fn Leap.handle<n>(edit self, event: Entry) -> CoreId? {
+simd fn Leap.handle<n>(edit self, event: Entry, horizon: Horizon) -> CoreId? {
   now = key_of(event) & -n
   phase = key_of(event) & (n - 1)
   var id = id_of(event)
   if phase == Int(Phase.release) {
     id = try @release(id, now)
   } else {
+    if @unbook_for(id, now, phase) { return none }
+    if phase == Int(Phase.request) {
+      if (@open_requests == 0) & (@busy_until <= now) { @last_quiet = now }
+      if @book_tentatively(id, now, horizon) { return id }
+    }
+
     @catch_up(id, now)
     if phase == Int(Phase.arrival) { @arrive(id, now) }
     if phase == Int(Phase.request) { @request_or_end_job(id, now) }
@@ -50,7 +57,8 @@ inline fn Leap.watch<n>(edit self, id: CoreId) -> Bool {
   edit core = @cores[id]
   var key = core.next_arrival().1 + Int(Phase.arrival)
   rank = core.requester()
-  core.upcoming = Upcoming { hold: core.aims[rank].hold }
+  hold = core.aims[rank].hold
+  core.upcoming = Upcoming { hold, lock: @holds.get(hold)?.lock else 0 }
   if watch.open == 0 or rank < watch.ceiling {
     key = min(key, core.request_time(rank) + Int(Phase.request))
   }
@@ -129,10 +137,9 @@ inline fn Leap.open_request<n>(edit self, id: CoreId, rank: Int, place: Size, no
   @watches[id].open |= bit(rank)
   @watches[id].ceiling = ceiling
 
-  if @open_requests == 0 and @busy_until <= now { @last_quiet = now }
   @open_requests += 1
   edit line = @lines[lock]
-  Booking { start, end } = replace(edit @bookings[lock], lined_up)
+  Booking { start, end, .. } = replace(edit @bookings[lock], lined_up)
   if end == lined_up.end { line.pass_time(now) } else { line.form(now, start, end) }
   line.join(ticket)
   if line.size == 1 { line.grant(length) }
