@@ -7,9 +7,10 @@ import ./ledger { Ledger }
 // A core's tasks each need a lane, and fewer lanes are faster.
 type Lanes = eight(Leap<8>) | sixteen(Leap<16>) | thirty_two(Leap<32>)
 
-// Starting and landing cost about as much as a job for each task does in the event loop. So lengths
-// are chosen in rounds, where a round is the time in which there are as many jobs as tasks.
+// Starting and landing cost about half as much as a job for each task does in the event loop. So
+// lengths are chosen in rounds, where a round is the time in which there are as many jobs as tasks.
 const fewest_rounds = 2
+const shortest_stride_rounds = 8
 const first_stride_rounds = 128
 
 pub type Leaper {
@@ -59,7 +60,7 @@ pub fn Leaper.leap(edit self, edit ledger: Ledger, start: Time, until: Time) -> 
       }
       :abandoned(trouble) => {
         stuck_at = now + trouble.at
-        if trouble.last_quiet >= fewest_rounds * @round {
+        if trouble.last_quiet > @round / 2 {
           :landed(ticks) = @lanes.attempt(edit ledger, now, trouble.last_quiet, trouble.last_quiet)
             else panic("a leap takes the same course each time")
           now += ticks
@@ -75,13 +76,8 @@ pub fn Leaper.leap(edit self, edit ledger: Ledger, start: Time, until: Time) -> 
 
 // Where trouble keeps coming early, the event loop gets longer and longer turns.
 fn Leaper.back_off(edit self, gained: Time, stuck_at: Time) {
-  @stride = min(max(@stride / 2, 4 * fewest_rounds * @round), @longest / 2)
-  @pause = if gained >= 4 * fewest_rounds * @round {
-    0
-  } else {
-    max(@round, @pause.saturating_mul(2))
-  }
-
+  @stride = min(max(@stride / 2, shortest_stride_rounds * @round), @longest / 2)
+  @pause = if gained > @round { 0 } else { max(@round / 8 + 1, @pause.saturating_mul(2)) }
   @resume_at = stuck_at.saturating_add(max(@pause, 1))
 }
 
