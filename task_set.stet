@@ -66,7 +66,7 @@ pub type TaskSet {
   pub readonly tasks: List<Task>,
   ranked: List<TaskId>,
   core_spans: List<Span>,
-  internal readonly segments: List<Segment>,
+  internal readonly segments: Frozen<List<Segment>>,  // Each run shares these.
   internal readonly segment_spans: List<Span>,
   internal readonly uses: List<LockUse>,
   internal readonly use_spans: List<Span>,
@@ -94,7 +94,7 @@ pub fn TaskSet.new(cores: Size, take locks: List<Text>, take tasks: List<Task>) 
     tasks,
     ranked,
     core_spans,
-    segments,
+    segments: Frozen.of(segments),
     segment_spans,
     uses,
     use_spans,

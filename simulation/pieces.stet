@@ -23,8 +23,12 @@ const fewest_jobs = 10_000
 
 // Returns the ledger of a run from time 0 to `duration`.
 pub fn run_for(set: TaskSet, duration: Time) -> Ledger {
-  var run = Run.new(set, duration)
-  if Plan.new(set, duration) is some(plan) { _ = run.follow(plan, set) }
+  var run = if Plan.new(set, duration) is some(plan) {
+    plan.follow(set).0
+  } else {
+    Run.new(set, duration)
+  }
+
   run.run_until(duration)
   take run.events.ledger
 }
@@ -54,7 +58,7 @@ fn Plan.run_piece(self, set: TaskSet, piece: Size) -> Piece? {
   start = try run.events.checkpoint()
   run.events.ledger.clear_tallies()
   run.go_to_joint(self, piece + 1)
-  Piece { start, end: try run.events.checkpoint(), tallies: run.events.ledger.all_tallies() }
+  Piece { start, end: try run.events.checkpoint(), tallies: run.into_tallies() }
 }
 
 fn Plan.warmed_up(self, set: TaskSet, piece: Size) -> Run {
@@ -82,24 +86,36 @@ fn Run.go_to_joint(edit self, plan: Plan, joint: Size) {
   }
 }
 
-// Goes to the plan's last joint, or only to its first if a trial shows that the set doesn't forget
-// its past. Returns the number of pieces whose results could be used.
-fn Run.follow(edit self, plan: Plan, set: TaskSet) -> Size {
-  @go_to_joint(plan, 0)
-  if not @events.is_quiet() or plan.warmed_up(set, 0).events.checkpoint() != @events.checkpoint() {
-    return 0
-  }
+// Returns a run that has got to the last joint, and the number of pieces whose results it could
+// use. It only gets to the first joint if a trial there shows that the set doesn't forget its past.
+fn Plan.follow(self, set: TaskSet) -> (Run, Size) {
+  var trial = Run.new(set, @length)
+  trial.go_to_joint(self, 0)
+  first = trial.events.checkpoint() else return (trial, 0)
+  if @warmed_up(set, 0).events.checkpoint() != first { return (trial, 0) }
 
-  var used = 0
-  for at, outcome in parallel.filled_by(plan.count, piece => plan.run_piece(set, piece)) {
-    if outcome is some(piece) and @events.checkpoint() == piece.start {
-      @events.ledger.add_tallies(piece.tallies)
-      @events.jump(edit @scheduler, piece.end)
+  // The trial's memory is given back, for the pieces to use.
+  early_tallies = trial.into_tallies()
+  outcomes = parallel.filled_by(@count, piece => @run_piece(set, piece))
+
+  var run = Run.new(set, @length), used = 0
+  run.adopt(early_tallies, first)
+  for at, outcome in outcomes {
+    if outcome is some(piece) and run.events.checkpoint() == piece.start {
+      run.adopt(piece.tallies, piece.end)
       used += 1
     } else {
-      @go_to_joint(plan, at + 1)
+      run.go_to_joint(self, at + 1)
     }
   }
 
-  used
+  (run, used)
+}
+
+fn Run.into_tallies(take self) -> Tallies { @events.ledger.all_tallies() }
+
+// Takes over what another run measured from this one's time to a later checkpoint.
+fn Run.adopt(edit self, tallies: Tallies, end: Checkpoint) {
+  @events.ledger.add_tallies(tallies)
+  @events.jump(edit @scheduler, end)
 }

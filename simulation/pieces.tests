@@ -7,8 +7,7 @@ import ./report { report_of }
 // used.
 fn follow(set: TaskSet, plan: Plan) -> Size {
   duration = plan.joint(plan.count) + plan.warm_up
-  var run = Run.new(set, duration), whole = Run.new(set, duration)
-  used = run.follow(plan, set)
+  var (run, used) = plan.follow(set), whole = Run.new(set, duration)
   run.run_until(duration)
   whole.run_until(duration)
 
