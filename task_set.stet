@@ -71,14 +71,6 @@ pub type TaskSet {
   internal readonly uses: List<LockUse>,
   internal readonly use_spans: List<Span>,
 }
-  // Each task is listed once, on its own core.
-  tested claim every id, task in @tasks {
-    task.core < @core_count
-      and @core_spans.get(task.core) is some(span)
-      and span.start <= span.end <= @ranked.size
-      and @ranked[span.start..span.end].has(id)
-  }
-  tested claim @core_spans.sum(span => span.end - span.start) == @tasks.size
 
 pub fn TaskSet.new(cores: Size, take locks: List<Text>, take tasks: List<Task>) -> TaskSet
     fails Problem {

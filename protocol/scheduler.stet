@@ -7,7 +7,9 @@
 // Handoffs have to take constant time, so after `new`, nothing here may loop or call code that
 // does. The one exception is `sleep`, which searches for its core's next ready task.
 
-import ../task_set { CoreId, LockId, TaskId, TaskSet }
+part invariants
+
+import ../task_set { CoreId, LockId, Span, TaskId, TaskSet }
 import ./bitmap { Bitmap }
 
 // What a core is doing. The task always belongs to that core.
@@ -56,6 +58,7 @@ type Core {
   place: Size = 0,         // Where the core is in that lock's offers.
   is_changed: Bool = false,
   next_changed: Link = nil,
+  positions: ProofOnly<Span>,  // Those of its tasks.
 }
 
 // The line runs from `holder` to `last`, and the first `offer_count` of `offers` are in use.
@@ -65,6 +68,7 @@ type Lock {
   host: Link = nil,
   offer_count: Size = 0,
   offers: List<CoreId>,
+  line: ProofOnly<List<TaskId>> = proof_only([]),
 }
 
 pub type Scheduler {
@@ -75,83 +79,104 @@ pub type Scheduler {
   ready: Bitmap,        // By position.
   changed: Link = nil,  // The top of a stack of cores.
 
-  // These are by core and then by lock. If a core doesn't use a lock, its ceiling is past the end.
+  // These are by core and then by lock. If a core doesn't use a lock, its ceiling is nil.
   ceilings: List<Position>,
 }
   // Each lock knows exactly which cores its holder could run on.
-  tested claim every id, lock in @locks {
-    lock.offer_count <= lock.offers.size and every place in 0..lock.offer_count {
-      @cores.get(lock.offers[place]) is some(core) and core.offered_to == id and core.place == place
-    }
-  }
-  tested claim every id, core in @cores {
-    core.offered_to == nil
-      or (@locks.get(core.offered_to) is some(lock)
-        and core.place < lock.offer_count
-        and lock.offers.get(core.place) == id)
-  }
+  claim every id, lock in @locks { lists_only_offers(lock, id, @cores) }
+  claim every id, core in @cores { is_listed_if_offered(core, id, @locks) }
 
   // The holder only runs on an offered core, and it's only stopped if there is none.
-  tested claim every id, lock in @locks {
-    if lock.host == nil { lock.offer_count == 0 } else { @cores.get(lock.host)?.offered_to == id }
-  }
-
-  // Each task has a position of its own, and is in the line of the lock that it has requested.
-  tested claim every id, task in @tasks {
-    @task_at.get(task.position) == id and every lock in 0..@locks.size {
-      @line(lock).count(each => each == id) == Int(task.lock == lock)
+  claim every id, lock in @locks {
+    if lock.host == nil {
+      lock.offer_count == 0
+    } else {
+      lock.host < @cores.size and @cores[lock.host].offered_to == id
     }
   }
-  tested claim every id, lock in @locks {
-    lock.holder == nil or (lock.holder < @tasks.size and @line(id).last() == lock.last)
+
+  // A lock's links follow its line, which has just the tasks that have requested it.
+  claim every id, lock in @locks { follows_its_line(lock, id, @tasks) }
+  claim every id, task in @tasks {
+    task.lock == nil or (task.lock < @locks.size and @locks[task.lock].line.has(id))
   }
 
-  // A core knows its most urgent task, and is only offered if that isn't above the ceiling.
-  tested claim every core in @cores {
-    @task_at.get(core.most_urgent) == core.ready_task
-      and (core.offered_to == nil
-        or (@ceilings.get(core.ceiling_row + core.offered_to) is some(ceiling)
-          and ceiling <= core.most_urgent))
+  // A core is only offered for the request on top of its pile, and not if it's preempted.
+  claim every id, task in @tasks {
+    task.lock == nil or is_in_its_pile(task, id, @tasks, @cores, @ceilings)
   }
-  tested claim every task in @tasks {
-    @cores.get(task.core) is some(core)
-      and (not @ready.has(task.position)
-        or (core.most_urgent <= task.position and core.ready_task != nil))
+  claim every id, core in @cores { knows_its_top(core, id, @tasks) }
+
+  // Each core has its own tasks' positions, and knows the most urgent one that's ready.
+  claim every id, core in @cores { has_its_tasks(core, id, @tasks, @task_at) }
+  claim every id, task in @tasks {
+    task.position == nil or is_on_its_core(task, id, @cores, @task_at, @ready)
   }
 
 // Every task starts asleep. This is the only call that allocates.
 pub fn Scheduler.new(set: TaskSet) -> Scheduler {
   positions = set.tasks.size + set.core_count
-  var tasks = List.filled(set.tasks.size, TaskState { core: 0, position: 0 })
-  var cores = List.filled(set.core_count, Core { ceiling_row: 0, most_urgent: 0 })
-  var task_at = List<Link>.filled(positions, nil), ready = Bitmap.new(positions)
-  var ceilings = List<Position>.filled(set.core_count * set.locks.size, positions)
-  var position = 0
+  var tasks = List.filled(set.tasks.size, TaskState { core: 0, position: nil })
+  var cores = List<Core>(), task_at = List<Link>(), ready = Bitmap.new(positions)
+  cores.reserve(set.core_count)
+  task_at.reserve(positions)
   for core in 0..set.core_count {
-    ceiling_row = core * set.locks.size
-    first = position
+    invariant cores.size == core and is_asleep(tasks, task_at, ready, cores)
+    invariant every task in tasks { task.position == nil or task.core < core }
+
+    first = task_at.size
     for task in set.tasks_on(core) {
-      tasks[task] = TaskState { core, position }
-      task_at[position] = task
-      for use in set.uses_of(task) { ceilings[ceiling_row + use.lock] = first + use.ceiling }
-      position += 1
+      invariant first <= task_at.size and is_asleep(tasks, task_at, ready, cores)
+      invariant every other in tasks {
+        other.position == nil
+          or other.core < core
+          or (other.core == core and other.position >= first)
+      }
+
+      invariant every at in first..task_at.size {
+        task_at[at] < tasks.size
+          and tasks[task_at[at]].core == core
+          and tasks[task_at[at]].position == at
+      }
+
+      if tasks[task].position != nil { panic("a set lists each task once") }
+      tasks[task] = TaskState { core, position: task_at.size }
+      task_at.push(task)
     }
 
-    ready.add(position)
-    cores[core] = Core { ceiling_row, most_urgent: position }
-    position += 1
+    idle = task_at.size
+    task_at.push(nil)
+    ready.add(idle)
+    cores.push(Core {
+      ceiling_row: core * set.locks.size,
+      most_urgent: idle,
+      positions: proof_only(Span { start: first, end: idle }),
+    })
   }
 
   // Ceilings keep each core to one request for a lock at a time.
   locks = List.filled_by(set.locks.size, _ => Lock { offers: List.filled(set.core_count, 0) })
-  Scheduler { tasks, cores, locks, task_at, ready, ceilings }
+  Scheduler { ceilings: ceilings_of(set), tasks, cores, locks, task_at, ready }
+}
+
+fn ceilings_of(set: TaskSet) -> List<Position> {
+  var ceilings = List<Position>.filled(set.core_count * set.locks.size, nil), first = 0
+  for core in 0..set.core_count {
+    set.each_use_on(core, (_, use) => {
+      ceilings[core * set.locks.size + use.lock] = first + use.ceiling
+    })
+
+    first += set.tasks_on(core).size + 1
+  }
+
+  ceilings
 }
 
 pub inline fn Scheduler.activity(self, core: CoreId) -> Activity {
   claim never allocates
 
   // A lock's one host runs the task at the front of its line, and no other core runs with the lock.
-  tested claim every id, lock in @locks {
+  claim every id, lock in @locks {
     if lock.host == core {
       running_with(result, id) is some(task) and @holder(id) == task
     } else {
@@ -160,13 +185,13 @@ pub inline fn Scheduler.activity(self, core: CoreId) -> Activity {
   }
 
   // Nobody spins behind a holder that has stopped.
-  tested claim if result is :spinning(_, lock) | :reserved(_, lock) {
-    @locks[lock].host < @cores.size
-  }
+  claim if result is :spinning(_, lock) | :reserved(_, lock) { @locks[lock].host < @cores.size }
 
   // A core is only lent, spun on or kept if none of its ready tasks is above the lock's ceiling.
-  tested claim every task in @tasks {
-    if task.core == core and @ready.has(task.position) { @respects_ready_task(task, result) }
+  claim every task in @tasks {
+    if task.core == core and task.position != nil and @ready.has(task.position) {
+      @respects_ready_task(task, result)
+    }
   }
 
   Core { ready_task, top, offered_to: lock, .. } = @cores[core]
@@ -183,7 +208,7 @@ pub inline fn Scheduler.activity(self, core: CoreId) -> Activity {
 }
 
 pub fn Scheduler.holder(self, lock: LockId) -> TaskId? {
-  tested claim result == @line(lock).first()
+  claim result == @line(lock).first()
 
   if @locks[lock].holder == nil { none } else { @locks[lock].holder }
 }
@@ -204,10 +229,8 @@ pub inline fn Scheduler.next_changed(edit self) -> CoreId? {
 // core.
 pub inline fn Scheduler.wake(edit self, task: TaskId) {
   claim never allocates
-  tested claim every id in 0..@locks.size { @line(id) == (old self).line(id) }
-  tested claim every id in 0..@tasks.size {
-    @is_ready(id) == (id == task or (old self).is_ready(id))
-  }
+  claim every id in 0..@locks.size { @line(id) == (old self).line(id) }
+  claim every id in 0..@tasks.size { @is_ready(id) == (id == task or (old self).is_ready(id)) }
 
   TaskState { core: home, position, .. } = @tasks[task]
   @ready.add(position)
@@ -229,10 +252,8 @@ pub inline fn Scheduler.wake(edit self, task: TaskId) {
 pub inline fn Scheduler.sleep(edit self, task: TaskId) {
   require @ready.has(@tasks[task].position), @tasks[task].lock == nil
   claim never allocates
-  tested claim every id in 0..@locks.size { @line(id) == (old self).line(id) }
-  tested claim every id in 0..@tasks.size {
-    @is_ready(id) == (id != task and (old self).is_ready(id))
-  }
+  claim every id in 0..@locks.size { @line(id) == (old self).line(id) }
+  claim every id in 0..@tasks.size { @is_ready(id) == (id != task and (old self).is_ready(id)) }
 
   TaskState { core: home, position, .. } = @tasks[task]
   @ready.remove(position)
@@ -251,15 +272,18 @@ pub inline fn Scheduler.sleep(edit self, task: TaskId) {
 // `running(task)`.
 pub inline fn Scheduler.request(edit self, task: TaskId, lock: LockId) {
   claim never allocates
-  tested claim @line(lock) == (old self).line(lock) + [task]
-  tested claim every id in 0..@locks.size { id == lock or @line(id) == (old self).line(id) }
-  tested claim every id in 0..@tasks.size { @is_ready(id) == (old self).is_ready(id) }
+  claim @line(lock) == (old self).line(lock) + [task]
+  claim every id in 0..@locks.size { id == lock or @line(id) == (old self).line(id) }
+  claim every id in 0..@tasks.size { @is_ready(id) == (old self).is_ready(id) }
 
   edit wanted = @locks[lock]
   edit state = @tasks[task]
   home = state.core
   edit core = @cores[home]
-  if core.ready_task != task or core.offered_to != nil { panic("the task isn't running") }
+  if core.most_urgent != state.position or core.offered_to != nil or state.lock != nil {
+    panic("the task isn't running")
+  }
+
   ceiling = @ceilings[core.ceiling_row + lock]
   if state.position < ceiling {
     panic("the task is above the lock's ceiling, so it wasn't declared to use it")
@@ -268,11 +292,14 @@ pub inline fn Scheduler.request(edit self, task: TaskId, lock: LockId) {
   below = replace(edit core.top, task)
   state.lock = lock
   state.ceiling = ceiling
+  state.next_in_line = nil
+  state.above = nil
   state.below = below
   if below < @tasks.size { @tasks[below].above = task }
 
   if wanted.holder == nil { wanted.holder = task } else { @tasks[wanted.last].next_in_line = task }
   wanted.last = task
+  wanted.line = proof_only(wanted.line + [task])
   wanted.offer(lock, edit core, home)
   core.mark(home, edit @changed)
 }
@@ -282,16 +309,16 @@ pub inline fn Scheduler.request(edit self, task: TaskId, lock: LockId) {
 pub inline fn Scheduler.release(edit self, lock: LockId) {
   require @locks[lock].host != nil
   claim never allocates
-  tested claim @line(lock) == (old self).line(lock)[1..]
-  tested claim every id in 0..@locks.size { id == lock or @line(id) == (old self).line(id) }
-  tested claim every id in 0..@tasks.size { @is_ready(id) == (old self).is_ready(id) }
+  claim @line(lock) == (old self).line(lock)[1..]
+  claim every id in 0..@locks.size { id == lock or @line(id) == (old self).line(id) }
+  claim every id in 0..@tasks.size { @is_ready(id) == (old self).is_ready(id) }
 
   edit released = @locks[lock]
   edit state = @tasks[released.holder]
   TaskState { core: home, above, below, .. } = state
-  released.holder = replace(edit state.next_in_line, nil)
+  released.holder = state.next_in_line
+  released.line = proof_only(released.line[1..])
   state.lock = nil
-  state.above = nil
 
   // The task is above the ceilings of the requests below its own, so none of those gets the core.
   edit core = @cores[home]
@@ -321,11 +348,9 @@ pub inline fn Scheduler.release(edit self, lock: LockId) {
 // a loan that hasn't begun. It isn't a method, so that the package's users don't get it.
 pub fn prefer_home(edit scheduler: Scheduler, lock: LockId) {
   claim never allocates
-  tested claim every id in 0..scheduler.locks.size {
-    scheduler.line(id) == (old scheduler).line(id)
-  }
+  claim every id in 0..scheduler.locks.size { scheduler.line(id) == (old scheduler).line(id) }
 
-  tested claim scheduler.ready == old scheduler.ready
+  claim scheduler.ready == old scheduler.ready
 
   edit held = scheduler.locks[lock]
   if held.host == nil { return }
@@ -388,38 +413,4 @@ inline fn Lock.choose_host(edit self, id: LockId, tasks: [TaskState], cores: [Co
 
   home = tasks[@holder].core
   @host = if cores[home].offered_to == id { home } else { @last_offer() }
-}
-
-// The claims above are written in these terms, which are never compiled.
-
-// Returns the tasks that have requested a lock and not yet released it, in the order that they
-// asked.
-spec fn Scheduler.line(self, lock: LockId) -> [TaskId] {
-  line_from(@tasks, @locks[lock].holder, @tasks.size)
-}
-
-spec fn line_from(tasks: [TaskState], first: Int, most: Int) -> [TaskId] {
-  if most <= 0 or first >= tasks.size { return [] }
-  [first] + line_from(tasks, tasks[first].next_in_line, most - 1)
-}
-
-spec fn Scheduler.is_ready(self, task: TaskId) -> Bool { @ready.has(@tasks[task].position) }
-
-// Returns the task that a core is running with this lock held, if there is one.
-spec fn running_with(activity: Activity, lock: LockId) -> TaskId? {
-  match activity {
-    :holding(task, held) | :lending(_, held, task) if held == lock => task
-    else => none
-  }
-}
-
-// Says whether a core may do this while one of its tasks is ready.
-spec fn Scheduler.respects_ready_task(self, ready: TaskState, activity: Activity) -> Bool {
-  match activity {
-    :idle => false
-    :running(task) => task < @tasks.size and @tasks[task].position <= ready.position
-    :holding(_, lock) | :spinning(_, lock) | :lending(_, lock, _) | :reserved(_, lock) =>
-      @ceilings.get(@cores[ready.core].ceiling_row + lock) is some(ceiling)
-        and ceiling <= ready.position
-  }
 }

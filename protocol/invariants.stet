@@ -1,0 +1,128 @@
+// The terms that the scheduler's claims are written in. None of this is compiled.
+
+part of scheduler
+
+// Returns the tasks that have requested a lock and not yet released it, in the order that they
+// asked.
+spec fn Scheduler.line(self, lock: LockId) -> [TaskId] { @locks[lock].line }
+
+spec fn Scheduler.is_ready(self, task: TaskId) -> Bool {
+  @tasks[task].position != nil and @ready.has(@tasks[task].position)
+}
+
+// Returns the task that a core is running with this lock held, if there is one.
+spec fn running_with(activity: Activity, lock: LockId) -> TaskId? {
+  match activity {
+    :holding(task, held) | :lending(_, held, task) if held == lock => task
+    else => none
+  }
+}
+
+// Says whether a core may do this while one of its tasks is ready.
+spec fn Scheduler.respects_ready_task(self, ready: TaskState, activity: Activity) -> Bool {
+  match activity {
+    :idle => false
+    :running(task) => task < @tasks.size
+      and @tasks[task].core == ready.core
+      and @tasks[task].position <= ready.position
+    :holding(_, lock) | :spinning(_, lock) | :lending(_, lock, _) | :reserved(_, lock) =>
+      @ceilings.get(@cores[ready.core].ceiling_row + lock) is some(ceiling)
+        and ceiling <= ready.position
+  }
+}
+
+spec fn lists_only_offers(lock: Lock, id: Int, cores: [Core]) -> Bool {
+  lock.offer_count <= lock.offers.size and every place in 0..lock.offer_count {
+    lock.offers[place] < cores.size
+      and cores[lock.offers[place]].offered_to == id
+      and cores[lock.offers[place]].place == place
+  }
+}
+
+spec fn is_listed_if_offered(core: Core, id: Int, locks: [Lock]) -> Bool {
+  if core.offered_to == nil { return true }
+  lock = locks.get(core.offered_to) else return false
+  core.place < lock.offer_count and lock.offers.get(core.place) == id
+}
+
+spec fn follows_its_line(lock: Lock, id: Int, tasks: [TaskState]) -> Bool {
+  line = lock.line
+  if line.size == 0 { return lock.holder == nil }
+  lock.holder == line[0] and lock.last == line[line.size - 1] and every place in 0..line.size {
+    line[place] < tasks.size
+      and tasks[line[place]].lock == id
+      and tasks[line[place]].next_in_line
+        == (if place + 1 < line.size { line[place + 1] } else { nil })
+      and every ahead in 0..place { line[ahead] != line[place] }
+  }
+}
+
+spec fn is_in_its_pile(
+  task: TaskState,
+  id: Int,
+  tasks: [TaskState],
+  cores: [Core],
+  ceilings: [Position],
+) -> Bool {
+  task.core < cores.size
+    and ceilings.get(cores[task.core].ceiling_row + task.lock) == task.ceiling
+    and (task.below == nil
+      or (has_request_on(task.core, task.below, tasks) and tasks[task.below].above == id))
+    and if task.above == nil {
+      cores[task.core].top == id
+    } else {
+      has_request_on(task.core, task.above, tasks) and tasks[task.above].below == id
+    }
+}
+
+spec fn has_request_on(core: Int, task: Size, tasks: [TaskState]) -> Bool {
+  task < tasks.size and tasks[task].core == core and tasks[task].lock != nil
+}
+
+spec fn knows_its_top(core: Core, id: Int, tasks: [TaskState]) -> Bool {
+  if core.top == nil { return core.offered_to == nil }
+  has_request_on(id, core.top, tasks)
+    and tasks[core.top].above == nil
+    and (core.offered_to == nil
+      or (core.offered_to == tasks[core.top].lock and tasks[core.top].ceiling <= core.most_urgent))
+}
+
+spec fn has_its_tasks(core: Core, id: Int, tasks: [TaskState], task_at: [Link]) -> Bool {
+  core.positions.start <= core.most_urgent < task_at.size
+    and core.ready_task == task_at[core.most_urgent]
+    and core.positions.end <= task_at.size
+    and every at in core.positions.start..core.positions.end {
+      task_at[at] < tasks.size
+        and tasks[task_at[at]].core == id
+        and tasks[task_at[at]].position == at
+    }
+}
+
+spec fn is_on_its_core(
+  task: TaskState,
+  id: Int,
+  cores: [Core],
+  task_at: [Link],
+  ready: Bitmap,
+) -> Bool {
+  task.core < cores.size
+    and task_at.get(task.position) == id
+    and cores[task.core].positions.start <= task.position < cores[task.core].positions.end
+    and (not ready.has(task.position) or cores[task.core].most_urgent <= task.position)
+}
+
+// Describes a scheduler that's being made, whose cores so far are idle.
+spec fn is_asleep(tasks: [TaskState], task_at: [Link], ready: Bitmap, cores: [Core]) -> Bool {
+  (every position: Size {
+    if ready.has(position) { task_at.get(position) == nil }
+  })
+    and (every id, core in cores {
+      core.top == nil and core.offered_to == nil and has_its_tasks(core, id, tasks, task_at)
+    })
+    and every id, task in tasks {
+      task.lock == nil
+        and (task.position == nil
+          or (task_at.get(task.position) == id
+            and (task.core >= cores.size or is_on_its_core(task, id, cores, task_at, ready))))
+    }
+}
