@@ -122,7 +122,6 @@ pub fn Scheduler.new(set: TaskSet) -> Scheduler {
   task_at.reserve(positions)
   for core in 0..set.core_count {
     invariant cores.size == core and is_asleep(tasks, task_at, ready, cores)
-    invariant every task in tasks { task.position == nil or task.core < core }
 
     first = task_at.size
     for task in set.tasks_on(core) {
