@@ -41,3 +41,14 @@ test "a task without a bound has no guarantee" {
   report = simulate_for(TaskSet.new(1, [], [task]), 6)
   expect "{report.tasks[0].response}" == "4 / none" and not report.guarantees_deadlines()
 }
+
+// A constant can't hold just anything, so this would stop compiling if a set held a Frozen.
+const fixed_set: TaskSet = shared_position() catch _ { panic("the set is valid") }
+const fixed_start: Simulation = Simulation.new(fixed_set)
+const fixed_report: Report = simulate_for(fixed_set, 999)
+
+test "a set, a simulation and a report can be worked out as the caller is built" {
+  var run = copy fixed_start
+  run.run_until(999)
+  expect Report.of(run) == fixed_report
+}

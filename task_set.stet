@@ -66,7 +66,7 @@ pub type TaskSet {
   pub readonly tasks: List<Task>,
   ranked: List<TaskId>,
   core_spans: List<Span>,
-  internal readonly segments: Frozen<List<Segment>>,  // Each run shares these.
+  internal readonly segments: List<Segment>,
   internal readonly segment_spans: List<Span>,
   internal readonly uses: List<LockUse>,
   internal readonly use_spans: List<Span>,
@@ -86,7 +86,7 @@ pub fn TaskSet.new(cores: Size, take locks: List<Text>, take tasks: List<Task>) 
     tasks,
     ranked,
     core_spans,
-    segments: Frozen.of(segments),
+    segments,
     segment_spans,
     uses,
     use_spans,

@@ -56,11 +56,7 @@ pub data Account {
 }
 
 // The accounts are by task, and the tallies by use.
-pub data Ledger {
-  accounts: List<Account>,
-  segments: Frozen<List<Segment>>,
-  tallies: List<LockTally>,
-}
+pub data Ledger { accounts: List<Account>, segments: List<Segment>, tallies: List<LockTally> }
 
 pub fn Ledger.new(set: TaskSet) -> Ledger {
   accounts = List.filled_by(set.tasks.size, id => {
