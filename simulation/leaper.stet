@@ -7,8 +7,8 @@ import ./ledger { Ledger }
 // A core's tasks each need a lane, and fewer lanes are faster.
 type Lanes = eight(Leap<8>) | sixteen(Leap<16>) | thirty_two(Leap<32>)
 
-// Starting and landing cost about half as much as a job for each task does in the event loop. So
-// lengths are chosen in rounds, where a round is the time in which there are as many jobs as tasks.
+// Starting and landing cost about half of what the event loop would spend on one job for each task,
+// core and lock. So lengths are chosen in rounds, and a round is the time that has that many jobs.
 const fewest_rounds = 2
 const shortest_stride_rounds = 8
 const first_stride_rounds = 128
@@ -25,7 +25,8 @@ pub type Leaper {
 // Returns none if leaps don't suit the set, or wouldn't pay in a run of this length.
 pub fn Leaper.new(set: TaskSet, duration: Time) -> Leaper? {
   jobs_per_tick = set.tasks.sum(task => 1.0 / F64(task.period))
-  round = max(1, try (F64(set.tasks.size) / jobs_per_tick).to_int())
+  jobs_per_round = set.tasks.size + set.core_count + set.locks.size
+  round = max(1, try (F64(jobs_per_round) / jobs_per_tick).to_int())
   if duration / fewest_rounds < round { return none }
 
   var most_tasks = 0
@@ -37,6 +38,9 @@ pub fn Leaper.new(set: TaskSet, duration: Time) -> Leaper? {
   }
 
   longest = lanes.longest()
+  if round > longest / 2 { return none }
+
+  // Every task has to be within a leap of its first job.
   var resume_at = 0
   for task in set.tasks { resume_at = max(resume_at, task.offset - longest) }
   Leaper { lanes, longest, round, stride: min(first_stride_rounds * round, longest / 2), resume_at }

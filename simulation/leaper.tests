@@ -39,3 +39,8 @@ test "a set that doesn't fit the lanes is left to the event loop" {
   expect leapt(TaskSet.new(1, [], [task(0, 0, 1 << 25, 0, [:work(1)])]), 1 << 40) == 0
   expect leapt(TaskSet.new(1, [], [task(0, 0, 10, 0, [:work(1 << 25)])]), 1 << 40) == 0
 }
+
+test "so is one with too few jobs to pay for visiting its cores" {
+  expect Leaper.new(TaskSet.new(1000, [], [task(0, 0, 100, 0, [:work(1)])]), 100_000) is none
+  expect Leaper.new(TaskSet.new(1000, [], [task(0, 0, 1 << 20, 0, [:work(1)])]), 1 << 60) is none
+}

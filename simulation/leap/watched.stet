@@ -115,7 +115,6 @@ inline fn Leap.request_or_end_job<n>(edit self, id: CoreId, now: Int) {
   if hold < @seats[id * n + rank].holds.end {
     @open_request(id, rank, hold, now)
   } else {
-    @busy_until = max(@busy_until, now + n)
     @end_oldest_job(id, rank, now + n)
   }
 }
