@@ -64,9 +64,10 @@ pub fn Leaper.leap(edit self, edit ledger: Ledger, start: Time, until: Time) -> 
       }
       :abandoned(trouble) => {
         stuck_at = now + trouble.at
-        if trouble.last_quiet > @round / 2 {
-          :landed(ticks) = @lanes.attempt(edit ledger, now, trouble.last_quiet, trouble.last_quiet)
-            else panic("a leap takes the same course each time")
+
+        // What went well can be kept, by going over it again and stopping short of the trouble.
+        quiet = trouble.last_quiet
+        if quiet > @round / 2 and @lanes.attempt(edit ledger, now, quiet, quiet) is :landed(ticks) {
           now += ticks
         }
 

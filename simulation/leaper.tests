@@ -44,3 +44,10 @@ test "so is one with too few jobs to pay for visiting its cores" {
   expect Leaper.new(TaskSet.new(1000, [], [task(0, 0, 100, 0, [:work(1)])]), 100_000) is none
   expect Leaper.new(TaskSet.new(1000, [], [task(0, 0, 1 << 20, 0, [:work(1)])]), 1 << 60) is none
 }
+
+// Both waiters come free at one instant, so the order of their cores decides which is borrowed.
+test "a leap stops at the last quiet moment before a choice that it can't make" {
+  users = List.filled_by(3, core => task(core, 0, 1000, 50_000 + core, [:hold("x", 10)]))
+  timers = List.filled_by(3, core => task(core, 1, 100, 5, [:work(if core == 0 { 30 } else { 3 })]))
+  expect leapt(TaskSet.new(3, ["x"], users + timers), 100_000) == 50_000
+}

@@ -1,6 +1,5 @@
 // Sets what a simulation measured beside the calculated bounds.
 
-import arrays
 import ../bounds { LockBounds, bounds_of }
 import ./ledger { Ledger, LockRecord }
 import ./simulation { Simulation }
@@ -136,4 +135,8 @@ fn task_rows(tasks: [TaskReport]) -> List<Row> {
   rows
 }
 
-fn heading(words: [Str; columns]) -> Row { arrays.map(words, word => Cell.word(word)) }
+fn heading(words: [Str; columns]) -> Row {
+  var row = [Cell.word(""); columns]
+  for column, word in words { row[column] = :word(word) }
+  row
+}

@@ -5,8 +5,8 @@
 // vector instructions, and the time of the next request or of a job's end can be read from them.
 
 // Times are in marks. With n lanes there are n marks in a tick, which leaves room for a lane's
-// number or a Phase in the low bits. A leap starts at `origin`, and neither it, a period nor the
-// work that's waiting on a core is as long as `reach`.
+// number or a Phase in the low bits. A leap starts at `origin`. It's shorter than `reach`, and so
+// are each period and the work that's waiting on a core, which keeps every time within an i32.
 pub const reach = 1 << 28
 pub const origin = reach
 

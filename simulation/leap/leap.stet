@@ -4,6 +4,11 @@
 // request, and only the requests are taken in order of time. A leap goes from one *quiet* moment,
 // when no task has a request, to another. If it meets something that it can't settle, it's
 // abandoned.
+//
+// A request is settled in the cheapest of three ways. It's *booked* if nothing can preempt it,
+// booked tentatively if it's preempted with nobody waiting (tentative.stet), and otherwise followed
+// event by event (watched.stet). The last two repeat the Scheduler's rules, so a change there is
+// needed here too.
 
 part tables, tentative, watched
 

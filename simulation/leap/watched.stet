@@ -57,6 +57,9 @@ inline fn Leap.watch<n>(edit self, id: CoreId) -> Bool {
   edit core = @cores[id]
   var key = core.next_arrival().1 + Int(Phase.arrival)
   rank = core.requester()
+
+  // This can't be booked. If the lane is past its last hold, it won't request a lock, and any will
+  // do.
   hold = core.aims[rank].hold
   core.upcoming = Upcoming { hold, lock: @holds.get(hold)?.lock else 0 }
   if watch.open == 0 or rank < watch.ceiling {
