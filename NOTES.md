@@ -13,6 +13,7 @@ None.
 7. No measured wait is longer than the bound that's reported beside it.
 8. In a simulation, a holder never starts a loan at a tick when its own core could run it.
 9. A task holds one lock at a time.
+10. A report is the same however its run was stopped, leapt or split, and on any number of processors.
 
 ## Other rules
 - Two tasks on one core can't have the same priority. `TaskSet.new` refuses that, along with repeated names, unknown cores and locks, and a task with no steps.

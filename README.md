@@ -70,8 +70,22 @@ Console.print("{scheduler.activity(1)}")  // holding(2, 0)
 ```
 `sleep` ends a task's job, and `next_changed` lists the cores that may have to switch. Each call takes effect at once, so if two cores come free together, a stopped holder takes the one that you report first. A call that would break the protocol, such as a request from a task that isn't running, panics.
 
+## Speed
+bench/heavy.stet times these on sets with eight tasks a core, which keep it about 60% busy. The machine had four processors.
+
+| Load | Time | Peak memory |
+|-|-|-|
+| 30 million jobs on 4, 16 and 64 cores, with their reports | 0.16 s, 0.27 s and 0.31 s | 5 MB |
+| The same on one processor | 0.5 s, 1.1 s and 1.2 s | |
+| 20,000 sets of 2 to 8 cores, each built, bounded, run for 200,000 ticks and reported | 2.5 s | 2 MB |
+| 50 million handoffs by hand on 4 and 64 cores, reading every change | 2.2 s and 2.3 s | 2 MB |
+
+Two things make a long run fast, and neither changes its report.
+- **Leaps.** Between two moments when no lock is requested, each core runs ahead by itself, and only the requests are taken in order (simulation/leap/). That needs at most 32 tasks on a core, and periods under 33 million ticks with 8 tasks a core, or 8 million with 32. Other sets go an event at a time, which takes about ten times as long. So do those whose locks are never all free, as with 1,024 cores.
+- **Pieces.** `simulate_for` splits a long run among the machine's processors, and checks that each piece starts where the last one ended (simulation/pieces.stet). Set `STET_CORES=1` to keep it to one. A Simulation's `run_until` always uses one.
+
 ## What's proved
-These hold after any sequence of a Scheduler's calls that return.
+These hold after any sequence of a Scheduler's calls that return. A leap doesn't call the Scheduler, so in a simulation they're only tested.
 - A request joins the back of its lock's line, a release removes the front, and nothing else changes a line. The holder is the task at the front.
 - Only the holder runs with the lock, and on at most one core.
 - While any task spins for a lock, some core is running its holder.
@@ -83,5 +97,6 @@ The compiler also checks that a Scheduler's calls after `new`, and a Simulation'
 - That the right task runs on each core, that a holder returns to its own core and priority, and that correct calls don't panic. Random runs are compared with a plain model.
 - That a simulated holder never starts a loan while its own core could run it. Every tick of random runs is checked, including runs where all the cores are interrupted together.
 - The measurements, which are compared with a simulation that goes a tick at a time.
-- The bounds, which are compared with cases worked by hand, and with what random sets measure.
-- That handoffs take constant time. `wake`, `request` and `release` have no loops, and `sleep` reads at most one word for each 64 tasks on its core. In bench/main.stet, a loan and a handoff together took about 37 ns, with 2 cores or 1,024. Simulating a job took about 90 ns with 2 cores, and 400 ns with 1,024.
+- That leaps and pieces change no answer. Reports, and which waiter lends its core, are compared with a plain version that handles every event. test/heavy.sh checks the loads above against the answers from before they were tuned.
+- The bounds, which are compared with a plain version, with cases worked by hand, and with what random sets measure.
+- That handoffs take constant time. `wake`, `request` and `release` have no loops, and `sleep` reads about one word for each 64 tasks on its core. In bench/main.stet, a loan and a handoff together took about 36 ns, with 2 cores or 1,024.
