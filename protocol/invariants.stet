@@ -10,6 +10,15 @@ spec fn Scheduler.is_ready(self, task: TaskId) -> Bool {
   @tasks[task].position != nil and @ready.has(@tasks[task].position)
 }
 
+spec fn Scheduler.has_lines_of(self, other: Scheduler) -> Bool {
+  @locks.size == other.locks.size and every id in 0..@locks.size { @line(id) == other.line(id) }
+}
+
+spec fn Scheduler.has_ready_tasks_of(self, other: Scheduler) -> Bool {
+  @tasks.size == other.tasks.size
+    and every id in 0..@tasks.size { @is_ready(id) == other.is_ready(id) }
+}
+
 // Returns the task that a core is running with this lock held, if there is one.
 spec fn running_with(activity: Activity, lock: LockId) -> TaskId? {
   match activity {

@@ -113,8 +113,16 @@ pub type Scheduler {
     task.position == nil or is_on_its_core(task, id, @cores, @task_at, @ready)
   }
 
+  // Only a request or a release changes a line, and only `wake` and `sleep` change who is ready.
+  claim every method except [request, release] { @has_lines_of(old self) }
+  claim every method except [wake, sleep] { @has_ready_tasks_of(old self) }
+
 // Every task starts asleep. This is the only call that allocates.
 pub fn Scheduler.new(set: TaskSet) -> Scheduler {
+  claim result.locks.size == set.locks.size and result.tasks.size == set.tasks.size
+  claim every lock in 0..result.locks.size { result.line(lock).is_empty() }
+  claim every task in 0..result.tasks.size { not result.is_ready(task) }
+
   positions = set.tasks.size + set.core_count
   var tasks = List.filled(set.tasks.size, TaskState { core: 0, position: nil })
   var cores = List<Core>(), task_at = List<Link>(), ready = Bitmap.new(positions)
@@ -228,7 +236,6 @@ pub inline fn Scheduler.next_changed(edit self) -> CoreId? {
 // core.
 pub inline fn Scheduler.wake(edit self, task: TaskId) {
   claim never allocates
-  claim every id in 0..@locks.size { @line(id) == (old self).line(id) }
   claim every id in 0..@tasks.size { @is_ready(id) == (id == task or (old self).is_ready(id)) }
 
   TaskState { core: home, position, .. } = @tasks[task]
@@ -251,7 +258,6 @@ pub inline fn Scheduler.wake(edit self, task: TaskId) {
 pub inline fn Scheduler.sleep(edit self, task: TaskId) {
   require @ready.has(@tasks[task].position), @tasks[task].lock == nil
   claim never allocates
-  claim every id in 0..@locks.size { @line(id) == (old self).line(id) }
   claim every id in 0..@tasks.size { @is_ready(id) == (id != task and (old self).is_ready(id)) }
 
   TaskState { core: home, position, .. } = @tasks[task]
@@ -273,7 +279,6 @@ pub inline fn Scheduler.request(edit self, task: TaskId, lock: LockId) {
   claim never allocates
   claim @line(lock) == (old self).line(lock) + [task]
   claim every id in 0..@locks.size { id == lock or @line(id) == (old self).line(id) }
-  claim every id in 0..@tasks.size { @is_ready(id) == (old self).is_ready(id) }
 
   edit wanted = @locks[lock]
   edit state = @tasks[task]
@@ -310,7 +315,6 @@ pub inline fn Scheduler.release(edit self, lock: LockId) {
   claim never allocates
   claim @line(lock) == (old self).line(lock)[1..]
   claim every id in 0..@locks.size { id == lock or @line(id) == (old self).line(id) }
-  claim every id in 0..@tasks.size { @is_ready(id) == (old self).is_ready(id) }
 
   edit released = @locks[lock]
   edit state = @tasks[released.holder]
@@ -347,9 +351,7 @@ pub inline fn Scheduler.release(edit self, lock: LockId) {
 // a loan that hasn't begun. It isn't a method, so that the package's users don't get it.
 pub fn prefer_home(edit scheduler: Scheduler, lock: LockId) {
   claim never allocates
-  claim every id in 0..scheduler.locks.size { scheduler.line(id) == (old scheduler).line(id) }
-
-  claim scheduler.ready == old scheduler.ready
+  claim scheduler.has_lines_of(old scheduler), scheduler.has_ready_tasks_of(old scheduler)
 
   edit held = scheduler.locks[lock]
   if held.host == nil { return }
@@ -364,6 +366,11 @@ pub fn prefer_home(edit scheduler: Scheduler, lock: LockId) {
 
 // Wakes a task or puts it to sleep, whichever it is now. The simulation uses this after a leap.
 pub fn set_ready(edit scheduler: Scheduler, task: TaskId, is_ready: Bool) {
+  claim scheduler.has_lines_of(old scheduler)
+  claim every id in 0..scheduler.tasks.size {
+    scheduler.is_ready(id) == if id == task { is_ready } else { (old scheduler).is_ready(id) }
+  }
+
   if is_ready {
     scheduler.wake(task)
   } else if scheduler.ready.has(scheduler.tasks[task].position) {
