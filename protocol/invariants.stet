@@ -10,6 +10,10 @@ spec fn Scheduler.is_ready(self, task: TaskId) -> Bool {
   @tasks[task].position != nil and @ready.has(@tasks[task].position)
 }
 
+spec fn Scheduler.task_count_on(self, core: CoreId) -> Int {
+  @cores[core].positions.end - @cores[core].positions.start
+}
+
 spec fn Scheduler.has_lines_of(self, other: Scheduler) -> Bool {
   @locks.size == other.locks.size and every id in 0..@locks.size { @line(id) == other.line(id) }
 }
@@ -97,14 +101,16 @@ spec fn knows_its_top(core: Core, id: Int, tasks: [TaskState]) -> Bool {
 }
 
 spec fn has_its_tasks(core: Core, id: Int, tasks: [TaskState], task_at: [Link]) -> Bool {
-  core.positions.start <= core.most_urgent < task_at.size
-    and core.ready_task == task_at[core.most_urgent]
-    and core.positions.end <= task_at.size
-    and every at in core.positions.start..core.positions.end {
-      task_at[at] < tasks.size
-        and tasks[task_at[at]].core == id
-        and tasks[task_at[at]].position == at
-    }
+  task_at.get(core.positions.end) == nil and every at in core.positions.start..core.positions.end {
+    task_at[at] < tasks.size and tasks[task_at[at]].core == id and tasks[task_at[at]].position == at
+  }
+}
+
+spec fn knows_what_is_ready(core: Core, task_at: [Link], ready: Bitmap) -> Bool {
+  core.positions.start <= core.most_urgent <= core.positions.end
+    and task_at.get(core.most_urgent) == core.ready_task
+    and ready.has(core.most_urgent)
+    and ready.has(core.positions.end)
 }
 
 spec fn is_on_its_core(
@@ -126,7 +132,10 @@ spec fn is_asleep(tasks: [TaskState], task_at: [Link], ready: Bitmap, cores: [Co
     if ready.has(position) { task_at.get(position) == nil }
   })
     and (every id, core in cores {
-      core.top == nil and core.offered_to == nil and has_its_tasks(core, id, tasks, task_at)
+      core.top == nil
+        and core.offered_to == nil
+        and has_its_tasks(core, id, tasks, task_at)
+        and knows_what_is_ready(core, task_at, ready)
     })
     and every id, task in tasks {
       task.lock == nil

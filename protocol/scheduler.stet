@@ -4,11 +4,11 @@
 // A core is *offered* to a lock while the task that it would run is waiting for that lock or holds
 // it. The holder runs on one of the offered cores, its *host*.
 //
-// Handoffs have to take constant time, so after `new`, nothing here may loop or call code that
-// does. The one exception is `sleep`, which searches for its core's next ready task.
+// After `new`, the only call that loops is `sleep`, which searches for its core's next ready task.
 
 part invariants
 
+import cost
 import ../task_set { CoreId, LockId, Span, TaskId, TaskSet }
 import ./bitmap { Bitmap }
 
@@ -109,6 +109,7 @@ pub type Scheduler {
 
   // Each core has its own tasks' positions, and knows the most urgent one that's ready.
   claim every id, core in @cores { has_its_tasks(core, id, @tasks, @task_at) }
+  claim every core in @cores { knows_what_is_ready(core, @task_at, @ready) }
   claim every id, task in @tasks {
     task.position == nil or is_on_its_core(task, id, @cores, @task_at, @ready)
   }
@@ -116,6 +117,9 @@ pub type Scheduler {
   // Only a request or a release changes a line, and only `wake` and `sleep` change who is ready.
   claim every method except [request, release] { @has_lines_of(old self) }
   claim every method except [wake, sleep] { @has_ready_tasks_of(old self) }
+
+  // Handoffs take constant time. A step is one pass of a loop, so these calls make none.
+  claim every method except [sleep] { cost.steps() <= 0 }
 
 // Every task starts asleep. This is the only call that allocates.
 pub fn Scheduler.new(set: TaskSet) -> Scheduler {
@@ -181,6 +185,7 @@ fn ceilings_of(set: TaskSet) -> List<Position> {
 
 pub inline fn Scheduler.activity(self, core: CoreId) -> Activity {
   claim never allocates
+  claim cost.steps() <= 0
 
   // A lock's one host runs the task at the front of its line, and no other core runs with the lock.
   claim every id, lock in @locks {
@@ -215,6 +220,8 @@ pub inline fn Scheduler.activity(self, core: CoreId) -> Activity {
 }
 
 pub fn Scheduler.holder(self, lock: LockId) -> TaskId? {
+  claim never allocates
+  claim cost.steps() <= 0
   claim result == @line(lock).first()
 
   if @locks[lock].holder == nil { none } else { @locks[lock].holder }
@@ -258,6 +265,7 @@ pub inline fn Scheduler.wake(edit self, task: TaskId) {
 pub inline fn Scheduler.sleep(edit self, task: TaskId) {
   require @ready.has(@tasks[task].position), @tasks[task].lock == nil
   claim never allocates
+  claim cost.steps() <= @task_count_on(@tasks[task].core) / 64 + 2
   claim every id in 0..@tasks.size { @is_ready(id) == (id != task and (old self).is_ready(id)) }
 
   TaskState { core: home, position, .. } = @tasks[task]
@@ -351,6 +359,7 @@ pub inline fn Scheduler.release(edit self, lock: LockId) {
 // a loan that hasn't begun. It isn't a method, so that the package's users don't get it.
 pub fn prefer_home(edit scheduler: Scheduler, lock: LockId) {
   claim never allocates
+  claim cost.steps() <= 0
   claim scheduler.has_lines_of(old scheduler), scheduler.has_ready_tasks_of(old scheduler)
 
   edit held = scheduler.locks[lock]
