@@ -1,4 +1,5 @@
 import ../task_set { Step, Task }
+import ./ledger { Progress }
 
 fn task(core: Size, priority: Int, period: Int, offset: Int, steps: List<Step>) -> Task {
   Task { name: "{core}.{priority}", core, priority, period, offset, steps }
@@ -31,6 +32,22 @@ test "so is one in which jobs queue up, until they're beyond its reach" {
 
   hopeless = task(0, 0, 1 << 16, 0, [:work(1 << 17)])
   expect 1 << 23 < leapt(TaskSet.new(1, [], [hopeless]), 1 << 30) < 1 << 26
+}
+
+test "a leap doesn't start with more work waiting than it can count" {
+  set = TaskSet.new(1, [], [task(0, 0, 1 << 20, 0, [:work(1 << 24)])])
+  var leap = Leap<8>.new(set) else panic("the set fits the lanes"), ledger = Ledger.new(set)
+  time_left = each((1 << 24) - 1, 1 << 24)
+  ledger.accounts[0].progress = Progress { unfinished: 2, segment: 0, time_left }
+  outcome = leap.attempt(edit ledger, (1 << 20) + 1, goal: 10, limit: 10)
+  expect (outcome == :landed(10)) == (time_left < 1 << 24)
+}
+
+test "a leap gives up when a job would queue behind more work than it can count" {
+  set = TaskSet.new(1, [], [task(0, 0, 10, 0, [:work(1 << 24)])])
+  var leap = Leap<8>.new(set) else panic("the set fits the lanes"), ledger = Ledger.new(set)
+  outcome = leap.attempt(edit ledger, 0, goal: 1000, limit: 1000)
+  expect outcome is :abandoned(trouble) and trouble.at == 30
 }
 
 test "a set that doesn't fit the lanes is left to the event loop" {

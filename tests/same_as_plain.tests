@@ -1,10 +1,10 @@
 // Checks that the bounds and the simulation give exactly the plain ones' answers.
 
-import lendlock { Report, Simulation, Step, Task, TaskSet }
+import lendlock { CoreId, Length, Report, Simulation, Step, Task, TaskSet, Time }
 import random { Rng }
 import ./plain_bounds { plain_bounds }
 import ./plain_simulation { PlainSimulation }
-import ./samples { crowded_set, roomy_set, sample_set, with_interrupt }
+import ./samples { crowded_set, roomy_set, sample_set, stampede_set, with_interrupt }
 
 // Stops both runs at a few drawn times, and compares all that a caller can see.
 fn compare(set: TaskSet, duration: Int, edit rng: Rng) {
@@ -40,11 +40,55 @@ test "sets with time to spare, which leap for most of a run" (seed: Int) {
   compare(set, 3000, edit rng)
 }
 
+test "sets in which many cores line up at once" (seed: Int) {
+  var rng = random.new(seed)
+  compare(stampede_set(edit rng), 2000, edit rng)
+}
+
+fn user(core: CoreId, offset: Time, length: Length) -> Task {
+  Task { name: "user {core}", core, priority: 0, period: 500, offset, steps: [:hold("x", length)] }
+}
+
+fn timer(core: CoreId, offset: Time, length: Length) -> Task {
+  Task { name: "timer {core}", core, priority: 1, period: 500, offset, steps: [:work(length)] }
+}
+
+// The first user is booked. The others are interrupted as they wait, so they have to join a line.
+test "a line that just fits in a leap, and those that don't" {
+  cores = each(7..=12)
+  users = List.filled_by(cores, core => user(core, core, 30 - core))
+  timers = List.filled_by(cores - 1, at => timer(1 + at, 15 + at, 1))
+  var rng = random.new(0)
+  compare(TaskSet.new(cores, ["x"], users + timers), 10_000, edit rng)
+}
+
+// Each booked request that ends moves the offers behind it, unseen by the line. Their order decides
+// whose core the third user borrows, and only one of those cores is then taken from it.
+test "a line that forms behind several booked requests" {
+  users = List.filled_by(5, core => user(core, [0, 1, 2, 4, 5][core], 10))
+
+  // The third user is also preempted from 3 to 7, so for a tick the line has just the booked offer.
+  timers = [Task { ..timer(2, 3, 4), period: 19 }, timer(each(3, 4), 23, 2)]
+  var rng = random.new(0)
+  compare(TaskSet.new(5, ["x"], users + timers), 10_000, edit rng)
+}
+
 fn stretched(step: Step, factor: Int) -> Step {
   match step {
     :work(length) => :work(length * factor)
     :hold(lock, length) => :hold(lock, length * factor)
   }
+}
+
+// A leap counts up to 2^25 ticks, and 32 bits hold eight times that. These sets' waiting work grows
+// far past both, in a leap or between two.
+test "sets that fall hopelessly behind" {
+  period = each(1 << 10, 1 << 17, 1 << 20, 1 << 22)
+  steps: List<Step> = [:hold("x", 1000), :work(each(1 << 23, 15 << 20, 31 << 20))]
+  hopeless = Task { name: "hopeless", core: 0, priority: 0, period, steps }
+  others = [user(1, 0, 100), timer(0, 50, 100)].map(task => Task { ..task, period: period + 1 })
+  var rng = random.new(0)
+  compare(TaskSet.new(2, ["x"], others + [hopeless]), 300 * period, edit rng)
 }
 
 test "sets whose times are near the most that a leap can count, or beyond" (seed: Int) {

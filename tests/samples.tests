@@ -77,6 +77,37 @@ pub fn crowded_set(edit rng: Rng) -> TaskSet {
   TaskSet.new(cores, locks, tasks)
 }
 
+// Makes a set in which up to 14 cores ask for one lock at nearly the same time, and are interrupted
+// while they wait. A leap's line has room for eight.
+pub fn stampede_set(edit rng: Rng) -> TaskSet {
+  cores = rng.between(4, 14)
+  period = cores * rng.between(8, 16)
+  spread = rng.between(1, 3 * cores)
+  var tasks = List<Task>()
+  for core in 0..cores {
+    tasks.push(Task {
+      name: "user {core}",
+      core,
+      priority: 0,
+      period,
+      offset: rng.below(spread),
+      steps: [:hold("lock", rng.between(1, 6))],
+    })
+
+    if rng.chance(0.2) { continue }
+    tasks.push(Task {
+      name: "timer {core}",
+      core,
+      priority: 1,
+      period: rng.between(10, period),
+      offset: rng.below(period),
+      steps: [:work(rng.between(1, 6))],
+    })
+  }
+
+  TaskSet.new(cores, ["lock"], tasks)
+}
+
 fn sample_step(edit rng: Rng, locks: [Text], hold_chance: F64) -> Step {
   length = rng.between(1, 5)
   if rng.chance(hold_chance) { :hold(locks[rng.below(locks.size)], length) } else { :work(length) }
