@@ -1,5 +1,7 @@
 // Describes the tasks, cores and locks of a system, and checks that the description makes sense.
 
+part task_set/invariants
+
 // Time is counted in whole ticks, which can stand for any unit.
 pub type Time = Int where it >= 0
 pub type Length = Int where it >= 1
@@ -71,6 +73,8 @@ pub type TaskSet {
   internal readonly uses: List<LockUse>,
   internal readonly use_spans: List<Span>,
 }
+  // Each core has just its own tasks, from the highest priority to the lowest.
+  claim @core_spans.size == @core_count and is_ranking(@ranked, @core_spans, @tasks)
 
 pub fn TaskSet.new(cores: Size, take locks: List<Text>, take tasks: List<Task>) -> TaskSet
     fails Problem {
@@ -115,28 +119,107 @@ fn check_tasks(tasks: [Task], cores: Size) {
 
 // Lists the tasks by core and then by rank, and says where each core's are.
 fn rank_tasks(tasks: [Task], cores: Size) -> (List<TaskId>, List<Span>) {
+  claim if succeeds {
+    result.1.size == cores and is_ranking(result.0, result.1, tasks)
+  }
+
+  var (ranked, spans) = group_by_core(tasks, cores)
+  for done, span in spans {
+    invariant ranked.size == tasks.size
+    invariant every core, other in spans { lists_tasks_of(core, other, ranked, tasks) }
+    invariant every core in 0..done { is_most_urgent_first(spans[core], ranked, tasks) }
+
+    sort_by_priority(edit ranked, span, tasks)
+  }
+
+  (ranked, spans)
+}
+
+fn group_by_core(tasks: [Task], cores: Size) -> (List<TaskId>, List<Span>) {
+  claim result.0.size == tasks.size and result.1.size == cores and tiles(result.1, tasks.size)
+  claim every task in tasks { task.core < cores }
+  claim every core, span in result.1 { lists_tasks_of(core, span, result.0, tasks) }
+
   var spans = List.filled(cores, Span {}), total = 0
-  for task in tasks { spans[task.core].end += 1 }
-  for edit span in spans {
+  for id, task in tasks {
+    invariant every core, span in spans { span.end == count_on(core, tasks[..id]) }
+    invariant every earlier in 0..id { tasks[earlier].core < cores }
+
+    spans[task.core].end += 1
+  }
+
+  for core, edit span in spans {
+    invariant total == count_before(core, tasks)
+    invariant every later in core..cores { spans[later].end == count_on(later, tasks) }
+    invariant every earlier in 0..core {
+      spans[earlier].start == spans[earlier].end
+        and spans[earlier].start == count_before(earlier, tasks)
+    }
+
+    proof counts_add_up(core, tasks)
     count = span.end
     span = Span { start: total, end: total }
     total += count
   }
 
   var ranked = List<TaskId>.filled(tasks.size, 0)
+  prove every core in 0..cores {
+    count_before(core + 1, tasks) == count_before(core, tasks) + count_on(core, tasks)
+  } by {
+    counts_add_up(core, tasks)
+  }
+
+  prove every core in 0..=cores {
+    every earlier in 0..core {
+      count_before(earlier + 1, tasks) <= count_before(core, tasks)
+    }
+  }
+
   for id, task in tasks {
+    invariant every core, span in spans {
+      span.start == count_before(core, tasks)
+        and span.end == span.start + count_on(core, tasks[..id])
+    }
+
+    invariant every core, span in spans { lists_tasks_of(core, span, ranked, tasks[..id]) }
+
+    prove every core, span in spans { span.end <= count_before(core + 1, tasks) }
+    prove spans[task.core].end < count_before(task.core + 1, tasks)
+    prove every core, span in spans {
+      core == task.core or span.end <= spans[task.core].start or span.start > spans[task.core].end
+    }
+
     ranked[spans[task.core].end] = id
     spans[task.core].end += 1
   }
 
-  for span in spans { sort_by_priority(edit ranked[span.start..span.end], tasks) }
   (ranked, spans)
 }
 
 // A tie is refused, because whichever way we broke it would silently decide both tasks' bounds.
-fn sort_by_priority(edit ids: [TaskId], tasks: [Task]) {
+fn sort_by_priority(edit ranked: [TaskId], span: Span, tasks: [Task]) {
+  proved require span.start <= span.end <= ranked.size,
+    every at in span.start..span.end { ranked[at] < tasks.size }
+  claim if succeeds { is_most_urgent_first(span, ranked, tasks) }
+  claim every at in 0..ranked.size {
+    span.start <= at < span.end or ranked[at] == (old ranked)[at]
+  }
+
+  claim every at in span.start..span.end {
+    any from in span.start..span.end { ranked[at] == (old ranked)[from] }
+  }
+
+  claim every from in span.start..span.end {
+    any at in span.start..span.end { ranked[at] == (old ranked)[from] }
+  }
+
+  edit ids = ranked[span.start..span.end]
   ids.sort_with((a, b) => tasks[a].priority > tasks[b].priority)
   for rank in 1..ids.size {
+    invariant every at in 0..min(rank, ids.size) {
+      every earlier in 0..at { tasks[ids[earlier]].priority > tasks[ids[at]].priority }
+    }
+
     above = tasks[ids[rank - 1]]
     below = tasks[ids[rank]]
     if above.priority == below.priority { fail Problem.same_priority(above.name, below.name) }
