@@ -76,13 +76,27 @@ pub type TaskSet {
   // Each core has just its own tasks, from the highest priority to the lowest.
   claim @core_spans.size == @core_count and is_ranking(@ranked, @core_spans, @tasks)
 
+  // A task's uses are the locks in its steps.
+  claim @use_spans.size == @tasks.size and tiles(@use_spans, @uses.size)
+  claim every use in @uses { use.lock < @locks.size }
+  claim every id, task in @tasks { lists_locks_of(task, @use_spans[id], @uses, @locks) }
+
+  // A use's ceiling is the rank of the lock's most urgent user on that core.
+  claim every id, task in @tasks {
+    Users { ranked: @ranked, uses: @uses, use_spans: @use_spans }.has_ceilings(
+      @uses,
+      id,
+      @core_spans[task.core],
+    )
+  }
+
 pub fn TaskSet.new(cores: Size, take locks: List<Text>, take tasks: List<Task>) -> TaskSet
     fails Problem {
   lock_ids = number_locks(locks)
   check_tasks(tasks, cores)
   (ranked, core_spans) = rank_tasks(tasks, cores)
-  var steps = resolve_steps(tasks, lock_ids)
-  steps.find_ceilings(ranked, core_spans, locks.size)
+  var steps = resolve_steps(tasks, lock_ids, proof_only(locks))
+  steps.find_ceilings(ranked, core_spans, locks.size, proof_only(tasks))
   Steps { segments, segment_spans, uses, use_spans } = take steps
   TaskSet {
     core_count: cores,
@@ -98,8 +112,12 @@ pub fn TaskSet.new(cores: Size, take locks: List<Text>, take tasks: List<Task>) 
 }
 
 fn number_locks(locks: [Text]) -> Map<Str, LockId> {
+  claim if succeeds { result.size == locks.size and is_numbering(result, locks) }
+
   var ids = Map<Str, LockId>()
   for id, lock in locks {
+    invariant ids.size == id and is_numbering(ids, locks[..id])
+
     if ids.get_or_insert(lock, id) != id { fail Problem.duplicate_lock(lock) }
   }
 
@@ -130,6 +148,10 @@ fn rank_tasks(tasks: [Task], cores: Size) -> (List<TaskId>, List<Span>) {
     invariant every core in 0..done { is_most_urgent_first(spans[core], ranked, tasks) }
 
     sort_by_priority(edit ranked, span, tasks)
+  }
+
+  prove every at in 0..ranked.size { ranked[at] < tasks.size } by {
+    is_in_a_tile(at, spans, ranked.size, spans.size)
   }
 
   (ranked, spans)
@@ -233,16 +255,31 @@ type Steps {
   use_spans: List<Span> = [],
 }
 
-fn resolve_steps(tasks: [Task], lock_ids: Map<Str, LockId>) -> Steps {
+fn resolve_steps(tasks: [Task], lock_ids: Map<Str, LockId>, locks: ProofOnly<List<Text>>) -> Steps {
+  proved require lock_ids.size == locks.size, is_numbering(lock_ids, locks)
+  claim if succeeds {
+    result.lists_uses_of(tasks, locks) and tiles(result.use_spans, result.uses.size)
+  }
+
   var steps = Steps {}, latest_uses = List.filled(lock_ids.size, -1)
   steps.segments.reserve(tasks.sum(task => task.steps.size))
   steps.segment_spans.reserve(tasks.size)
   steps.use_spans.reserve(tasks.size)
   steps.uses.reserve(tasks.size)
-  for task in tasks {
+  for id, task in tasks {
+    invariant steps.lists_uses_of(tasks[..id], locks) and tiles(steps.use_spans, steps.uses.size)
+    invariant points_at_uses(latest_uses, steps.uses)
+
     first_segment = steps.segments.size
     first_use = steps.uses.size
-    for step in task.steps {
+    for at, step in task.steps {
+      invariant steps.lists_uses_of(tasks[..id], locks) and tiles(steps.use_spans, first_use)
+      invariant points_at_uses(latest_uses, steps.uses) and first_use <= steps.uses.size
+      invariant every lock, name in locks {
+        has_use(steps.uses, Span { start: first_use, end: steps.uses.size }, lock)
+          == has_hold(task.steps[..at], name)
+      }
+
       match step {
         :work(length) => steps.segments.push(Segment { length })
         :hold(name, length) => {
@@ -266,13 +303,45 @@ fn resolve_steps(tasks: [Task], lock_ids: Map<Str, LockId>) -> Steps {
   steps
 }
 
-fn Steps.find_ceilings(edit self, ranked: [TaskId], core_spans: [Span], lock_count: Size) {
+fn Steps.find_ceilings(
+  edit self,
+  ranked: [TaskId],
+  core_spans: [Span],
+  lock_count: Size,
+  tasks: ProofOnly<List<Task>>,
+) {
+  spec users = Users { ranked, uses: old @uses, use_spans: old @use_spans }
+
+  proved require is_ranking(ranked, core_spans, tasks)
+  proved require @use_spans.size == tasks.size, tiles(@use_spans, @uses.size)
+  claim has_same_locks(@uses, old @uses)
+  claim every id, task in tasks { users.has_ceilings(@uses, id, core_spans[task.core]) }
+
   // Each lock's first user on the last core that had one, as a place in `ranked`.
   var first_users = List.filled(lock_count, -1)
-  for core in core_spans {
+  for id, core in core_spans {
+    spec placed = if id == 0 { 0 } else { core_spans[id - 1].end }
+
+    invariant users.has_ceilings_before(placed, @uses, core_spans, tasks)
+    invariant every first in first_users { first < placed }
+
     for place in core.start..core.end {
+      invariant users.has_ceilings_before(place, @uses, core_spans, tasks)
+      invariant users.are_first_before(place, first_users, core)
+
       Span { start, end } = @use_spans[ranked[place]]
-      for edit use in @uses[start..end] {
+      prove every done in 0..place { ranked[done] != ranked[place] } by {
+        is_ranked_once(ranked, core_spans, tasks, done, place)
+      }
+
+      for at in start..end {
+        invariant users.has_ceilings_before(place, @uses, core_spans, tasks)
+        invariant users.are_first_before(place, first_users, core)
+        invariant every done in start..at {
+          first_users.get(@uses[done].lock) == core.start + @uses[done].ceiling
+        }
+
+        edit use = @uses[at]
         if first_users[use.lock] < core.start { first_users[use.lock] = place }
         use.ceiling = first_users[use.lock] - core.start
       }

@@ -35,6 +35,7 @@ spec fn is_most_urgent_first(span: Span, ranked: [TaskId], tasks: [Task]) -> Boo
 spec fn is_ranking(ranked: [TaskId], spans: [Span], tasks: [Task]) -> Bool {
   ranked.size == tasks.size
     and tiles(spans, ranked.size)
+    and (every id in ranked { id < tasks.size })
     and (every task in tasks { task.core < spans.size })
     and every core, span in spans {
       lists_tasks_of(core, span, ranked, tasks) and is_most_urgent_first(span, ranked, tasks)
@@ -47,4 +48,102 @@ spec fn count_before(core: Int, tasks: [Task]) -> Int { tasks.count(task => task
 
 proof fn counts_add_up(core: Int, tasks: [Task]) {
   claim count_before(core + 1, tasks) == count_before(core, tasks) + count_on(core, tasks)
+}
+
+internal spec fn Task.holds(self, lock: Str) -> Bool { has_hold(@steps, lock) }
+
+spec fn has_hold(steps: [Step], lock: Str) -> Bool {
+  any step in steps { step is :hold(name, _) and name == lock }
+}
+
+internal spec fn has_use(uses: [LockUse], span: Span, lock: Int) -> Bool {
+  span.end <= uses.size and any at in span.start..span.end { uses[at].lock == lock }
+}
+
+// Says whether a span of `uses` lists just the locks that are in a task's steps.
+spec fn lists_locks_of(task: Task, span: Span, uses: [LockUse], locks: [Text]) -> Bool {
+  every lock, name in locks { has_use(uses, span, lock) == task.holds(name) }
+}
+
+spec fn is_numbering(ids: Map<Str, LockId>, locks: [Text]) -> Bool {
+  (every id, name in locks { ids.get(name) == id })
+    and every name, id in ids { id < locks.size and locks[id] == name }
+}
+
+spec fn Steps.lists_uses_of(self, tasks: [Task], locks: [Text]) -> Bool {
+  @use_spans.size == tasks.size
+    and (every use in @uses { use.lock < locks.size })
+    and every id, task in tasks { lists_locks_of(task, @use_spans[id], @uses, locks) }
+}
+
+spec fn points_at_uses(places: [Int], uses: [LockUse]) -> Bool {
+  every lock, at in places { at < 0 or (at < uses.size and uses[at].lock == lock) }
+}
+
+spec fn has_same_locks(uses: [LockUse], others: [LockUse]) -> Bool {
+  uses.size == others.size and every at, use in uses { use.lock == others[at].lock }
+}
+
+// Says which tasks use which locks. A task is named by its place in `ranked`.
+spec data Users { ranked: List<TaskId>, uses: List<LockUse>, use_spans: List<Span> }
+
+spec fn Users.has(self, place: Int, lock: Int) -> Bool {
+  0 <= place < @ranked.size
+    and @ranked[place] < @use_spans.size
+    and has_use(@uses, @use_spans[@ranked[place]], lock)
+}
+
+spec fn Users.is_first(self, first: Int, lock: Int, core: Span) -> Bool {
+  first < core.end
+    and @has(first, lock)
+    and every place in core.start..first { not @has(place, lock) }
+}
+
+// Says whether `firsts` has the first user of each lock that a core uses before `end`.
+spec fn Users.are_first_before(self, end: Int, firsts: [Int], core: Span) -> Bool {
+  every lock, first in firsts {
+    if first < core.start {
+      every place in core.start..end { not @has(place, lock) }
+    } else {
+      @is_first(first, lock, core)
+    }
+  }
+}
+
+// Says whether each of a task's ceilings is the rank of that lock's first user on its core.
+spec fn Users.has_ceilings(self, uses: [LockUse], task: TaskId, core: Span) -> Bool {
+  Span { start, end } = @use_spans.get(task) else return false
+  end <= uses.size and every at in start..end {
+    @is_first(core.start + uses[at].ceiling, uses[at].lock, core)
+  }
+}
+
+spec fn Users.has_ceilings_before(
+  self,
+  end: Int,
+  uses: [LockUse],
+  cores: [Span],
+  tasks: [Task],
+) -> Bool {
+  require is_ranking(@ranked, cores, tasks), end <= @ranked.size
+
+  has_same_locks(uses, @uses) and every place in 0..end {
+    @has_ceilings(uses, @ranked[place], cores[tasks[@ranked[place]].core])
+  }
+}
+
+proof fn is_in_a_tile(at: Int, spans: [Span], size: Int, count: Int) {
+  require tiles(spans, size), 0 < count <= spans.size, 0 <= at < spans[count - 1].end
+  decreases count
+  claim any span in spans { span.start <= at < span.end }
+
+  if at < spans[count - 1].start { is_in_a_tile(at, spans, size, count - 1) }
+}
+
+proof fn is_ranked_once(ranked: [TaskId], spans: [Span], tasks: [Task], first: Int, second: Int) {
+  require is_ranking(ranked, spans, tasks), 0 <= first < second < ranked.size
+  claim ranked[first] != ranked[second]
+
+  is_in_a_tile(first, spans, ranked.size, spans.size)
+  is_in_a_tile(second, spans, ranked.size, spans.size)
 }
