@@ -6,9 +6,7 @@ part of scheduler
 // asked.
 spec fn Scheduler.line(self, lock: LockId) -> [TaskId] { @locks[lock].line }
 
-spec fn Scheduler.is_ready(self, task: TaskId) -> Bool {
-  @tasks[task].position != nil and @ready.has(@tasks[task].position)
-}
+spec fn Scheduler.is_ready(self, task: TaskId) -> Bool { @ready.has(@tasks[task].position) }
 
 spec fn Scheduler.task_count_on(self, core: CoreId) -> Int {
   @cores[core].positions.end - @cores[core].positions.start
@@ -32,16 +30,36 @@ spec fn running_with(activity: Activity, lock: LockId) -> TaskId? {
 }
 
 // Says whether a core may do this while one of its tasks is ready.
-spec fn Scheduler.respects_ready_task(self, ready: TaskState, activity: Activity) -> Bool {
+spec fn respects_ready_task(set: TaskSet, ready: TaskId, activity: Activity) -> Bool {
   match activity {
     :idle => false
-    :running(task) => task < @tasks.size
-      and @tasks[task].core == ready.core
-      and @tasks[task].position <= ready.position
+    :running(task) => task < set.tasks.size
+      and set.tasks[task].core == set.tasks[ready].core
+      and set.tasks[task].priority >= set.tasks[ready].priority
     :holding(_, lock) | :spinning(_, lock) | :lending(_, lock, _) | :reserved(_, lock) =>
-      @ceilings.get(@cores[ready.core].ceiling_row + lock) is some(ceiling)
-        and ceiling <= ready.position
+      not set.is_above_ceiling(ready, lock)
   }
+}
+
+spec fn is_in_priority_order(states: [TaskState], tasks: [Task]) -> Bool {
+  states.size == tasks.size and every id, state in states {
+    state.core == tasks[id].core and every other in 0..states.size {
+      if states[other].core == state.core and states[other].position < state.position {
+        tasks[other].priority > tasks[id].priority
+      }
+    }
+  }
+}
+
+spec fn has_its_ceilings(core: Core, ceilings: [Position], task_at: [Link], set: TaskSet) -> Bool {
+  Span { start, end } = core.positions
+  core.ceiling_row + set.locks.size <= ceilings.size
+    and end <= task_at.size
+    and every lock in 0..set.locks.size {
+      ceiling = ceilings[core.ceiling_row + lock]
+      (ceiling == nil or (start <= ceiling < end and set.is_user(task_at[ceiling], lock)))
+        and every at in start..min(ceiling, end) { not set.is_user(task_at[at], lock) }
+    }
 }
 
 spec fn lists_only_offers(lock: Lock, id: Int, cores: [Core]) -> Bool {
@@ -143,4 +161,60 @@ spec fn is_asleep(tasks: [TaskState], task_at: [Link], ready: Bitmap, cores: [Co
           or (task_at.get(task.position) == id
             and (task.core >= cores.size or is_on_its_core(task, id, cores, task_at, ready))))
     }
+}
+
+spec fn is_laid_out_as(set: TaskSet, cores: [Core], task_at: [Link]) -> Bool {
+  cores.size <= set.core_count and every id, core in cores {
+    Span { start, end } = core.positions
+    core.ceiling_row == id * set.locks.size
+      and start == set.tasks_before(id) + id
+      and end == set.tasks_before(id + 1) + id
+      and end < task_at.size
+      and every at in start..end { task_at[at] == set.tasks_on(id)[at - start] }
+  }
+}
+
+// Describes a core's row of ceilings, once it has taken in the first `count` tasks' uses.
+spec fn is_row_of(set: TaskSet, core: CoreId, ceilings: [Position], count: Int) -> Bool {
+  row = core * set.locks.size
+  core < set.core_count
+    and count <= set.tasks_on(core).size
+    and row + set.locks.size <= ceilings.size
+    and every lock in 0..set.locks.size {
+      if ceilings[row + lock] == nil {
+        every rank in 0..count { not set.is_user(set.tasks_on(core)[rank], lock) }
+      } else {
+        set.is_ceiling(core, lock, ceilings[row + lock] - set.tasks_before(core) - core)
+      }
+    }
+}
+
+proof fn layout_follows_set(
+  set: TaskSet,
+  tasks: [TaskState],
+  cores: [Core],
+  task_at: [Link],
+  ceilings: [Position],
+) {
+  require cores.size == set.core_count,
+    tasks.size == set.tasks.size,
+    is_laid_out_as(set, cores, task_at)
+  require every id, core in cores {
+    has_its_tasks(core, id, tasks, task_at) and is_row_of(set, id, ceilings, set.tasks_on(id).size)
+  }
+
+  claim every task in tasks { task.core < cores.size and task.position < task_at.size }
+  claim is_in_priority_order(tasks, set.tasks)
+  claim every core in cores { has_its_ceilings(core, ceilings, task_at, set) }
+
+  prove every id, task in set.tasks {
+    tasks[id].core == task.core
+      and cores[task.core].positions.start <= tasks[id].position < cores[task.core].positions.end
+      and task_at[tasks[id].position] == id
+  } by {
+    prove set.tasks_on(task.core).has(id)
+    if set.tasks_on(task.core).find(id) is some(rank) {
+      prove task_at[cores[task.core].positions.start + rank] == id
+    }
+  }
 }

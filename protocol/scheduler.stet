@@ -9,7 +9,7 @@
 part invariants
 
 import cost
-import ../task_set { CoreId, LockId, Span, TaskId, TaskSet }
+import ../task_set { CoreId, LockId, Span, Task, TaskId, TaskSet, ceilings_are_first_users }
 import ./bitmap { Bitmap }
 
 // What a core is doing. The task always belongs to that core.
@@ -81,7 +81,17 @@ pub type Scheduler {
 
   // These are by core and then by lock. If a core doesn't use a lock, its ceiling is nil.
   ceilings: List<Position>,
+
+  set: ProofOnly<TaskSet>,  // The one that it was made from.
 }
+  // Its tables stand for the set's tasks, priorities and ceilings.
+  claim @tasks.size == @set.tasks.size,
+    @cores.size == @set.core_count,
+    @locks.size == @set.locks.size
+  claim is_in_priority_order(@tasks, @set.tasks)
+  claim every core in @cores { has_its_ceilings(core, @ceilings, @task_at, @set) }
+  claim every method { identical(@set, old @set) }
+
   // Each lock knows exactly which cores its holder could run on.
   claim every id, lock in @locks { lists_only_offers(lock, id, @cores) }
   claim every id, core in @cores { is_listed_if_offered(core, id, @locks) }
@@ -110,9 +120,7 @@ pub type Scheduler {
   // Each core has its own tasks' positions, and knows the most urgent one that's ready.
   claim every id, core in @cores { has_its_tasks(core, id, @tasks, @task_at) }
   claim every core in @cores { knows_what_is_ready(core, @task_at, @ready) }
-  claim every id, task in @tasks {
-    task.position == nil or is_on_its_core(task, id, @cores, @task_at, @ready)
-  }
+  claim every id, task in @tasks { is_on_its_core(task, id, @cores, @task_at, @ready) }
 
   // Only a request or a release changes a line, and only `wake` and `sleep` change who is ready.
   claim every method except [request, release] { @has_lines_of(old self) }
@@ -123,7 +131,7 @@ pub type Scheduler {
 
 // Every task starts asleep. This is the only call that allocates.
 pub fn Scheduler.new(set: TaskSet) -> Scheduler {
-  claim result.locks.size == set.locks.size and result.tasks.size == set.tasks.size
+  claim identical(result.set, set)
   claim every lock in 0..result.locks.size { result.line(lock).is_empty() }
   claim every task in 0..result.tasks.size { not result.is_ready(task) }
 
@@ -134,10 +142,14 @@ pub fn Scheduler.new(set: TaskSet) -> Scheduler {
   task_at.reserve(positions)
   for core in 0..set.core_count {
     invariant cores.size == core and is_asleep(tasks, task_at, ready, cores)
+    invariant task_at.size == set.tasks_before(core) + core and is_laid_out_as(set, cores, task_at)
 
     first = task_at.size
-    for task in set.tasks_on(core) {
-      invariant first <= task_at.size and is_asleep(tasks, task_at, ready, cores)
+    for rank, task in set.tasks_on(core) {
+      invariant is_laid_out_as(set, cores, task_at)
+      invariant task_at.size == first + rank
+        and every done in 0..rank { task_at[first + done] == set.tasks_on(core)[done] }
+      invariant is_asleep(tasks, task_at, ready, cores)
       invariant every other in tasks {
         other.position == nil
           or other.core < core
@@ -167,15 +179,45 @@ pub fn Scheduler.new(set: TaskSet) -> Scheduler {
 
   // Ceilings keep each core to one request for a lock at a time.
   locks = List.filled_by(set.locks.size, _ => Lock { offers: List.filled(set.core_count, 0) })
-  Scheduler { ceilings: ceilings_of(set), tasks, cores, locks, task_at, ready }
+  ceilings = ceilings_of(set)
+  proof layout_follows_set(set, tasks, cores, task_at, ceilings)
+  Scheduler { ceilings, tasks, cores, locks, task_at, ready, set: proof_only(set) }
 }
 
 fn ceilings_of(set: TaskSet) -> List<Position> {
+  claim result.size == set.core_count * set.locks.size
+  claim every core in 0..set.core_count { is_row_of(set, core, result, set.tasks_on(core).size) }
+
   var ceilings = List<Position>.filled(set.core_count * set.locks.size, nil), first = 0
   for core in 0..set.core_count {
-    set.each_use_on(core, (_, use) => {
-      ceilings[core * set.locks.size + use.lock] = first + use.ceiling
-    })
+    spec row = core * set.locks.size
+
+    invariant first == set.tasks_before(core) + core
+    invariant every done in 0..core { is_row_of(set, done, ceilings, set.tasks_on(done).size) }
+    invariant every at in row..ceilings.size { ceilings[at] == nil }
+
+    spec before = ceilings
+    proof ceilings_are_first_users(set, core)
+    prove every done in 0..core { done * set.locks.size + set.locks.size <= row }
+    for rank, task in set.tasks_on(core) {
+      invariant is_row_of(set, core, ceilings, rank)
+      invariant every at in 0..ceilings.size {
+        row <= at < row + set.locks.size or ceilings[at] == before[at]
+      }
+
+      for done, use in set.uses_of(task) {
+        invariant is_row_of(set, core, ceilings, rank)
+        invariant every at in 0..ceilings.size {
+          row <= at < row + set.locks.size or ceilings[at] == before[at]
+        }
+
+        invariant every at in set.use_spans[task].start..set.use_spans[task].start + done {
+          ceilings[row + set.uses[at].lock] != nil
+        }
+
+        ceilings[core * set.locks.size + use.lock] = first + use.ceiling
+      }
+    }
 
     first += set.tasks_on(core).size + 1
   }
@@ -200,10 +242,8 @@ pub inline fn Scheduler.activity(self, core: CoreId) -> Activity {
   claim if result is :spinning(_, lock) | :reserved(_, lock) { @locks[lock].host < @cores.size }
 
   // A core is only lent, spun on or kept if none of its ready tasks is above the lock's ceiling.
-  claim every task in @tasks {
-    if task.core == core and task.position != nil and @ready.has(task.position) {
-      @respects_ready_task(task, result)
-    }
+  claim every id, task in @set.tasks {
+    if task.core == core and @is_ready(id) { respects_ready_task(@set, id, result) }
   }
 
   Core { ready_task, top, offered_to: lock, .. } = @cores[core]

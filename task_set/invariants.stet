@@ -2,6 +2,25 @@
 
 part of task_set
 
+// Says whether a lock is in a task's steps.
+internal spec fn TaskSet.is_user(self, task: Int, lock: Int) -> Bool {
+  0 <= task < @tasks.size and 0 <= lock < @locks.size and has_hold(@tasks[task].steps, @locks[lock])
+}
+
+// Says whether a task has a higher priority than all of a lock's users on its core.
+internal spec fn TaskSet.is_above_ceiling(self, task: TaskId, lock: Int) -> Bool {
+  task < @tasks.size and every id, other in @tasks {
+    if other.core == @tasks[task].core and @is_user(id, lock) {
+      @tasks[task].priority > other.priority
+    }
+  }
+}
+
+// Returns how many tasks are on the cores that come before this one.
+internal spec fn TaskSet.tasks_before(self, core: Int) -> Int {
+  @core_spans.get(core - 1)?.end else 0
+}
+
 // Says whether the spans follow one another from 0 to `size`.
 spec fn tiles(spans: [Span], size: Int) -> Bool {
   (spans.last()?.end else 0) == size and every at, span in spans {
@@ -50,19 +69,17 @@ proof fn counts_add_up(core: Int, tasks: [Task]) {
   claim count_before(core + 1, tasks) == count_before(core, tasks) + count_on(core, tasks)
 }
 
-internal spec fn Task.holds(self, lock: Str) -> Bool { has_hold(@steps, lock) }
-
 spec fn has_hold(steps: [Step], lock: Str) -> Bool {
   any step in steps { step is :hold(name, _) and name == lock }
 }
 
-internal spec fn has_use(uses: [LockUse], span: Span, lock: Int) -> Bool {
+spec fn has_use(uses: [LockUse], span: Span, lock: Int) -> Bool {
   span.end <= uses.size and any at in span.start..span.end { uses[at].lock == lock }
 }
 
 // Says whether a span of `uses` lists just the locks that are in a task's steps.
 spec fn lists_locks_of(task: Task, span: Span, uses: [LockUse], locks: [Text]) -> Bool {
-  every lock, name in locks { has_use(uses, span, lock) == task.holds(name) }
+  every lock, name in locks { has_use(uses, span, lock) == has_hold(task.steps, name) }
 }
 
 spec fn is_numbering(ids: Map<Str, LockId>, locks: [Text]) -> Bool {
@@ -146,4 +163,22 @@ proof fn is_ranked_once(ranked: [TaskId], spans: [Span], tasks: [Task], first: I
 
   is_in_a_tile(first, spans, ranked.size, spans.size)
   is_in_a_tile(second, spans, ranked.size, spans.size)
+}
+
+// Restates the claims about one core's ceilings, for code that reads them through its uses.
+internal proof fn ceilings_are_first_users(set: TaskSet, core: CoreId) {
+  require core < set.core_count
+  claim every task in set.tasks_on(core) {
+    every at in set.use_spans[task].start..set.use_spans[task].end {
+      set.is_ceiling(core, set.uses[at].lock, set.uses[at].ceiling)
+    }
+  }
+}
+
+// Says whether the task of this rank is a lock's first user on a core.
+internal spec fn TaskSet.is_ceiling(self, core: Int, lock: Int, rank: Int) -> Bool {
+  Span { start, end } = @core_spans.get(core) else return false
+  0 <= rank < end - start
+    and @is_user(@ranked[start + rank], lock)
+    and every place in start..start + rank { not @is_user(@ranked[place], lock) }
 }
