@@ -8,6 +8,50 @@ spec fn Scheduler.line(self, lock: LockId) -> [TaskId] { @locks[lock].line }
 
 spec fn Scheduler.is_ready(self, task: TaskId) -> Bool { @ready.has(@tasks[task].position) }
 
+spec fn Scheduler.has_request(self, task: TaskId) -> Bool {
+  any lock in 0..@locks.size { @line(lock).has(task) }
+}
+
+// Says whether a task is above the ceiling of each lock that another on its core has requested.
+spec fn Scheduler.is_above_other_requests(self, task: TaskId) -> Bool {
+  every lock in 0..@locks.size {
+    every other in @line(lock) {
+      if other != task and @set.tasks[other].core == @set.tasks[task].core {
+        @set.is_above_ceiling(task, lock)
+      }
+    }
+  }
+}
+
+// Says whether a task is ready, and should have its core at its own priority.
+spec fn Scheduler.outranks_all(self, task: TaskId) -> Bool {
+  @is_ready(task) and @is_above_other_requests(task) and every id, other in @set.tasks {
+    if other.core == @set.tasks[task].core and @is_ready(id) {
+      @set.tasks[task].priority >= other.priority
+    }
+  }
+}
+
+spec fn Scheduler.may_own(self, core: CoreId, task: TaskId) -> Bool {
+  task < @tasks.size
+    and @set.tasks[task].core == core
+    and @is_ready(task)
+    and @is_above_other_requests(task)
+}
+
+spec fn Scheduler.is_rightful(self, core: CoreId, activity: Activity) -> Bool {
+  match activity {
+    :idle => true
+    :running(task) => @may_own(core, task) and not @has_request(task)
+    :holding(task, lock) | :reserved(task, lock) =>
+      @may_own(core, task) and lock < @locks.size and @line(lock).first() == task
+    :spinning(task, lock) | :lending(task, lock, _) => @may_own(core, task)
+      and lock < @locks.size
+      and @line(lock).has(task)
+      and @line(lock).first() != task
+  }
+}
+
 spec fn Scheduler.task_count_on(self, core: CoreId) -> Int {
   @cores[core].positions.end - @cores[core].positions.start
 }
@@ -106,6 +150,29 @@ spec fn is_in_its_pile(
     }
 }
 
+// A request is above the ceilings of all those below it.
+spec fn is_piled_in_order(
+  task: TaskState,
+  tasks: [TaskState],
+  cores: [Core],
+  ready: Bitmap,
+) -> Bool {
+  ready.has(task.position)
+    and task.ceiling <= task.position
+    and task.core < cores.size
+    and is_as_urgent(cores[task.core].top, task, tasks)
+    and (task.below == nil or not is_as_urgent(task.below, task, tasks))
+    and every other in tasks {
+      if other.lock != nil and other.core == task.core and other.position > task.position {
+        task.position < other.ceiling and is_as_urgent(task.below, other, tasks)
+      }
+    }
+}
+
+spec fn is_as_urgent(task: Link, other: TaskState, tasks: [TaskState]) -> Bool {
+  task < tasks.size and tasks[task].position <= other.position
+}
+
 spec fn has_request_on(core: Int, task: Size, tasks: [TaskState]) -> Bool {
   task < tasks.size and tasks[task].core == core and tasks[task].lock != nil
 }
@@ -114,8 +181,8 @@ spec fn knows_its_top(core: Core, id: Int, tasks: [TaskState]) -> Bool {
   if core.top == nil { return core.offered_to == nil }
   has_request_on(id, core.top, tasks)
     and tasks[core.top].above == nil
-    and (core.offered_to == nil
-      or (core.offered_to == tasks[core.top].lock and tasks[core.top].ceiling <= core.most_urgent))
+    and core.offered_to
+      == if tasks[core.top].ceiling <= core.most_urgent { tasks[core.top].lock } else { nil }
 }
 
 spec fn has_its_tasks(core: Core, id: Int, tasks: [TaskState], task_at: [Link]) -> Bool {

@@ -111,11 +111,14 @@ pub type Scheduler {
     task.lock == nil or (task.lock < @locks.size and @locks[task.lock].line.has(id))
   }
 
-  // A core is only offered for the request on top of its pile, and not if it's preempted.
+  // A core is offered for the request on top of its pile, unless that's preempted.
   claim every id, task in @tasks {
     task.lock == nil or is_in_its_pile(task, id, @tasks, @cores, @ceilings)
   }
   claim every id, core in @cores { knows_its_top(core, id, @tasks) }
+  claim every task in @tasks {
+    task.lock == nil or is_piled_in_order(task, @tasks, @cores, @ready)
+  }
 
   // Each core has its own tasks' positions, and knows the most urgent one that's ready.
   claim every id, core in @cores { has_its_tasks(core, id, @tasks, @task_at) }
@@ -246,6 +249,9 @@ pub inline fn Scheduler.activity(self, core: CoreId) -> Activity {
     if task.core == core and @is_ready(id) { respects_ready_task(@set, id, result) }
   }
 
+  // The core belongs to one of its own ready tasks, which is above all other requests' ceilings.
+  claim @is_rightful(core, result)
+
   Core { ready_task, top, offered_to: lock, .. } = @cores[core]
   if lock >= @locks.size {
     return if ready_task == nil { :idle } else { :running(ready_task) }
@@ -257,6 +263,17 @@ pub inline fn Scheduler.activity(self, core: CoreId) -> Activity {
   } else {
     if holder == top { :reserved(top, lock) } else { :spinning(top, lock) }
   }
+}
+
+// A task that has no request, as after a release, runs on its own core and at its own priority.
+pub proof fn runs_at_home(scheduler: Scheduler, task: TaskId, core: CoreId) {
+  require task < scheduler.tasks.size, core < scheduler.cores.size, not scheduler.has_request(task)
+  claim every lock in 0..scheduler.locks.size {
+    running_with(scheduler.activity(core), lock) != task
+  }
+
+  claim (scheduler.activity(core) == :running(task))
+    == (core == scheduler.set.tasks[task].core and scheduler.outranks_all(task))
 }
 
 pub fn Scheduler.holder(self, lock: LockId) -> TaskId? {
@@ -363,6 +380,14 @@ pub inline fn Scheduler.release(edit self, lock: LockId) {
   claim never allocates
   claim @line(lock) == (old self).line(lock)[1..]
   claim every id in 0..@locks.size { id == lock or @line(id) == (old self).line(id) }
+  claim not @has_request((old self).line(lock)[0])
+
+  // A holder that has nobody behind it can only be running at home.
+  prove if @line(lock).size == 1 {
+    every id, other in @cores {
+      (other.offered_to == lock) == (id == @tasks[@line(lock)[0]].core)
+    }
+  }
 
   edit released = @locks[lock]
   edit state = @tasks[released.holder]
@@ -377,7 +402,6 @@ pub inline fn Scheduler.release(edit self, lock: LockId) {
   if below < @tasks.size { @tasks[below].above = above }
   if above < @tasks.size { @tasks[above].below = below } else { core.top = below }
 
-  // A holder that has nobody behind it can only be running at home.
   if released.holder == nil {
     (core.offered_to, released.offer_count, released.host) = (nil, 0, nil)
     return
