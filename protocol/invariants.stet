@@ -107,11 +107,13 @@ spec fn has_its_ceilings(core: Core, ceilings: [Position], task_at: [Link], set:
 }
 
 spec fn lists_only_offers(lock: Lock, id: Int, cores: [Core]) -> Bool {
-  lock.offer_count <= lock.offers.size and every place in 0..lock.offer_count {
-    lock.offers[place] < cores.size
-      and cores[lock.offers[place]].offered_to == id
-      and cores[lock.offers[place]].place == place
-  }
+  lock.offers.size == cores.size
+    and lock.offer_count <= lock.offers.size
+    and every place in 0..lock.offer_count {
+      lock.offers[place] < cores.size
+        and cores[lock.offers[place]].offered_to == id
+        and cores[lock.offers[place]].place == place
+    }
 }
 
 spec fn is_listed_if_offered(core: Core, id: Int, locks: [Lock]) -> Bool {

@@ -6,7 +6,7 @@
 //
 // After `new`, the only call that loops is `sleep`, which searches for its core's next ready task.
 
-part invariants
+part invariants, valid_calls
 
 import cost
 import ../task_set { CoreId, LockId, Span, Task, TaskId, TaskSet, ceilings_are_first_users }
@@ -229,6 +229,8 @@ fn ceilings_of(set: TaskSet) -> List<Position> {
 }
 
 pub inline fn Scheduler.activity(self, core: CoreId) -> Activity {
+  require core < @cores.size
+  claim never panics
   claim never allocates
   claim cost.steps() <= 0
 
@@ -277,6 +279,8 @@ pub proof fn runs_at_home(scheduler: Scheduler, task: TaskId, core: CoreId) {
 }
 
 pub fn Scheduler.holder(self, lock: LockId) -> TaskId? {
+  require lock < @locks.size
+  claim never panics
   claim never allocates
   claim cost.steps() <= 0
   claim result == @line(lock).first()
