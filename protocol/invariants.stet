@@ -52,6 +52,19 @@ spec fn Scheduler.is_rightful(self, core: CoreId, activity: Activity) -> Bool {
   }
 }
 
+// Says whether `next_changed` has yet to return this core.
+spec fn Scheduler.is_listed(self, core: CoreId) -> Bool { @cores[core].is_changed }
+
+spec fn Scheduler.lists_nothing(self) -> Bool {
+  every core in 0..@cores.size { not @is_listed(core) }
+}
+
+spec fn Scheduler.lists_changes_since(self, before: Scheduler) -> Bool {
+  @cores.size == before.cores.size and every core in 0..@cores.size {
+    if before.is_listed(core) or @activity(core) != before.activity(core) { @is_listed(core) }
+  }
+}
+
 spec fn Scheduler.task_count_on(self, core: CoreId) -> Int {
   @cores[core].positions.end - @cores[core].positions.start
 }
@@ -120,6 +133,18 @@ spec fn is_listed_if_offered(core: Core, id: Int, locks: [Lock]) -> Bool {
   if core.offered_to == nil { return true }
   lock = locks.get(core.offered_to) else return false
   core.place < lock.offer_count and lock.offers.get(core.place) == id
+}
+
+spec fn is_stack_of_changed(changed: Changed, cores: [Core]) -> Bool {
+  stack = changed.cores
+  changed.top == (stack.last() else nil)
+    and (every id, core in cores { not core.is_changed or stack.has(id) })
+    and every place in 0..stack.size {
+      stack[place] < cores.size
+        and cores[stack[place]].is_changed
+        and cores[stack[place]].next_changed == (if place == 0 { nil } else { stack[place - 1] })
+        and every below in 0..place { stack[below] != stack[place] }
+    }
 }
 
 spec fn follows_its_line(lock: Lock, id: Int, tasks: [TaskState]) -> Bool {

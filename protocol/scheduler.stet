@@ -71,13 +71,16 @@ type Lock {
   line: ProofOnly<List<TaskId>> = proof_only([]),
 }
 
+// A stack of the cores whose activity may have changed.
+type Changed { top: Link = nil, cores: ProofOnly<List<CoreId>> = proof_only([]) }
+
 pub type Scheduler {
   tasks: List<TaskState>,
   cores: List<Core>,
   locks: List<Lock>,
   task_at: List<Link>,  // By position.
   ready: Bitmap,        // By position.
-  changed: Link = nil,  // The top of a stack of cores.
+  changed: Changed = Changed {},
 
   // These are by core and then by lock. If a core doesn't use a lock, its ceiling is nil.
   ceilings: List<Position>,
@@ -124,6 +127,10 @@ pub type Scheduler {
   claim every id, core in @cores { has_its_tasks(core, id, @tasks, @task_at) }
   claim every core in @cores { knows_what_is_ready(core, @task_at, @ready) }
   claim every id, task in @tasks { is_on_its_core(task, id, @cores, @task_at, @ready) }
+
+  // A core whose activity changes is listed, until `next_changed` returns it.
+  claim is_stack_of_changed(@changed, @cores)
+  claim every method except [next_changed] { @lists_changes_since(old self) }
 
   // Only a request or a release changes a line, and only `wake` and `sleep` change who is ready.
   claim every method except [request, release] { @has_lines_of(old self) }
@@ -292,11 +299,22 @@ pub fn Scheduler.holder(self, lock: LockId) -> TaskId? {
 // cores to interrupt.
 pub inline fn Scheduler.next_changed(edit self) -> CoreId? {
   claim never allocates
+  claim if result is some(id) {
+    id < @cores.size and (old self).is_listed(id)
+  } else {
+    @lists_nothing()
+  }
 
-  core = @changed
+  claim every id in 0..@cores.size {
+    @is_listed(id) == (id != result and (old self).is_listed(id))
+      and @activity(id) == (old self).activity(id)
+  }
+
+  core = @changed.top
   if core >= @cores.size { return none }
   @cores[core].is_changed = false
-  @changed = @cores[core].next_changed
+  @changed.top = @cores[core].next_changed
+  @changed.cores = proof_only(@changed.cores[..@changed.cores.size - 1])
   core
 }
 
@@ -428,6 +446,7 @@ pub inline fn Scheduler.release(edit self, lock: LockId) {
 pub fn prefer_home(edit scheduler: Scheduler, lock: LockId) {
   claim never allocates
   claim cost.steps() <= 0
+  claim scheduler.lists_changes_since(old scheduler)
   claim scheduler.has_lines_of(old scheduler), scheduler.has_ready_tasks_of(old scheduler)
 
   edit held = scheduler.locks[lock]
@@ -443,7 +462,7 @@ pub fn prefer_home(edit scheduler: Scheduler, lock: LockId) {
 
 // Wakes a task or puts it to sleep, whichever it is now. The simulation uses this after a leap.
 pub fn set_ready(edit scheduler: Scheduler, task: TaskId, is_ready: Bool) {
-  claim scheduler.has_lines_of(old scheduler)
+  claim scheduler.has_lines_of(old scheduler), scheduler.lists_changes_since(old scheduler)
   claim every id in 0..scheduler.tasks.size {
     scheduler.is_ready(id) == if id == task { is_ready } else { (old scheduler).is_ready(id) }
   }
@@ -456,13 +475,14 @@ pub fn set_ready(edit scheduler: Scheduler, task: TaskId, is_ready: Bool) {
 }
 
 // Puts a core on the stack of changed ones, unless it's there already.
-inline fn Core.mark(edit self, id: CoreId, edit changed: Link) {
+inline fn Core.mark(edit self, id: CoreId, edit changed: Changed) {
   if @is_changed { return }
   @is_changed = true
-  @next_changed = replace(edit changed, id)
+  @next_changed = replace(edit changed.top, id)
+  changed.cores = proof_only(changed.cores + [id])
 }
 
-inline fn Lock.mark_host(self, edit cores: [Core], edit changed: Link) {
+inline fn Lock.mark_host(self, edit cores: [Core], edit changed: Changed) {
   if @host < cores.size { cores[@host].mark(@host, edit changed) }
 }
 
