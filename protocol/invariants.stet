@@ -53,17 +53,43 @@ spec fn Scheduler.is_rightful(self, core: CoreId, activity: Activity) -> Bool {
 }
 
 // Says whether `next_changed` has yet to return this core.
-spec fn Scheduler.is_listed(self, core: CoreId) -> Bool { @cores[core].is_changed }
+pub spec fn Scheduler.is_listed(self, core: CoreId) -> Bool { @cores[core].is_changed }
 
 spec fn Scheduler.lists_nothing(self) -> Bool {
   every core in 0..@cores.size { not @is_listed(core) }
 }
 
-spec fn Scheduler.lists_changes_since(self, before: Scheduler) -> Bool {
+pub spec fn Scheduler.lists_changes_since(self, before: Scheduler) -> Bool {
   @cores.size == before.cores.size and every core in 0..@cores.size {
     if before.is_listed(core) or @activity(core) != before.activity(core) { @is_listed(core) }
   }
 }
+
+// Says whether a core is lent to a holder whose own core could run it.
+pub spec fn Scheduler.lends_needlessly(self, core: CoreId) -> Bool {
+  opaque
+
+  core < @cores.size
+    and @activity(core) is :lending(_, lock, holder)
+    and holder < @tasks.size
+    and @activity(@set.tasks[holder].core) == :reserved(holder, lock)
+}
+
+pub spec fn Scheduler.starts_no_needless_loan_since(self, before: Scheduler) -> Bool {
+  @cores.size == before.cores.size and every core in 0..@cores.size {
+    if @lends_needlessly(core) { @activity(core) == before.activity(core) }
+  }
+}
+
+spec fn Scheduler.moves_no_holder_needlessly_since(self, before: Scheduler) -> Bool {
+  @cores.size == before.cores.size and every core in 0..@cores.size {
+    if @activity(core) is :spinning(_, lock) | :reserved(_, lock) {
+      running_with(before.activity(core), lock) != @holder(lock)
+    }
+  }
+}
+
+pub spec fn Scheduler.core_count(self) -> Int { @cores.size }
 
 spec fn Scheduler.task_count_on(self, core: CoreId) -> Int {
   @cores[core].positions.end - @cores[core].positions.start

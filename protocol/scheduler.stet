@@ -132,6 +132,10 @@ pub type Scheduler {
   claim is_stack_of_changed(@changed, @cores)
   claim every method except [next_changed] { @lists_changes_since(old self) }
 
+  // A holder only leaves a core that it's preempted on, and then goes home if it can.
+  claim every method { @moves_no_holder_needlessly_since(old self) }
+  claim every method { @starts_no_needless_loan_since(old self) }
+
   // Only a request or a release changes a line, and only `wake` and `sleep` change who is ready.
   claim every method except [request, release] { @has_lines_of(old self) }
   claim every method except [wake, sleep] { @has_ready_tasks_of(old self) }
@@ -142,6 +146,7 @@ pub type Scheduler {
 // Every task starts asleep. This is the only call that allocates.
 pub fn Scheduler.new(set: TaskSet) -> Scheduler {
   claim identical(result.set, set)
+  claim every core in 0..set.core_count { result.activity(core) == :idle }
   claim every lock in 0..result.locks.size { result.line(lock).is_empty() }
   claim every task in 0..result.tasks.size { not result.is_ready(task) }
 
@@ -366,6 +371,13 @@ pub inline fn Scheduler.request(edit self, task: TaskId, lock: LockId) {
   claim never allocates
   claim @line(lock) == (old self).line(lock) + [task]
   claim every id in 0..@locks.size { id == lock or @line(id) == (old self).line(id) }
+  claim every core in 0..@cores.size {
+    @activity(core) == (old self).activity(core) or (old self).activity(core) == :running(task)
+  }
+
+  claim every core in 0..@cores.size {
+    if @lends_needlessly(core) { (old self).lends_needlessly(core) }
+  }
 
   edit wanted = @locks[lock]
   edit state = @tasks[task]
@@ -448,6 +460,13 @@ pub fn prefer_home(edit scheduler: Scheduler, lock: LockId) {
   claim cost.steps() <= 0
   claim scheduler.lists_changes_since(old scheduler)
   claim scheduler.has_lines_of(old scheduler), scheduler.has_ready_tasks_of(old scheduler)
+  claim every core in 0..scheduler.cores.size {
+    if scheduler.lends_needlessly(core) {
+      (old scheduler).lends_needlessly(core)
+        and scheduler.activity(core) == (old scheduler).activity(core)
+        and running_with(scheduler.activity(core), lock) is none
+    }
+  }
 
   edit held = scheduler.locks[lock]
   if held.host == nil { return }

@@ -24,8 +24,24 @@ pub type Events {
   leaper: Leaper?,
 }
 
+// Says whether every core's time is being charged to what the scheduler has it doing.
+pub spec fn Events.is_in_step_with(self, scheduler: Scheduler) -> Bool {
+  @stints.size == scheduler.core_count()
+    and every core, stint in @stints { stint.activity == scheduler.activity(core) }
+}
+
+// The same, apart from the cores that have been stopped.
+spec fn Events.is_in_step_or_stopped(self, scheduler: Scheduler) -> Bool {
+  @stints.size == scheduler.core_count() and every core, stint in @stints {
+    stint.activity == scheduler.activity(core) or (stint.activity == :idle and @stopped.has(core))
+  }
+}
+
 // `duration` is the longest that the run may be.
 pub fn Events.new(set: TaskSet, duration: Time) -> Events {
+  claim result.stints.size == set.core_count,
+    every stint in result.stints { stint.activity == :idle }
+
   Events {
     ledger: Ledger.new(set),
     stints: List.filled(set.core_count, Stint {}),
@@ -43,7 +59,12 @@ pub fn Events.next(self) -> Time? {
 
 // Handles every event up to and including `time`.
 pub fn Events.run_until(edit self, edit scheduler: Scheduler, time: Time) {
+  proved require @is_in_step_with(scheduler)
+  claim @is_in_step_with(scheduler)
+
   while @next() is some(next) and next <= time {
+    invariant @is_in_step_with(scheduler)
+
     is_worth_a_leap = @is_quiet() and @leaper is some(leaper) and leaper.is_worthwhile(@now, time)
     if is_worth_a_leap and @leap(edit scheduler, time) { continue }
     @now = next
@@ -51,7 +72,7 @@ pub fn Events.run_until(edit self, edit scheduler: Scheduler, time: Time) {
   }
 
   @now = time
-  for core in 0..@stints.size { @charge(core) }
+  @charge_all()
 }
 
 // Says whether no task is waiting for a lock or holding one.
@@ -65,6 +86,8 @@ pub fn Events.checkpoint(self) -> Checkpoint? {
 // Goes from a quiet moment straight to a later checkpoint, measuring nothing on the way.
 pub fn Events.jump(edit self, edit scheduler: Scheduler, checkpoint: Checkpoint) {
   require @is_quiet(), checkpoint.time > @now
+  proved require @is_in_step_with(scheduler)
+  claim @is_in_step_with(scheduler)
 
   for task, progress in checkpoint.progress { @ledger.accounts[task].progress = progress }
   @arrivals.skip_to(checkpoint.time + 1)
@@ -73,7 +96,10 @@ pub fn Events.jump(edit self, edit scheduler: Scheduler, checkpoint: Checkpoint)
 
 // Leaps toward `time`, and says whether that got anywhere.
 fn Events.leap(edit self, edit scheduler: Scheduler, time: Time) -> Bool {
-  for core in 0..@stints.size { @charge(core) }
+  proved require @is_in_step_with(scheduler)
+  claim @is_in_step_with(scheduler)
+
+  @charge_all()
   edit leaper = @leaper else return false
   landing = leaper.leap(edit @ledger, @now, time)
   if landing == @now { return false }
@@ -89,12 +115,19 @@ fn Events.leap(edit self, edit scheduler: Scheduler, time: Time) -> Bool {
 // lost here. But it only matters among the cores in one lock's line, and no line has anyone in it.
 // By the time that one does, a timer that decides the order will have been set again.
 fn Events.restart(edit self, edit scheduler: Scheduler, now: Time) {
+  proved require @stints.size == scheduler.core_count()
+  claim @is_in_step_with(scheduler)
+
   @now = now
   for task, account in @ledger.accounts {
+    invariant @stints.size == scheduler.core_count()
+
     set_ready(edit scheduler, task, account.progress.unfinished > 0)
   }
 
   for core in 0..@stints.size {
+    invariant every done in 0..core { @stints[done].activity == :idle and @stopped.has(done) }
+
     @stints[core] = Stint { since: now }
     @step_ends.set(core, unset)
     @stopped.add(core)
@@ -107,23 +140,55 @@ fn Events.restart(edit self, edit scheduler: Scheduler, now: Time) {
 // preempt it, and a task only makes a request if it's still the one to run once the new jobs have
 // arrived.
 fn Events.handle_instant(edit self, edit scheduler: Scheduler) {
-  while @step_ends.earliest().due == @now { @end_step(edit scheduler, @step_ends.earliest().id) }
-  while @arrivals.next_due() == @now { @arrive(edit scheduler) }
+  spec before = old scheduler
+
+  proved require @is_in_step_or_stopped(scheduler)
+  claim @is_in_step_with(scheduler)
+
+  // A holder never starts a loan at a tick when its own core could run it.
+  claim scheduler.starts_no_needless_loan_since(before)
+
+  while @step_ends.earliest().due == @now {
+    invariant @is_in_step_or_stopped(before) and scheduler.lists_changes_since(before)
+
+    @end_step(edit scheduler, @step_ends.earliest().id)
+  }
+
+  while @arrivals.next_due() == @now {
+    invariant @is_in_step_or_stopped(before) and scheduler.lists_changes_since(before)
+
+    @arrive(edit scheduler)
+  }
 
   // Every core stops before any starts, so a holder that has moved has been charged for its time.
   while scheduler.next_changed() is some(core) {
+    invariant @is_in_step_or_stopped(before) and scheduler.core_count() == @stints.size
+    invariant every id in 0..@stints.size {
+      scheduler.is_listed(id)
+        or scheduler.activity(id) == before.activity(id)
+        or (@stopped.has(id) and not scheduler.lends_needlessly(id))
+    }
+
     @review_loan(edit scheduler, core)
     @stop(core)
   }
 
   var from = 0
   while @stopped.first_from(from) is some(core) {
+    invariant scheduler.starts_no_needless_loan_since(before)
+      and scheduler.core_count() == @stints.size
+    invariant every id, stint in @stints {
+      if @stopped.has(id) { id >= from } else { stint.activity == scheduler.activity(id) }
+    }
+
     @start(edit scheduler, core)
     from = core
   }
 }
 
 fn Events.end_step(edit self, edit scheduler: Scheduler, core: CoreId) {
+  claim scheduler.lists_changes_since(old scheduler)
+
   task = executing(@stints[core].activity) else panic("only a core that runs a task has a timer")
   @stop(core)
   @step_ends.set(core, unset)
@@ -147,6 +212,16 @@ fn Events.arrive(edit self, edit scheduler: Scheduler) {
 // heard that the holder's own was free. Only a loan that ran in the last tick has to stand. The
 // requests that are still to come can't free or take the holder's core.
 fn Events.review_loan(self, edit scheduler: Scheduler, core: CoreId) {
+  claim scheduler.lists_changes_since(old scheduler)
+  claim every id in 0..scheduler.core_count() {
+    if scheduler.lends_needlessly(id) {
+      (old scheduler).lends_needlessly(id)
+        and (id != core
+          or (scheduler.activity(id) != :idle
+            and @stints.get(id)?.activity == scheduler.activity(id)))
+    }
+  }
+
   activity = scheduler.activity(core)
   if activity is :lending(_, lock, _) and activity != @stints[core].activity {
     prefer_home(edit scheduler, lock)
@@ -160,6 +235,21 @@ fn Events.stop(edit self, core: CoreId) {
 }
 
 fn Events.start(edit self, edit scheduler: Scheduler, core: CoreId) {
+  proved require scheduler.core_count() == @stints.size
+  claim scheduler.core_count() == @stints.size and @stints.size == old @stints.size
+  claim every id, stint in @stints {
+    (not scheduler.lends_needlessly(id)
+        or ((old scheduler).lends_needlessly(id)
+          and scheduler.activity(id) == (old scheduler).activity(id)))
+      and if id == core {
+        not @stopped.has(id) and stint.activity == scheduler.activity(id)
+      } else {
+        @stopped.has(id) == (old @stopped).has(id)
+          and stint.activity == (old @stints)[id].activity
+          and scheduler.activity(id) == (old scheduler).activity(id)
+      }
+  }
+
   @stopped.remove(core)
   var activity = scheduler.activity(core)
   if activity is :running(task) and @ledger.lock(task) is some(lock) {
@@ -177,6 +267,13 @@ fn Events.start(edit self, edit scheduler: Scheduler, core: CoreId) {
   task = executing(activity) else return @step_ends.set(core, unset)
   @ledger.run_next_on(task, core, is_borrowed: activity is :lending(_, _, _))
   @step_ends.set(core, u64(@now) + u64(@ledger.accounts[task].progress.time_left))
+}
+
+fn Events.charge_all(edit self) {
+  claim @stints.size == old @stints.size,
+    every core, stint in @stints { stint.activity == (old @stints)[core].activity }
+
+  for core in 0..@stints.size { @charge(core) }
 }
 
 fn Events.charge(edit self, core: CoreId) {

@@ -69,6 +69,7 @@ fn Plan.warmed_up(self, set: TaskSet, piece: Size) -> Run {
 }
 
 type Run { events: Events, scheduler: Scheduler }
+  claim @events.is_in_step_with(@scheduler)
 
 fn Run.new(set: TaskSet, duration: Time) -> Run {
   Run { events: Events.new(set, duration), scheduler: Scheduler.new(set) }

@@ -10,6 +10,7 @@ pub type Simulation {
   pub readonly now: Time = 0,
   internal readonly events: Events,
 }
+  claim @events.is_in_step_with(@scheduler)
 
 // Starts at time 0, with that instant's events already handled.
 pub fn Simulation.new(take set: TaskSet) -> Simulation {
