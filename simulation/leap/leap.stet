@@ -46,6 +46,7 @@ pub type Leap<n> {
   busy_until: Int = 0,  // When the last of the other requests so far ends.
   last_quiet: Int = 0,
 }
+  claim @agenda.keys.size == @cores.size, @releases.keys.size == @lines.size
 
 // How a leap ended, in ticks from its start. If it was abandoned at `at`, then one that aims for
 // `last_quiet` will land there.
