@@ -81,6 +81,14 @@ pub type TaskSet {
   claim every use in @uses { use.lock < @locks.size }
   claim every id, task in @tasks { lists_locks_of(task, @use_spans[id], @uses, @locks) }
 
+  // Each task has segments, and one that holds a lock points to the task's use of it.
+  claim @segment_spans.size == @tasks.size
+  claim every id, span in @segment_spans {
+    span.start < span.end
+      and id < @use_spans.size
+      and point_to_uses(@segments, span, @uses, @use_spans[id])
+  }
+
   // A use's ceiling is the rank of the lock's most urgent user on that core.
   claim every id, task in @tasks {
     Users { ranked: @ranked, uses: @uses, use_spans: @use_spans }.has_ceilings(
@@ -125,6 +133,10 @@ fn number_locks(locks: [Text]) -> Map<Str, LockId> {
 }
 
 fn check_tasks(tasks: [Task], cores: Size) {
+  claim if succeeds {
+    every task in tasks { not task.steps.is_empty() }
+  }
+
   var names = Set<Str>()
   names.reserve(tasks.size)
   for id, task in tasks {
@@ -268,13 +280,20 @@ fn resolve_steps(tasks: [Task], lock_ids: Map<Str, LockId>, locks: ProofOnly<Lis
   steps.uses.reserve(tasks.size)
   for id, task in tasks {
     invariant steps.lists_uses_of(tasks[..id], locks) and tiles(steps.use_spans, steps.uses.size)
-    invariant points_at_uses(latest_uses, steps.uses)
+    invariant are_uses_by_lock(latest_uses, steps.uses)
 
     first_segment = steps.segments.size
     first_use = steps.uses.size
     for at, step in task.steps {
       invariant steps.lists_uses_of(tasks[..id], locks) and tiles(steps.use_spans, first_use)
-      invariant points_at_uses(latest_uses, steps.uses) and first_use <= steps.uses.size
+      invariant are_uses_by_lock(latest_uses, steps.uses) and first_use <= steps.uses.size
+      invariant steps.segments.size == first_segment + at
+        and point_to_uses(
+          steps.segments,
+          Span { start: first_segment, end: steps.segments.size },
+          steps.uses,
+          Span { start: first_use, end: steps.uses.size },
+        )
       invariant every lock, name in locks {
         has_use(steps.uses, Span { start: first_use, end: steps.uses.size }, lock)
           == has_hold(task.steps[..at], name)

@@ -89,11 +89,23 @@ spec fn is_numbering(ids: Map<Str, LockId>, locks: [Text]) -> Bool {
 
 spec fn Steps.lists_uses_of(self, tasks: [Task], locks: [Text]) -> Bool {
   @use_spans.size == tasks.size
+    and @segment_spans.size == tasks.size
+    and (every id, span in @segment_spans {
+      span.end - span.start == tasks[id].steps.size
+        and point_to_uses(@segments, span, @uses, @use_spans[id])
+    })
     and (every use in @uses { use.lock < locks.size })
     and every id, task in tasks { lists_locks_of(task, @use_spans[id], @uses, locks) }
 }
 
-spec fn points_at_uses(places: [Int], uses: [LockUse]) -> Bool {
+spec fn point_to_uses(segments: [Segment], span: Span, uses: [LockUse], own: Span) -> Bool {
+  span.end <= segments.size and own.end <= uses.size and every at in span.start..span.end {
+    Segment { lock, use, .. } = segments[at]
+    lock is none or (own.start <= use < own.end and lock == uses[use].lock)
+  }
+}
+
+spec fn are_uses_by_lock(places: [Int], uses: [LockUse]) -> Bool {
   every lock, at in places { at < 0 or (at < uses.size and uses[at].lock == lock) }
 }
 
@@ -177,8 +189,16 @@ internal proof fn ceilings_are_first_users(set: TaskSet, core: CoreId) {
 
 // Says whether the task of this rank is a lock's first user on a core.
 internal spec fn TaskSet.is_ceiling(self, core: Int, lock: Int, rank: Int) -> Bool {
+  opaque
+
   Span { start, end } = @core_spans.get(core) else return false
   0 <= rank < end - start
     and @is_user(@ranked[start + rank], lock)
     and every place in start..start + rank { not @is_user(@ranked[place], lock) }
+}
+
+internal spec fn TaskSet.task_of_rank(self, core: CoreId, rank: Int) -> TaskId? {
+  opaque
+
+  if core < @core_count { @tasks_on(core).get(rank) } else { none }
 }

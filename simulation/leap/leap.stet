@@ -10,12 +10,15 @@
 // event by event (watched.stet). The last two repeat the Scheduler's rules, so a change there is
 // needed here too.
 
-part tables, tentative, watched
+part table_invariants, tables, tentative, watched
 
-import ../../task_set { CoreId, Span, TaskId, TaskSet, Time }
+import ../../task_set { CoreId, Span, TaskId, TaskSet, Time, ceilings_are_first_users }
 import ../ledger { JobTally, Ledger, LockTally, Progress }
 import ./agenda { Agenda, Entry, entry, id_of, key_of, nothing }
-import ./backlog { Aim, Backlog, Horizon, Phase, Saved, Stop, Upcoming, no_request, origin, reach }
+import ./backlog {
+  Aim, Backlog, Horizon, Phase, Saved, Stop, Upcoming, no_request, origin, reach, total_cost,
+  total_cost_of_one_change,
+}
 import ./line { Line, Unsettled, booked, nobody }
 
 // A step that holds a lock. `next_lead` is the lead of the job's next hold, if it has one.
@@ -45,7 +48,15 @@ pub type Leap<n> {
   open_requests: Size = 0,
   busy_until: Int = 0,  // When the last of the other requests so far ends.
   last_quiet: Int = 0,
+
+  tables: ProofOnly<Tables<n>>,
 }
+  // Its tables have the set's tasks and ceilings, and stay as they were made.
+  claim @tables.is_sound()
+  claim has_cores_of(@tables, @cores), has_seats_of(@tables, @seats)
+  claim has_holds_of(@tables, @holds), has_sources_of(@tables, @sources)
+  claim @watches.size == @cores.size, @lines.size == @tables.set.locks.size
+  claim @bookings.size == @lines.size + 1, @undos.size == @lines.size
   claim @agenda.keys.size == @cores.size, @releases.keys.size == @lines.size
 
 // How a leap ended, in ticks from its start. If it was abandoned at `at`, then one that aims for

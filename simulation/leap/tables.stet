@@ -18,20 +18,31 @@ type HoldSource { use: Size, rank: Int, ceiling: Int, lead: i32, tally: LockTall
 
 // Returns none if a core has more than n tasks, or if the set's times are too long for the lanes.
 pub fn Leap.new<n>(set: TaskSet) -> Leap<n>? {
+  proved require n is 8 | 16 | 32
+  claim if result is some(leap) { identical(leap.tables.set, set) }
+
   if [set.core_count, set.segments.size, set.locks.size].any(count => count >= u32.max_value()) {
     return none
   }
 
   for core in 0..set.core_count {
+    invariant every done in 0..core {
+      work_of(set, set.tasks_on(done)) < reach / n and set.tasks_on(done).size <= n
+    }
+
     tasks = set.tasks_on(core)
     work = tasks.sum(task => set.segments_of(task).sum(segment => i128(segment.length)))
+    prove work == work_of(set, tasks)
     if tasks.size > n or work >= reach / n { return none }
     if tasks.any(task => set.tasks[task].period >= reach / n) { return none }
   }
 
+  cores = List.filled(set.core_count, Backlog<n>.new())
+  seats = List.filled(set.core_count * n, Seat {})
   var leap = Leap<n> {
-    cores: List.filled(set.core_count, Backlog<n>.new()),
-    seats: List.filled(set.core_count * n, Seat {}),
+    tables: proof_only(Tables { set, cores, seats, holds: [], sources: [] }),
+    cores,
+    seats,
     holds: [],
     sources: [],
     bookings: List.filled(set.locks.size + 1, Booking {}),
@@ -46,18 +57,56 @@ pub fn Leap.new<n>(set: TaskSet) -> Leap<n>? {
   leap.holds.reserve(hold_count)
   leap.sources.reserve(hold_count)
   for core in 0..set.core_count {
-    for rank, task in set.tasks_on(core) { leap.add_task(set, task, core, rank) }
+    invariant identical(leap.tables.set, set)
+    invariant every later in core..set.core_count { total_cost(leap.cores[later].costs) == 0 }
+
+    for rank, task in set.tasks_on(core) {
+      invariant identical(leap.tables.set, set)
+      invariant every later in core + 1..set.core_count { total_cost(leap.cores[later].costs) == 0 }
+      invariant total_cost(leap.cores[core].costs) <= work_of(set, set.tasks_on(core)[..rank]) * n
+
+      prove work_of(set, set.tasks_on(core)[..rank + 1]) <= work_of(set, set.tasks_on(core))
+      leap.add_task(set, task, core, rank)
+    }
   }
 
   leap
 }
 
 fn Leap.add_task<n>(edit self, set: TaskSet, task: TaskId, core: CoreId, rank: Size) {
+  proved require identical(@tables.set, set),
+    core < @cores.size,
+    rank < n,
+    set.task_of_rank(core, rank) == task
+  proved require total_cost(@cores[core].costs) + job_length(set, task) * n < reach
+  claim identical(@tables.set, set)
+  claim every id in 0..@cores.size { id == core or @cores[id].costs == (old @cores)[id].costs }
+  claim total_cost(@cores[core].costs)
+    <= total_cost((old @cores)[core].costs) + job_length(set, task) * n
+
+  proof ceilings_are_first_users(set, core)
   cost = set.segments_of(task).sum(segment => segment.length) * n
+  prove 0 < cost < reach and cost == job_length(set, task) * n
   first = @holds.size
   var lead = cost
-  for segment in set.segments_of(task) {
+  for at, segment in set.segments_of(task) {
+    invariant lead == set.segments_of(task)[at..].sum(rest => rest.length) * n and lead <= cost
+    invariant @holds.size == @sources.size and first <= @holds.size
+    invariant every hold in 0..first {
+      @holds[hold] == (old @holds)[hold] and @sources[hold] == (old @sources)[hold]
+    }
+
+    invariant every hold in first..@holds.size {
+      is_sound_hold(hold, @holds, @sources, set.locks.size, n)
+        and @sources[hold].rank == rank
+        and lead + @holds[hold].length <= @sources[hold].lead <= cost
+        and (@holds[hold].next_lead == no_request) == (hold + 1 == @holds.size)
+        and set.is_ceiling(core, @holds[hold].lock, @sources[hold].ceiling)
+    }
+
     if segment.lock is some(lock) {
+      prove set.is_ceiling(core, lock, set.uses[segment.use].ceiling) and set.is_user(task, lock)
+      prove set.uses[segment.use].ceiling <= rank
       if @holds.size > first { @holds[@holds.size - 1].next_lead = i32(lead) }
       @holds.push(Hold { lock: u32(lock), length: i32(segment.length * n), next_lead: no_request })
       @sources.push(HoldSource {
@@ -73,7 +122,7 @@ fn Leap.add_task<n>(edit self, set: TaskSet, task: TaskId, core: CoreId, rank: S
 
   period = set.tasks[task].period
   time_allowed = set.tasks[task].time_allowed()
-  holds = Span { start: first, end: @holds.size }
+  holds = Span { start: first, end: u32(@holds.size) }
   @seats[core * n + rank] = Seat { task, cost, holds, time_allowed }
 
   edit backlog = @cores[core]
@@ -82,6 +131,16 @@ fn Leap.add_task<n>(edit self, set: TaskSet, task: TaskId, core: CoreId, rank: S
   backlog.first_aims[rank] = aim_at(@sources, first, holds)
   backlog.wants_lock[rank] = u32(holds.end > first) << rank
   backlog.slack[rank] = i32((min(time_allowed, period) - period) * n)
+  proof total_cost_of_one_change(@cores[core].costs, (old @cores)[core].costs, rank)
+  @tables =
+    proof_only(Tables { set, cores: @cores, seats: @seats, holds: @holds, sources: @sources })
+  prove @tables.is_sound_seat(core, rank)
+  prove every id in 0..@cores.size, k in 0..n {
+    if id != core or k != rank { @tables.is_sound_seat(id, k) }
+  } by {
+    prove (old @tables).is_sound_seat(id, k)
+    prove id * n + k != core * n + rank
+  }
 }
 
 fn aim_at(sources: [HoldSource], hold: Size, holds: Span) -> Aim {
