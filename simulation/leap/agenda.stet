@@ -7,6 +7,8 @@ pub const nothing: Entry = u64.max_value()
 pub const no_key = 0xffff_ffff  // That of `nothing`.
 
 pub inline fn entry(key: Int, id: Int) -> Entry {
+  proved require 0 <= key <= u32.max_value(), 0 <= id <= u32.max_value()
+  claim never panics
   claim key_of(result) == key and id_of(result) == id
 
   (u64(u32(key)) << 32) | u64(u32(id))

@@ -213,7 +213,7 @@ pub inline fn Backlog.accept_response<n>(edit self, rank: Int, now: Int) -> Bool
 
 // Returns the rank of the task whose job arrives next, and when.
 pub inline fn Backlog.next_arrival<n>(self) -> (Int, Int) {
-  proved require are_arrivals(@next, @clock)
+  proved require @is_sound()
   claim never panics
   claim 0 <= result.0 < n and @next[result.0] == result.1 + result.0 and @is_next_arrival(result.1)
 
@@ -390,6 +390,7 @@ inline fn mask(condition: Bool) -> i32 {
 
 // Returns a row whose every lane has the least of this one's.
 inline fn least_in_each<n>(row: Row<n>) -> Row<n> {
+  proved require is_lane_count(n)
   claim never panics
   claim every k in 0..n { result[k] == result[0] }
   claim (every k in 0..n { result[0] <= row[k] }) and any k in 0..n { result[0] == row[k] }
@@ -401,6 +402,7 @@ inline fn least_in_each<n>(row: Row<n>) -> Row<n> {
 }
 
 inline fn paired<n, apart>(row: Row<n>) -> Row<n> {
+  proved require is_lane_count(n)
   claim never panics
   claim every whole: Row<n> {
     if has_least_of_each_class(row, whole, 2 * apart) {

@@ -7,6 +7,8 @@
 
 part of backlog
 
+pub spec fn is_lane_count(n: Int) -> Bool { n is 8 | 16 | 32 }
+
 // Says whether this is a whole tick, and one that a core can get to.
 pub spec fn is_tick(time: Int, n: Int) -> Bool {
   n > 0 and origin <= time <= origin + 2 * reach and time % n == 0
@@ -16,6 +18,23 @@ pub spec fn has_bit(bits: u32, rank: Int) -> Bool {
   opaque
 
   0 <= rank < 32 and ((bits >> rank) & 1) == 1
+}
+
+pub spec fn bit_count(bits: u32) -> Int {
+  opaque
+
+  claim 0 <= result <= 32 and (result == 0) == (bits == 0)
+
+  bits.count_ones()
+}
+
+pub spec fn first_bit(bits: u32) -> Int {
+  opaque
+
+  claim 0 <= result <= 32 and (bits == 0) == (result == 32) and (bits == 0 or has_bit(bits, result))
+  claim every k in 0..result { not has_bit(bits, k) }
+
+  bits.trailing_zeros()
 }
 
 // Returns when the core will have done the work of the lanes before this one.
@@ -50,7 +69,7 @@ spec fn peak_of<n>(done: Row<n>, clock: Int, costs: [Row<n>; n], lanes: Int) -> 
 
 // Describes the fields that are set once, from the task set.
 pub spec fn Backlog.has_sound_tables<n>(self) -> Bool {
-  are_costs(@costs) and total_cost(@costs) < reach and every k in 0..n {
+  is_lane_count(n) and are_costs(@costs) and total_cost(@costs) < reach and every k in 0..n {
     @period[k] % n == 0
       and @slack[k] <= 0
       and is_lead(@first_aims[k].lead, n)
@@ -108,9 +127,11 @@ pub spec fn are_arrivals<n>(next: Row<n>, clock: Int) -> Bool {
 }
 
 pub spec fn Backlog.knows_who_wants<n>(self) -> Bool {
-  every k in 0..n {
-    is_lead(@aims[k].lead, n) and has_bit(@wanting, k) == (@aims[k].lead != no_request)
-  }
+  every k in 0..n { @knows_if_wanting(k) }
+}
+
+pub spec fn Backlog.knows_if_wanting<n>(self, k: Int) -> Bool {
+  0 <= k < n and is_lead(@aims[k].lead, n) and has_bit(@wanting, k) == (@aims[k].lead != no_request)
 }
 
 // Says whether every request that's to come is within the work that's waiting.
@@ -134,6 +155,11 @@ pub spec fn Backlog.has_one_more_job<n>(self, rank: Int, before: Backlog<n>) -> 
   every k in 0..n {
     @work(k) == before.work(k) + if k == rank { @cost(k) } else { 0 }
   }
+}
+
+pub spec fn Backlog.restored<n>(self, saved: Saved<n>) -> Backlog<n> {
+  Saved { next, done, job_end, aims, worst, wanting, upcoming, clock } = saved
+  Backlog { ..self, next, done, job_end, aims, worst, wanting, upcoming, clock }
 }
 
 // The lanes are done in order, and all within the peak.
@@ -211,6 +237,11 @@ pub proof fn bits_are_independent(bits: u32, rank: Int) {
   claim every k in 0..32 { has_bit(bits & ~bit, k) == (k != rank and has_bit(bits, k)) }
   claim every k in 0..32 { has_bit(bits ^ bit, k) == ((k == rank) != has_bit(bits, k)) }
   claim ((bits & bit) != 0) == has_bit(bits, rank)
+  claim if has_bit(bits, rank) {
+    bit_count(bits & ~bit) == bit_count(bits) - 1
+  } else {
+    bit_count(bits | bit) == bit_count(bits) + 1
+  }
 }
 
 pub proof fn total_cost_of_one_change<n>(costs: [Row<n>; n], before: [Row<n>; n], rank: Int) {

@@ -203,7 +203,7 @@ pub inline fn Line.join(edit self, ticket: Ticket) {
 
 // The caller has to withdraw the holder's offer first, and to call `grant` if anyone is left.
 pub inline fn Line.leave(edit self) {
-  proved require @queue.size > 0, not @has_offer(@queue[0])
+  proved require @queue.size > 0, not @has_offer(@queue[0]), @time_left == 0
   claim never panics
   claim @queue == (old @queue)[1..]
 

@@ -12,7 +12,7 @@ spec data Tables<n> {
 }
 
 spec fn Tables.has_sizes<n>(self) -> Bool {
-  n is 8 | 16 | 32
+  is_lane_count(n)
     and @cores.size == @set.core_count
     and @seats.size == @cores.size * n
     and @sources.size == @holds.size
@@ -23,10 +23,16 @@ spec fn Tables.has_sizes<n>(self) -> Bool {
 
 spec fn Tables.is_sound<n>(self) -> Bool {
   @has_sizes()
-    and (every hold in 0..@holds.size { is_sound_hold(hold, @holds, @sources, @set.locks.size, n) })
+    and (every hold in 0..@holds.size { @has_sound_hold(hold) })
     and every id in 0..@cores.size {
       @cores[id].has_sound_tables() and every rank in 0..n { @is_sound_seat(id, rank) }
     }
+}
+
+spec fn Tables.has_sound_hold<n>(self, place: Size) -> Bool {
+  @has_sizes()
+    and place < @holds.size
+    and is_sound_hold(place, @holds, @sources, @set.locks.size, n)
 }
 
 spec fn is_sound_hold(

@@ -18,7 +18,7 @@ type HoldSource { use: Size, rank: Int, ceiling: Int, lead: i32, tally: LockTall
 
 // Returns none if a core has more than n tasks, or if the set's times are too long for the lanes.
 pub fn Leap.new<n>(set: TaskSet) -> Leap<n>? {
-  proved require n is 8 | 16 | 32
+  proved require is_lane_count(n)
   claim if result is some(leap) { identical(leap.tables.set, set) }
 
   if [set.core_count, set.segments.size, set.locks.size].any(count => count >= u32.max_value()) {
@@ -149,26 +149,74 @@ fn aim_at(sources: [HoldSource], hold: Size, holds: Span) -> Aim {
 
 // Returns false if the ledger's state is beyond the lanes' reach.
 fn Leap.load<n>(edit self, ledger: Ledger, start: Time) -> Bool {
-  @watches.fill(Watch {})
-  for id in 0..@cores.size {
-    var done = origin
-    for rank in 0..n {
-      @cores[id].job_end[rank] = 0
-      @cores[id].next[rank] = i32(origin + 2 * reach + rank)
-      if @seats[id * n + rank].task is some(task) {
-        done = @load_task(ledger, task, start, id, rank, done) else return false
-      }
+  claim if result {
+    @has_sound_locks() and @has_every_release() and every id in 0..@cores.size { @is_loaded(id) }
+  }
 
-      @cores[id].done[rank] = i32(done)
+  @watches.fill(Watch {})
+  @open_requests = 0
+  for id in 0..@cores.size {
+    invariant every other, watch in @watches {
+      watch.open == 0 and if other < id { @is_loaded(other) } else { watch == Watch {} }
     }
+
+    spec before = self
+    if not @load_core(ledger, start, id) { return false }
+    proof other_cores_are_kept(self, before, id)
   }
 
   for edit hold in @holds { hold.longest_spin = 0 }
   for edit source in @sources { source.tally = LockTally {} }
   @bookings.fill(Booking {})
   @releases.clear()
-  (@open_requests, @busy_until, @last_quiet) = (0, origin, origin)
+  (@busy_until, @last_quiet) = (origin, origin)
+  prove first_bit(0) == 32
+  proof unfold @has_sound_locks()
   true
+}
+
+inline fn Leap.load_core<n>(edit self, ledger: Ledger, start: Time, id: CoreId) -> Bool {
+  proved require id < @cores.size, @watches[id] == Watch {}
+  claim if result {
+    @is_loaded(id) and @watches[id].open == 0 and @has_other_cores_of(old self, id)
+  }
+
+  @cores[id].clock = proof_only(origin)
+  prove first_bit(0) == 32
+  var done = origin
+  for rank in 0..n {
+    invariant @has_other_cores_of(old self, id) and @is_loaded_up_to(id, rank, done)
+
+    prove @tables.is_sound_seat(id, rank)
+    if @seats[id * n + rank].task is some(task) {
+      done = @load_task(ledger, task, start, id, rank, done) else return false
+    } else {
+      @clear_lane(id, rank, done)
+    }
+  }
+
+  proof peak_is_within_work(@cores[id], @cores[id], n)
+  prove @cores[id].has_sound_tables()
+  prove @cores[id].peak() < 2 * reach by { unfold total_cost(@cores[id].costs) }
+  prove @cores[id].is_sound()
+  prove @is_sound(id)
+  proof unfold @is_loaded(id)
+  true
+}
+
+// A lane that has no task has no work, and its next arrival is out of reach.
+inline fn Leap.clear_lane<n>(edit self, id: CoreId, rank: Int, begins: Int) {
+  proved require 0 <= rank < n, @is_loaded_up_to(id, rank, begins)
+  claim @is_loaded_up_to(id, rank + 1, begins) and @has_other_cores_of(old self, id)
+
+  edit core = @cores[id]
+  core.next[rank] = i32(origin + 2 * reach + rank)
+  (core.done[rank], core.job_end[rank], core.worst[rank]) = (i32(begins), 0, 0)
+  edit seat = @seats[id * n + rank]
+  seat.queued = 0
+  prove @tables.is_sound_seat(id, rank)
+  proof queued_work_adds_up(0, seat.cost, n)
+  @aim(id, rank, copy seat.holds.end)
 }
 
 // Given when the more urgent tasks' work will be done, this returns when this task's will be too.
@@ -181,6 +229,12 @@ inline fn Leap.load_task<n>(
   rank: Int,
   begins: Int,
 ) -> Int? {
+  proved require 0 <= rank < n, @is_loaded_up_to(id, rank, begins), @seats[id * n + rank].cost > 0
+  claim if result is some(done) {
+    @is_loaded_up_to(id, rank + 1, done) and @has_other_cores_of(old self, id)
+  }
+
+  prove @tables.is_sound_seat(id, rank)
   account = ledger.accounts[task]
   Progress { finished, unfinished, segment, time_left } = account.progress
   wait = account.beat.arrival_of(finished + unfinished) - u64(start)
@@ -194,16 +248,27 @@ inline fn Leap.load_task<n>(
   edit seat = @seats[id * n + rank]
   seat.tally = account.tally
   seat.queued = max(unfinished - 1, 0)
+  proof queued_work_adds_up(seat.queued, seat.cost, n)
   var hold = seat.holds.end, done = begins
+  core.job_end[rank] = 0
   if unfinished > 0 {
     steps = ledger.segments[segment..account.segments.end]
     hold -= steps.count(step => step.lock is not none)
-    done += (time_left + steps[1..].sum(step => step.length)) * n + seat.queued * seat.cost
+    ticks = time_left + steps[1..].sum(step => step.length)
+    if ticks <= 0
+        or hold < seat.holds.start
+        or aim_at(@sources, hold, seat.holds).lead > ticks * n {
+      panic("the ledger has the job's next hold within what's left of it")
+    }
+
+    done += ticks * n + seat.queued * seat.cost
     if done >= origin + reach { return none }
     core.job_end[rank] = i32(done)
   }
 
+  core.done[rank] = i32(done)
   @aim(id, rank, hold)
+  prove @is_loaded_lane(id, rank)
   done
 }
 
@@ -255,4 +320,10 @@ fn Leap.store<n>(edit self, edit ledger: Ledger, start: Time, ticks: Time) {
 inline fn Seat.tally_latest<n>(edit self, core: Backlog<n>, rank: Int) {
   if core.job_end[rank] == 0 { return }
   @tally.add((core.job_end[rank] - core.latest_arrival(rank)) / n, @time_allowed)
+}
+
+// Counts a task's oldest job, when others are queued behind it.
+inline fn Seat.tally_oldest<n>(edit self, core: Backlog<n>, rank: Int, end: Int) {
+  arrival = core.latest_arrival(rank) - @queued * core.period[rank]
+  @tally.add((end - arrival) / n, @time_allowed)
 }
