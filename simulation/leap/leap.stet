@@ -11,7 +11,7 @@
 // needed here too.
 
 part tables, tentative, watched
-part core_invariants, lock_invariants, table_invariants
+part core_invariants, lock_invariants, rules, table_invariants
 
 import ../../task_set { CoreId, Span, TaskId, TaskSet, Time, ceilings_are_first_users }
 import ../ledger { JobTally, Ledger, LockTally, Progress }
@@ -219,10 +219,7 @@ inline fn Leap.book<n>(edit self, id: CoreId, now: i32) -> Bool {
   spec request = (old @cores)[id].upcoming
   spec ahead = (old @bookings)[request.lock]
 
-  proved require @is_next(id),
-    @is_settled(id),
-    @has_sound_locks(),
-    now == @agenda.keys[id] - @agenda.keys[id] % n
+  proved require @is_between_events(), @is_next(id), now == @agenda.keys[id] - @agenda.keys[id] % n
   claim never panics
 
   // The hold starts as soon as those that asked before it are over, and none of them is preempted
@@ -240,6 +237,7 @@ inline fn Leap.book<n>(edit self, id: CoreId, now: i32) -> Bool {
   // No task above its ceiling has work, or arrives before it's over.
   claim if result {
     @sources.get(request.hold) is some(source)
+      and @tables.set.is_ceiling(id, request.lock, source.ceiling)
       and (old @cores)[id].reaches(source.ceiling) == now
       and are_arrivals(@cores[id].next, @bookings[request.lock].end)
   }
@@ -264,6 +262,9 @@ inline fn Leap.book<n>(edit self, id: CoreId, now: i32) -> Bool {
   if start > latest_start { return false }
 
   prove start + length <= core.next[0] and @tables.has_sound_hold(hold)
+  spec rank = @sources[hold].rank
+  prove first_bit(0) == 32 and @is_aimed(id, rank) and hold < @seats[id * n + rank].holds.end
+  prove @tables.is_sound_seat(id, rank)
   if start > now {
     if now < booking.firm_at { return false }
     @holds[hold].longest_spin = max(@holds[hold].longest_spin, start - now)

@@ -113,3 +113,9 @@ spec fn job_length(set: TaskSet, task: TaskId) -> Int {
 }
 
 spec fn work_of(set: TaskSet, tasks: [TaskId]) -> Int { tasks.sum(task => job_length(set, task)) }
+
+spec fn Leap.has_seated<n>(self, core: CoreId, tasks: [TaskId]) -> Bool {
+  core < @cores.size
+    and tasks.size <= n
+    and every rank, task in tasks { @seats[core * n + rank].task == task }
+}

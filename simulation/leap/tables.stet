@@ -19,7 +19,10 @@ type HoldSource { use: Size, rank: Int, ceiling: Int, lead: i32, tally: LockTall
 // Returns none if a core has more than n tasks, or if the set's times are too long for the lanes.
 pub fn Leap.new<n>(set: TaskSet) -> Leap<n>? {
   proved require is_lane_count(n)
-  claim if result is some(leap) { identical(leap.tables.set, set) }
+  claim if result is some(leap) {
+    identical(leap.tables.set, set)
+      and every core in 0..set.core_count { leap.has_seated(core, set.tasks_on(core)) }
+  }
 
   if [set.core_count, set.segments.size, set.locks.size].any(count => count >= u32.max_value()) {
     return none
@@ -58,10 +61,13 @@ pub fn Leap.new<n>(set: TaskSet) -> Leap<n>? {
   leap.sources.reserve(hold_count)
   for core in 0..set.core_count {
     invariant identical(leap.tables.set, set)
+    invariant every done in 0..core { leap.has_seated(done, set.tasks_on(done)) }
     invariant every later in core..set.core_count { total_cost(leap.cores[later].costs) == 0 }
 
     for rank, task in set.tasks_on(core) {
       invariant identical(leap.tables.set, set)
+      invariant every done in 0..core { leap.has_seated(done, set.tasks_on(done)) }
+      invariant leap.has_seated(core, set.tasks_on(core)[..rank])
       invariant every later in core + 1..set.core_count { total_cost(leap.cores[later].costs) == 0 }
       invariant total_cost(leap.cores[core].costs) <= work_of(set, set.tasks_on(core)[..rank]) * n
 
@@ -80,6 +86,10 @@ fn Leap.add_task<n>(edit self, set: TaskSet, task: TaskId, core: CoreId, rank: S
     set.task_of_rank(core, rank) == task
   proved require total_cost(@cores[core].costs) + job_length(set, task) * n < reach
   claim identical(@tables.set, set)
+  claim every at, seat in @seats {
+    seat.task == if at == core * n + rank { some(task) } else { (old @seats)[at].task }
+  }
+
   claim every id in 0..@cores.size { id == core or @cores[id].costs == (old @cores)[id].costs }
   claim total_cost(@cores[core].costs)
     <= total_cost((old @cores)[core].costs) + job_length(set, task) * n

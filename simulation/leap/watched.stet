@@ -313,6 +313,10 @@ inline fn Leap.open_request<n>(edit self, id: CoreId, rank: Int, place: Size, no
       and (@lines[wanted].size > 1 or @lines[wanted].time_left == @holds[place].length)
   }
 
+  claim if succeeds and not (old self).is_lined_up(wanted) and (old @bookings)[wanted].end > now {
+    @release_key(wanted) == (old @bookings)[wanted].end
+  }
+
   prove @is_aimed(id, rank) and not @is_open(id, rank) and @tables.is_sound_seat(id, rank)
   prove @tables.has_sound_hold(place)
   proof queued_work_adds_up(seat.queued, seat.cost, n)
