@@ -11,10 +11,18 @@ const whole_core: i128 = 1 << 126
 // Most searches end within this many rounds, which cost less than a good starting point does.
 const quick_rounds = 16
 
+// Returns the most that a task's jobs can take of a window, if one arrives as it starts.
+spec fn most_taken(load: Load, window: Int) -> Int {
+  if window <= 0 { 0 } else { ((window - 1) / load.period + 1) * Int(load.cost) }
+}
+
 // Returns the shortest time that has room for the work and for every job that can arrive during it,
 // or none if that's longer than `limit`.
 pub fn time_to_finish(work: i128, loads: [Load], limit: Time) -> Time? {
   require work >= 0
+  claim if result is some(time) {
+    work + loads.sum(load => most_taken(load, time)) <= time <= limit
+  }
 
   if work == 0 { return 0 }
   if work > limit { return none }
@@ -28,6 +36,8 @@ pub fn time_to_finish(work: i128, loads: [Load], limit: Time) -> Time? {
 
   var round = 0
   loop {
+    invariant window <= limit
+
     needed = try demand(Int(work), loads, window, limit)
     if needed <= window { return window }
     round += 1
@@ -41,8 +51,14 @@ pub fn time_to_finish(work: i128, loads: [Load], limit: Time) -> Time? {
 
 // Each load's cost has to be less than its period, so that its demand fits in a u64.
 inline fn demand(work: Time, loads: [Load], window: Length, limit: Time) -> Time? {
+  claim if result is some(needed) {
+    needed == work + loads.sum(load => most_taken(load, window)) and needed <= limit
+  }
+
   var room = u64(limit - work)
-  for load in loads {
+  for at, load in loads {
+    invariant limit - room == work + loads[..at].sum(done => most_taken(done, window))
+
     taken = (u64(window - 1) / u64(load.period) + 1) * u64(load.cost)
     if taken > room { return none }
     room -= taken
@@ -54,6 +70,8 @@ inline fn demand(work: Time, loads: [Load], window: Length, limit: Time) -> Time
 // Work can't finish sooner than the core's spare share allows. Without this, the search would creep
 // all the way to its limit on a core that has nothing to spare.
 fn earliest_finish(work: i128, loads: [Load], limit: Time) -> Time? {
+  claim if result is some(time) and work > 0 { time <= limit }
+
   var spare = whole_core
   for load in loads {
     spare -= share(load)

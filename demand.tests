@@ -21,6 +21,7 @@ test "a search that takes many rounds ends at the same time" {
 test "a full core is noticed at once, however far off the limit is" {
   thirds = List.filled(3, Load { cost: 1, period: 3 })
   expect time_to_finish(1, thirds, Int.max_value()) is none
+  expect time_to_finish(1, List.filled(2, Load { cost: 1, period: 2 }), Int.max_value()) is none
   expect time_to_finish(1, [Load { cost: 7, period: 7 }], Int.max_value()) is none
   expect time_to_finish(0, thirds, 1) == 0
 }

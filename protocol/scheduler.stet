@@ -290,6 +290,17 @@ pub proof fn runs_at_home(scheduler: Scheduler, task: TaskId, core: CoreId) {
     == (core == scheduler.set.tasks[task].core and scheduler.outranks_all(task))
 }
 
+// The bounds rest on this: a line has at most one request from each core.
+pub proof fn has_one_request_from_each_core(scheduler: Scheduler, lock: LockId) {
+  spec line = scheduler.line(lock)
+
+  require lock < scheduler.locks.size
+
+  claim every place in 0..line.size, ahead in 0..place {
+    scheduler.set.tasks[line[ahead]].core != scheduler.set.tasks[line[place]].core
+  }
+}
+
 pub fn Scheduler.holder(self, lock: LockId) -> TaskId? {
   require lock < @locks.size
   claim never panics

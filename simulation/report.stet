@@ -10,6 +10,25 @@ import ../task_set { CoreId, Length, TaskSet, Time }
 // bound is none if the analysis found none (see LockBounds).
 pub data Measure { longest: Time, bound: Time? }
 
+// The analysis isn't proved to cover every run, and people size their deadlines by it. So a run
+// that disproves a bound mustn't come back as an ordinary report.
+fn checked_measure(longest: Time, bound: Time?) -> Measure {
+  if bound is some(most) and longest > most {
+    panic("a measured time exceeds its bound, which is a bug in lendlock")
+  }
+
+  Measure { longest, bound }
+}
+
+spec fn is_within_bound(measure: Measure) -> Bool {
+  if measure.bound is some(bound) { measure.longest <= bound }
+}
+
+spec fn is_within_bounds(task: TaskReport) -> Bool {
+  is_within_bound(task.response)
+    and every lock in task.locks { is_within_bound(lock.spin) and is_within_bound(lock.wait) }
+}
+
 pub data LockReport {
   name: Text,
   requests: Int,
@@ -44,6 +63,8 @@ pub fn Report.of(simulation: Simulation) -> Report {
 }
 
 pub fn report_of(set: TaskSet, ledger: Ledger, now: Time) -> Report {
+  claim every task in result.tasks { is_within_bounds(task) }
+
   var tasks = List<TaskReport>()
   tasks.reserve(set.tasks.size)
   for id, bounds in bounds_of(set) {
@@ -54,7 +75,7 @@ pub fn report_of(set: TaskSet, ledger: Ledger, now: Time) -> Report {
       core: task.core,
       finished: record.finished,
       missed: record.missed,
-      response: Measure { longest: record.longest_response, bound: bounds.response },
+      response: checked_measure(record.longest_response, bounds.response),
       deadline: task.time_allowed(),
       locks: List.filled_by(
         record.locks.size,
@@ -72,8 +93,8 @@ fn lock_report(set: TaskSet, record: LockRecord, bounds: LockBounds) -> LockRepo
   LockReport {
     name: set.locks[record.lock],
     requests: record.requests,
-    spin: Measure { longest: record.longest_spin, bound: bounds.spin },
-    wait: Measure { longest: record.longest_wait, bound: bounds.wait },
+    spin: checked_measure(record.longest_spin, bounds.spin),
+    wait: checked_measure(record.longest_wait, bounds.wait),
     loans: record.loans,
     borrowed: record.borrowed,
   }

@@ -1,6 +1,9 @@
 import random
+import sim
+import tasks as isolation
 import unicode
 import /tests/samples { sample_set }
+import ../task_set { Task }
 import ./pieces { run_for }
 
 fn plain_text(report: Report) -> Text {
@@ -70,4 +73,24 @@ test "so is a run's" (seed: Int) {
   set = sample_set(edit rng)
   report = report_of(set, run_for(set, 500), 500)
   expect "{report}" == plain_text(report)
+}
+
+type Column = spin | wait | response
+
+// A task that's alone never waits, and responds in the length of its job.
+test "a time that exceeds its bound is never reported" {
+  set = TaskSet.new(
+    1,
+    ["x"],
+    [Task { name: "alone", core: 0, priority: 0, period: 9, steps: [:hold("x", 2)] }],
+  )
+  var ledger = run_for(set, 5)
+  match each(Column.all) {
+    :spin => ledger.tallies[0].longest_spin += 1
+    :wait => ledger.tallies[0].longest_wait += 1
+    :response => ledger.accounts[0].tally.longest_response += 1
+  }
+
+  sim.allow_panics(1)
+  expect isolation.isolated(() => report_of(set, ledger, 5)) fails isolation.StopReport { .. }
 }

@@ -96,7 +96,7 @@ pub fn stampede_set(edit rng: Rng) -> TaskSet {
 
     if rng.chance(0.2) { continue }
     tasks.push(Task {
-      name: "timer {core}",
+      name: "urgent {core}",
       core,
       priority: 1,
       period: rng.between(10, period),

@@ -2,7 +2,7 @@
 
 import lendlock { Measure, Report, Step, Task, TaskSet }
 import random
-import ./samples { sample_set }
+import ./samples { crowded_set, roomy_set, sample_set, stampede_set, with_interrupt }
 
 fn checked_report(set: TaskSet, duration: Int) -> Report {
   report = lendlock.simulate_for(set, duration)
@@ -25,6 +25,15 @@ fn random_report(seed: Int) -> Report {
 }
 
 test "no measured time exceeds its bound" (seed: Int) { _ = random_report(seed) }
+
+test "nor does one in a long run, with long lines or cores that are interrupted together" (
+  seed: Int,
+) {
+  var rng = random.new(seed)
+  for set in [crowded_set(edit rng), roomy_set(edit rng), stampede_set(edit rng)] {
+    _ = checked_report(if rng.chance(0.3) { with_interrupt(set, edit rng) } else { set }, 10_000)
+  }
+}
 
 // Bounds that were missing or far too large would pass the test above.
 test "most tasks get bounds, and long runs often reach them" {
