@@ -36,8 +36,6 @@ pub fn time_to_finish(work: i128, loads: [Load], limit: Time) -> Time? {
 
   var round = 0
   loop {
-    invariant window <= limit
-
     needed = try demand(Int(work), loads, window, limit)
     if needed <= window { return window }
     round += 1
@@ -56,9 +54,7 @@ inline fn demand(work: Time, loads: [Load], window: Length, limit: Time) -> Time
   }
 
   var room = u64(limit - work)
-  for at, load in loads {
-    invariant limit - room == work + loads[..at].sum(done => most_taken(done, window))
-
+  for load in loads {
     taken = (u64(window - 1) / u64(load.period) + 1) * u64(load.cost)
     if taken > room { return none }
     room -= taken

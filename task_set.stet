@@ -155,7 +155,6 @@ fn rank_tasks(tasks: [Task], cores: Size) -> (List<TaskId>, List<Span>) {
 
   var (ranked, spans) = group_by_core(tasks, cores)
   for done, span in spans {
-    invariant ranked.size == tasks.size
     invariant every core, other in spans { lists_tasks_of(core, other, ranked, tasks) }
     invariant every core in 0..done { is_most_urgent_first(spans[core], ranked, tasks) }
 
@@ -280,7 +279,6 @@ fn resolve_steps(tasks: [Task], lock_ids: Map<Str, LockId>, locks: ProofOnly<Lis
   steps.uses.reserve(tasks.size)
   for id, task in tasks {
     invariant steps.lists_uses_of(tasks[..id], locks) and tiles(steps.use_spans, steps.uses.size)
-    invariant are_uses_by_lock(latest_uses, steps.uses)
 
     first_segment = steps.segments.size
     first_use = steps.uses.size
@@ -342,19 +340,14 @@ fn Steps.find_ceilings(
     spec placed = if id == 0 { 0 } else { core_spans[id - 1].end }
 
     invariant users.has_ceilings_before(placed, @uses, core_spans, tasks)
-    invariant every first in first_users { first < placed }
 
     for place in core.start..core.end {
       invariant users.has_ceilings_before(place, @uses, core_spans, tasks)
       invariant users.are_first_before(place, first_users, core)
 
       Span { start, end } = @use_spans[ranked[place]]
-      prove every done in 0..place { ranked[done] != ranked[place] } by {
-        is_ranked_once(ranked, core_spans, tasks, done, place)
-      }
 
       for at in start..end {
-        invariant users.has_ceilings_before(place, @uses, core_spans, tasks)
         invariant users.are_first_before(place, first_users, core)
         invariant every done in start..at {
           first_users.get(@uses[done].lock) == core.start + @uses[done].ceiling

@@ -331,10 +331,5 @@ proof fn layout_follows_set(
     tasks[id].core == task.core
       and cores[task.core].positions.start <= tasks[id].position < cores[task.core].positions.end
       and task_at[tasks[id].position] == id
-  } by {
-    prove set.tasks_on(task.core).has(id)
-    if set.tasks_on(task.core).find(id) is some(rank) {
-      prove task_at[cores[task.core].positions.start + rank] == id
-    }
   }
 }

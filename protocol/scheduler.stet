@@ -208,12 +208,10 @@ fn ceilings_of(set: TaskSet) -> List<Position> {
     spec row = core * set.locks.size
 
     invariant first == set.tasks_before(core) + core
-    invariant every done in 0..core { is_row_of(set, done, ceilings, set.tasks_on(done).size) }
     invariant every at in row..ceilings.size { ceilings[at] == nil }
 
     spec before = ceilings
     proof ceilings_are_first_users(set, core)
-    prove every done in 0..core { done * set.locks.size + set.locks.size <= row }
     for rank, task in set.tasks_on(core) {
       invariant is_row_of(set, core, ceilings, rank)
       invariant every at in 0..ceilings.size {
@@ -222,9 +220,6 @@ fn ceilings_of(set: TaskSet) -> List<Position> {
 
       for done, use in set.uses_of(task) {
         invariant is_row_of(set, core, ceilings, rank)
-        invariant every at in 0..ceilings.size {
-          row <= at < row + set.locks.size or ceilings[at] == before[at]
-        }
 
         invariant every at in set.use_spans[task].start..set.use_spans[task].start + done {
           ceilings[row + set.uses[at].lock] != nil

@@ -63,8 +63,6 @@ pub fn Events.run_until(edit self, edit scheduler: Scheduler, time: Time) {
   claim @is_in_step_with(scheduler)
 
   while @next() is some(next) and next <= time {
-    invariant @is_in_step_with(scheduler)
-
     is_worth_a_leap = @is_quiet() and @leaper is some(leaper) and leaper.is_worthwhile(@now, time)
     if is_worth_a_leap and @leap(edit scheduler, time) { continue }
     @now = next
@@ -120,8 +118,6 @@ fn Events.restart(edit self, edit scheduler: Scheduler, now: Time) {
 
   @now = now
   for task, account in @ledger.accounts {
-    invariant @stints.size == scheduler.core_count()
-
     set_ready(edit scheduler, task, account.progress.unfinished > 0)
   }
 

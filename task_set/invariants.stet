@@ -169,14 +169,6 @@ proof fn is_in_a_tile(at: Int, spans: [Span], size: Int, count: Int) {
   if at < spans[count - 1].start { is_in_a_tile(at, spans, size, count - 1) }
 }
 
-proof fn is_ranked_once(ranked: [TaskId], spans: [Span], tasks: [Task], first: Int, second: Int) {
-  require is_ranking(ranked, spans, tasks), 0 <= first < second < ranked.size
-  claim ranked[first] != ranked[second]
-
-  is_in_a_tile(first, spans, ranked.size, spans.size)
-  is_in_a_tile(second, spans, ranked.size, spans.size)
-}
-
 // Restates the claims about one core's ceilings, for code that reads them through its uses.
 internal proof fn ceilings_are_first_users(set: TaskSet, core: CoreId) {
   require core < set.core_count

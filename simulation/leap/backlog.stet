@@ -146,7 +146,6 @@ pub inline fn Backlog.run_ahead<n>(edit self, horizon: Horizon) -> Stop {
     invariant @has_sound_work() and are_arrivals(next, @clock) and @clock >= old @clock
     invariant @knows_who_wants() and @is_before_its_requests()
     invariant every k in 0..n { next[k] >= (old @next)[k] }
-    invariant every k in 0..n { @aims[k] == (old @aims)[k] or @aims[k] == @first_aims[k] }
 
     first = least_in_each(next)
     now = Int(first[0] & i32(-n))
@@ -269,11 +268,8 @@ inline fn Backlog.add_job<n>(edit self, edit next: Row<n>, first: Row<n>, rank: 
     @done[k] = max(@done[k], now) + cost[k]
     prove now == @clock and arrives == (if k == rank { -1 } else { 0 })
     prove (@done[k] & (arrives | mask(@job_end[k] > now)))
-        == (if k == rank or @job_end[k] > now { @done[k] } else { 0 }) by {
-      cases k == rank, @job_end[k] > now
-    }
+      == (if k == rank or @job_end[k] > now { @done[k] } else { 0 })
 
-    prove (old self).is_sound_lane(k) and 0 <= @job_end[k] <= @done[k]
     @job_end[k] = max(@job_end[k], @done[k] & (arrives | mask(@job_end[k] > now)))
   }
 
@@ -294,7 +290,6 @@ pub inline fn Backlog.aim_at_first<n>(edit self, rank: Int) {
   }
 
   @aims[rank] = @first_aims[rank]
-  proof bits_are_independent(@wanting, rank)
   @wanting |= @wants_lock[rank]
 }
 

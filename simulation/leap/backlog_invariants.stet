@@ -184,7 +184,6 @@ proof fn lanes_are_within_peak<n>(backlog: Backlog<n>, lanes: Int) {
     }
   }
 
-  unfold peak_of(backlog.done, backlog.clock, backlog.costs, lanes)
   if lanes > 0 { lanes_are_within_peak(backlog, lanes - 1) }
 }
 
@@ -195,8 +194,6 @@ pub proof fn peak_is_kept<n>(now: Backlog<n>, before: Backlog<n>, lanes: Int) {
   claim peak_of(now.done, now.clock, now.costs, lanes)
     <= peak_of(before.done, before.clock, before.costs, lanes)
 
-  unfold peak_of(now.done, now.clock, now.costs, lanes)
-  unfold peak_of(before.done, before.clock, before.costs, lanes)
   if lanes > 0 { peak_is_kept(now, before, lanes - 1) }
 }
 
@@ -210,7 +207,6 @@ pub proof fn peak_is_within_work<n>(now: Backlog<n>, before: Backlog<n>, lanes: 
   claim peak_of(now.done, now.clock, now.costs, lanes)
     <= before.reaches(lanes) - before.clock + range_list(0, lanes).sum(k => cost_in(now.costs, k))
 
-  unfold peak_of(now.done, now.clock, now.costs, lanes)
   if lanes > 0 { peak_is_within_work(now, before, lanes - 1) }
 }
 

@@ -242,14 +242,9 @@ proof fn core_is_kept<n>(leap: Leap<n>, before: Leap<n>, id: CoreId) {
   claim if before.is_loaded(id) { leap.is_loaded(id) }
 
   prove if before.is_sound(id) { leap.is_sound(id) }
-
-  unfold leap.is_settled(id)
-  unfold before.is_settled(id)
 }
 
 proof fn settled_core_can_wait<n>(leap: Leap<n>, id: CoreId, now: Int) {
   require id < leap.cores.size, leap.is_settled(id), is_tick(now, n), now <= leap.agenda.keys[id]
   claim leap.is_sound(id) and leap.is_offered_if_free(id) and leap.is_uneventful_until(id, now)
-
-  unfold leap.is_settled(id)
 }

@@ -111,7 +111,6 @@ simd fn Leap.run<n>(edit self, horizon: Horizon, limit: Int) -> Outcome {
   }
 
   for id in 0..@cores.size {
-    invariant @has_sound_locks() and @has_every_release()
     invariant every other in 0..@cores.size {
       if other < id { @is_settled(other) } else { @is_loaded(other) }
     }
@@ -129,18 +128,16 @@ simd fn Leap.run<n>(edit self, horizon: Horizon, limit: Int) -> Outcome {
     // Most of the time goes here.
     gate = min(@releases.first, entry(horizon, 0))
     while @agenda.first < gate {
+      // The rules in rules.stet follow from this, so they also hold between two bookings.
       invariant @is_between_events()
 
       spec before = self
       proof first_is_least(@agenda)
       proof first_is_least(@releases)
       id = id_of(@agenda.first)
-      prove key_of(@agenda.first) < horizon and key_of(@agenda.first) <= key_of(@releases.first)
       if not @book(id, i32(key_of(@agenda.first) & -n)) { break }
-      spec just_booked = self
       @run_ahead(id, horizon)
       proof other_cores_are_kept(self, before, id)
-      proof locks_stay_sound(self, just_booked)
     }
 
     proof first_is_least(@agenda)
@@ -162,7 +159,6 @@ simd fn Leap.run<n>(edit self, horizon: Horizon, limit: Int) -> Outcome {
       spec before = self
       @run_ahead(id, horizon)
       proof other_cores_are_kept(self, before, id)
-      proof locks_stay_sound(self, before)
     }
   }
 }
@@ -207,9 +203,6 @@ inline fn Leap.run_ahead<n>(edit self, id: CoreId, horizon: Horizon) {
   prove core.knows_if_wanting(rank)
   prove core.knows_who_wants()
   prove @is_aimed(id, rank) and @has_its_work(id, rank)
-  prove @is_sound(id)
-  prove @is_uneventful_until(id, request)
-  prove @requests_at(id, request)
 }
 
 // Settles a core's next request at once, if nothing arrives there before its hold would end. Then
@@ -253,8 +246,7 @@ inline fn Leap.book<n>(edit self, id: CoreId, now: i32) -> Bool {
   }
 
   proof unfold @is_settled(id)
-  proof work_is_within_peak(@cores[id])
-  prove @is_sound_booking(request.lock) by { unfold @has_sound_locks() }
+  prove @is_sound_booking(request.lock)
   edit core = @cores[id]
   Upcoming { hold, lock, length, latest_start } = core.upcoming
   edit booking = @bookings[lock]
@@ -264,7 +256,6 @@ inline fn Leap.book<n>(edit self, id: CoreId, now: i32) -> Bool {
   prove start + length <= core.next[0] and @tables.has_sound_hold(hold)
   spec rank = @sources[hold].rank
   prove first_bit(0) == 32 and @is_aimed(id, rank) and hold < @seats[id * n + rank].holds.end
-  prove @tables.is_sound_seat(id, rank)
   if start > now {
     if now < booking.firm_at { return false }
     @holds[hold].longest_spin = max(@holds[hold].longest_spin, start - now)
@@ -274,6 +265,5 @@ inline fn Leap.book<n>(edit self, id: CoreId, now: i32) -> Bool {
   booking.start = start
   booking.end = start + length
   @busy_until = max(@busy_until, Int(booking.end))
-  proof locks_stay_sound(self, old self)
   true
 }

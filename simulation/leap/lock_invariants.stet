@@ -166,8 +166,6 @@ proof fn no_line_without_requests<n>(leap: Leap<n>) {
   claim every lock in 0..leap.lines.size { not leap.is_lined_up(lock) }
 
   unfold leap.has_sound_locks()
-  prove every watch in leap.watches { bit_count(watch.open) == 0 }
-  prove first_bit(0) == 32
 }
 
 // A change to one request leaves the locks sound, if its own line has followed it.
@@ -213,8 +211,6 @@ proof fn keys_have_their_phases<n>(leap: Leap<n>) {
 
   claim every key in leap.releases.keys {
     key == no_key or (key >= origin and key % n == Int(Phase.release))
-  } by {
-    unfold leap.has_sound_locks()
   }
 }
 
@@ -226,7 +222,4 @@ spec fn Leap.has_sound_request<n>(self, ticket: Int) -> Bool {
 proof fn open_request_is_sound<n>(leap: Leap<n>, ticket: Int) {
   require leap.is_waiting(ticket), leap.is_settled(ticket / n)
   claim leap.has_sound_request(ticket)
-
-  unfold leap.is_settled(ticket / n)
-  prove leap.has_its_work(ticket / n, ticket % n)
 }

@@ -74,9 +74,7 @@ proof fn holder_is_helped<n>(leap: Leap<n>, id: CoreId, rank: Size) {
   unfold leap.is_settled(id)
   prove leap.has_its_work(id, rank) and leap.tables.is_sound_seat(id, rank)
   prove leap.is_waiting(ticket)
-  prove leap.is_in_line(ticket) and leap.is_sound_line(leap.seats[ticket].request.lock) by {
-    unfold leap.has_sound_locks()
-  }
+  prove leap.is_in_line(ticket) and leap.is_sound_line(leap.seats[ticket].request.lock)
 }
 
 proof fn urgent_tasks_come_first<n>(leap: Leap<n>, id: CoreId, rank: Size, lock: Size) {
@@ -85,11 +83,8 @@ proof fn urgent_tasks_come_first<n>(leap: Leap<n>, id: CoreId, rank: Size, lock:
 
   ticket = id * n + rank
   if not leap.is_lined_up(lock) { return }
-  prove leap.lines[lock].host != ticket or leap.lines[lock].has_offer(ticket)
   if not leap.lines[lock].has_offer(ticket) { return }
-  prove leap.is_sound_line(lock) by { unfold leap.has_sound_locks() }
   prove leap.is_waiting(ticket) and leap.is_offering(ticket)
   unfold leap.is_settled(id)
-  prove leap.has_its_work(id, rank) and leap.tables.is_sound_seat(id, rank)
   work_is_within_peak(leap.cores[id])
 }

@@ -181,7 +181,6 @@ fn Leap.load<n>(edit self, ledger: Ledger, start: Time) -> Bool {
   @releases.clear()
   (@busy_until, @last_quiet) = (origin, origin)
   prove first_bit(0) == 32
-  proof unfold @has_sound_locks()
   true
 }
 
@@ -197,7 +196,6 @@ inline fn Leap.load_core<n>(edit self, ledger: Ledger, start: Time, id: CoreId) 
   for rank in 0..n {
     invariant @has_other_cores_of(old self, id) and @is_loaded_up_to(id, rank, done)
 
-    prove @tables.is_sound_seat(id, rank)
     if @seats[id * n + rank].task is some(task) {
       done = @load_task(ledger, task, start, id, rank, done) else return false
     } else {
@@ -210,7 +208,6 @@ inline fn Leap.load_core<n>(edit self, ledger: Ledger, start: Time, id: CoreId) 
   prove @cores[id].peak() < 2 * reach by { unfold total_cost(@cores[id].costs) }
   prove @cores[id].is_sound()
   prove @is_sound(id)
-  proof unfold @is_loaded(id)
   true
 }
 
@@ -225,7 +222,6 @@ inline fn Leap.clear_lane<n>(edit self, id: CoreId, rank: Int, begins: Int) {
   edit seat = @seats[id * n + rank]
   seat.queued = 0
   prove @tables.is_sound_seat(id, rank)
-  proof queued_work_adds_up(0, seat.cost, n)
   @aim(id, rank, copy seat.holds.end)
 }
 

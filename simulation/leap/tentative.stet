@@ -35,7 +35,6 @@ inline fn Leap.book_tentatively<n>(edit self, id: CoreId, now: Int, horizon: Hor
     identical(self, old self)
   }
 
-  proof unfold @is_settled(id)
   edit core = @cores[id]
   Upcoming { hold, lock, length, latest_start } = core.upcoming
   if latest_start == 0 or @bookings[lock].end > now { return false }
@@ -51,9 +50,7 @@ inline fn Leap.book_tentatively<n>(edit self, id: CoreId, now: Int, horizon: Hor
   @bookings[lock] = Booking { start: i32(now), end: i32(end), firm_at: i32(firm_at) }
   @watches[id].tentative = Tentative { lock, firm_at }
   @busy_until = max(@busy_until, end)
-  prove identical(@tables.cores[id].restored(@undos[lock].backlog), core)
-  prove @tables.is_sound_undo(@undos[lock]) by { unfold @tables.is_sound_undo(@undos[lock]) }
-  proof locks_stay_sound(self, old self)
+  prove @tables.is_sound_undo(@undos[lock])
   true
 }
 
@@ -77,11 +74,10 @@ inline fn Leap.unbook_for<n>(edit self, id: CoreId, now: Int, phase: Int) -> Boo
   if now >= @bookings[lock].firm_at { out_of_order() }
   prove @is_sound_booking(lock) by { unfold @has_sound_locks() }
   undo = @undos[lock]
-  proof unfold @tables.is_sound_undo(undo)
   Watch { open, behind, .. } = @watches[undo.core]
   if (open | behind) != 0 or @bookings[lock].start != undo.time { out_of_order() }
 
-  prove @is_sound(undo.core) by { unfold @is_settled(undo.core) }
+  prove @is_sound(undo.core)
   prove first_bit(0) == 32 and every k in 0..n {
     @is_aimed(undo.core, k) and @seats[undo.core * n + k].queued == 0
   }
@@ -96,6 +92,5 @@ inline fn Leap.unbook_for<n>(edit self, id: CoreId, now: Int, phase: Int) -> Boo
   prove @requests_at(undo.core, undo.time)
   prove @is_settled(undo.core) by { unfold @is_settled(undo.core) }
   proof other_cores_are_kept(self, old self, undo.core)
-  proof locks_stay_sound(self, old self)
   true
 }

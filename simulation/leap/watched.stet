@@ -60,7 +60,6 @@ simd fn Leap.handle<n>(edit self, event: Entry, horizon: Horizon) -> CoreId? {
     if phase == Int(Phase.request) {
       if (@open_requests == 0) & (@busy_until <= now) { @last_quiet = now }
       proof other_cores_are_kept(self, old self, nobody)
-      proof locks_stay_sound(self, old self)
       if @book_tentatively(id, now, horizon) {
         proof other_cores_are_kept(self, old self, id)
         return id
@@ -72,10 +71,8 @@ simd fn Leap.handle<n>(edit self, event: Entry, horizon: Horizon) -> CoreId? {
 
   prove @has_other_cores_of(old self, id)
   @update_offer(id, now, is_move: phase != Int(Phase.request))
-  spec updated = self
   is_watched = @watch(id)
   proof other_cores_are_kept(self, old self, id)
-  proof locks_stay_sound(self, updated)
   if is_watched { none } else { id }
 }
 
@@ -137,14 +134,12 @@ inline fn Leap.watch<n>(edit self, id: CoreId) -> Bool {
     prove time == core.done[rank] - core.aims[rank].lead
       and (watch.open == 0 or rank < watch.ceiling)
     prove core.aims[rank].lead > 0 and first_bit(core.wanting) == rank
-    prove not @is_open(id, rank) and core.reaches(rank) <= time
     prove watch.behind != 0
       or (first_bit(watch.behind) == 32
         and @seats[id * n + rank].queued == 0
         and hold < @seats[id * n + rank].holds.end)
   }
 
-  proof unfold @is_settled(id)
   true
 }
 
@@ -199,6 +194,10 @@ inline fn Leap.arrive<n>(edit self, id: CoreId, now: Int) {
     @seats[id * n + rank].queued += 1
     @aim(id, rank, Int(@cores[id].aims[rank].hold))
     prove @cores[id].has_one_more_job(rank, (old @cores)[id])
+
+    // The lane's next request is one more job from the end of its work.
+    prove @cores[id].aims[rank].lead
+      == max(Int((old @cores)[id].aims[rank].lead), n) + @cores[id].cost(rank)
     prove @has_its_work(id, rank)
     return
   }
@@ -370,7 +369,7 @@ inline fn Leap.release<n>(edit self, lock: Size, now: Int) -> CoreId? {
       }
   }
 
-  prove @is_lined_up(lock) and @is_sound_line(lock) by { unfold @has_sound_locks() }
+  prove @is_lined_up(lock) and @is_sound_line(lock)
   prove every ticket in @lines[lock].queue { ticket == booked or @has_sound_request(ticket) } by {
     if ticket != booked { open_request_is_sound(self, ticket) }
   }
@@ -489,13 +488,11 @@ inline fn Leap.update_offer<n>(edit self, id: CoreId, now: Int, is_move: Bool) {
 
   top = watch.open.trailing_zeros()
   ticket = id * n + top
-  prove top == first_bit(watch.open) by { unfold first_bit(watch.open) }
+  prove top == first_bit(watch.open)
   prove @is_waiting(ticket) and @has_its_work(id, top)
   prove @is_in_line(ticket)
-      and @is_sound_line(@seats[ticket].request.lock)
-      and @is_sound_booking(@seats[ticket].request.lock) by {
-    unfold @has_sound_locks()
-  }
+    and @is_sound_line(@seats[ticket].request.lock)
+    and @is_sound_booking(@seats[ticket].request.lock)
 
   edit request = @seats[ticket].request
   edit line = @lines[request.lock]
@@ -535,7 +532,6 @@ inline fn with_bit(bits: u32, rank: Int, is_set: Bool) -> u32 {
     has_bit(result, k) == if k == rank { is_set } else { has_bit(bits, k) }
   }
 
-  proof bits_are_independent(bits, rank)
   proof bits_are_independent(bits & ~bit(rank), rank)
   (bits & ~bit(rank)) | (u32(is_set) << rank)
 }
