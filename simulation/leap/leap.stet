@@ -8,7 +8,7 @@
 // A request is settled in the cheapest of three ways. It's *booked* if nothing can preempt it,
 // booked tentatively if it's preempted with nobody waiting (tentative.stet), and otherwise followed
 // event by event (watched.stet). The last two repeat the Scheduler's rules, so a change there is
-// needed here too.
+// needed here too. rules.stet states the rules that a leap is proved to keep.
 
 part tables, tentative, watched
 part core_invariants, lock_invariants, rules, table_invariants
@@ -214,6 +214,7 @@ inline fn Leap.book<n>(edit self, id: CoreId, now: i32) -> Bool {
 
   proved require @is_between_events(), @is_next(id), now == @agenda.keys[id] - @agenda.keys[id] % n
   claim never panics
+  claim @has_other_locks_of(old self, request.lock)
 
   // The hold starts as soon as those that asked before it are over, and none of them is preempted
   // while it waits.

@@ -146,6 +146,12 @@ spec fn Tables.is_sound_undo<n>(self, undo: Undo<n>) -> Bool {
     }
 }
 
+spec fn Leap.has_other_locks_of<n>(self, before: Leap<n>, lock: Int) -> Bool {
+  @lines.size == before.lines.size
+    and (every other, booking in @bookings { other == lock or booking == before.bookings[other] })
+    and every other, line in @lines { other == lock or identical(line, before.lines[other]) }
+}
+
 proof fn locks_stay_sound<n>(leap: Leap<n>, before: Leap<n>) {
   require before.has_sound_locks(),
     leap.has_requests_of(before),
@@ -175,14 +181,7 @@ proof fn locks_follow_one_ticket<n>(leap: Leap<n>, before: Leap<n>, lock: Size, 
 
   require before.has_sound_locks(), identical(leap.tables, before.tables), lock < leap.lines.size
   require identical(leap.undos, before.undos), leap.busy_until >= before.busy_until
-  require every other in 0..leap.bookings.size {
-    other == lock or leap.bookings[other] == before.bookings[other]
-  }
-
-  require every other in 0..leap.lines.size {
-    other == lock or identical(leap.lines[other], before.lines[other])
-  }
-
+  require leap.has_other_locks_of(before, lock)
   require every other in 0..leap.seats.size {
     other == ticket
       or (leap.is_waiting(other) == before.is_waiting(other)

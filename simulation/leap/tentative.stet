@@ -22,9 +22,15 @@ inline fn Leap.book_tentatively<n>(edit self, id: CoreId, now: Int, horizon: Hor
     @agenda.keys[id] == now + Int(Phase.request),
     now % n == 0
   claim never panics
+  claim @has_other_locks_of(old self, (old @cores)[id].upcoming.lock)
 
   // It's only made on a lock that's free.
   claim if result { (old @bookings)[(old @cores)[id].upcoming.lock].end <= now }
+  claim if result {
+    Upcoming { lock, length, .. } = (old @cores)[id].upcoming
+    @bookings[lock].start == now and @bookings[lock].end >= now + length
+  }
+
   claim if result {
     @is_sound(id)
       and not @is_watched(id)

@@ -304,6 +304,7 @@ inline fn Leap.open_request<n>(edit self, id: CoreId, rank: Int, place: Size, no
   proved require now >= @bookings[wanted].firm_at
   claim never panics except [out_of_order]
   claim if succeeds { @is_partway(id, now) and @has_other_cores_of(old self, id) }
+  claim @has_other_locks_of(old self, wanted)
 
   // The request goes behind all those for its lock that aren't over, and is granted if there is
   // none.
@@ -359,6 +360,8 @@ inline fn Leap.release<n>(edit self, lock: Size, now: Int) -> CoreId? {
       @is_between_events()
     }
   }
+
+  claim @has_other_locks_of(old self, lock)
 
   // The lock goes to the next in line, for the whole of that one's hold.
   claim if succeeds {
