@@ -43,6 +43,13 @@ test "a leap doesn't start with more work waiting than it can count" {
   expect (outcome == :landed(10)) == (time_left < 1 << 24)
 }
 
+test "nor does it start before a task's first job is within its reach" {
+  offset = each((1 << 25) - 1, 1 << 25, 1 << 40)
+  set = TaskSet.new(1, [], [task(0, 0, 100, offset, [:work(1)])])
+  var leap = Leap<8>.new(set) else panic("the set fits the lanes"), ledger = Ledger.new(set)
+  expect (leap.attempt(edit ledger, 0, goal: 10, limit: 10) == :landed(10)) == (offset < 1 << 25)
+}
+
 test "a leap gives up when a job would queue behind more work than it can count" {
   set = TaskSet.new(1, [], [task(0, 0, 10, 0, [:work(1 << 24)])])
   var leap = Leap<8>.new(set) else panic("the set fits the lanes"), ledger = Ledger.new(set)

@@ -4,7 +4,7 @@ import lendlock { CoreId, Length, Report, Simulation, Step, Task, TaskSet, Time 
 import random { Rng }
 import ./plain_bounds { plain_bounds }
 import ./plain_simulation { PlainSimulation }
-import ./samples { crowded_set, roomy_set, sample_set, stampede_set, with_interrupt }
+import ./samples { crowded_set, roomy_set, sample_set, stampede_set, tangled_set, with_interrupt }
 
 // Stops both runs at a few drawn times, and compares all that a caller can see.
 fn compare(set: TaskSet, duration: Int, edit rng: Rng) {
@@ -45,6 +45,11 @@ test "sets in which many cores line up at once" (seed: Int) {
   compare(stampede_set(edit rng), 2000, edit rng)
 }
 
+test "sets whose long holds are preempted again and again" (seed: Int) {
+  var rng = random.new(seed)
+  compare(tangled_set(edit rng), 3000, edit rng)
+}
+
 fn user(core: CoreId, offset: Time, length: Length) -> Task {
   Task { name: "user {core}", core, priority: 0, period: 500, offset, steps: [:hold("x", length)] }
 }
@@ -71,6 +76,15 @@ test "a line that forms behind several booked requests" {
   timers = [Task { ..timer(2, 3, 4), period: 19 }, timer(each(3, 4), 23, 2)]
   var rng = random.new(0)
   compare(TaskSet.new(5, ["x"], users + timers), 10_000, edit rng)
+}
+
+// Both happen at 10. Their order decides that of the offers, and so whose core the next holder
+// borrows at 11.
+test "a waiter that gets its core back just as the lock is handed on" {
+  users = List.filled_by(4, core => user(core, [0, 3, 2, 1][core], 10))
+  timers = [timer(1, 9, 1), timer(2, 17, 6), timer(3, 11, 5)]
+  var rng = random.new(0)
+  compare(TaskSet.new(4, ["x"], users + timers), 10_000, edit rng)
 }
 
 fn stretched(step: Step, factor: Int) -> Step {

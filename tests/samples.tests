@@ -108,6 +108,38 @@ pub fn stampede_set(edit rng: Rng) -> TaskSet {
   TaskSet.new(cores, ["lock"], tasks)
 }
 
+// Makes a set with long holds of several locks, and urgent tasks that come so often that they may
+// fall behind. A leap of one often has to take a booking back.
+pub fn tangled_set(edit rng: Rng) -> TaskSet {
+  cores = rng.between(2, 7)
+  locks = List.filled_by(rng.between(1, 4), id => "lock {id}")
+  slowness = rng.between(2, 12)
+  longest_hold = rng.between(5, 25)
+  var tasks = List<Task>()
+  for core in 0..cores {
+    for priority in 0..rng.between(0, 5) {
+      is_urgent = rng.chance(0.25 * F64(priority))
+      period = if is_urgent { rng.between(3, 40) } else { slowness * rng.between(10, 100) }
+      var steps: List<Step> = [:work(rng.between(1, 5))]
+      for _ in 0..if is_urgent { 0 } else { rng.between(1, 2) } {
+        steps.push(:hold(locks[rng.below(locks.size)], rng.between(1, longest_hold)))
+      }
+
+      rng.shuffle(edit steps)
+      tasks.push(Task {
+        name: "task {core}.{priority}",
+        core,
+        priority,
+        period,
+        offset: rng.below(period),
+        steps,
+      })
+    }
+  }
+
+  TaskSet.new(cores, locks, tasks)
+}
+
 fn sample_step(edit rng: Rng, locks: [Text], hold_chance: F64) -> Step {
   length = rng.between(1, 5)
   if rng.chance(hold_chance) { :hold(locks[rng.below(locks.size)], length) } else { :work(length) }
