@@ -85,18 +85,43 @@ Two things make a long run fast, and neither changes its report.
 - **Pieces.** `simulate_for` splits a long run among the machine's processors, and checks that each piece starts where the last one ended (simulation/pieces.stet). Set `STET_CORES=1` to keep it to one. A Simulation's `run_until` always uses one.
 
 ## What's proved
-These hold after any sequence of a Scheduler's calls that return. A leap doesn't call the Scheduler, so in a simulation they're only tested.
-- A request joins the back of its lock's line, a release removes the front, and nothing else changes a line. The holder is the task at the front.
+### The protocol
+These hold after any sequence of a Scheduler's calls, for the priorities and steps that you gave its tasks.
+- Every line starts empty. A request joins the back of its lock's line, a release removes the front, and nothing else changes a line. The holder is the task at the front, and a line has at most one request from each core.
 - Only the holder runs with the lock, and on at most one core.
 - While any task spins for a lock, some core is running its holder.
-- A core is never lent or spun on while one of its ready tasks is above the lock's ceiling there. Working out the ceilings and the order of priorities is only tested.
+- A core is never lent or spun on while one of its ready tasks is above the lock's ceiling there.
+- Once a task releases a lock, it only runs on its own core. It does so exactly when it's the most urgent ready task there, and is above the ceilings of that core's requests.
+- A holder only leaves a core that it's preempted on, and never starts a loan while its own core could run it.
+- `next_changed` lists every core whose activity has changed.
+- No valid call after `new` panics. protocol/valid_calls.stet says which calls are valid.
+- Handoffs take constant time. After `new`, the only call that loops is `sleep`, for at most two passes plus one for each 64 tasks on its core. That counts steps, and not seconds.
 
 The compiler also checks that a Scheduler's calls after `new`, and a Simulation's `run_until`, never allocate.
 
+### A simulation
+Where it goes an event at a time, its record of what each core is doing is the Scheduler's. Once an instant's events are handled, no loan has started whose holder could run at home.
+
+A leap doesn't call the Scheduler, and has its own proofs. They're about the leap's record of each core's work and each lock's requests, at every event.
+- It always takes the earliest request that's pending, and the lowest core's in a tie. That one goes behind all that the lock has already taken, and a hold only starts when the one before it is over.
+- A request that's *booked*, which settles it at once, ends before any job arrives on its core, and no task above its ceiling has work meanwhile.
+- A request that may be preempted joins a line. Its holder runs on one core, and does so whenever anyone in that line has their core. It never starts a loan while its own core could run it.
+- A line only uses a core while no task above the ceiling has work there, and that core is looked at again by the tick that a job arrives.
+- A hold that may be preempted is only booked if its lock is free. If another request comes before its last preemption is over, that *tentative* booking is taken back. Working out when those preemptions are is only tested.
+- Its times fit in 32 bits, and its main loop has no overflow or bad index. That leaves out adding up the measurements, and reading and writing the ledger at each end of a leap.
+
+### The bounds
+Any time that the search for a wait or a response bound finds has room for the work that it was given, and for every job that the interrupting tasks can start meanwhile. Working out that work and those tasks from the set is only tested.
+
+## What's checked as it runs
+Only a bug in this package could fail these checks, which panic.
+- Every report is checked for a measured time that's longer than its bound. That no run has one isn't proved.
+- Taking back a tentative booking sends one core back in time. A leap checks that the lock has taken no other request since, that the core has none in a line, and that no line's time goes back. That the core asks for no other lock before it has caught up, which the order of grants relies on, is only tested.
+
 ## What's only tested
-- That the right task runs on each core, that a holder returns to its own core and priority, and that correct calls don't panic. Random runs are compared with a plain model.
-- That a simulated holder never starts a loan while its own core could run it. Every tick of random runs is checked, including runs where all the cores are interrupted together.
 - The measurements, which are compared with a simulation that goes a tick at a time.
-- That leaps and pieces change no answer. Reports, and which waiter lends its core, are compared with a plain version that handles every event. test/heavy.sh checks the loads above against the answers from before they were tuned.
-- The bounds, which are compared with a plain version, with cases worked by hand, and with what random sets measure.
-- That handoffs take constant time. `wake`, `request` and `release` have no loops, and `sleep` reads about one word for each 64 tasks on its core. In bench/main.stet, a loan and a handoff together took about 36 ns, with 2 cores or 1,024.
+- That leaps and pieces change no answer. Reports, and which waiter lends its core, are compared with a plain version that handles every event. The sets include full lines, ties, and work that piles up beyond what a leap can count. test/heavy.sh checks the loads above against the answers from before they were tuned.
+- That a simulated holder stays on a core that it ran on in the tick before, for as long as it can.
+- That the bounds are right, and no larger than the analysis needs. They're compared with a plain version, with cases worked by hand, and with what random sets measure.
+- That `TaskSet.new` accepts just the sets that make sense, and that building, simulating and bounding one doesn't panic or run forever.
+- How long a handoff takes. In bench/main.stet, a loan and a handoff together took about 36 ns, with 2 cores or 1,024.
