@@ -220,7 +220,9 @@ inline fn Leap.aim<n>(edit self, id: CoreId, rank: Int, hold: Size) {
     queued_work(seat.queued, seat.cost) < 2 * reach
   proved require seat.queued == 0 or seat.cost > 0
   claim never panics
-  claim @is_aimed(id, rank) and @cores[id].knows_if_wanting(rank)
+  claim @cores[id].aims[rank].hold == hold
+    and @is_aimed(id, rank)
+    and @cores[id].knows_if_wanting(rank)
   claim identical(@cores, (old @cores).with_item_at(id, Backlog {
     ..before,
     aims: @cores[id].aims,
