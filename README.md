@@ -95,7 +95,6 @@ These hold after any sequence of a Scheduler's calls, for the priorities and ste
 - A holder only leaves a core that it's preempted on, and never starts a loan while its own core could run it.
 - `next_changed` lists every core whose activity has changed.
 - No valid call after `new` panics. protocol/valid_calls.stet says which calls are valid.
-- Handoffs take constant time. After `new`, the only call that loops is `sleep`, for at most two passes plus one for each 64 tasks on its core. That counts steps, and not seconds.
 
 The compiler also checks that a Scheduler's calls after `new`, and a Simulation's `run_until`, never allocate.
 
@@ -124,4 +123,4 @@ Only a bug in this package could fail these checks, which panic.
 - That a simulated holder stays on a core that it ran on in the tick before, for as long as it can.
 - That the bounds are right, and no larger than the analysis needs. They're compared with a plain version, with cases worked by hand, and with what random sets measure.
 - That `TaskSet.new` accepts just the sets that make sense, and that building, simulating and bounding one doesn't panic or run forever.
-- How long a handoff takes. In bench/main.stet, a loan and a handoff together took about 36 ns, with 2 cores or 1,024.
+- That handoffs take constant time. `wake`, `request` and `release` have no loops, and `sleep` reads about one word for each 64 tasks on its core. test/constant-time.sh counts their work with 8 cores in line and with 512, and fails if it grows by over 3%. In bench/main.stet, a loan and a handoff together took about 36 ns, with 2 cores or 1,024.

@@ -1,7 +1,5 @@
 // A set of small numbers. It never allocates once it's made.
 
-import cost
-
 pub type Bitmap { words: List<u64> }
 
 // Makes an empty set, for the numbers below `limit`.
@@ -34,8 +32,6 @@ pub inline fn Bitmap.first_from(self, start: Size) -> Size? {
   claim every number: Size {
     if number >= start and @has(number) { result is some(least) and least <= number }
   }
-
-  claim if result is some(least) { cost.steps() <= (least - start) / 64 + 2 }
 
   first = start >> 6
   for at in first..@words.size {

@@ -91,10 +91,6 @@ spec fn Scheduler.moves_no_holder_needlessly_since(self, before: Scheduler) -> B
 
 pub spec fn Scheduler.core_count(self) -> Int { @cores.size }
 
-spec fn Scheduler.task_count_on(self, core: CoreId) -> Int {
-  @cores[core].positions.end - @cores[core].positions.start
-}
-
 spec fn Scheduler.has_lines_of(self, other: Scheduler) -> Bool {
   @locks.size == other.locks.size and every id in 0..@locks.size { @line(id) == other.line(id) }
 }

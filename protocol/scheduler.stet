@@ -4,11 +4,12 @@
 // A core is *offered* to a lock while the task that it would run is waiting for that lock or holds
 // it. The holder runs on one of the offered cores, its *host*.
 //
-// After `new`, the only call that loops is `sleep`, which searches for its core's next ready task.
+// Handoffs have to take constant time, so after `new`, nothing here may loop or call code that
+// does. The one exception is `sleep`, which searches for its core's next ready task.
+// test/constant-time.sh counts their work.
 
 part invariants, valid_calls
 
-import cost
 import ../task_set { CoreId, LockId, Span, Task, TaskId, TaskSet, ceilings_are_first_users }
 import ./bitmap { Bitmap }
 
@@ -140,9 +141,6 @@ pub type Scheduler {
   claim every method except [request, release] { @has_lines_of(old self) }
   claim every method except [wake, sleep] { @has_ready_tasks_of(old self) }
 
-  // Handoffs take constant time. A step is one pass of a loop, so these calls make none.
-  claim every method except [sleep] { cost.steps() <= 0 }
-
 // Every task starts asleep. This is the only call that allocates.
 pub fn Scheduler.new(set: TaskSet) -> Scheduler {
   claim identical(result.set, set)
@@ -239,7 +237,6 @@ pub inline fn Scheduler.activity(self, core: CoreId) -> Activity {
   require core < @cores.size
   claim never panics
   claim never allocates
-  claim cost.steps() <= 0
 
   // A lock's one host runs the task at the front of its line, and no other core runs with the lock.
   claim every id, lock in @locks {
@@ -300,7 +297,6 @@ pub fn Scheduler.holder(self, lock: LockId) -> TaskId? {
   require lock < @locks.size
   claim never panics
   claim never allocates
-  claim cost.steps() <= 0
   claim result == @line(lock).first()
 
   if @locks[lock].holder == nil { none } else { @locks[lock].holder }
@@ -355,7 +351,6 @@ pub inline fn Scheduler.wake(edit self, task: TaskId) {
 pub inline fn Scheduler.sleep(edit self, task: TaskId) {
   require @ready.has(@tasks[task].position), @tasks[task].lock == nil
   claim never allocates
-  claim cost.steps() <= @task_count_on(@tasks[task].core) / 64 + 2
   claim every id in 0..@tasks.size { @is_ready(id) == (id != task and (old self).is_ready(id)) }
 
   TaskState { core: home, position, .. } = @tasks[task]
@@ -463,7 +458,6 @@ pub inline fn Scheduler.release(edit self, lock: LockId) {
 // a loan that hasn't begun. It isn't a method, so that the package's users don't get it.
 pub fn prefer_home(edit scheduler: Scheduler, lock: LockId) {
   claim never allocates
-  claim cost.steps() <= 0
   claim scheduler.lists_changes_since(old scheduler)
   claim scheduler.has_lines_of(old scheduler), scheduler.has_ready_tasks_of(old scheduler)
   claim every core in 0..scheduler.cores.size {

@@ -103,3 +103,43 @@ test "a call that would break the protocol panics" {
   sim.allow_panics(1)
   expect tasks.isolated(() => commit(misuse)) fails tasks.StopReport { .. }
 }
+
+// Every core is in line for one lock, and there are as many locks as cores. In each round the
+// holder is preempted, finishes on a borrowed core and rejoins the line. This returns the number of
+// loans, and test/constant-time.sh counts its work.
+fn hand_round(cores: Size, rounds: Size) -> Int {
+  locks = List.filled_by(cores, id => "lock {id}")
+  lock = cores - 1
+  var scheduler = Scheduler.new(TaskSet.new(cores, locks, List.filled_by(2 * cores, id => Task {
+    name: "task {id}",
+    core: id % cores,
+    priority: id / cores,
+    period: 9,
+    steps: [if id < cores { :hold(locks[lock], 1) } else { :work(1) }],
+  })))
+
+  for user in 0..cores {
+    scheduler.wake(user)
+    scheduler.request(user, lock)
+  }
+
+  var loans = scheduler.count_new_loans()
+  for _ in 0..rounds {
+    holder = scheduler.holder(lock) else panic("every core is in line")
+    scheduler.wake(cores + holder)
+    loans += scheduler.count_new_loans()
+    scheduler.release(lock)
+    scheduler.sleep(cores + holder)
+    scheduler.request(holder, lock)
+  }
+
+  loans
+}
+
+fn Scheduler.count_new_loans(edit self) -> Int {
+  var loans = 0
+  while @next_changed() is some(core) { loans += Int(@activity(core) is :lending(_, _, _)) }
+  loans
+}
+
+expect hand_round(each(2, 100), 300) == 300
