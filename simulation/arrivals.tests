@@ -43,3 +43,10 @@ test "timers that always arrive together are skipped at once" {
   arrivals.skip_to(Int.max_value())
   expect arrivals.next_due() == u64(Int.max_value()) + 6
 }
+
+test "so are cores that each start the same round periods together" {
+  periods = [1000, 2000, 5000, 10_000]
+  var arrivals = arrivals_of(List.filled_by(16, id => Beat { offset: 0, period: periods[id % 4] }))
+  arrivals.skip_to(1_000_000_000_000_001)
+  expect arrivals.next_due() == 1_000_000_000_001_000
+}
