@@ -1,4 +1,4 @@
-import random
+import random { Rng }
 
 fn arrivals_of(beats: [Beat]) -> Arrivals {
   Arrivals.new(TaskSet.new(beats.size, [], List.filled_by(beats.size, id => Task {
@@ -49,4 +49,33 @@ test "so are cores that each start the same round periods together" {
   var arrivals = arrivals_of(List.filled_by(16, id => Beat { offset: 0, period: periods[id % 4] }))
   arrivals.skip_to(1_000_000_000_000_001)
   expect arrivals.next_due() == 1_000_000_000_001_000
+}
+
+// Makes the beats of a few identical cores, whose periods all divide 60.
+fn twin_beats(edit rng: Rng) -> List<Beat> {
+  periods = [2, 3, 4, 5, 6, 10, 12, 15, 20, 30, 60]
+  latest_offset = [0, 3, 500][rng.below(3)]
+  core = List.filled_by(rng.between(1, 5), _ => Beat {
+    offset: rng.between(0, latest_offset),
+    period: periods[rng.below(periods.size)],
+  })
+
+  List.filled_by(rng.between(2, 20), id => core[id % core.size])
+}
+
+test "skipping many repeats of a pattern leaves every tie as taking each arrival would" (
+  seed: Int,
+) {
+  var rng = random.new(seed)
+  beats = twin_beats(edit rng)
+  check_skips(beats, List.filled_by(4, _ => rng.below(3000)).sorted())
+}
+
+test "a pattern that repeats is skipped at once, however far and whatever ties it has" (seed: Int) {
+  var rng = random.new(seed)
+  beats = twin_beats(edit rng)
+  time = Int.max_value() - rng.below(1 << 62)
+  var arrivals = arrivals_of(beats)
+  arrivals.skip_to(time)
+  expect arrivals.next_due() == beats.map(beat => beat.arrival_of(beat.count_before(time))).min()
 }

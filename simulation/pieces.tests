@@ -57,3 +57,31 @@ test "only a run that's long, in jobs and in periods, is split" {
   expect plan.count == 2 and follow(pair(10), plan) == 2
   expect run_for(pair(10), 110_000).accounts[1].progress.finished == 10_000
 }
+
+// Makes 16 identical cores, so that every arrival ties with others. With an even seed the periods
+// are round numbers, and with an odd one they're unlikely ever to line up again.
+fn twin_cores(seed: Int) -> TaskSet {
+  var rng = random.new(seed)
+  step = if seed % 2 == 0 { 100 } else { 1 }
+  periods = List.filled_by(rng.between(3, 5), _ => rng.between(200, 600).round_up(step))
+  TaskSet.new(16, [], List.filled_by(16 * periods.size, id => Task {
+    name: "task {id}",
+    core: id / periods.size,
+    priority: id,
+    period: periods[id % periods.size],
+    steps: [:work(10)],
+  }))
+}
+
+// Returns how many jobs the first task finished. test/ties.sh counts the work of this.
+fn run_twins(seed: Int, is_split: Bool) -> Int {
+  set = twin_cores(seed)
+  duration = 2_000_000
+  if is_split { return run_for(set, duration).accounts[0].progress.finished }
+
+  var whole = Run.new(set, duration)
+  whole.run_until(duration)
+  whole.events.ledger.accounts[0].progress.finished
+}
+
+expect Plan.new(twin_cores(each(0..8)), 2_000_000)?.count == most_pieces
