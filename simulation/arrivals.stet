@@ -45,8 +45,31 @@ pub fn Arrivals.skip_to(edit self, time: Time) {
   if rebuild(edit @spare, @beats, time) {
     swap(edit @timers, edit @spare)
   } else {
-    while @next_due() < time { _ = @take_next() }
+    @skip_cycles_before(time)
+    @take_all_before(time)
   }
+}
+
+fn Arrivals.take_all_before(edit self, time: Int) {
+  while @next_due() < time { _ = @take_next() }
+}
+
+// Once every task has started, the arrivals repeat. Each repeat either settles which of a node's
+// sides goes first, or changes their places as often as the last one did. So from the end of the
+// first repeat, the ties come back to the same order after every two, which is a *cycle*.
+fn Arrivals.skip_cycles_before(edit self, time: Time) {
+  var repeat = 1, last_start = 0
+  for beat in @beats {
+    repeat = repeat.checked_mul(beat.period / repeat.gcd(beat.period)) else return
+    last_start = max(last_start, beat.offset)
+  }
+
+  if (time - last_start) / 3 < repeat { return }
+  @take_all_before(last_start + repeat)
+  if @next_due() >= time { return }
+
+  cycle = u64(2 * repeat)
+  @timers.put_off_all((u64(time) - @next_due()) / cycle * cycle)
 }
 
 fn rebuild(edit timers: Timers, beats: [Beat], time: Time) -> Bool {

@@ -31,7 +31,7 @@ test "skipping leaves every tie as taking each arrival would" (seed: Int) {
   check_skips(beats, List.filled_by(4, _ => rng.below(600)).sorted())
 }
 
-test "a tie that goes back too far is settled by taking each arrival" {
+test "a tie that goes back too far to look at is still settled" {
   twins = List.filled_by(4, id => Beat { offset: 0, period: 2 + id % 2 })
   var arrivals = arrivals_of(twins)
   expect not rebuild(edit arrivals.spare, twins, 1000)

@@ -26,6 +26,11 @@ pub fn Timers.set(edit self, id: Size, due: u64) {
   }
 }
 
+// Makes every timer later by the same amount, and keeps the order of ties. None may be unset.
+pub fn Timers.put_off_all(edit self, delay: u64) {
+  for edit node in @nodes[1..] { node.due += delay }
+}
+
 // Sets every timer at once. Where a node's two sides tie, `is_odd_later` says whether its side
 // 2n + 1 is the one that was set last. If it can't tell, this gives up and returns false.
 pub fn Timers.set_all(
