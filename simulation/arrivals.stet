@@ -20,7 +20,7 @@ pub fn Beat.arrival_of(self, job: Int) -> u64 { u64(@offset) + u64(job) * u64(@p
 // A look back at a tie that takes more steps than this is given up.
 const most_steps_back = 64
 
-pub type Arrivals { beats: List<Beat>, timers: Timers, spare: Timers }
+pub type Arrivals { beats: List<Beat>, pub readonly timers: Timers, spare: Timers }
 
 pub fn Arrivals.new(set: TaskSet) -> Arrivals {
   beats = set.tasks.map(Beat.of)
@@ -38,7 +38,11 @@ pub fn Arrivals.take_next(edit self) -> TaskId {
   id
 }
 
-// Has the same effect as taking every arrival before `time`.
+// Carries on from the timers of other Arrivals of the same set.
+pub fn Arrivals.resume_from(edit self, take timers: Timers) { @timers = timers }
+
+// Has the same effect as taking every arrival before `time`. It has to take them all if some always
+// tie and their pattern doesn't repeat by then, so don't skip the same stretch again and again.
 pub fn Arrivals.skip_to(edit self, time: Time) {
   if @next_due() >= time { return }
 

@@ -6,11 +6,15 @@ import ../protocol/scheduler { Activity, Scheduler, prefer_home, set_ready }
 import ../task_set { CoreId, TaskId, TaskSet, Time }
 import ./arrivals { Arrivals }
 import ./leaper { Leaper }
-import ./ledger { Checkpoint, Ledger }
+import ./ledger { Ledger, Progress }
 import ./timers { Timers, unset }
 
 // What a core has been doing since its time was last charged to a task.
 type Stint { activity: Activity = :idle, since: Time = 0 }
+
+// A moment when no task had a request, once its events were handled: how far every task had got,
+// and the order of the arrivals to come.
+pub data Checkpoint { time: Time, progress: List<Progress>, arrivals: Timers }
 
 // Each call has to be given the same scheduler, which nothing else may change.
 pub type Events {
@@ -78,7 +82,11 @@ pub fn Events.is_quiet(self) -> Bool { @requests == 0 }
 
 pub fn Events.checkpoint(self) -> Checkpoint? {
   if not @is_quiet() { return none }
-  Checkpoint { time: @now, progress: @ledger.accounts.map(account => account.progress) }
+  Checkpoint {
+    time: @now,
+    progress: @ledger.accounts.map(account => account.progress),
+    arrivals: @arrivals.timers,
+  }
 }
 
 // Goes from a quiet moment straight to a later checkpoint, measuring nothing on the way.
@@ -88,7 +96,7 @@ pub fn Events.jump(edit self, edit scheduler: Scheduler, checkpoint: Checkpoint)
   claim @is_in_step_with(scheduler)
 
   for task, progress in checkpoint.progress { @ledger.accounts[task].progress = progress }
-  @arrivals.skip_to(checkpoint.time + 1)
+  @arrivals.resume_from(checkpoint.arrivals)
   @restart(edit scheduler, checkpoint.time)
 }
 
