@@ -68,7 +68,7 @@ pub type Line {
     every ticket: Ticket { @has_offer(ticket) == (old self).has_offer(ticket) }
   }
   claim every method except [form, grant, pass_time] {
-    @since == old @since and @time_left == old @time_left
+    @since == old @since and @time_left == old @time_left and @ran_on == old @ran_on
   }
 
 pub spec fn Line.has_offer(self, ticket: Int) -> Bool {
@@ -144,6 +144,7 @@ pub inline fn Line.pass_time(edit self, now: Int) {
   }
 
   claim (@host == nobody) == (old @host == nobody)
+  claim if now == old @since { @host == old @host and @ran_on == old @ran_on }
 
   // The holder stays where it ran before. Otherwise it only borrows a core if its own isn't free.
   claim if succeeds and now > old @since {
