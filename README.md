@@ -117,7 +117,7 @@ Any time that the search for a wait or a response bound finds has room for the w
 ## What's checked as it runs
 Only a bug in this package could fail these checks, which panic.
 - Every report is checked for a measured time that's longer than its bound. That no run has one isn't proved.
-- Taking back a tentative booking sends one core back in time. A leap checks that the lock has taken no other request since, that the core has none in a line, and that no line's time goes back. That the core asks for no other lock before it has caught up, which the order of grants relies on, is only tested.
+- Taking back a tentative booking sends one core back in time. The order of grants relies on that upsetting nothing else. So a leap checks that the lock has taken no other request since, that the core has none in a line, that it releases no lock and asks for no other until it has caught up, and that no line's time goes back.
 
 ## What's only tested
 - The measurements, which are compared with a simulation that goes a tick at a time.

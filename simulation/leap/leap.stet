@@ -50,6 +50,7 @@ pub type Leap<n> {
   open_requests: Size = 0,
   busy_until: Int = 0,  // When the last of the other requests so far ends.
   last_quiet: Int where it >= origin = origin,
+  postponed: Entry = 0,  // The last event that had to wait for a core that it sent back in time.
 
   tables: ProofOnly<Tables<n>>,
 }

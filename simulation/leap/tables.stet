@@ -179,7 +179,7 @@ fn Leap.load<n>(edit self, ledger: Ledger, start: Time) -> Bool {
   for edit source in @sources { source.tally = LockTally {} }
   @bookings.fill(Booking {})
   @releases.clear()
-  (@busy_until, @last_quiet) = (origin, origin)
+  (@busy_until, @last_quiet, @postponed) = (origin, origin, 0)
   prove first_bit(0) == 32
   true
 }

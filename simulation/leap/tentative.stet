@@ -100,3 +100,11 @@ inline fn Leap.unbook_for<n>(edit self, id: CoreId, now: Int, phase: Int) -> Boo
   proof other_cores_are_kept(self, old self, undo.core)
   true
 }
+
+// The other locks have moved on, so until a core that was sent back has caught up, it may only open
+// the request that it had booked. That keeps it watched, so `book` can't be given another.
+inline fn Leap.check_catching_up<n>(self, id: Size, phase: Int) {
+  if phase == Int(Phase.release) or (phase == Int(Phase.request) and @watches[id].open != 0) {
+    out_of_order()
+  }
+}

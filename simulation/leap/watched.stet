@@ -53,10 +53,15 @@ simd fn Leap.handle<n>(edit self, event: Entry, horizon: Horizon) -> CoreId? {
   prove phase == key_of(event) % n and now == key_of(event) - phase
   proof keys_have_their_phases(self)
   var id = id_of(event)
+  if event < @postponed { @check_catching_up(id, phase) }
   if phase == Int(Phase.release) {
     id = try @release(id, now)
   } else {
-    if @unbook_for(id, now, phase) { return none }
+    if @unbook_for(id, now, phase) {
+      @postponed = event
+      return none
+    }
+
     if phase == Int(Phase.request) {
       if (@open_requests == 0) & (@busy_until <= now) { @last_quiet = now }
       proof other_cores_are_kept(self, old self, nobody)
