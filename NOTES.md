@@ -1,7 +1,9 @@
 # Notes
 
 ## Open questions
-None.
+- **Should a Scheduler refuse a request for a lock that isn't in the task's steps?** It accepts one, unless the task is above that lock's ceiling. The request can then hold up a more urgent task for longer than its bound, with no warning. Refusing would panic in callers that now list only each core's most urgent user.
+- **Should a deadline that's longer than the period get a guarantee?** It only does if the response bound is within the period too. So a task with a period of 100, a deadline of 200 and a worst response of 118 is reported as not guaranteed. That's safe, but may turn down a system that works.
+- **May the jobs that arrive at one instant be taken in the order of their tasks?** Their order now depends on all earlier arrivals, and can decide whose core is borrowed. A fixed order would remove the slower case in the README's section on speed, but would change `loans` and `borrowed` in some reports.
 
 ## Rules that must always hold
 1. Each lock is granted in the order that it was requested.
@@ -26,7 +28,7 @@ None.
 - Within one instant, steps end first, then jobs arrive, and then requests are made, in order of core number.
 - Every step takes exactly its stated length. A job that arrives before its task's last one has ended waits for it, and a late job still runs to its end.
 - A job that ends exactly at its deadline is on time.
-- A run includes the events at its last instant. Waits and jobs that haven't ended count toward the longest times, and a job that can no longer end in time counts as missed.
+- A run includes the events at its last instant. Waits and jobs that haven't ended count toward the longest times, but an unfinished job only counts as missed once its deadline has come.
 - A deadline may be longer than the period, but it's only guaranteed if the response bound is within the period too.
 - A Scheduler accepts a request for a lock that isn't in the task's steps, as long as the task isn't above that lock's ceiling. The bounds only cover the steps.
 - Memory grows with the number of cores times the number of locks.

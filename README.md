@@ -43,9 +43,10 @@ The brake takes the writer's core for 50 ticks in the middle of its hold, but th
 | wait | The time from a request to its grant, which includes being preempted on its own core |
 | loans, borrowed | How often the task moved to a borrowed core, and how long it ran on one in all |
 | response | The time from a job's arrival to its end |
+| missed | The jobs that hadn't ended when their deadline came |
 | guaranteed | Whether the response bound meets the deadline, which is the period unless you give one |
 
-The bounds hold for any offsets. One is `none` if the analysis can't keep it within the task's period. Moves and context switches take no simulated time, so add your hardware's costs to the steps. A task holds one lock at a time.
+The bounds hold for any offsets. A wait or a response bound is `none` if the analysis can't keep it within the task's period. Moves and context switches take no simulated time, so add your hardware's costs to the steps. A task holds one lock at a time.
 
 Where a holder runs is judged once all of an instant's events have happened, so it never starts a loan at a tick when its own core could run it. Once it's running on a borrowed core, it stays until it finishes or is preempted there.
 
@@ -106,7 +107,7 @@ Where it goes an event at a time, its record of what each core is doing is the S
 A leap doesn't call the Scheduler, and has its own proofs. They're about the leap's record of each core's work and each lock's requests, at every event.
 - It always takes the earliest request that's pending, and the lowest core's in a tie. That one goes behind all that the lock has already taken, and a hold only starts when the one before it is over.
 - A request that's *booked*, which settles it at once, ends before any job arrives on its core, and no task above its ceiling has work meanwhile.
-- A request that may be preempted joins a line. Its holder runs on one core, and does so whenever anyone in that line has their core. It never starts a loan while its own core could run it.
+- A request that isn't booked joins a line. Its holder runs on one core, and does so whenever anyone in that line has their core. It never starts a loan while its own core could run it.
 - A line only uses a core while no task above the ceiling has work there, and that core is looked at again by the tick that a job arrives.
 - A hold that may be preempted is only booked if its lock is free. If another request comes before its last preemption is over, that *tentative* booking is taken back. Working out when those preemptions are is only tested.
 - Its times fit in 32 bits, and its main loop has no overflow or bad index. That leaves out adding up the measurements, and reading and writing the ledger at each end of a leap.
@@ -120,8 +121,9 @@ Only a bug in this package could fail these checks, which panic.
 - Taking back a tentative booking sends one core back in time. The order of grants relies on that upsetting nothing else. So a leap checks that the lock has taken no other request since, that the core has none in a line, that it releases no lock and asks for no other until it has caught up, and that no line's time goes back.
 
 ## What's only tested
-- The measurements, which are compared with a simulation that goes a tick at a time.
+- That a simulation follows your tasks' steps and periods, so that each request and release comes at the right tick, and its measurements. Both are compared with a simulation that goes a tick at a time.
 - That leaps and pieces change no answer. Reports, and which waiter lends its core, are compared with a plain version that handles every event. The sets include full lines, ties, and work that piles up beyond what a leap can count. test/heavy.sh checks the loads above against the answers from before they were tuned.
+- That splitting a run adds at most half to its work when cores have the same periods, which test/ties.sh counts.
 - That a simulated holder stays on a core that it ran on in the tick before, for as long as it can.
 - That the bounds are right, and no larger than the analysis needs. They're compared with a plain version, with cases worked by hand, and with what random sets measure.
 - That `TaskSet.new` accepts just the sets that make sense, and that building, simulating and bounding one doesn't panic or run forever.

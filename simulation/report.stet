@@ -42,7 +42,7 @@ pub data TaskReport {
   name: Text,
   core: CoreId,
   finished: Int,
-  missed: Int,        // The jobs that ended late, or can no longer end in time.
+  missed: Int,        // The jobs that hadn't ended when their deadline came.
   response: Measure,  // The time from a job's arrival to its end.
   deadline: Length,
   locks: List<LockReport>,
