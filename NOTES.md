@@ -1,10 +1,5 @@
 # Notes
 
-## Open questions
-- **Should a Scheduler refuse a request for a lock that isn't in the task's steps?** It accepts one, unless the task is above that lock's ceiling. The request can then hold up a more urgent task for longer than its bound, with no warning. Refusing would panic in callers that now list only each core's most urgent user.
-- **Should a deadline that's longer than the period get a guarantee?** It only does if the response bound is within the period too. So a task with a period of 100, a deadline of 200 and a worst response of 118 is reported as not guaranteed. That's safe, but may turn down a system that works.
-- **May the jobs that arrive at one instant be taken in the order of their tasks?** Their order now depends on all earlier arrivals, and can decide whose core is borrowed. A fixed order would remove the slower case in the README's section on speed, but would change `loans` and `borrowed` in some reports.
-
 ## Rules that must always hold
 1. Each lock is granted in the order that it was requested.
 2. A lock has at most one holder, which runs on at most one core at a time.
@@ -12,7 +7,7 @@
 4. A borrowed core remains available to its own higher-priority tasks, which are those above the lock's ceiling on that core.
 5. A holder that borrowed a core is back home, at its own priority, once it releases the lock.
 6. Handoffs take constant time, and don't allocate.
-7. No measured wait is longer than the bound that's reported beside it.
+7. No measured time is longer than the bound that's reported beside it, with a backlog or without.
 8. In a simulation, a holder never starts a loan at a tick when its own core could run it.
 9. A task holds one lock at a time.
 10. A report is the same however its run was stopped, leapt or split, and on any number of processors.
@@ -25,10 +20,11 @@
 - A holder stays on a borrowed core until it finishes or is preempted there. When it has to move, it prefers its own core, and otherwise takes any waiter's.
 - A simulation judges where a holder runs once all of an instant's events have happened. It stays where it ran with the lock in the tick before, if it still can. Otherwise it runs on its own core if it can, and otherwise on any waiter's. When a Scheduler is driven by hand, each call takes effect at once.
 - A waiter that's preempted keeps its place in line. If its turn comes meanwhile, it's helped like any other preempted holder.
-- Within one instant, steps end first, then jobs arrive, and then requests are made, in order of core number.
+- Within one instant, steps end first, in order of the core that they're running on. Then jobs arrive, in the order that their tasks were listed. Then requests are made, in order of core.
 - Every step takes exactly its stated length. A job that arrives before its task's last one has ended waits for it, and a late job still runs to its end.
 - A job that ends exactly at its deadline is on time.
 - A run includes the events at its last instant. Waits and jobs that haven't ended count toward the longest times, but an unfinished job only counts as missed once its deadline has come.
-- A deadline may be longer than the period, but it's only guaranteed if the response bound is within the period too.
-- A Scheduler accepts a request for a lock that isn't in the task's steps, as long as the task isn't above that lock's ceiling. The bounds only cover the steps.
-- Memory grows with the number of cores times the number of locks.
+- A task's limit is the longer of its period and its deadline. A wait or a response bound is `none` if it's beyond the limit.
+- A response bound is the longest response in a backlog of the task's jobs, and is `none` if that hasn't cleared with its 1,000th job. The backlog as a whole may last longer than the largest Int.
+- A Scheduler panics at a request for a lock that isn't in the task's steps. A task may request those that are in any order and any number of times, though the bounds only cover its steps as they're given.
+- Memory grows with the number of cores and tasks, times the number of locks.
