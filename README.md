@@ -69,7 +69,9 @@ Console.print("{scheduler.activity(1)}")  // lending(2, 0, 0): the reader's core
 scheduler.release(0)
 Console.print("{scheduler.activity(1)}")  // holding(2, 0)
 ```
-`sleep` ends a task's job, and `next_changed` lists the cores that may have to switch. Each call takes effect at once, so if two cores come free together, a stopped holder takes the one that you report first. A call that would break the protocol, such as a request from a task that isn't running, panics.
+`sleep` ends a task's job, and `next_changed` lists the cores that may have to switch. Each call takes effect at once, so if two cores come free together, a stopped holder takes the one that you report first.
+
+A call that would break the protocol panics, such as a request from a task that isn't running. So does a request for a lock that isn't in the task's own steps, even if another task on its core uses that lock. A task may request the locks that its steps do name in any order and any number of times.
 
 ## Speed
 bench/heavy.stet times these on sets with eight tasks a core, which keep it about 60% busy. The machine had four processors.
@@ -91,6 +93,7 @@ Both gain less if several cores have the same periods and offsets, and those per
 ### The protocol
 These hold after any sequence of a Scheduler's calls, for the priorities and steps that you gave its tasks.
 - Every line starts empty. A request joins the back of its lock's line, a release removes the front, and nothing else changes a line. The holder is the task at the front, and a line has at most one request from each core.
+- A request is only accepted for a lock that's in the task's steps.
 - Only the holder runs with the lock, and on at most one core.
 - While any task spins for a lock, some core is running its holder.
 - A core is never lent or spun on while one of its ready tasks is above the lock's ceiling there.

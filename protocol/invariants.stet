@@ -141,6 +141,15 @@ spec fn has_its_ceilings(core: Core, ceilings: [Position], task_at: [Link], set:
     }
 }
 
+// Says whether a bitmap has just a lock's users among the first `count` tasks.
+spec fn has_users_of(set: TaskSet, lock: Int, users: Bitmap, count: Int) -> Bool {
+  opaque
+
+  every task: TaskId {
+    users.has(task) == (task < count and set.is_user(task, lock))
+  }
+}
+
 spec fn lists_only_offers(lock: Lock, id: Int, cores: [Core]) -> Bool {
   lock.offers.size == cores.size
     and lock.offer_count <= lock.offers.size

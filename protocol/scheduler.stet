@@ -69,6 +69,7 @@ type Lock {
   host: Link = nil,
   offer_count: Size = 0,
   offers: List<CoreId>,
+  users: Bitmap,  // The tasks that have it in their steps.
   line: ProofOnly<List<TaskId>> = proof_only([]),
 }
 
@@ -88,12 +89,13 @@ pub type Scheduler {
 
   set: ProofOnly<TaskSet>,  // The one that it was made from.
 }
-  // Its tables stand for the set's tasks, priorities and ceilings.
+  // Its tables stand for the set's tasks, priorities, ceilings and users.
   claim @tasks.size == @set.tasks.size,
     @cores.size == @set.core_count,
     @locks.size == @set.locks.size
   claim is_in_priority_order(@tasks, @set.tasks)
   claim every core in @cores { has_its_ceilings(core, @ceilings, @task_at, @set) }
+  claim every id, lock in @locks { has_users_of(@set, id, lock.users, @set.tasks.size) }
   claim every method { identical(@set, old @set) }
 
   // Each lock knows exactly which cores its holder could run on.
@@ -191,10 +193,36 @@ pub fn Scheduler.new(set: TaskSet) -> Scheduler {
   }
 
   // Ceilings keep each core to one request for a lock at a time.
-  locks = List.filled_by(set.locks.size, _ => Lock { offers: List.filled(set.core_count, 0) })
+  locks = users_of(set).map(users => Lock { users, offers: List.filled(set.core_count, 0) })
   ceilings = ceilings_of(set)
   proof layout_follows_set(set, tasks, cores, task_at, ceilings)
   Scheduler { ceilings, tasks, cores, locks, task_at, ready, set: proof_only(set) }
+}
+
+fn users_of(set: TaskSet) -> List<Bitmap> {
+  claim result.size == set.locks.size
+  claim every lock, users in result { has_users_of(set, lock, users, set.tasks.size) }
+
+  var users = List.filled_by(set.locks.size, _ => Bitmap.new(set.tasks.size))
+  for task in 0..set.tasks.size {
+    invariant every lock in 0..users.size { has_users_of(set, lock, users[lock], task) }
+
+    Span { start, end } = set.use_spans[task]
+    for at in start..end {
+      invariant every lock in 0..users.size, id: TaskId {
+        users[lock].has(id)
+          == if id == task {
+            any done in start..at { set.uses[done].lock == lock }
+          } else {
+            id < task and set.is_user(id, lock)
+          }
+      }
+
+      users[set.uses[at].lock].add(task)
+    }
+  }
+
+  users
 }
 
 fn ceilings_of(set: TaskSet) -> List<Position> {
@@ -366,10 +394,11 @@ pub inline fn Scheduler.sleep(edit self, task: TaskId) {
   if ceiling <= core.most_urgent { @locks[lock].offer(lock, edit core, home) }
 }
 
-// Puts a task in line for a lock that's in its steps. Its core's activity has to be
-// `running(task)`.
+// Puts a task in line for a lock. The lock has to be in the task's own steps, since the bounds
+// allow for no others, and its core's activity has to be `running(task)`.
 pub inline fn Scheduler.request(edit self, task: TaskId, lock: LockId) {
   claim never allocates
+  claim @set.is_user(task, lock)
   claim @line(lock) == (old self).line(lock) + [task]
   claim every id in 0..@locks.size { id == lock or @line(id) == (old self).line(id) }
   claim every core in 0..@cores.size {
@@ -388,14 +417,11 @@ pub inline fn Scheduler.request(edit self, task: TaskId, lock: LockId) {
     panic("the task isn't running")
   }
 
-  ceiling = @ceilings[core.ceiling_row + lock]
-  if state.position < ceiling {
-    panic("the task is above the lock's ceiling, so it wasn't declared to use it")
-  }
+  if not wanted.users.has(task) { panic("the lock isn't in the task's steps") }
 
   below = replace(edit core.top, task)
   state.lock = lock
-  state.ceiling = ceiling
+  state.ceiling = @ceilings[core.ceiling_row + lock]
   state.next_in_line = nil
   state.above = nil
   state.below = below
@@ -436,6 +462,9 @@ pub inline fn Scheduler.release(edit self, lock: LockId) {
   core.mark(home, edit @changed)
   if below < @tasks.size { @tasks[below].above = above }
   if above < @tasks.size { @tasks[above].below = below } else { core.top = below }
+  prove every id, task in @tasks {
+    task.lock == nil or is_in_its_pile(task, id, @tasks, @cores, @ceilings)
+  }
 
   if released.holder == nil {
     (core.offered_to, released.offer_count, released.host) = (nil, 0, nil)

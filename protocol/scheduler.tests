@@ -104,6 +104,50 @@ test "a call that would break the protocol panics" {
   expect tasks.isolated(() => commit(misuse)) fails tasks.StopReport { .. }
 }
 
+// Two tasks share a core. Task 0 is the more urgent, and holds lock 0, which is "a".
+fn neighbors(low_steps: List<Step>) -> Scheduler {
+  Scheduler.new(
+    TaskSet.new(
+      1,
+      ["a", "b"],
+      [
+        Task { name: "high", core: 0, priority: 2, period: 100, steps: [:hold("a", 2)] },
+        Task { name: "low", core: 0, priority: 1, period: 100, steps: low_steps },
+      ],
+    )
+  )
+}
+
+test "a request for a lock that's only in a neighbor's steps panics" {
+  sim.allow_panics(1)
+  expect tasks.isolated(() => {
+    var scheduler = neighbors([:hold("b", 5)])
+    scheduler.wake(1)
+    scheduler.request(1, 0)
+  }) fails tasks.StopReport { .. }
+}
+
+test "a task may request a lock more often than its steps do" {
+  var scheduler = neighbors([:hold("b", 5)])
+  scheduler.wake(1)
+  scheduler.request(1, 1)
+  scheduler.release(1)
+  scheduler.request(1, 1)
+  scheduler.wake(0)
+  scheduler.request(0, 0)
+  expect scheduler.activity(0) == :holding(0, 0) and scheduler.holder(1) == 1
+}
+
+test "a task may request its locks in any order" {
+  var scheduler = neighbors([:hold("a", 1), :hold("b", 1)])
+  scheduler.wake(1)
+  for lock in [1, 0, 0, 1] {
+    scheduler.request(1, lock)
+    expect scheduler.activity(0) == :holding(1, lock)
+    scheduler.release(lock)
+  }
+}
+
 // Every core is in line for one lock, and there are as many locks as cores. In each round the
 // holder is preempted, finishes on a borrowed core and rejoins the line. This returns the number of
 // loans, and test/constant-time.sh counts its work.

@@ -23,7 +23,7 @@ spec fn Scheduler.allows(self, call: Call) -> Bool {
     :sleep(task) => task < set.tasks.size and @is_ready(task) and not @has_request(task)
     :set_ready(task, _) => task < set.tasks.size and not @has_request(task)
     :request(task, lock) => task < set.tasks.size
-      and not set.is_above_ceiling(task, lock)
+      and set.is_user(task, lock)
       and @activity(set.tasks[task].core) == :running(task)
     :release(lock) => any core in 0..set.core_count {
       running_with(@activity(core), lock) is not none
