@@ -16,13 +16,15 @@ spec fn most_taken(load: Load, window: Int) -> Int {
   if window <= 0 { 0 } else { ((window - 1) / load.period + 1) * Int(load.cost) }
 }
 
+spec fn has_room(window: Int, work: Int, loads: [Load]) -> Bool {
+  work + loads.sum(load => most_taken(load, window)) <= window
+}
+
 // Returns the shortest time that has room for the work and for every job that can arrive during it,
 // or none if that's longer than `limit`.
 pub fn time_to_finish(work: i128, loads: [Load], limit: Time) -> Time? {
   require work >= 0
-  claim if result is some(time) {
-    work + loads.sum(load => most_taken(load, time)) <= time <= limit
-  }
+  claim if result is some(time) { has_room(time, Int(work), loads) and time <= limit }
 
   if work == 0 { return 0 }
   if work > limit { return none }
@@ -34,9 +36,28 @@ pub fn time_to_finish(work: i128, loads: [Load], limit: Time) -> Time? {
     window += Int(load.cost)
   }
 
-  var round = 0
+  Time(try grow_to_fit(window, work, loads, limit))
+}
+
+// Does the same, given a `start` that's no longer than the answer. Its times may not fit in an Int.
+inline fn grow_to_fit(start: i128, work: i128, loads: [Load], limit: i128) -> i128? {
+  require 0 < work <= start
+  claim if result is some(time) {
+    has_room(Int(time), Int(work), loads) and start <= time <= limit
+  }
+
+  if start > limit { return none }
+
+  var window = start, round = 0
   loop {
-    needed = try demand(Int(work), loads, window, limit)
+    invariant start <= window <= limit
+
+    needed = if limit <= Int.max_value() {
+      i128(try demand(Int(work), loads, Int(window), Int(limit)))
+    } else {
+      try wide_demand(work, loads, window, limit)
+    }
+
     if needed <= window { return window }
     round += 1
     window = if round == quick_rounds {
@@ -63,9 +84,21 @@ inline fn demand(work: Time, loads: [Load], window: Length, limit: Time) -> Time
   limit - Int(room)
 }
 
+// Does the same in 128 bits, which is slower.
+fn wide_demand(work: i128, loads: [Load], window: i128, limit: i128) -> i128? {
+  require window > 0
+  claim if result is some(needed) {
+    needed == work + loads.sum(load => most_taken(load, Int(window))) and needed <= limit
+  }
+
+  var needed = work
+  for load in loads { needed += ((window - 1) / load.period + 1) * load.cost }
+  if needed > limit { none } else { needed }
+}
+
 // Work can't finish sooner than the core's spare share allows. Without this, the search would creep
 // all the way to its limit on a core that has nothing to spare.
-fn earliest_finish(work: i128, loads: [Load], limit: Time) -> Time? {
+fn earliest_finish(work: i128, loads: [Load], limit: i128) -> i128? {
   claim if result is some(time) and work > 0 { time <= limit }
 
   var spare = whole_core
@@ -75,7 +108,7 @@ fn earliest_finish(work: i128, loads: [Load], limit: Time) -> Time? {
   }
 
   slowdown = whole_core / spare
-  if slowdown > limit / work { none } else { Time(work * slowdown) }
+  if slowdown > limit / work { none } else { work * slowdown }
 }
 
 // This rounds down, and divides in two halves so that it fits in 128 bits.

@@ -33,3 +33,10 @@ test "times can be as large as an Int" {
   expect time_to_finish(2, [Load { cost: most - 1, period: most }], most) is none
   expect time_to_finish(i128(most) + 1, [], most) is none
 }
+
+test "a search can go beyond the largest Int" {
+  work = i128(1) << 70
+  half = [Load { cost: 1, period: 2 }]
+  expect grow_to_fit(work, work, half, 2 * work) == 2 * work
+  expect grow_to_fit(work, work, half, 2 * work - 1) is none
+}
