@@ -44,9 +44,14 @@ The brake takes the writer's core for 50 ticks in the middle of its hold, but th
 | loans, borrowed | How often the task moved to a borrowed core, and how long it ran on one in all |
 | response | The time from a job's arrival to its end |
 | missed | The jobs that hadn't ended when their deadline came |
-| guaranteed | Whether the response bound meets the deadline, which is the period unless you give one |
+| guaranteed | Whether there's a response bound, and it's at most the deadline, which is the period unless you give one |
 
-The bounds hold for any offsets. A wait or a response bound is `none` if the analysis can't keep it within the task's period. Moves and context switches take no simulated time, so add your hardware's costs to the steps. A task holds one lock at a time.
+The bounds hold for any offsets. A wait or a response bound is `none` if the analysis can't keep it within the task's *limit*, which is the longer of its period and its deadline. Moves and context switches take no simulated time, so add your hardware's costs to the steps. A task holds one lock at a time.
+
+A deadline may be longer than the period. The response bound covers a *backlog*, in which a job also waits for its task's earlier jobs.
+- Counting from the first job's arrival, the nth ends by the least time that has room for n of the task's jobs with their spinning, for blocking by a less urgent task once, and for all the more urgent jobs that can arrive meanwhile. Its response is that time, less n − 1 periods.
+- The backlog clears with the first job that ends by the next one's arrival. The bound is the longest response up to there, which need not be the first job's.
+- The bound is `none` if any of those responses is beyond the limit, or if the backlog hasn't cleared with its 1,000th job.
 
 Where a holder runs is judged once all of an instant's events have happened, so it never starts a loan at a tick when its own core could run it. Once it's running on a borrowed core, it stays until it finishes or is preempted there.
 

@@ -5,11 +5,11 @@
 // core spinning or lending. Counting that as part of the task's own work leaves one ordinary core
 // with priority ceilings, which the usual response-time analysis covers.
 
-import ./demand { Load, time_to_finish }
+import ./demand { Load, longest_response, time_to_finish }
 import ./task_set { LockId, Rank, Span, TaskId, TaskSet, Time }
 
 // A bound is none if it's too large for an Int, or for `wait` and `response`, if it's longer than
-// the task's period.
+// both the task's period and its deadline.
 pub data LockBounds {
   lock: LockId,
   spin: Time?,  // The time that one request spends spinning or lending its core.
@@ -69,7 +69,7 @@ fn Analysis.add_task(edit self, set: TaskSet, task: TaskId) {
     if segment.lock is not none { cost += @spins[segment.use] }
   }
 
-  // A request holds up the more urgent tasks as far as its ceiling, though each only once a job.
+  // A request holds up the more urgent tasks as far as its ceiling, but each only once a backlog.
   for at, use in set.uses_of(task) {
     request = @spins[set.use_spans[task].start + at] + use.longest_hold
     for edit blocking in @blocking[use.ceiling..rank] { blocking = max(blocking, request) }
@@ -80,7 +80,7 @@ fn Analysis.add_task(edit self, set: TaskSet, task: TaskId) {
 }
 
 fn Analysis.bounds(self, set: TaskSet, task: TaskId, rank: Rank) -> TaskBounds {
-  Load { cost, period } = @loads[rank]
+  limit = max(set.tasks[task].period, set.tasks[task].time_allowed())
   Span { start, end } = set.use_spans[task]
   locks = List.filled_by(end - start, at => {
     use = set.uses[start + at]
@@ -88,9 +88,10 @@ fn Analysis.bounds(self, set: TaskSet, task: TaskId, rank: Rank) -> TaskBounds {
     LockBounds {
       lock: use.lock,
       spin: Time.of(spin),
-      wait: time_to_finish(spin, @loads[..use.ceiling], period),
+      wait: time_to_finish(spin, @loads[..use.ceiling], limit),
     }
   })
 
-  TaskBounds { response: time_to_finish(cost + @blocking[rank], @loads[..rank], period), locks }
+  response = longest_response(@loads[rank], @blocking[rank], @loads[..rank], limit)
+  TaskBounds { response, locks }
 }

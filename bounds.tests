@@ -61,7 +61,7 @@ test "a lock that only one core uses is never waited for" {
   expect bounds[0] == TaskBounds { response: 6, locks: [LockBounds { lock: 0, spin: 0, wait: 0 }] }
 }
 
-test "a task that may overrun its period has no response bound" {
+test "a task that may overrun its period has no response bound, if that's its deadline" {
   set = TaskSet.new(1, [], [task("a", 0, 2, 4, [:work(2)]), task("b", 0, 1, 6, [:work(3)])])
   expect bounds_of(set).map(bounds => bounds.response) == [some(2), none]
 }
@@ -71,4 +71,67 @@ test "bounds that don't fit in an Int are none" {
   tasks = List.filled_by(3, core => task("t{core}", core, 1, most, [:hold("x", most)]))
   expect bounds_of(TaskSet.new(3, ["x"], tasks))[0]
     == TaskBounds { response: none, locks: [LockBounds { lock: 0, spin: none, wait: none }] }
+}
+
+// Returns the response bound of the less urgent of two tasks, each given as its work and period.
+fn response_under(urgent: (Int, Int), own: (Int, Int), deadline: Int) -> Time? {
+  high = task("high", 0, 2, urgent.1, [:work(urgent.0)])
+  low = Task { ..task("low", 0, 1, own.1, [:work(own.0)]), deadline }
+  bounds_of(TaskSet.new(1, [], [high, low]))[1].response
+}
+
+// The jobs respond in 114, 102, 116, 104, 118, 106 and 94.
+test "the response bound is the longest in a backlog, unless one is beyond the deadline" {
+  expect response_under((26, 70), (62, 100), deadline: each(118, 200, Int.max_value())) == 118
+  expect response_under((26, 70), (62, 100), deadline: each(113, 114, 117)) is none
+}
+
+test "a deadline that's shorter than the period doesn't take a bound away" {
+  expect response_under((26, 70), (30, 100), deadline: 1) == 56
+}
+
+test "a backlog has to clear with its 1,000th job" {
+  expect response_under((1000, 10_000), (1, 2), deadline: 5000) == 1001
+  expect response_under((1001, 10_000), (1, 2), deadline: 5000) is none
+}
+
+test "a backlog can clear on a core that has nothing to spare" {
+  expect response_under((2, 4), (3, 6), deadline: 7) == 7
+}
+
+test "a backlog may last longer than the largest Int" {
+  unit = Int.max_value() / 118
+  expect response_under((26 * unit, 70 * unit), (62 * unit, 100 * unit), 118 * unit) == 118 * unit
+  expect response_under((26 * unit, 70 * unit), (62 * unit, 100 * unit), 118 * unit - 1) is none
+}
+
+test "a task that falls ever further behind has no bound, however long its deadline" {
+  period = each(10, Int.max_value() - 1)
+  alone = Task { ..task("alone", 0, 1, period, [:work(period + 1)]), deadline: Int.max_value() }
+  expect bounds_of(TaskSet.new(1, [], [alone]))[0].response is none
+}
+
+test "a backlog is blocked once, and a wait may be longer than the period" {
+  bounds = bounds_of(
+    TaskSet.new(
+      2,
+      ["x"],
+      [
+        task("top", 0, 3, 50, [:work(20)]),
+        Task { ..task("late", 0, 2, 20, [:work(4), :hold("x", 2)]), deadline: 60 },
+        task("bottom", 0, 1, 1000, [:hold("x", 4)]),
+        task("other", 1, 1, 100, [:hold("x", 3)]),
+      ],
+    )
+  )
+
+  expect bounds.map(each => each.response) == [some(20), some(36), some(92), some(7)]
+  expect bounds[1].locks == [LockBounds { lock: 0, spin: 3, wait: 23 }]
+}
+
+test "a wait bound is only none if it's beyond both the period and the deadline" {
+  (period, deadline, wait) = each((5, 9, some(9)), (9, 5, some(9)), (5, 8, none), (8, 5, none))
+  waiter = Task { ..task("waiter", 0, 1, period, [:hold("x", 1)]), deadline }
+  set = TaskSet.new(2, ["x"], [waiter, task("holder", 1, 1, 100, [:hold("x", 9)])])
+  expect bounds_of(set)[0].locks[0].wait == wait
 }

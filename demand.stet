@@ -11,6 +11,9 @@ const whole_core: i128 = 1 << 126
 // Most searches end within this many rounds, which cost less than a good starting point does.
 const quick_rounds = 16
 
+// A task has no response bound if its backlog hasn't cleared with this many jobs.
+const longest_backlog = 1000
+
 // Returns the most that a task's jobs can take of a window, if one arrives as it starts.
 spec fn most_taken(load: Load, window: Int) -> Int {
   if window <= 0 { 0 } else { ((window - 1) / load.period + 1) * Int(load.cost) }
@@ -18,6 +21,48 @@ spec fn most_taken(load: Load, window: Int) -> Int {
 
 spec fn has_room(window: Int, work: Int, loads: [Load]) -> Bool {
   work + loads.sum(load => most_taken(load, window)) <= window
+}
+
+// Says whether a backlog's first few jobs are sure to have ended by `time`.
+spec fn have_ended_by(time: Int, jobs: Int, own: Load, blocking: Int, loads: [Load]) -> Bool {
+  any end in 1..=time { has_room(end, jobs * Int(own.cost) + blocking, loads) }
+}
+
+// Returns the longest response in a *backlog*, in which each of a task's jobs arrives before the
+// last one has ended. Returns none if one is beyond `limit`, or the backlog doesn't clear in time.
+pub fn longest_response(own: Load, blocking: i128, loads: [Load], limit: Time) -> Time? {
+  require own.cost > 0, blocking >= 0
+
+  // Some job ends by the next one's arrival, and none up to there takes longer than the result.
+  claim if result is some(bound) {
+    bound <= limit and any last in 1..=1000 {
+      have_ended_by(last * own.period, last, own, Int(blocking), loads) and every job in 1..=last {
+        have_ended_by((job - 1) * own.period + bound, job, own, Int(blocking), loads)
+      }
+    }
+  }
+
+  var longest = try time_to_finish(own.cost + blocking, loads, limit)
+
+  // If the core can't spare a job's cost in each period, no backlog ever clears.
+  if longest > own.period and earliest_finish(own.cost, loads, own.period) is none { return none }
+
+  var jobs = 1, end = i128(longest)
+  while end > i128(jobs) * own.period {
+    invariant 1 <= jobs <= 1000 and longest <= limit
+    invariant end > 0 and has_room(Int(end), jobs * Int(own.cost) + Int(blocking), loads)
+    invariant every job in 1..=jobs {
+      have_ended_by((job - 1) * own.period + longest, job, own, Int(blocking), loads)
+    }
+
+    if jobs == longest_backlog { return none }
+    arrival = i128(jobs) * own.period
+    jobs += 1
+    end = try grow_to_fit(end + own.cost, jobs * own.cost + blocking, loads, arrival + limit)
+    longest = max(longest, Time(end - arrival))
+  }
+
+  longest
 }
 
 // Returns the shortest time that has room for the work and for every job that can arrive during it,

@@ -24,13 +24,33 @@ fn bounds(set: TaskSet, task: Task) -> TaskBounds {
   }))
 
   TaskBounds {
-    response: time_to_finish(set, task, cost(set, task) + blocking, task.priority),
+    response: response(set, task, blocking),
     locks: names.keys().map(lock => LockBounds {
       lock: set.locks.find(lock) else panic("the lock was declared"),
       spin: Time.of(spin(set, task.core, lock)),
-      wait: time_to_finish(set, task, spin(set, task.core, lock), ceiling(set, task.core, lock)),
+      wait: wait(set, task, lock),
     }),
   }
+}
+
+fn limit(task: Task) -> Time { max(task.period, task.deadline else task.period) }
+
+fn response(set: TaskSet, task: Task, blocking: i128) -> Time? {
+  var responses = List<Time>()
+  for n in 1..=1000 {
+    arrival = i128(n - 1) * task.period
+    work = n * cost(set, task) + blocking
+    end = try time_to_finish(set, task, work, task.priority, arrival + limit(task))
+    responses.push(Time(end - arrival))
+    if end <= arrival + task.period { return responses.max() }
+  }
+
+  none
+}
+
+fn wait(set: TaskSet, task: Task, lock: Str) -> Time? {
+  work = spin(set, task.core, lock)
+  Time(try time_to_finish(set, task, work, ceiling(set, task.core, lock), limit(task)))
 }
 
 fn ceiling(set: TaskSet, core: CoreId, lock: Str) -> Int {
@@ -59,13 +79,13 @@ fn cost(set: TaskSet, task: Task) -> i128 {
 }
 
 // Only the tasks above `priority` interrupt the work.
-fn time_to_finish(set: TaskSet, task: Task, work: i128, priority: Int) -> Time? {
+fn time_to_finish(set: TaskSet, task: Task, work: i128, priority: Int, latest: i128) -> i128? {
   above = set.tasks.filter(other => other.core == task.core and other.priority > priority)
   loads = above.map(other => (cost(set, other), other.period))
   var window = work
-  while window <= task.period {
+  while window <= latest {
     needed = work + loads.sum(((each, period)) => (window + period - 1) / period * each)
-    if needed == window { return Time(window) }
+    if needed == window { return window }
     window = needed
   }
 
