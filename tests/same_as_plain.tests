@@ -4,7 +4,9 @@ import lendlock { CoreId, Length, Report, Simulation, Step, Task, TaskSet, Time 
 import random { Rng }
 import ./plain_bounds { plain_bounds }
 import ./plain_simulation { PlainSimulation }
-import ./samples { crowded_set, roomy_set, sample_set, stampede_set, tangled_set, with_interrupt }
+import ./samples {
+  backlogged_set, crowded_set, roomy_set, sample_set, stampede_set, tangled_set, with_interrupt,
+}
 
 // Stops both runs at a few drawn times, and compares all that a caller can see.
 fn compare(set: TaskSet, duration: Int, edit rng: Rng) {
@@ -48,6 +50,11 @@ test "sets in which many cores line up at once" (seed: Int) {
 test "sets whose long holds are preempted again and again" (seed: Int) {
   var rng = random.new(seed)
   compare(tangled_set(edit rng), 3000, edit rng)
+}
+
+test "sets whose jobs queue up within long deadlines" (seed: Int) {
+  var rng = random.new(seed)
+  compare(backlogged_set(edit rng), 600, edit rng)
 }
 
 fn user(core: CoreId, offset: Time, length: Length) -> Task {

@@ -140,6 +140,32 @@ pub fn tangled_set(edit rng: Rng) -> TaskSet {
   TaskSet.new(cores, locks, tasks)
 }
 
+// Makes a set with long deadlines. A task often has a much shorter period than those that interrupt
+// or block it, so that its jobs queue up and then clear.
+pub fn backlogged_set(edit rng: Rng, hold_chance: F64 = 0.4) -> TaskSet {
+  cores = rng.between(1, 3)
+  locks = List.filled_by(rng.between(1, 2), id => "lock {id}")
+  var tasks = List<Task>()
+  for core in 0..cores {
+    count = rng.between(2, 4)
+    for priority in 0..count {
+      step_count = [1, 1, 2, 8][rng.below(4)]
+      period = count * step_count * rng.between(3, 7) + rng.below(3)
+      tasks.push(Task {
+        name: "task {core}.{priority}",
+        core,
+        priority,
+        period,
+        offset: rng.below(period),
+        deadline: period + rng.below(200),
+        steps: List.filled_by(step_count, _ => sample_step(edit rng, locks, hold_chance)),
+      })
+    }
+  }
+
+  TaskSet.new(cores, locks, tasks)
+}
+
 fn sample_step(edit rng: Rng, locks: [Text], hold_chance: F64) -> Step {
   length = rng.between(1, 5)
   if rng.chance(hold_chance) { :hold(locks[rng.below(locks.size)], length) } else { :work(length) }

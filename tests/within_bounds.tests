@@ -2,7 +2,9 @@
 
 import lendlock { Measure, Report, Step, Task, TaskSet }
 import random
-import ./samples { crowded_set, roomy_set, sample_set, stampede_set, with_interrupt }
+import ./samples {
+  backlogged_set, crowded_set, roomy_set, sample_set, stampede_set, with_interrupt,
+}
 
 fn checked_report(set: TaskSet, duration: Int) -> Report {
   report = lendlock.simulate_for(set, duration)
@@ -44,6 +46,48 @@ test "most tasks get bounds, and long runs often reach them" {
   expect contended.count(lock => lock.spin.bound == lock.spin.longest) > contended.size / 10
   expect contended.count(lock => lock.wait.longest > lock.spin.longest) > contended.size / 10
   expect contended.count(lock => lock.loans > 0) > contended.size / 10
+}
+
+// Returns the responses whose bounds are longer than their tasks' periods.
+fn backlog_responses(seed: Int) -> List<Measure> {
+  var rng = random.new(seed), responses = List<Measure>()
+  set = backlogged_set(edit rng)
+  for id, task in checked_report(set, 10_000).tasks {
+    if task.response.bound is some(bound) and bound > set.tasks[id].period {
+      responses.push(task.response)
+    }
+  }
+
+  responses
+}
+
+test "no measured time exceeds its bound when jobs queue up" (seed: Int) {
+  _ = backlog_responses(seed)
+}
+
+test "those sets' backlogs often get bounds, and their runs often reach them" {
+  responses = List.filled_by(200, seed => seed).flat_map(seed => backlog_responses(seed))
+  expect responses.size > 200
+  expect responses.count(response => response.bound == response.longest) > responses.size / 10
+}
+
+test "with no locks or offsets, a run reaches every response bound exactly" (seed: Int) {
+  var rng = random.new(seed)
+  set = backlogged_set(edit rng, hold_chance: 0.0)
+  tasks = set.tasks.map(task => Task { ..task, offset: 0 })
+  duration = 1000 * (tasks.map(task => task.period).max() else panic("every core has tasks"))
+  for task in checked_report(TaskSet.new(set.core_count, [], tasks), duration).tasks {
+    expect task.response.bound is none or task.response.bound == task.response.longest
+  }
+}
+
+test "a deadline that's longer than the period is guaranteed if the longest response meets it" {
+  deadline = each(117, 118, 200)
+  high = Task { name: "high", core: 0, priority: 2, period: 70, steps: [:work(26)] }
+  low = Task { name: "low", core: 0, priority: 1, period: 100, deadline, steps: [:work(62)] }
+  report = checked_report(TaskSet.new(1, [], [high, low]), 20_000)
+  expect report.tasks[1].response.longest == 118
+  expect report.guarantees_deadlines() == (deadline >= 118)
 }
 
 test "the bounds hold for every way that a small set's tasks can line up" {
