@@ -53,6 +53,8 @@ A deadline may be longer than the period. The response bound covers a *backlog*,
 - The backlog clears with the first job that ends by the next one's arrival. The bound is the longest response up to there, which need not be the first job's.
 - The bound is `none` if any of those responses is beyond the limit, or if the backlog hasn't cleared with its 1,000th job.
 
+Within one instant, steps end first, in order of the core that they're running on. Then jobs arrive, in the order that you listed their tasks. Then requests are made, in order of core. If several waiters could lend a core, the Scheduler chooses as it would if you made its calls in that order.
+
 Where a holder runs is judged once all of an instant's events have happened, so it never starts a loan at a tick when its own core could run it. Once it's running on a borrowed core, it stays until it finishes or is preempted there.
 
 The Report has all of these as fields, and `lendlock.bounds_of(set)` gives the bounds without a run. To watch a run, step a `Simulation` with `next_event` and `run_until`, and take `Report.of` it at any point. demo/main.stet does that for a trailer that steers three axles under a turbine blade:
@@ -130,7 +132,7 @@ Only a bug in this package could fail these checks, which panic.
 
 ## What's only tested
 - That a simulation follows your tasks' steps and periods, so that each request and release comes at the right tick, and its measurements. Both are compared with a simulation that goes a tick at a time.
-- That leaps and pieces change no answer. Reports, and which waiter lends its core, are compared with a plain version that handles every event. The sets include full lines, ties, and work that piles up beyond what a leap can count. test/heavy.sh checks the loads above against the answers from before they were tuned.
+- That leaps and pieces change no answer. Reports, and which waiter lends its core, are compared with a plain version that handles every event. The sets include full lines, ties, and work that piles up beyond what a leap can count. test/heavy.sh checks the loads above against answers that were recorded with leaps and pieces turned off.
 - That splitting a run adds at most half to its work when cores have the same periods, which test/ties.sh counts.
 - That a simulated holder stays on a core that it ran on in the tick before, for as long as it can.
 - That the bounds are right, and no larger than the analysis needs. They're compared with a plain version, with cases worked by hand, and with what random sets measure.

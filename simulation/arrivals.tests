@@ -31,11 +31,18 @@ test "skipping leaves every tie as taking each arrival would" (seed: Int) {
   check_skips(beats, List.filled_by(4, _ => rng.below(600)).sorted())
 }
 
-test "a tie that goes back too far to look at is still settled" {
+test "it does so for tasks that have always tied" {
   twins = List.filled_by(4, id => Beat { offset: 0, period: 2 + id % 2 })
-  var arrivals = arrivals_of(twins)
-  expect not rebuild(edit arrivals.spare, twins, 1000)
   check_skips(twins, [1000, 1001, 2003])
+}
+
+test "jobs that arrive together are taken in task order, after any skip" (seed: Int) {
+  var rng = random.new(seed)
+  count = rng.between(1, 20)
+  var arrivals =
+    arrivals_of(List.filled_by(count, _ => Beat { offset: 0, period: rng.between(1, 6) }))
+  arrivals.skip_to(60 * rng.below(1 << 50))
+  for id in 0..count { expect arrivals.take_next() == id }
 }
 
 test "timers that always arrive together are skipped at once" {
@@ -49,6 +56,13 @@ test "so are cores that each start the same round periods together" {
   var arrivals = arrivals_of(List.filled_by(16, id => Beat { offset: 0, period: periods[id % 4] }))
   arrivals.skip_to(1_000_000_000_000_001)
   expect arrivals.next_due() == 1_000_000_000_001_000
+}
+
+test "so are cores whose shared periods never line up again" {
+  periods = [100_003, 100_019, 100_043, 100_049]
+  var arrivals = arrivals_of(List.filled_by(16, id => Beat { offset: 0, period: periods[id % 4] }))
+  arrivals.skip_to(100_003 << 40)
+  expect arrivals.next_due() == 100_003 << 40 and arrivals.take_next() == 0
 }
 
 // Makes the beats of a few identical cores, whose periods all divide 60.

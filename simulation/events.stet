@@ -116,10 +116,6 @@ fn Events.leap(edit self, edit scheduler: Scheduler, time: Time) -> Bool {
 }
 
 // Starts every core afresh from the ledger, at a quiet moment whose steps have already ended.
-//
-// Which of two steps ends first at one instant depends on which timers were set last, and that's
-// lost here. But it only matters among the cores in one lock's line, and no line has anyone in it.
-// By the time that one does, a timer that decides the order will have been set again.
 fn Events.restart(edit self, edit scheduler: Scheduler, now: Time) {
   proved require @stints.size == scheduler.core_count()
   claim @is_in_step_with(scheduler)
@@ -142,7 +138,8 @@ fn Events.restart(edit self, edit scheduler: Scheduler, now: Time) {
 
 // The bounds rely on this order. A step that has had all of its time ends before anything can
 // preempt it, and a task only makes a request if it's still the one to run once the new jobs have
-// arrived.
+// arrived. Steps end in order of the core that they're running on, jobs arrive in order of task,
+// and requests are made in order of core.
 fn Events.handle_instant(edit self, edit scheduler: Scheduler) {
   spec before = old scheduler
 

@@ -1,6 +1,6 @@
 type Count = Int where 1 <= it <= 11
 
-test "the earliest is that of a plain list" (count: Count, settings: List<(u8, u8?)>) {
+test "the earliest is the first of a plain list's" (count: Count, settings: List<(u8, u8?)>) {
   var timers = Timers.new(count), model = List.filled(count, unset)
   for (pick, time) in settings {
     id = Int(pick) % count
@@ -8,7 +8,7 @@ test "the earliest is that of a plain list" (count: Count, settings: List<(u8, u
     timers.set(id, model[id])
     earliest = timers.earliest()
     expect model.min() == earliest.due
-    expect earliest.due == unset or model[earliest.id] == earliest.due
+    expect earliest.due == unset or model.find(earliest.due) == earliest.id
   }
 }
 

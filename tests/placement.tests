@@ -102,6 +102,44 @@ test "a holder that was stopped on a borrowed core goes home when both come free
   expect final_figures(edit run, writer) == Figures { loans: 1, borrowed: 2, response: 13 }
 }
 
+// Expects the same of a core at one tick of every period, whether the run steps there or leaps.
+fn expect_in_each_period(tasks: List<Task>, tick: Time, core: CoreId, activity: Activity) {
+  var run = start(4, tasks)
+  for period in [0, 1, 2, 3, 50, 101, 1000] {
+    expect activities_at(edit run, 100 * period + tick)[core] == activity
+  }
+}
+
+// Task n is on core n. The writer holds the lock until 10, and the rest wait in that order.
+fn line_of_four() -> List<Task> {
+  List.filled_by(4, core => user("user {core}", core, 0, if core == writer { 10 } else { 1 }))
+}
+
+test "jobs arrive in the order that their tasks were listed" {
+  (first, second, lender) = each((0, 1, 2), (1, 0, 3))
+  tasks = line_of_four() + [timer(first, 2, 20), timer(second, 2, 20)]
+  expect_in_each_period(tasks, 2, lender, :lending(lender, position, writer))
+}
+
+// Every core is interrupted. The waiters' come free at 9, and the writer takes the first of them.
+test "steps end in order of core, whenever they began and however their tasks were listed" {
+  var timers = [1, 2, 3].map(core => {
+    offset = each(3, 4)
+    timer(core, offset, 9 - offset)
+  })
+
+  if each(false, true) { timers.reverse() }
+  tasks = line_of_four() + timers + [timer(0, 2, 20)]
+  expect_in_each_period(tasks, 9, 1, :lending(1, position, writer))
+}
+
+// At 10 the writer finishes on one of cores 2 and 3, and the other comes free. The next holder
+// can't run at home, and takes the last core that was offered before the release.
+test "a hold on a borrowed core ends in that core's turn" {
+  tasks = line_of_four() + [timer(0, 2, 20), timer(1, 1, 20), timer(each(2, 3), 1, 9)]
+  expect_in_each_period(tasks, 10, 2, :lending(2, position, 1))
+}
+
 test "each call takes effect at once when the protocol is driven by hand" {
   timer_0 = 2
   timer_1 = 3

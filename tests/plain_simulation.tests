@@ -6,27 +6,7 @@ import lendlock {
 }
 import ./plain_scheduler { PlainScheduler }
 
-// A tournament tree, in which a tie goes to the side that was set last.
-pub data PlainTimers { nodes: List<(i128, Size)> }
-
 const unset: i128 = 1 << 100
-
-pub fn PlainTimers.new(count: Size) -> PlainTimers {
-  PlainTimers { nodes: List.filled(2 * max(count, 1), (unset, 0)) }
-}
-
-pub fn PlainTimers.set(edit self, id: Size, due: i128) {
-  var node = @nodes.size / 2 + id
-  @nodes[node] = (due, id)
-  while node > 1 {
-    @nodes[node / 2] = @nodes[if @nodes[node ^ 1].0 < @nodes[node].0 { node ^ 1 } else { node }]
-    node /= 2
-  }
-}
-
-pub fn PlainTimers.due_at(self, time: Int) -> Size? {
-  if @nodes[1].0 == time { @nodes[1].1 } else { none }
-}
 
 data PlainTask {
   report: TaskReport,
@@ -44,8 +24,8 @@ pub data PlainSimulation {
   scheduler: PlainScheduler,
   tasks: List<PlainTask>,
   activities: List<Activity>,
-  arrivals: PlainTimers,
-  step_ends: PlainTimers,
+  arrivals: List<i128>,   // By task.
+  step_ends: List<i128>,  // By the core that the step is running on.
   now: Int = 0,
 }
 
@@ -55,13 +35,12 @@ pub fn PlainSimulation.new(set: TaskSet) -> PlainSimulation {
     scheduler: PlainScheduler.new(set),
     tasks: [],
     activities: List.filled(set.core_count, Activity.idle),
-    arrivals: PlainTimers.new(set.tasks.size),
-    step_ends: PlainTimers.new(set.core_count),
+    arrivals: set.tasks.map(task => i128(task.offset)),
+    step_ends: List.filled(set.core_count, unset),
   }
 
   for id, bounds in lendlock.bounds_of(set) {
     task = set.tasks[id]
-    run.arrivals.set(id, task.offset)
     run.tasks.push(PlainTask {
       report: TaskReport {
         name: task.name,
@@ -85,7 +64,7 @@ pub fn PlainSimulation.new(set: TaskSet) -> PlainSimulation {
   run
 }
 
-pub fn PlainSimulation.next_event(self) -> i128 { min(@arrivals.nodes[1].0, @step_ends.nodes[1].0) }
+pub fn PlainSimulation.next_event(self) -> i128 { (@arrivals + @step_ends).min() else unset }
 
 pub fn PlainSimulation.run_until(edit self, time: Int) {
   while @next_event() <= time {
@@ -132,17 +111,18 @@ fn PlainTask.lock_report(self) -> edit LockReport { @report.locks[@lock] }
 
 fn PlainSimulation.handle_instant(edit self) {
   var stopped = List<CoreId>()
-  while @step_ends.due_at(@now) is some(core) {
+  for core in 0..@set.core_count {
+    if @step_ends[core] != @now { continue }
     @end_step(executing(@activities[core]) else panic("only a core that runs a task has a timer"))
-    @step_ends.set(core, unset)
     @activities[core] = :idle
     stopped.push_unique(core)
   }
 
-  while @arrivals.due_at(@now) is some(task) {
+  for task in 0..@set.tasks.size {
+    if @arrivals[task] != @now { continue }
     @tasks[task].jobs.push_back(@now)
     @scheduler.wake(task)
-    @arrivals.set(task, i128(@now) + @set.tasks[task].period)
+    @arrivals[task] += @set.tasks[task].period
   }
 
   while @scheduler.changed.pop() is some(core) {
@@ -183,7 +163,8 @@ fn PlainSimulation.start(edit self, core: CoreId) {
   }
 
   @activities[core] = @scheduler.activity(core)
-  id = executing(@activities[core]) else return @step_ends.set(core, unset)
+  @step_ends[core] = unset
+  id = executing(@activities[core]) else return
   edit task = @tasks[id]
   if core != task.report.core and task.host != core { task.lock_report().loans += 1 }
   task.host = core
@@ -191,7 +172,7 @@ fn PlainSimulation.start(edit self, core: CoreId) {
     :work(length) | :hold(_, length) => length
   }
 
-  @step_ends.set(core, i128(@now) + length - task.ticks_run)
+  @step_ends[core] = i128(@now) + length - task.ticks_run
 }
 
 fn PlainSimulation.lock_needed(self, task: TaskId) -> LockId? {

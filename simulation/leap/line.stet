@@ -22,7 +22,7 @@ pub type Line {
   offers: [Ticket; room] = [nobody; room],
   offer_count: Size = 0,
 
-  // The event loop takes an instant's step ends and arrivals in an order that a leap doesn't know.
+  // A leap doesn't take an instant's step ends and arrivals in the same order as the event loop.
   // So if two of them move the offers, the order of the offers is in doubt until there's only one.
   has_moved: Bool = false,
   is_in_doubt: Bool = false,
