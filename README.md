@@ -85,7 +85,7 @@ bench/heavy.stet times these on sets with eight tasks a core, which keep it abou
 
 | Load | Time | Peak memory |
 |-|-|-|
-| 30 million jobs on 4, 16 and 64 cores, with their reports | 0.16 s, 0.27 s and 0.31 s | 6 MB |
+| 30 million jobs on 4, 16 and 64 cores, with their reports | 0.16 s, 0.27 s and 0.31 s | 5 MB |
 | The same on one processor | 0.5 s, 1.1 s and 1.2 s | |
 | 20,000 sets of 2 to 8 cores, each built, bounded, run for 200,000 ticks and reported | 2.5 s | 2 MB |
 | 50 million handoffs by hand on 4 and 64 cores, reading every change | 2.2 s and 2.3 s | 2 MB |
@@ -93,8 +93,6 @@ bench/heavy.stet times these on sets with eight tasks a core, which keep it abou
 Two things make a long run fast, and neither changes its report.
 - **Leaps.** Between two moments when no lock is requested, each core runs ahead by itself, and only the requests are taken in order (simulation/leap/). That needs at most 32 tasks on a core, and periods under 33 million ticks with 8 tasks a core, or 8 million with 32. Other sets go an event at a time, which takes about ten times as long. So do those whose locks are never all free, as with 1,024 cores.
 - **Pieces.** `simulate_for` splits a long run among the machine's processors, and checks that each piece starts where the last one ended (simulation/pieces.stet). Set `STET_CORES=1` to keep it to one. A Simulation's `run_until` always uses one.
-
-Both gain less if several cores have the same periods and offsets, and those periods don't all line up again many times in the run, as round ones do. Then 30 million jobs take about 0.5 s, or 1 s on one processor.
 
 ## What's proved
 ### The protocol
@@ -133,7 +131,7 @@ Only a bug in this package could fail these checks, which panic.
 ## What's only tested
 - That a simulation follows your tasks' steps and periods, so that each request and release comes at the right tick, and its measurements. Both are compared with a simulation that goes a tick at a time.
 - That leaps and pieces change no answer. Reports, and which waiter lends its core, are compared with a plain version that handles every event. The sets include full lines, ties, and work that piles up beyond what a leap can count. test/heavy.sh checks the loads above against answers that were recorded with leaps and pieces turned off.
-- That splitting a run adds at most half to its work when cores have the same periods, which test/ties.sh counts.
+- That splitting a run adds at most 5% to its work when cores have the same periods, which test/ties.sh counts.
 - That a simulated holder stays on a core that it ran on in the tick before, for as long as it can.
 - That the bounds are right, and no larger than the analysis needs. They're compared with a plain version, with cases worked by hand, and with what random sets measure.
 - That `TaskSet.new` accepts just the sets that make sense, and that building, simulating and bounding one doesn't panic or run forever.

@@ -16,7 +16,7 @@ pub fn Beat.count_before(self, time: Int) -> Int {
 
 pub fn Beat.arrival_of(self, job: Int) -> u64 { u64(@offset) + u64(job) * u64(@period) }
 
-pub type Arrivals { beats: List<Beat>, pub readonly timers: Timers }
+pub type Arrivals { beats: List<Beat>, timers: Timers }
 
 pub fn Arrivals.new(set: TaskSet) -> Arrivals {
   beats = set.tasks.map(Beat.of)
@@ -33,9 +33,6 @@ pub fn Arrivals.take_next(edit self) -> TaskId {
   @timers.set(id, due + u64(@beats[id].period))
   id
 }
-
-// Carries on from the timers of other Arrivals of the same set.
-pub fn Arrivals.resume_from(edit self, take timers: Timers) { @timers = timers }
 
 // Has the same effect as taking every arrival before `time`.
 pub fn Arrivals.skip_to(edit self, time: Time) {

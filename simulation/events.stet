@@ -6,15 +6,11 @@ import ../protocol/scheduler { Activity, Scheduler, prefer_home, set_ready }
 import ../task_set { CoreId, TaskId, TaskSet, Time }
 import ./arrivals { Arrivals }
 import ./leaper { Leaper }
-import ./ledger { Ledger, Progress }
+import ./ledger { Checkpoint, Ledger }
 import ./timers { Timers, unset }
 
 // What a core has been doing since its time was last charged to a task.
 type Stint { activity: Activity = :idle, since: Time = 0 }
-
-// A moment when no task had a request, once its events were handled: how far every task had got,
-// and the order of the arrivals to come.
-pub data Checkpoint { time: Time, progress: List<Progress>, arrivals: Timers }
 
 // Each call has to be given the same scheduler, which nothing else may change.
 pub type Events {
@@ -82,11 +78,7 @@ pub fn Events.is_quiet(self) -> Bool { @requests == 0 }
 
 pub fn Events.checkpoint(self) -> Checkpoint? {
   if not @is_quiet() { return none }
-  Checkpoint {
-    time: @now,
-    progress: @ledger.accounts.map(account => account.progress),
-    arrivals: @arrivals.timers,
-  }
+  Checkpoint { time: @now, progress: @ledger.accounts.map(account => account.progress) }
 }
 
 // Goes from a quiet moment straight to a later checkpoint, measuring nothing on the way.
@@ -96,7 +88,7 @@ pub fn Events.jump(edit self, edit scheduler: Scheduler, checkpoint: Checkpoint)
   claim @is_in_step_with(scheduler)
 
   for task, progress in checkpoint.progress { @ledger.accounts[task].progress = progress }
-  @arrivals.resume_from(checkpoint.arrivals)
+  @arrivals.skip_to(checkpoint.time + 1)
   @restart(edit scheduler, checkpoint.time)
 }
 

@@ -76,13 +76,19 @@ pub fn Ledger.new(set: TaskSet) -> Ledger {
   Ledger { accounts, segments: set.segments, tallies: List.filled(set.uses.size, LockTally {}) }
 }
 
-// Returns how far each task would have got if every job that has arrived by `time` had ended.
-pub fn Ledger.idle_at(self, time: Time) -> List<Progress> {
-  @accounts.map(account => Progress {
-    finished: account.beat.count_before(time + 1),
-    segment: account.segments.start,
-    time_left: @segments[account.segments.start].length,
-  })
+// How far every task had got at a moment when none had a request, once its events were handled.
+pub data Checkpoint { time: Time, progress: List<Progress> }
+
+// Returns the checkpoint at which every job that has arrived has ended.
+pub fn Ledger.idle_at(self, time: Time) -> Checkpoint {
+  Checkpoint {
+    time,
+    progress: @accounts.map(account => Progress {
+      finished: account.beat.count_before(time + 1),
+      segment: account.segments.start,
+      time_left: @segments[account.segments.start].length,
+    }),
+  }
 }
 
 // All that has been measured, by task and by use.

@@ -8,10 +8,9 @@
 import parallel
 import ../protocol/scheduler { Scheduler }
 import ../task_set { TaskSet, Time }
-import ./arrivals { Arrivals, Beat }
-import ./events { Checkpoint, Events }
-import ./ledger { Ledger, Tallies }
-import ./timers { Timers }
+import ./arrivals { Beat }
+import ./events { Events }
+import ./ledger { Checkpoint, Ledger, Tallies }
 
 const most_pieces = 12
 
@@ -51,36 +50,20 @@ fn Plan.new(set: TaskSet, duration: Time) -> Plan? {
 
 fn Plan.joint(self, piece: Size) -> Time { 2 * @warm_up + piece * @length }
 
-fn Plan.early_start(self, piece: Size) -> Time { @joint(piece) - @warm_up }
-
-// Returns the arrivals that are to come at the early starts of the first few pieces. They're found
-// in one pass, since a skip may have to take every arrival on its way.
-fn Plan.early_arrivals(self, set: TaskSet, count: Size) -> List<Timers> {
-  var arrivals = Arrivals.new(set), found = List<Timers>()
-  for piece in 0..count {
-    arrivals.skip_to(@early_start(piece) + 1)
-    found.push(arrivals.timers)
-  }
-
-  found
-}
-
 type Piece { start: Checkpoint, end: Checkpoint, tallies: Tallies }
 
 // Returns none if either end of the piece has no quiet moment near it.
-fn Plan.run_piece(self, set: TaskSet, piece: Size, arrivals: Timers) -> Piece? {
-  var run = @warmed_up(set, piece, arrivals)
+fn Plan.run_piece(self, set: TaskSet, piece: Size) -> Piece? {
+  var run = @warmed_up(set, piece)
   start = try run.events.checkpoint()
   run.events.ledger.clear_tallies()
   run.go_to_joint(self, piece + 1)
   Piece { start, end: try run.events.checkpoint(), tallies: run.into_tallies() }
 }
 
-fn Plan.warmed_up(self, set: TaskSet, piece: Size, arrivals: Timers) -> Run {
+fn Plan.warmed_up(self, set: TaskSet, piece: Size) -> Run {
   var run = Run.new(set, @length)
-  time = @early_start(piece)
-  idle = Checkpoint { time, progress: run.events.ledger.idle_at(time), arrivals }
-  run.events.jump(edit run.scheduler, idle)
+  run.events.jump(edit run.scheduler, run.events.ledger.idle_at(@joint(piece) - @warm_up))
   run.go_to_joint(self, piece)
   run
 }
@@ -110,14 +93,11 @@ fn Plan.follow(self, set: TaskSet) -> (Run, Size) {
   var trial = Run.new(set, @length)
   trial.go_to_joint(self, 0)
   first = trial.events.checkpoint() else return (trial, 0)
-  if @warmed_up(set, 0, @early_arrivals(set, 1)[0]).events.checkpoint() != first {
-    return (trial, 0)
-  }
+  if @warmed_up(set, 0).events.checkpoint() != first { return (trial, 0) }
 
   // The trial's memory is given back, for the pieces to use.
   early_tallies = trial.into_tallies()
-  arrivals = @early_arrivals(set, @count)
-  outcomes = parallel.filled_by(@count, piece => @run_piece(set, piece, arrivals[piece]))
+  outcomes = parallel.filled_by(@count, piece => @run_piece(set, piece))
 
   var run = Run.new(set, @length), used = 0
   run.adopt(early_tallies, first)

@@ -13,6 +13,6 @@ for seed in 0 1 2 3 4 5 6 7; do
   split=$(work $seed true)
   echo "set $seed took $whole units of work whole, and $split in pieces"
 
-  # At worst, the arrivals are taken once more, to find their order where each piece starts.
-  [ $((split * 100)) -le $((whole * 150)) ]
+  # The pieces' warm-ups add about 2%. Taking every arrival on the way to them would add 20%.
+  [ $((split * 100)) -le $((whole * 105)) ]
 done
