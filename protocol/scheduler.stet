@@ -193,7 +193,12 @@ pub fn Scheduler.new(set: TaskSet) -> Scheduler {
   }
 
   // Ceilings keep each core to one request for a lock at a time.
-  locks = users_of(set).map(users => Lock { users, offers: List.filled(set.core_count, 0) })
+  var locks = List<Lock>()
+  locks.reserve(set.locks.size)
+  for users in take users_of(set) {
+    locks.push(Lock { users, offers: List.filled(set.core_count, 0) })
+  }
+
   ceilings = ceilings_of(set)
   proof layout_follows_set(set, tasks, cores, task_at, ceilings)
   Scheduler { ceilings, tasks, cores, locks, task_at, ready, set: proof_only(set) }
