@@ -78,7 +78,7 @@ Console.print("{scheduler.activity(1)}")  // holding(2, 0)
 ```
 `sleep` ends a task's job, and `next_changed` lists the cores that may have to switch. Each call takes effect at once, so if two cores come free together, a stopped holder takes the one that you report first.
 
-A call that would break the protocol panics, such as a request from a task that isn't running. So does a request for a lock that isn't in the task's own steps, even if another task on its core uses that lock. A task may request the locks that its steps do name in any order and any number of times.
+A call that would break the protocol panics, such as a request from a task that isn't running. So does a request for a lock that isn't in the task's own steps, even if another task on its core uses that lock. A task may request the locks that its steps do name in any order and any number of times, though the bounds only cover the steps as you gave them.
 
 ## Speed
 bench/heavy.stet times these on sets with eight tasks a core, which keep it about 60% busy. The machine had four processors.
@@ -91,8 +91,10 @@ bench/heavy.stet times these on sets with eight tasks a core, which keep it abou
 | 50 million handoffs by hand on 4 and 64 cores, reading every change | 2.2 s and 2.3 s | 2 MB |
 
 Two things make a long run fast, and neither changes its report.
-- **Leaps.** Between two moments when no lock is requested, each core runs ahead by itself, and only the requests are taken in order (simulation/leap/). That needs at most 32 tasks on a core, and periods under 33 million ticks with 8 tasks a core, or 8 million with 32. Other sets go an event at a time, which takes about ten times as long. So do those whose locks are never all free, as with 1,024 cores.
+- **Leaps.** Between two moments when no lock is requested, each core runs ahead by itself, and only the requests are taken in order (simulation/leap/). That needs at most 32 tasks on a core, and periods under 33 million ticks with 8 tasks a core, or 8 million with 32. Other sets go an event at a time, which takes about ten times as long. So do those whose locks are never all free, as with 1,024 cores, and stretches in which more than eight cores line up for a lock and are interrupted, or a tie decides which of them lends.
 - **Pieces.** `simulate_for` splits a long run among the machine's processors, and checks that each piece starts where the last one ended (simulation/pieces.stet). Set `STET_CORES=1` to keep it to one. A Simulation's `run_until` always uses one.
+
+A response bound takes a search for each job of its backlog. With long deadlines, a core that's all but full can take many seconds, as it does with thousands of tasks.
 
 ## What's proved
 ### The protocol
@@ -121,7 +123,7 @@ A leap doesn't call the Scheduler, and has its own proofs. They're about the lea
 - Its times fit in 32 bits, and its main loop has no overflow or bad index. That leaves out adding up the measurements, and reading and writing the ledger at each end of a leap.
 
 ### The bounds
-Any time that the search for a wait or a response bound finds has room for the work that it was given, and for every job that the interrupting tasks can start meanwhile. Working out that work and those tasks from the set is only tested.
+Any time that the search for a wait or a response bound finds has room for the work that it was given, and for every job that the interrupting tasks can start meanwhile. A response bound is only given if, by that measure, one of a backlog's first 1,000 jobs ends by the next one's arrival, and no job up to there takes longer than the bound. Working out that work, those tasks and the limit from the set is only tested.
 
 ## What's checked as it runs
 Only a bug in this package could fail these checks, which panic.
@@ -130,9 +132,10 @@ Only a bug in this package could fail these checks, which panic.
 
 ## What's only tested
 - That a simulation follows your tasks' steps and periods, so that each request and release comes at the right tick, and its measurements. Both are compared with a simulation that goes a tick at a time.
+- That an instant's steps end in order of core, and its jobs arrive in order of task. Cases worked by hand check whose core that lends, and so does a plain version.
 - That leaps and pieces change no answer. Reports, and which waiter lends its core, are compared with a plain version that handles every event. The sets include full lines, ties, and work that piles up beyond what a leap can count. test/heavy.sh checks the loads above against answers that were recorded with leaps and pieces turned off.
 - That splitting a run adds at most 5% to its work when cores have the same periods, which test/ties.sh counts.
 - That a simulated holder stays on a core that it ran on in the tick before, for as long as it can.
-- That the bounds are right, and no larger than the analysis needs. They're compared with a plain version, with cases worked by hand, and with what random sets measure.
+- That the bounds are right, no larger than the analysis needs, and only `none` for the reasons above. They're compared with a plain version, with cases worked by hand, and with what random sets measure, with backlogs and without.
 - That `TaskSet.new` accepts just the sets that make sense, and that building, simulating and bounding one doesn't panic or run forever.
 - That handoffs take constant time. `wake`, `request` and `release` have no loops, and `sleep` reads about one word for each 64 tasks on its core. test/constant-time.sh counts their work with 8 cores in line and with 512, and fails if it grows by over 3%. In bench/main.stet, a loan and a handoff together took about 36 ns, with 2 cores or 1,024.
