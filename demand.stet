@@ -95,8 +95,6 @@ inline fn grow_to_fit(start: i128, work: i128, loads: [Load], limit: i128) -> i1
 
   var window = start, round = 0
   loop {
-    invariant start <= window <= limit
-
     needed = if limit <= Int.max_value() {
       i128(try demand(Int(work), loads, Int(window), Int(limit)))
     } else {

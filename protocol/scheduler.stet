@@ -210,6 +210,7 @@ fn users_of(set: TaskSet) -> List<Bitmap> {
 
   var users = List.filled_by(set.locks.size, _ => Bitmap.new(set.tasks.size))
   for task in 0..set.tasks.size {
+    // Each lock has its users among the earlier tasks.
     invariant every lock in 0..users.size { has_users_of(set, lock, users[lock], task) }
 
     Span { start, end } = set.use_spans[task]
@@ -423,6 +424,9 @@ pub inline fn Scheduler.request(edit self, task: TaskId, lock: LockId) {
   }
 
   if not wanted.users.has(task) { panic("the lock isn't in the task's steps") }
+
+  // A lock's user is never above its ceiling.
+  prove @ceilings[core.ceiling_row + lock] <= state.position
 
   below = replace(edit core.top, task)
   state.lock = lock
