@@ -7,21 +7,25 @@
 4. A borrowed core remains available to its own higher-priority tasks, which are those above the lock's ceiling on that core.
 5. A holder that borrowed a core is back home, at its own priority, once it releases the lock.
 6. Handoffs take constant time, and don't allocate.
-7. No measured time is longer than the bound that's reported beside it, with a backlog or without.
+7. No measured time is longer than the bound that's reported beside it, with a backlog or without, and at any move cost.
 8. In a simulation, a holder never starts a loan at a tick when its own core could run it.
 9. A task holds one lock at a time.
 10. A report is the same however its run was stopped, leapt or split, and on any number of processors.
+11. A hold runs for exactly its stated length besides its moves, and never advances on a core until its move there is complete.
 
 ## Other rules
 - Two tasks on one core can't have the same priority. `TaskSet.new` refuses that, along with repeated names, unknown cores and locks, and a task with no steps.
 - On a borrowed core, a task that's above the waiter's own priority but not above the lock's ceiling waits, just as it would if the core weren't lent.
-- In the simulation and the bounds, moves, handoffs and context switches take no time.
+- In the simulation and the bounds, a holder's move and a trip home each take the set's move cost, which is 0 unless it's given. Handoffs and context switches take no time.
+- Each hold starts out from its task's own core, even if the task's last job ended on a borrowed one.
+- A trip home ends as a step does, so `next_event` stops there, and a hold that follows it is only requested then. The end of a move isn't an event, since no core's activity changes.
+- An allowance that's `none` takes away that task's spin and wait bounds for the lock, and the response bound of every task on its core at or below the lock's ceiling. For a lock that the task interrupts, it also takes away the allowances on that core, unless no other core uses that lock. Then they and the waits are still 0.
 - While a holder is on a borrowed core, its own core runs nothing at or below the lock's ceiling, even if it's otherwise idle.
 - A holder stays on a borrowed core until it finishes or is preempted there. When it has to move, it prefers its own core, and otherwise takes any waiter's.
 - A simulation judges where a holder runs once all of an instant's events have happened. It stays where it ran with the lock in the tick before, if it still can. Otherwise it runs on its own core if it can, and otherwise on any waiter's. When a Scheduler is driven by hand, each call takes effect at once.
 - A waiter that's preempted keeps its place in line. If its turn comes meanwhile, it's helped like any other preempted holder.
 - Within one instant, steps end first, in order of the core that they're running on. Then jobs arrive, in the order that their tasks were listed. Then requests are made, in order of core.
-- Every step takes exactly its stated length. A job that arrives before its task's last one has ended waits for it, and a late job still runs to its end.
+- Every step takes exactly its stated length, besides a hold's moves. A job that arrives before its task's last one has ended waits for it, and a late job still runs to its end.
 - A job that ends exactly at its deadline is on time.
 - A run includes the events at its last instant. Waits and jobs that haven't ended count toward the longest times, but an unfinished job only counts as missed once its deadline has come.
 - A task's limit is the longer of its period and its deadline. A wait or a response bound is `none` if it's beyond the limit.
