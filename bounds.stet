@@ -4,16 +4,23 @@
 // its core, the holder is running somewhere. So a request spends at most one hold from each other
 // core spinning or lending. Counting that as part of the task's own work leaves one ordinary core
 // with priority ceilings, which the usual response-time analysis covers.
+//
+// A request also has an *allowance* for the holders' moves. A holder only leaves a core that has
+// been taken by an *interrupter*, which is a task above the lock's ceiling there. Each holder can
+// make one move for a job that came before its turn or before the request, and a line has one
+// holder from each core. Any other move takes a new job of an interrupter.
 
-import ./demand { Load, longest_response, time_to_finish }
-import ./task_set { LockId, Rank, Span, TaskId, TaskSet, Time }
+import ./demand { Load, Moves, longest_response, time_spent_moving, time_to_finish }
+import ./task_set { CoreId, LockId, Rank, Span, TaskId, TaskSet, Time }
 
 // A bound is none if it's too large for an Int, or for `wait` and `response`, if it's longer than
-// both the task's period and its deadline.
+// both the task's period and its deadline. `moving` is none if the whole request may take that
+// long, and then so is every bound that needs it.
 pub data LockBounds {
   lock: LockId,
-  spin: Time?,  // The time that one request spends spinning or lending its core.
-  wait: Time?,  // The time from a request to its grant, which includes being preempted.
+  spin: Time?,        // The time that one request spends spinning or lending its core.
+  wait: Time?,        // The time from a request to its grant, which includes being preempted.
+  moving: Time? = 0,  // The time that holders spend moving, from a request to its release.
 }
 
 pub data TaskBounds {
@@ -21,9 +28,18 @@ pub data TaskBounds {
   locks: List<LockBounds>,  // These are in the order that the task first uses them.
 }
 
+// This stands for an allowance that's none. It's beyond every Time, so any bound that counts it is
+// none too.
+const unbounded: i128 = 1 << 63
+
 // Returns the bounds of each task, in the order that the tasks were given.
 pub fn bounds_of(set: TaskSet) -> List<TaskBounds> {
-  var analysis = Analysis { spins: longest_spins(set) }
+  var analysis = Analysis {
+    spins: longest_spins(set),
+    allowances: List.filled(set.uses.size, i128(0)),
+    hosts: if set.move_cost > 0 { hosts_of(set) } else { [] },
+  }
+
   var bounds = List.filled_by(set.tasks.size, _ => TaskBounds { response: none, locks: [] })
   for core in 0..set.core_count {
     tasks = set.tasks_on(core)
@@ -58,10 +74,68 @@ fn longest_spins(set: TaskSet) -> List<i128> {
   spins
 }
 
-// `spins` is by use. `loads` and `blocking` are by rank, for one core at a time.
-type Analysis { spins: List<i128>, loads: List<Load> = [], blocking: List<i128> = [] }
+// A core that uses a lock. The tasks that rank before `ceiling` are the lock's interrupters there.
+type Host { core: CoreId, ceiling: Rank }
+
+fn hosts_of(set: TaskSet) -> List<List<Host>> {
+  var hosts = List.filled(set.locks.size, List<Host>())
+  for core in 0..set.core_count {
+    set.each_use_on(core, (_, use) => {
+      host = Host { core, ceiling: use.ceiling }
+      if hosts[use.lock].last() != host { hosts[use.lock].push(host) }
+    })
+  }
+
+  hosts
+}
+
+// Allows one move for each core that has an interrupter, and one for each job of any interrupter.
+fn moves_among(set: TaskSet, hosts: [Host]) -> Moves {
+  cost = i128(set.move_cost)
+  var loads = List<Load>()
+  for host in hosts {
+    for task in set.tasks_on(host.core)[..host.ceiling] {
+      loads.push(Load { cost, period: set.tasks[task].period })
+    }
+  }
+
+  Moves { fixed: cost * hosts.count(host => host.ceiling > 0), loads }
+}
+
+fn limit_of(set: TaskSet, task: TaskId) -> Time {
+  max(set.tasks[task].period, set.tasks[task].time_allowed())
+}
+
+type Analysis {
+  hosts: List<List<Host>>,  // By lock, if moves have a cost.
+
+  // These are by use. A spin includes its allowance once its task has been added.
+  spins: List<i128>,
+  allowances: List<i128>,
+
+  // These are by rank, for one core at a time.
+  loads: List<Load> = [],
+  blocking: List<i128> = [],
+}
+
+// The core's more urgent tasks have to have been added, since an allowance needs their costs.
+fn Analysis.allow_for_moves(edit self, set: TaskSet, task: TaskId) {
+  for at in set.use_spans[task].start..set.use_spans[task].end {
+    use = set.uses[at]
+    hosts = @hosts[use.lock]
+    if hosts.size == 1 or hosts.all(host => host.ceiling == 0) { continue }
+
+    holds = @spins[at] + use.longest_hold
+    moves = moves_among(set, hosts)
+    allowance = time_spent_moving(moves, holds, @loads[..use.ceiling], limit_of(set, task))
+    @allowances[at] = if allowance is some(time) { i128(time) } else { unbounded }
+    @spins[at] += @allowances[at]
+  }
+}
 
 fn Analysis.add_task(edit self, set: TaskSet, task: TaskId) {
+  if set.move_cost > 0 { @allow_for_moves(set, task) }
+
   rank = @loads.size
   var cost = i128(0)
   for segment in set.segments_of(task) {
@@ -80,7 +154,7 @@ fn Analysis.add_task(edit self, set: TaskSet, task: TaskId) {
 }
 
 fn Analysis.bounds(self, set: TaskSet, task: TaskId, rank: Rank) -> TaskBounds {
-  limit = max(set.tasks[task].period, set.tasks[task].time_allowed())
+  limit = limit_of(set, task)
   Span { start, end } = set.use_spans[task]
   locks = List.filled_by(end - start, at => {
     use = set.uses[start + at]
@@ -89,6 +163,7 @@ fn Analysis.bounds(self, set: TaskSet, task: TaskId, rank: Rank) -> TaskBounds {
       lock: use.lock,
       spin: Time.of(spin),
       wait: time_to_finish(spin, @loads[..use.ceiling], limit),
+      moving: Time.of(@allowances[start + at]),
     }
   })
 

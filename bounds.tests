@@ -135,3 +135,60 @@ test "a wait bound is only none if it's beyond both the period and the deadline"
   set = TaskSet.new(2, ["x"], [waiter, task("holder", 1, 1, 100, [:hold("x", 9)])])
   expect bounds_of(set)[0].locks[0].wait == wait
 }
+
+fn writer_and_reader() -> List<Task> {
+  [task("writer", 0, 1, 100, [:hold("x", 5)]), task("reader", 1, 1, 100, [:hold("x", 2)])]
+}
+
+fn brake() -> Task { task("brake", 0, 9, 100, [:work(50)]) }
+
+// There's one move for the brake's core, and one for its job.
+test "spins, waits and responses allow for moves" {
+  expect bounds_of(TaskSet.new(2, ["x"], writer_and_reader() + [brake()], move_cost: 3)) == [
+    TaskBounds { response: 63, locks: [LockBounds { lock: 0, spin: 8, wait: 58, moving: 6 }] },
+    TaskBounds { response: 13, locks: [LockBounds { lock: 0, spin: 11, wait: 11, moving: 6 }] },
+    TaskBounds { response: 50, locks: [] },
+  ]
+}
+
+test "an allowance is only none if its request may last beyond both the period and the deadline" {
+  (period, deadline, moving) =
+    each((5, 63, some(6)), (63, 5, some(6)), (5, 62, none), (62, 5, none))
+  var tasks = writer_and_reader() + [brake()]
+  tasks[0] = Task { ..tasks[0], period, deadline }
+  bounds = bounds_of(TaskSet.new(2, ["x"], tasks, move_cost: 3))
+  expect bounds[0].locks[0].moving == moving and bounds[1].locks[0].moving == 6
+}
+
+test "an allowance that's none takes away just the bounds that need it" {
+  bounds = bounds_of(
+    TaskSet.new(
+      2,
+      ["x", "shared", "local"],
+      [
+        task("top", 0, 4, 1000, [:work(10)]),
+        task("blocked", 0, 3, 1000, [:hold("x", 1)]),
+        task("hurried", 0, 2, 15, [:hold("x", 1)]),
+        task("bottom", 0, 1, Int.max_value(), [:hold("local", 1), :hold("shared", 1)]),
+        task("other", 1, 1, 1000, [:hold("x", 2), :hold("shared", 2)]),
+      ],
+      move_cost: 3,
+    )
+  )
+
+  expect bounds.map(each => each.response) == [some(10), none, none, none, some(9 + 15)]
+  expect bounds[1].locks == [LockBounds { lock: 0, spin: 8, wait: 18, moving: 6 }]
+  expect bounds[2].locks == [LockBounds { lock: 0, spin: none, wait: none, moving: none }]
+  expect bounds[3].locks == [
+    LockBounds { lock: 2, spin: 0, wait: 0, moving: 0 },
+    LockBounds { lock: 1, spin: none, wait: none, moving: none },
+  ]
+}
+
+test "moves that could fill all of the time are noticed at once, however far off the limit is" {
+  var tasks = writer_and_reader() + [task("timer", 0, 2, 6, [:work(1)])]
+  tasks.push(task("other timer", 0, 3, 6, [:work(1)]))
+  tasks[1].deadline = Int.max_value()
+  set = TaskSet.new(2, ["x"], tasks, move_cost: each(3, 4, 6, 1 << 61, Int.max_value()))
+  expect bounds_of(set)[1].locks[0].moving is none
+}

@@ -65,6 +65,19 @@ pub fn longest_response(own: Load, blocking: i128, loads: [Load], limit: Time) -
   longest
 }
 
+// What a lock's holders can spend moving: `fixed` in any stretch of time, and a load's cost for
+// each job that it can start there.
+pub data Moves { fixed: i128, loads: List<Load> } where fixed >= 0
+
+// Returns the cost of the moves in the shortest time that has room for them, for the work and for
+// every job that can arrive during it. Returns none if that time is longer than `limit`.
+pub fn time_spent_moving(moves: Moves, work: i128, loads: [Load], limit: Time) -> Time? {
+  require work > 0
+
+  time = try time_to_finish(work + moves.fixed, loads + moves.loads, limit)
+  demand(Time(moves.fixed), moves.loads, time, limit)
+}
+
 // Returns the shortest time that has room for the work and for every job that can arrive during it,
 // or none if that's longer than `limit`.
 pub fn time_to_finish(work: i128, loads: [Load], limit: Time) -> Time? {

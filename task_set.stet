@@ -66,6 +66,7 @@ pub type TaskSet {
   pub readonly core_count: Size,
   pub readonly locks: List<Text>,
   pub readonly tasks: List<Task>,
+  pub readonly move_cost: Time,  // How long a holder takes to move to another core.
   ranked: List<TaskId>,
   core_spans: List<Span>,
   internal readonly segments: List<Segment>,
@@ -98,8 +99,12 @@ pub type TaskSet {
     )
   }
 
-pub fn TaskSet.new(cores: Size, take locks: List<Text>, take tasks: List<Task>) -> TaskSet
-    fails Problem {
+pub fn TaskSet.new(
+  cores: Size,
+  take locks: List<Text>,
+  take tasks: List<Task>,
+  move_cost: Time = 0,
+) -> TaskSet fails Problem {
   lock_ids = number_locks(locks)
   check_tasks(tasks, cores)
   (ranked, core_spans) = rank_tasks(tasks, cores)
@@ -110,6 +115,7 @@ pub fn TaskSet.new(cores: Size, take locks: List<Text>, take tasks: List<Task>) 
     core_count: cores,
     locks,
     tasks,
+    move_cost,
     ranked,
     core_spans,
     segments,

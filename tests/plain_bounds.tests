@@ -3,20 +3,19 @@
 import lendlock { CoreId, LockBounds, Task, TaskBounds, TaskSet, Time }
 import ./model { is_user }
 
-pub fn plain_bounds(set: TaskSet) -> List<TaskBounds> { set.tasks.map(task => bounds(set, task)) }
+// What a job of each task costs, by name. A task is left out if its cost has no bound.
+type Costs = Map<Text, i128>
 
-fn bounds(set: TaskSet, task: Task) -> TaskBounds {
-  var blocking = i128(0)
-  for other in set.tasks.filter(
-    other => other.core == task.core and other.priority < task.priority
-  ) {
-    for step in other.steps {
-      if step is :hold(lock, length) and ceiling(set, task.core, lock) >= task.priority {
-        blocking = max(blocking, spin(set, task.core, lock) + length)
-      }
-    }
+pub fn plain_bounds(set: TaskSet) -> List<TaskBounds> {
+  var costs = Costs()
+  for task in set.tasks.sorted_by(each => each.priority).reversed() {
+    if cost(set, costs, task) is some(ticks) { costs[task.name] = ticks }
   }
 
+  set.tasks.map(task => bounds(set, costs, task))
+}
+
+fn bounds(set: TaskSet, costs: Costs, task: Task) -> TaskBounds {
   names = Set.of(task.steps.filter_map(step => if step is :hold(lock, _) {
     some(copy lock)
   } else {
@@ -24,23 +23,38 @@ fn bounds(set: TaskSet, task: Task) -> TaskBounds {
   }))
 
   TaskBounds {
-    response: response(set, task, blocking),
+    response: response(set, costs, task),
     locks: names.keys().map(lock => LockBounds {
       lock: set.locks.find(lock) else panic("the lock was declared"),
-      spin: Time.of(spin(set, task.core, lock)),
-      wait: wait(set, task, lock),
+      spin: as_time(spin(set, costs, task, lock)),
+      wait: wait(set, costs, task, lock),
+      moving: as_time(allowance(set, costs, task, lock)),
     }),
   }
 }
 
+fn as_time(ticks: i128?) -> Time? { Time.of(try ticks) }
+
 fn limit(task: Task) -> Time { max(task.period, task.deadline else task.period) }
 
-fn response(set: TaskSet, task: Task, blocking: i128) -> Time? {
+fn response(set: TaskSet, costs: Costs, task: Task) -> Time? {
+  var blocking = i128(0)
+  for other in set.tasks.filter(
+    other => other.core == task.core and other.priority < task.priority
+  ) {
+    for step in other.steps {
+      if step is :hold(lock, length) and ceiling(set, task.core, lock) >= task.priority {
+        blocking = max(blocking, (try spin(set, costs, other, lock)) + length)
+      }
+    }
+  }
+
+  above = tasks_above(set, task.core, task.priority)
   var responses = List<Time>()
   for n in 1..=1000 {
     arrival = i128(n - 1) * task.period
-    work = n * cost(set, task) + blocking
-    end = try time_to_finish(set, task, work, task.priority, arrival + limit(task))
+    work = n * (try costs.get(task.name)) + blocking
+    end = try time_to_finish(costs, work, above, arrival + limit(task))
     responses.push(Time(end - arrival))
     if end <= arrival + task.period { return responses.max() }
   }
@@ -48,9 +62,10 @@ fn response(set: TaskSet, task: Task, blocking: i128) -> Time? {
   none
 }
 
-fn wait(set: TaskSet, task: Task, lock: Str) -> Time? {
-  work = spin(set, task.core, lock)
-  Time(try time_to_finish(set, task, work, ceiling(set, task.core, lock), limit(task)))
+fn wait(set: TaskSet, costs: Costs, task: Task, lock: Str) -> Time? {
+  work = try spin(set, costs, task, lock)
+  above = tasks_above(set, task.core, ceiling(set, task.core, lock))
+  Time(try time_to_finish(costs, work, above, limit(task)))
 }
 
 fn ceiling(set: TaskSet, core: CoreId, lock: Str) -> Int {
@@ -58,7 +73,44 @@ fn ceiling(set: TaskSet, core: CoreId, lock: Str) -> Int {
   users.map(task => task.priority).max() else panic("the core uses the lock")
 }
 
-fn spin(set: TaskSet, core: CoreId, lock: Str) -> i128 {
+fn tasks_above(set: TaskSet, core: CoreId, priority: Int) -> List<Task> {
+  set.tasks.filter(task => task.core == core and task.priority > priority)
+}
+
+fn cores_using(set: TaskSet, lock: Str) -> List<CoreId> {
+  Set.of(set.tasks.filter(task => is_user(task, lock)).map(task => task.core)).keys()
+}
+
+fn allowance(set: TaskSet, costs: Costs, task: Task, lock: Str) -> i128? {
+  if set.move_cost == 0 { return 0 }
+  cores = cores_using(set, lock)
+  interrupters = cores.flat_map(core => tasks_above(set, core, ceiling(set, core, lock)))
+  if cores.size == 1 or interrupters.is_empty() { return 0 }
+
+  var hold = 0
+  for step in task.steps {
+    if step is :hold(name, length) and name == lock { hold = max(hold, length) }
+  }
+
+  work = other_holds(set, task.core, lock) + hold
+  interrupted_cores = Set.of(interrupters.map(each => each.core)).size
+  own_interrupters = interrupters.filter(each => each.core == task.core)
+  var time = work
+  while time <= limit(task) {
+    moves = interrupted_cores + interrupters.sum(each => jobs_in(time, each))
+    needed = work + moves * set.move_cost + (try cost_of_jobs_in(time, costs, own_interrupters))
+    if needed == time { return moves * set.move_cost }
+    time = needed
+  }
+
+  none
+}
+
+fn spin(set: TaskSet, costs: Costs, task: Task, lock: Str) -> i128? {
+  other_holds(set, task.core, lock) + (try allowance(set, costs, task, lock))
+}
+
+fn other_holds(set: TaskSet, core: CoreId, lock: Str) -> i128 {
   var longest = List.filled(set.core_count, i128(0))
   for task in set.tasks {
     for step in task.steps {
@@ -71,20 +123,35 @@ fn spin(set: TaskSet, core: CoreId, lock: Str) -> i128 {
   longest.sum() - longest[core]
 }
 
-fn cost(set: TaskSet, task: Task) -> i128 {
-  task.steps.sum(step => match step {
-    :work(length) => i128(length)
-    :hold(lock, length) => spin(set, task.core, lock) + length
-  })
+fn cost(set: TaskSet, costs: Costs, task: Task) -> i128? {
+  var total = i128(0)
+  for step in task.steps {
+    total += match step {
+      :work(length) => i128(length)
+      :hold(lock, length) => (try spin(set, costs, task, lock)) + length
+    }
+  }
+
+  total
 }
 
-// Only the tasks above `priority` interrupt the work.
-fn time_to_finish(set: TaskSet, task: Task, work: i128, priority: Int, latest: i128) -> i128? {
-  above = set.tasks.filter(other => other.core == task.core and other.priority > priority)
-  loads = above.map(other => (cost(set, other), other.period))
+fn jobs_in(time: i128, task: Task) -> i128 { (time + task.period - 1) / task.period }
+
+fn cost_of_jobs_in(time: i128, costs: Costs, tasks: [Task]) -> i128? {
+  var total = i128(0)
+  for task in tasks {
+    jobs = jobs_in(time, task)
+    if jobs > 0 { total += jobs * (try costs.get(task.name)) }
+  }
+
+  total
+}
+
+// Only the tasks in `above` interrupt the work.
+fn time_to_finish(costs: Costs, work: i128, above: [Task], latest: i128) -> i128? {
   var window = work
   while window <= latest {
-    needed = work + loads.sum(((each, period)) => (window + period - 1) / period * each)
+    needed = work + (try cost_of_jobs_in(window, costs, above))
     if needed == window { return window }
     window = needed
   }

@@ -5,7 +5,8 @@ import random { Rng }
 import ./plain_bounds { plain_bounds }
 import ./plain_simulation { PlainSimulation }
 import ./samples {
-  backlogged_set, crowded_set, roomy_set, sample_set, stampede_set, tangled_set, with_interrupt,
+  backlogged_set, costly_set, crowded_set, roomy_set, sample_set, stampede_set, tangled_set,
+  with_interrupt,
 }
 
 // Stops both runs at a few drawn times, and compares all that a caller can see.
@@ -55,6 +56,12 @@ test "sets whose long holds are preempted again and again" (seed: Int) {
 test "sets whose jobs queue up within long deadlines" (seed: Int) {
   var rng = random.new(seed)
   compare(backlogged_set(edit rng), 600, edit rng)
+}
+
+test "sets whose moves have a cost" (seed: Int) {
+  var rng = random.new(seed)
+  set = costly_set(edit rng)
+  expect lendlock.bounds_of(set) == plain_bounds(set)
 }
 
 fn user(core: CoreId, offset: Time, length: Length) -> Task {

@@ -47,6 +47,21 @@ pub fn with_interrupt(set: TaskSet, edit rng: Rng) -> TaskSet {
   TaskSet.new(set.core_count, set.locks, set.tasks + timers)
 }
 
+// Makes a set of any of these kinds whose moves have a cost, which may be longer than its steps.
+pub fn costly_set(edit rng: Rng) -> TaskSet {
+  var set = match rng.below(6) {
+    0 => sample_set(edit rng)
+    1 => crowded_set(edit rng)
+    2 => stampede_set(edit rng)
+    3 => tangled_set(edit rng)
+    4 => backlogged_set(edit rng)
+    else => roomy_set(edit rng)
+  }
+
+  if rng.chance(0.2) { set = with_interrupt(set, edit rng) }
+  TaskSet.new(set.core_count, set.locks, set.tasks, move_cost: [1, 1, 1, 2, 3, 7][rng.below(6)])
+}
+
 // Makes a set whose cores line up for one or two locks in bursts, with calm between them. Its
 // periods and offsets are multiples of one beat, so that many events share an instant.
 pub fn crowded_set(edit rng: Rng) -> TaskSet {
