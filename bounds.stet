@@ -133,11 +133,22 @@ fn Analysis.allow_for_moves(edit self, set: TaskSet, task: TaskId) {
   }
 }
 
-fn Analysis.add_task(edit self, set: TaskSet, task: TaskId) {
-  if set.move_cost > 0 { @allow_for_moves(set, task) }
+// Counts the holds that can end on a borrowed core with steps still to come.
+fn Analysis.trips_home(self, set: TaskSet, task: TaskId) -> Int {
+  segments = set.segments_of(task)
+  segments[..segments.size - 1].count(segment => {
+    segment.lock is some(lock) and @hosts[lock].size > 1 and set.uses[segment.use].ceiling > 0
+  })
+}
 
+fn Analysis.add_task(edit self, set: TaskSet, task: TaskId) {
   rank = @loads.size
   var cost = i128(0)
+  if set.move_cost > 0 {
+    @allow_for_moves(set, task)
+    cost = i128(set.move_cost) * @trips_home(set, task)
+  }
+
   for segment in set.segments_of(task) {
     cost += segment.length
     if segment.lock is not none { cost += @spins[segment.use] }

@@ -192,3 +192,20 @@ test "moves that could fill all of the time are noticed at once, however far off
   set = TaskSet.new(2, ["x"], tasks, move_cost: each(3, 4, 6, 1 << 61, Int.max_value()))
   expect bounds_of(set)[1].locks[0].moving is none
 }
+
+test "a job has a trip home for each hold that can end away with a step after it" {
+  steps: List<Step> = [:hold("x", 1), :hold("x", 1), :work(1), :hold("x", 1)]
+  users = [0, 1].map(core => task("user {core}", core, 1, 100, steps))
+  bounds = bounds_of(TaskSet.new(2, ["x"], users + [brake()], move_cost: 3))
+
+  // Each has three spins of 1 + 6, but only the brake's core can lose its holder.
+  expect bounds[0].response == 4 + 3 * 7 + 2 * 3 + 50
+  expect bounds[1].response == 4 + 3 * 7
+}
+
+test "blocking has no trip home" {
+  var tasks = writer_and_reader() + [brake(), task("middle", 0, 2, 100, [:hold("x", 1)])]
+  tasks[0].steps.push(:work(4))
+  bounds = bounds_of(TaskSet.new(2, ["x"], tasks, move_cost: 3))
+  expect bounds[3].response == 9 + 13 + 50 and bounds[0].response == 13 + 3 + 4 + 9 + 50
+}

@@ -125,10 +125,16 @@ fn other_holds(set: TaskSet, core: CoreId, lock: Str) -> i128 {
 
 fn cost(set: TaskSet, costs: Costs, task: Task) -> i128? {
   var total = i128(0)
-  for step in task.steps {
+  for at, step in task.steps {
     total += match step {
       :work(length) => i128(length)
       :hold(lock, length) => (try spin(set, costs, task, lock)) + length
+    }
+
+    if step is :hold(lock, _) and at + 1 < task.steps.size {
+      is_shared = cores_using(set, lock).any(core => core != task.core)
+      own_interrupters = tasks_above(set, task.core, ceiling(set, task.core, lock))
+      if is_shared and not own_interrupters.is_empty() { total += set.move_cost }
     }
   }
 
