@@ -259,7 +259,18 @@ fn Events.start(edit self, edit scheduler: Scheduler, core: CoreId) {
   @stints[core].activity = activity
   task = executing(activity) else return @step_ends.set(core, unset)
   @ledger.run_next_on(task, core, is_borrowed: activity is :lending(_, _, _))
-  @step_ends.set(core, u64(@now) + u64(@ledger.accounts[task].progress.time_left))
+  @step_ends.set(core, @end_of_step(task, activity))
+}
+
+// Returns when a task's step will end if it keeps its core. A holder has its move to finish first.
+fn Events.end_of_step(self, task: TaskId, activity: Activity) -> u64 {
+  var ticks = @ledger.accounts[task].progress.time_left
+  if activity is :holding(_, lock) | :lending(_, lock, _) {
+    // An end that's beyond the last Time needs no timer.
+    ticks = ticks.checked_add(@ledger.transits[lock].time_left) else return unset
+  }
+
+  u64(@now) + u64(ticks)
 }
 
 fn Events.charge_all(edit self) {
@@ -273,11 +284,12 @@ fn Events.charge(edit self, core: CoreId) {
   ticks = @now - replace(edit @stints[core].since, @now)
   match @stints[core].activity {
     :idle | :reserved(_, _) => {}
-    :running(task) | :holding(task, _) => @ledger.run(task, ticks)
+    :running(task) => @ledger.run(task, ticks)
+    :holding(task, lock) => @ledger.hold(task, lock, ticks)
     :spinning(waiter, _) => @ledger.spin(waiter, ticks)
-    :lending(waiter, _, holder) => {
+    :lending(waiter, lock, holder) => {
       @ledger.spin(waiter, ticks)
-      @ledger.run_on_loan(holder, ticks)
+      @ledger.hold_on_loan(holder, lock, ticks)
     }
   }
 }

@@ -55,8 +55,18 @@ pub data Account {
   last_loan: CoreId? = none,  // The core that it last ran on, if that was borrowed.
 }
 
-// The accounts are by task, and the tallies by use.
-pub data Ledger { accounts: List<Account>, segments: List<Segment>, tallies: List<LockTally> }
+// The moves of one lock's holders.
+pub data Transit {
+  time_left: Time = 0,  // What's left of the latest.
+}
+
+pub data Ledger {
+  accounts: List<Account>,  // By task.
+  segments: List<Segment>,
+  tallies: List<LockTally>,  // By use.
+  transits: List<Transit>,   // By lock.
+  move_cost: Time,
+}
 
 pub fn Ledger.new(set: TaskSet) -> Ledger {
   accounts = List.filled_by(set.tasks.size, id => {
@@ -73,7 +83,13 @@ pub fn Ledger.new(set: TaskSet) -> Ledger {
     }
   })
 
-  Ledger { accounts, segments: set.segments, tallies: List.filled(set.uses.size, LockTally {}) }
+  Ledger {
+    accounts,
+    segments: set.segments,
+    tallies: List.filled(set.uses.size, LockTally {}),
+    transits: List.filled(set.locks.size, Transit {}),
+    move_cost: set.move_cost,
+  }
 }
 
 // How far every task had got at a moment when none had a request, once its events were handled.
@@ -126,7 +142,6 @@ pub fn Ledger.request(edit self, task: TaskId, now: Time) {
   account.has_request = true
   account.waiting_since = now
   account.spun = 0
-  account.last_loan = none
 }
 
 pub fn Ledger.grant(edit self, task: TaskId, now: Time) {
@@ -147,20 +162,35 @@ pub fn Ledger.run(edit self, task: TaskId, ticks: Time) {
   @accounts[task].progress.time_left -= ticks
 }
 
-pub fn Ledger.run_on_loan(edit self, task: TaskId, ticks: Time) {
-  @run(task, ticks)
+// A holder's ticks go to its move first, and only then to its hold.
+pub fn Ledger.hold(edit self, task: TaskId, lock: LockId, ticks: Time) {
+  edit transit = @transits[lock]
+  moving = min(ticks, transit.time_left)
+  transit.time_left -= moving
+  @run(task, ticks - moving)
+}
+
+pub fn Ledger.hold_on_loan(edit self, task: TaskId, lock: LockId, ticks: Time) {
+  @hold(task, lock, ticks)
   @tally(task).borrowed += ticks
 }
 
-// Notes the core that the task is about to run on.
+// Notes the core that the task is about to run on. If that isn't where it last ran with its lock, a
+// whole new move starts.
 pub fn Ledger.run_next_on(edit self, task: TaskId, core: CoreId, is_borrowed: Bool) {
-  if is_borrowed and @accounts[task].last_loan != core { @tally(task).loans += 1 }
-  @accounts[task].last_loan = if is_borrowed { core } else { none }
+  loan: CoreId? = if is_borrowed { core } else { none }
+  if @accounts[task].last_loan == loan { return }
+
+  @accounts[task].last_loan = loan
+  if is_borrowed { @tally(task).loans += 1 }
+  lock = @lock(task) else panic("only a holder changes cores")
+  @transits[lock].time_left = @move_cost
 }
 
 pub fn Ledger.end_step(edit self, task: TaskId, now: Time) {
   edit account = @accounts[task]
   account.has_request = false
+  account.last_loan = none
   account.progress.segment += 1
   if account.progress.segment == account.segments.end {
     account.tally.add(now - account.oldest_arrival(), account.time_allowed)

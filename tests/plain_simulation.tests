@@ -17,6 +17,7 @@ data PlainTask {
   asked: Int = 0,
   spun: Int = 0,
   host: CoreId? = none,
+  move_left: Int = 0,
 }
 
 pub data PlainSimulation {
@@ -92,7 +93,12 @@ pub fn PlainSimulation.report(self) -> Report {
 fn PlainSimulation.pass_time(edit self, time: Int) {
   ticks = time - replace(edit @now, time)
   for activity in @activities {
-    if executing(activity) is some(task) { @tasks[task].ticks_run += ticks }
+    if executing(activity) is some(task) {
+      moving = min(ticks, @tasks[task].move_left)
+      @tasks[task].move_left -= moving
+      @tasks[task].ticks_run += ticks - moving
+    }
+
     if activity is :lending(_, _, holder) { @tasks[holder].lock_report().borrowed += ticks }
     if activity is :spinning(waiter, _) | :lending(waiter, _, _) { @tasks[waiter].spun += ticks }
   }
@@ -159,7 +165,7 @@ fn PlainSimulation.start(edit self, core: CoreId) {
     task.lock = task.report.locks.find_where(each => each.name == @set.locks[lock])
       else panic("each lock in a task's steps is in its report")
     task.lock_report().requests += 1
-    (task.asked, task.spun, task.host) = (@now, 0, none)
+    (task.asked, task.spun, task.host) = (@now, 0, core)
   }
 
   @activities[core] = @scheduler.activity(core)
@@ -167,12 +173,13 @@ fn PlainSimulation.start(edit self, core: CoreId) {
   id = executing(@activities[core]) else return
   edit task = @tasks[id]
   if core != task.report.core and task.host != core { task.lock_report().loans += 1 }
+  if @activities[core] is not :running(_) and task.host != core { task.move_left = @set.move_cost }
   task.host = core
   length = match @set.tasks[id].steps[task.step] {
     :work(length) | :hold(_, length) => length
   }
 
-  @step_ends[core] = i128(@now) + length - task.ticks_run
+  @step_ends[core] = i128(@now) + task.move_left + length - task.ticks_run
 }
 
 fn PlainSimulation.lock_needed(self, task: TaskId) -> LockId? {

@@ -60,8 +60,7 @@ test "sets whose jobs queue up within long deadlines" (seed: Int) {
 
 test "sets whose moves have a cost" (seed: Int) {
   var rng = random.new(seed)
-  set = costly_set(edit rng)
-  expect lendlock.bounds_of(set) == plain_bounds(set)
+  compare(costly_set(edit rng), 1000, edit rng)
 }
 
 fn user(core: CoreId, offset: Time, length: Length) -> Task {

@@ -3,7 +3,7 @@
 import lendlock { CoreId, LockId, Report, Simulation, Step, TaskId, TaskReport, TaskSet }
 import random
 import ./model { Model }
-import ./samples { sample_set, with_interrupt }
+import ./samples { costly_set, sample_set, with_interrupt }
 
 data Job { task: TaskId, arrival: Int, step: Size = 0, ticks_run: Int = 0, end: Int? = none }
 
@@ -14,6 +14,7 @@ data Request {
   spun: Int = 0,
   borrowed: Int = 0,
   hosts: List<CoreId> = [],  // The cores that it has held the lock on, in order.
+  move_left: Int = 0,
 }
 
 data Plain { model: Model, jobs: List<Job> = [], requests: List<Request> = [] }
@@ -69,7 +70,10 @@ fn Plain.note_hosts(edit self, hosts: [CoreId?]) {
   for lock, running_on in hosts {
     host = running_on else continue
     holder = @model.lines[lock][0]
+    home = @model.set.tasks[holder].core
+    cost = @model.set.move_cost
     edit request = @current_request(holder)
+    if (request.hosts.last() else home) != host { request.move_left = cost }
     if request.hosts.last() != host { request.hosts.push(host) }
   }
 }
@@ -81,7 +85,12 @@ fn Plain.run_tick(edit self, hosts: [CoreId?]) {
 
   for lock, line in copy @model.lines {
     if hosts[lock] is some(host) {
-      @run(line[0])
+      if @current_request(line[0]).move_left > 0 {
+        @current_request(line[0]).move_left -= 1
+      } else {
+        @run(line[0])
+      }
+
       @current_request(line[0]).borrowed += Int(host != @model.set.tasks[line[0]].core)
     }
 
@@ -149,5 +158,11 @@ test "the simulation agrees with one that goes a tick at a time" (seed: Int) {
 test "they agree when every core is interrupted at the same moment" (seed: Int) {
   var rng = random.new(seed)
   set = with_interrupt(sample_set(edit rng), edit rng)
+  compare_with_plain(set, rng.below(150))
+}
+
+test "they agree when moves have a cost" (seed: Int) {
+  var rng = random.new(seed)
+  set = costly_set(edit rng)
   compare_with_plain(set, rng.below(150))
 }

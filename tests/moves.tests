@@ -1,0 +1,121 @@
+// Runs whose moves have a cost, worked out by hand.
+
+import lendlock { CoreId, Length, Report, Simulation, Task, TaskSet, Time }
+
+const writer = 0
+const reader = 1
+
+fn user(name: Str, core: CoreId, length: Length) -> Task {
+  Task { name, core, priority: 1, period: 100, steps: [:hold("position", length)] }
+}
+
+fn pair() -> List<Task> { [user("writer", 0, 5), user("reader", 1, 2)] }
+
+fn brake(length: Length = 50) -> Task {
+  Task { name: "brake", core: 0, priority: 2, period: 100, offset: 2, steps: [:work(length)] }
+}
+
+fn valve(length: Length = 10) -> Task {
+  Task { name: "valve", core: 1, priority: 2, period: 100, offset: 3, steps: [:work(length)] }
+}
+
+// Also expects the same report from a run that's stopped at every tick.
+fn report_of(tasks: List<Task>, move_cost: Time = 3) -> Report {
+  set = TaskSet.new(2, ["position"], tasks, move_cost)
+  var run = Simulation.new(set)
+  for now in 0..=99 { run.run_until(now) }
+  expect Report.of(run) == lendlock.simulate_for(set, 99)
+  Report.of(run)
+}
+
+fn response(report: Report, task: Size) -> Text { "{report.tasks[task].response}" }
+
+fn waits(report: Report, task: Size) -> Text {
+  lock = report.tasks[task].locks[0]
+  "spin {lock.spin}, wait {lock.wait}"
+}
+
+// Returns how often a task borrowed a core, and for how long in all.
+fn loans(report: Report, task: Size) -> (Int, Time) {
+  lock = report.tasks[task].locks[0]
+  (lock.loans, lock.borrowed)
+}
+
+fn guaranteed(report: Report) -> List<Text> {
+  report.tasks.filter(task => task.guarantees_deadline()).map(task => task.name)
+}
+
+test "a holder spends its first ticks on a borrowed core moving" {
+  report = report_of(pair() + [brake()])
+  expect waits(report, writer) == "spin 0 / 8, wait 0 / 58"
+  expect loans(report, writer) == (1, 6)
+  expect response(report, writer) == "8 / 63"
+  expect waits(report, reader) == "spin 8 / 11, wait 8 / 11"
+  expect response(report, reader) == "10 / 13"
+}
+
+test "a preempted move carries on if the holder next runs on the same core" {
+  report = report_of(pair() + [brake(), valve()])
+  expect loans(report, writer) == (1, 6)
+  expect response(report, writer) == "18 / 69"
+  expect waits(report, reader) == "spin 8 / 17, wait 18 / 27"
+  expect response(report, reader) == "20 / 29"
+  expect response(report, 3) == "10 / 10"
+}
+
+test "going home drops the rest of a move and starts a whole new one, which isn't a loan" {
+  report = report_of(pair() + [brake(4), valve()])
+  expect loans(report, writer) == (1, 1)
+  expect response(report, writer) == "12 / 23"
+  expect waits(report, reader) == "spin 3 / 17, wait 12 / 27"
+  expect response(report, reader) == "15 / 29"
+}
+
+test "a holder can be kept moving forever" {
+  urgent = [Task { ..brake(2), period: 4 }, Task { ..valve(2), period: 4, offset: 4 }]
+  report = report_of(pair() + urgent)
+  for task in [writer, reader] {
+    expect report.tasks[task].finished == 0 and response(report, task) == "99 / none"
+  }
+
+  expect waits(report, writer) == "spin 0 / none, wait 0 / none"
+  expect waits(report, reader) == "spin 51 / none, wait 99 / none"
+  expect loans(report, writer) == (25, 49)
+  expect response(report, 2) == "2 / 2" and response(report, 3) == "2 / 2"
+  expect guaranteed(report) == ["brake", "valve"]
+}
+
+test "the largest cost doesn't overflow" {
+  tasks = pair() + [brake()]
+  report = report_of(tasks, Int.max_value())
+  expect loans(report, writer) == (1, 97)
+  expect guaranteed(report) == ["brake"]
+
+  var run = Simulation.new(TaskSet.new(2, ["position"], tasks, Int.max_value()))
+  run.run_until(99)
+  expect run.scheduler.activity(1) == :lending(reader, 0, writer) and run.next_event() == 100
+}
+
+test "nor does it with the longest hold, in a run to the last Time" {
+  most = Int.max_value()
+  tasks = [user("writer", 0, most), user("reader", 1, most), brake()].map(task => Task {
+    ..task,
+    period: most,
+    offset: most - 10 + task.offset,
+  })
+
+  report = lendlock.simulate_for(TaskSet.new(2, ["position"], tasks, most), most)
+  expect loans(report, writer) == (1, 8)
+}
+
+test "a lock with no interrupters has no allowance" {
+  report = report_of(pair(), Int.max_value())
+  expect response(report, writer) == "5 / 7" and response(report, reader) == "7 / 7"
+}
+
+test "a lock that only one core uses has no allowance or trip home" {
+  var lone = user("writer", 0, 5)
+  lone.steps.push(:work(4))
+  report = report_of([lone, brake()], Int.max_value())
+  expect response(report, writer) == "59 / 59"
+}
