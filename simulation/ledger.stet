@@ -28,6 +28,8 @@ pub data Progress {
   unfinished: Int = 0,
   segment: Size,  // Its step, as a place among the set's segments.
   time_left: Time,
+  // If so, that comes before the step, and `time_left` is the trip's.
+  owes_trip_home: Bool = false,
 }
 
 // What has been measured of a task's jobs that have ended.
@@ -128,9 +130,10 @@ pub fn Ledger.add_tallies(edit self, tallies: Tallies) {
   }
 }
 
-// Returns the lock that the task's current step needs.
+// Returns the lock that the task's current step needs. A trip home needs none.
 pub fn Ledger.lock(self, task: TaskId) -> LockId? {
-  @segments[@accounts[task].progress.segment].lock
+  progress = @accounts[task].progress
+  if progress.owes_trip_home { none } else { @segments[progress.segment].lock }
 }
 
 fn Ledger.tally(self, task: TaskId) -> edit LockTally {
@@ -187,16 +190,21 @@ pub fn Ledger.run_next_on(edit self, task: TaskId, core: CoreId, is_borrowed: Bo
   @transits[lock].time_left = @move_cost
 }
 
+// Ends a task's step, or its trip home.
 pub fn Ledger.end_step(edit self, task: TaskId, now: Time) {
   edit account = @accounts[task]
   account.has_request = false
-  account.last_loan = none
-  account.progress.segment += 1
+  was_away = account.last_loan.take() is not none
+  if not replace(edit account.progress.owes_trip_home, false) { account.progress.segment += 1 }
   if account.progress.segment == account.segments.end {
     account.tally.add(now - account.oldest_arrival(), account.time_allowed)
     account.progress.finished += 1
     account.progress.unfinished -= 1
     account.progress.segment = account.segments.start
+  } else if was_away and @move_cost > 0 {
+    account.progress.owes_trip_home = true
+    account.progress.time_left = @move_cost
+    return
   }
 
   account.progress.time_left = @segments[account.progress.segment].length

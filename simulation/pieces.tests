@@ -1,6 +1,6 @@
 import random
 import ../task_set { Task }
-import /tests/samples { crowded_set, roomy_set, sample_set, with_interrupt }
+import /tests/samples { costly_set, crowded_set, roomy_set, sample_set, with_interrupt }
 import ./report { report_of }
 
 // Compares a run that follows a plan with a whole one, and returns how many of its pieces could be
@@ -36,6 +36,31 @@ test "those runs use all of their pieces, some of them and none" {
   counts = List.filled_by(100, seed => pieces_used(seed))
   expect counts.count(used => used == 4) > 10 and counts.count(used => used == 0) > 10
   expect counts.count(used => 0 < used < 4) > 3
+}
+
+test "a run in pieces measures the same when moves have a cost" (seed: Int) {
+  var rng = random.new(seed)
+  set = costly_set(edit rng)
+  warm_up = rng.between(2, 100)
+  _ = follow(set, Plan { count: 4, warm_up, length: warm_up + rng.below(400) })
+}
+
+// In each period the writer owes a trip home from 8, and makes it from 52 to 55.
+test "a piece can start at any tick of a trip home" {
+  tasks: List<Task> = [
+    Task {
+      name: "writer",
+      core: 0,
+      priority: 1,
+      period: 100,
+      steps: [:hold("x", 5), :hold("x", 3)],
+    },
+    Task { name: "reader", core: 1, priority: 1, period: 100, steps: [:hold("x", 2)] },
+    Task { name: "brake", core: 0, priority: 2, period: 100, offset: 2, steps: [:work(50)] },
+  ]
+
+  set = TaskSet.new(2, ["x"], tasks, move_cost: 3)
+  expect follow(set, Plan { count: 4, warm_up: 200, length: 200 + each(51..=55) }) == 4
 }
 
 fn pair(period: Int) -> TaskSet {

@@ -54,6 +54,34 @@ test "a holder spends its first ticks on a borrowed core moving" {
   expect response(report, reader) == "10 / 13"
 }
 
+test "a release on a borrowed core is followed by a trip home, if the job has steps left" {
+  var tasks = pair() + [brake()]
+  tasks[writer].steps.push(:work(4))
+  report = report_of(tasks)
+  expect response(report, writer) == "59 / 70"
+  expect report.tasks[reader] == report_of(pair() + [brake()]).tasks[reader]
+}
+
+test "a trip home is made at the task's own priority" {
+  middle = Task { ..user("middle", 0, 1), priority: 2, offset: 1 }
+  var tasks = pair() + [Task { ..brake(), priority: 3 }, middle]
+  tasks[writer].steps.push(:work(4))
+  report = report_of(tasks)
+  expect response(report, 3) == "52 / 72" and response(report, writer) == "60 / 79"
+}
+
+test "a hold that follows a trip home is only requested when that ends" {
+  var tasks = pair() + [brake()]
+  tasks[writer].steps.push(:hold("position", 4))
+  var run = Simulation.new(TaskSet.new(2, ["position"], tasks, move_cost: 3))
+  run.run_until(each(52..55))
+  expect run.scheduler.activity(0) == :running(writer) and run.next_event() == 55
+  expect Report.of(run).tasks[writer].locks[0].requests == 1
+
+  run.run_until(55)
+  expect run.scheduler.activity(0) == :holding(writer, 0) and run.next_event() == 59
+}
+
 test "a preempted move carries on if the holder next runs on the same core" {
   report = report_of(pair() + [brake(), valve()])
   expect loans(report, writer) == (1, 6)

@@ -2,7 +2,7 @@
 // that share an instant, which decides whose core is borrowed when there's a choice.
 
 import lendlock {
-  Activity, CoreId, LockId, LockReport, Measure, Report, TaskId, TaskReport, TaskSet,
+  Activity, CoreId, LockId, LockReport, Measure, Report, Step, TaskId, TaskReport, TaskSet,
 }
 import ./plain_scheduler { PlainScheduler }
 
@@ -11,7 +11,7 @@ const unset: i128 = 1 << 100
 data PlainTask {
   report: TaskReport,
   jobs: Deque<Int> = Deque(),  // When each unfinished job arrived.
-  step: Size = 0,
+  steps: List<Step>,           // What's left of the oldest job, with any trip home.
   ticks_run: Int = 0,
   lock: Size = 0,  // The place in the report of the lock that it last requested.
   asked: Int = 0,
@@ -43,6 +43,7 @@ pub fn PlainSimulation.new(set: TaskSet) -> PlainSimulation {
   for id, bounds in lendlock.bounds_of(set) {
     task = set.tasks[id]
     run.tasks.push(PlainTask {
+      steps: task.steps,
       report: TaskReport {
         name: task.name,
         core: task.core,
@@ -148,9 +149,16 @@ fn PlainSimulation.end_step(edit self, id: TaskId) {
   if @lock_needed(id) is some(lock) { @scheduler.release(lock) }
   edit task = @tasks[id]
   task.ticks_run = 0
-  task.step = (task.step + 1) % @set.tasks[id].steps.size
-  if task.step > 0 { return }
+  _ = task.steps.remove(0)
+  if not task.steps.is_empty() {
+    if task.host != task.report.core and @set.move_cost > 0 {
+      task.steps.insert(0, :work(@set.move_cost))
+    }
 
+    return
+  }
+
+  task.steps = @set.tasks[id].steps
   response = @now - (task.jobs.pop_front() else panic("a task that runs has a job"))
   task.report.finished += 1
   task.report.missed += Int(response > task.report.deadline)
@@ -175,7 +183,7 @@ fn PlainSimulation.start(edit self, core: CoreId) {
   if core != task.report.core and task.host != core { task.lock_report().loans += 1 }
   if @activities[core] is not :running(_) and task.host != core { task.move_left = @set.move_cost }
   task.host = core
-  length = match @set.tasks[id].steps[task.step] {
+  length = match task.steps[0] {
     :work(length) | :hold(_, length) => length
   }
 
@@ -183,7 +191,7 @@ fn PlainSimulation.start(edit self, core: CoreId) {
 }
 
 fn PlainSimulation.lock_needed(self, task: TaskId) -> LockId? {
-  :hold(name, _) = @set.tasks[task].steps[@tasks[task].step] else return none
+  :hold(name, _) = @tasks[task].steps[0] else return none
   try @set.locks.find(name)
 }
 

@@ -5,7 +5,14 @@ import random
 import ./model { Model }
 import ./samples { costly_set, sample_set, with_interrupt }
 
-data Job { task: TaskId, arrival: Int, step: Size = 0, ticks_run: Int = 0, end: Int? = none }
+data Job {
+  task: TaskId,
+  arrival: Int,
+  steps: List<Step>,  // Its task's, and the trips home that it has come to owe.
+  step: Size = 0,
+  ticks_run: Int = 0,
+  end: Int? = none,
+}
 
 data Request {
   task: TaskId,
@@ -27,15 +34,13 @@ fn Plain.current_request(self, task: TaskId) -> edit Request {
   @requests.last_where(request => request.task == task) else panic("the task is in a line")
 }
 
-fn Plain.step_of(self, job: Size) -> Step {
-  @model.set.tasks[@jobs[job].task].steps[@jobs[job].step]
-}
+fn Plain.step_of(self, job: Size) -> Step { @jobs[job].steps[@jobs[job].step] }
 
 fn Plain.handle_events(edit self, now: Int) {
   for id, task in copy @model.set.tasks {
     if @current_job(id) is some(job) { @end_step_if_done(job, now) }
     if now >= task.offset and (now - task.offset) % task.period == 0 {
-      @jobs.push(Job { task: id, arrival: now })
+      @jobs.push(Job { task: id, arrival: now, steps: task.steps })
     }
 
     @model.ready[id] = @current_job(id) is not none
@@ -57,13 +62,20 @@ fn Plain.end_step_if_done(edit self, at: Size, now: Int) {
     :work(length) | :hold(_, length) => length
   }
 
-  edit job = @jobs[at]
-  if job.ticks_run < length { return }
+  if @jobs[at].ticks_run < length { return }
 
+  id = @jobs[at].task
+  is_away =
+    @step_of(at) is :hold(_, _) and @current_request(id).hosts.last() != @model.set.tasks[id].core
+  edit job = @jobs[at]
   for edit line in @model.lines { line.retain(task => task != job.task) }
   job.step += 1
   job.ticks_run = 0
-  if job.step == @model.set.tasks[job.task].steps.size { job.end = now }
+  if job.step == job.steps.size {
+    job.end = now
+  } else if is_away and @model.set.move_cost > 0 {
+    job.steps.insert(job.step, :work(@model.set.move_cost))
+  }
 }
 
 fn Plain.note_hosts(edit self, hosts: [CoreId?]) {
