@@ -3,7 +3,7 @@
 
 import ../protocol/bitmap { Bitmap }
 import ../protocol/scheduler { Activity, Scheduler, prefer_home, set_ready }
-import ../task_set { CoreId, TaskId, TaskSet, Time }
+import ../task_set { CoreId, LockId, TaskId, TaskSet, Time }
 import ./arrivals { Arrivals }
 import ./leaper { Leaper }
 import ./ledger { Checkpoint, Ledger }
@@ -188,6 +188,7 @@ fn Events.end_step(edit self, edit scheduler: Scheduler, core: CoreId) {
   if @ledger.lock(task) is some(lock) {
     scheduler.release(lock)
     @requests -= 1
+    @ledger.release(task, lock)
     if scheduler.holder(lock) is some(next) { @ledger.grant(next, @now) }
   }
 
@@ -248,7 +249,8 @@ fn Events.start(edit self, edit scheduler: Scheduler, core: CoreId) {
   if activity is :running(task) and @ledger.lock(task) is some(lock) {
     scheduler.request(task, lock)
     @requests += 1
-    @ledger.request(task, @now)
+    @charge_move(lock)
+    @ledger.request(task, lock, @now)
     if scheduler.holder(lock) == task { @ledger.grant(task, @now) }
 
     // A request changes no other core, and this one is being dealt with.
@@ -278,6 +280,12 @@ fn Events.charge_all(edit self) {
     every core, stint in @stints { stint.activity == (old @stints)[core].activity }
 
   for core in 0..@stints.size { @charge(core) }
+}
+
+// A request that's made partway through a move only counts the rest of it.
+fn Events.charge_move(edit self, lock: LockId) {
+  transit = @ledger.transits[lock]
+  if transit.time_left > 0 { @charge(transit.destination) }
 }
 
 fn Events.charge(edit self, core: CoreId) {

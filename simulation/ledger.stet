@@ -11,6 +11,7 @@ pub data LockRecord {
   longest_wait: Time = 0,
   loans: Int = 0,
   borrowed: Time = 0,
+  longest_moving: Time = 0,
 }
 
 // The locks are in the order that the task first uses them.
@@ -41,6 +42,7 @@ pub data LockTally {
   longest_wait: Time = 0,
   loans: Int = 0,
   borrowed: Time = 0,
+  longest_moving: Time = 0,
 }
 
 pub data Account {
@@ -55,11 +57,16 @@ pub data Account {
   waiting_since: Time? = none,
   spun: Time = 0,
   last_loan: CoreId? = none,  // The core that it last ran on, if that was borrowed.
+  moved_before: Time = 0,     // How long the lock's holders had spent moving when it was made.
 }
 
 // The moves of one lock's holders.
 pub data Transit {
-  time_left: Time = 0,  // What's left of the latest.
+  time_spent: Time = 0,
+
+  // These describe the latest.
+  destination: CoreId = 0,
+  time_left: Time = 0,
 }
 
 pub data Ledger {
@@ -140,11 +147,13 @@ fn Ledger.tally(self, task: TaskId) -> edit LockTally {
   @tallies[@segments[@accounts[task].progress.segment].use]
 }
 
-pub fn Ledger.request(edit self, task: TaskId, now: Time) {
+// A move of the lock's holder has to have been charged up to now.
+pub fn Ledger.request(edit self, task: TaskId, lock: LockId, now: Time) {
   edit account = @accounts[task]
   account.has_request = true
   account.waiting_since = now
   account.spun = 0
+  account.moved_before = @transits[lock].time_spent
 }
 
 pub fn Ledger.grant(edit self, task: TaskId, now: Time) {
@@ -152,6 +161,16 @@ pub fn Ledger.grant(edit self, task: TaskId, now: Time) {
     else panic("a lock is only granted to a task that's waiting")
   edit tally = @tally(task)
   tally.longest_wait = max(tally.longest_wait, now - since)
+}
+
+pub fn Ledger.release(edit self, task: TaskId, lock: LockId) {
+  moving = @moving_since_request(task, lock)
+  edit tally = @tally(task)
+  tally.longest_moving = max(tally.longest_moving, moving)
+}
+
+fn Ledger.moving_since_request(self, task: TaskId, lock: LockId) -> Time {
+  @transits[lock].time_spent - @accounts[task].moved_before
 }
 
 pub fn Ledger.spin(edit self, task: TaskId, ticks: Time) {
@@ -170,6 +189,7 @@ pub fn Ledger.hold(edit self, task: TaskId, lock: LockId, ticks: Time) {
   edit transit = @transits[lock]
   moving = min(ticks, transit.time_left)
   transit.time_left -= moving
+  transit.time_spent += moving
   @run(task, ticks - moving)
 }
 
@@ -187,6 +207,7 @@ pub fn Ledger.run_next_on(edit self, task: TaskId, core: CoreId, is_borrowed: Bo
   @accounts[task].last_loan = loan
   if is_borrowed { @tally(task).loans += 1 }
   lock = @lock(task) else panic("only a holder changes cores")
+  @transits[lock].destination = core
   @transits[lock].time_left = @move_cost
 }
 
@@ -215,6 +236,7 @@ pub fn LockTally.add(edit self, other: LockTally) {
   @longest_wait = max(@longest_wait, other.longest_wait)
   @loans += other.loans
   @borrowed += other.borrowed
+  @longest_moving = max(@longest_moving, other.longest_moving)
 }
 
 pub fn JobTally.add(edit self, response: Time, time_allowed: Length) {
@@ -246,8 +268,15 @@ fn Ledger.lock_records(self, set: TaskSet, task: TaskId, now: Time) -> List<Lock
   account = @accounts[task]
   Span { start: first, end } = set.use_spans[task]
   var records = List.filled_by(end - first, at => {
-    LockTally { longest_spin, longest_wait, loans, borrowed } = @tallies[first + at]
-    LockRecord { lock: set.uses[first + at].lock, longest_spin, longest_wait, loans, borrowed }
+    LockTally { longest_spin, longest_wait, loans, borrowed, longest_moving } = @tallies[first + at]
+    LockRecord {
+      lock: set.uses[first + at].lock,
+      longest_spin,
+      longest_wait,
+      loans,
+      borrowed,
+      longest_moving,
+    }
   })
 
   // Every job makes the same requests, so they needn't be counted as they're made.
@@ -257,9 +286,12 @@ fn Ledger.lock_records(self, set: TaskSet, task: TaskId, now: Time) -> List<Lock
     records[@segments[at].use - first].requests += account.progress.finished + Int(at < reached)
   }
 
-  if account.waiting_since is some(since) {
+  if account.has_request {
     edit record = records[@segments[account.progress.segment].use - first]
-    record.longest_wait = max(record.longest_wait, now - since)
+    record.longest_moving = max(record.longest_moving, @moving_since_request(task, record.lock))
+    if account.waiting_since is some(since) {
+      record.longest_wait = max(record.longest_wait, now - since)
+    }
   }
 
   records

@@ -25,8 +25,9 @@ spec fn is_within_bound(measure: Measure) -> Bool {
 }
 
 spec fn is_within_bounds(task: TaskReport) -> Bool {
-  is_within_bound(task.response)
-    and every lock in task.locks { is_within_bound(lock.spin) and is_within_bound(lock.wait) }
+  is_within_bound(task.response) and every lock in task.locks {
+    is_within_bound(lock.spin) and is_within_bound(lock.wait) and is_within_bound(lock.moving)
+  }
 }
 
 pub data LockReport {
@@ -36,6 +37,10 @@ pub data LockReport {
   wait: Measure,   // The time from a request to its grant, which includes being preempted.
   loans: Int,      // How often the task moved to a borrowed core while it held this lock.
   borrowed: Time,  // How long it ran on borrowed cores, in all.
+
+  // The time that the lock's holders, this task included, spent moving from a request to its
+  // release.
+  moving: Measure = Measure { longest: 0, bound: 0 },
 }
 
 pub data TaskReport {
@@ -97,6 +102,7 @@ fn lock_report(set: TaskSet, record: LockRecord, bounds: LockBounds) -> LockRepo
     wait: checked_measure(record.longest_wait, bounds.wait),
     loans: record.loans,
     borrowed: record.borrowed,
+    moving: checked_measure(record.longest_moving, bounds.moving),
   }
 }
 

@@ -75,7 +75,7 @@ test "so is a run's" (seed: Int) {
   expect "{report}" == plain_text(report)
 }
 
-type Column = spin | wait | response
+type Column = spin | wait | moving | response
 
 // A task that's alone never waits, and responds in the length of its job.
 test "a time that exceeds its bound is never reported" {
@@ -88,6 +88,7 @@ test "a time that exceeds its bound is never reported" {
   match each(Column.all) {
     :spin => ledger.tallies[0].longest_spin += 1
     :wait => ledger.tallies[0].longest_wait += 1
+    :moving => ledger.tallies[0].longest_moving += 1
     :response => ledger.accounts[0].tally.longest_response += 1
   }
 

@@ -30,9 +30,11 @@ fn report_of(tasks: List<Task>, move_cost: Time = 3) -> Report {
 
 fn response(report: Report, task: Size) -> Text { "{report.tasks[task].response}" }
 
+fn moving(report: Report, task: Size) -> Text { "{report.tasks[task].locks[0].moving}" }
+
 fn waits(report: Report, task: Size) -> Text {
   lock = report.tasks[task].locks[0]
-  "spin {lock.spin}, wait {lock.wait}"
+  "spin {lock.spin}, wait {lock.wait}, moving {lock.moving}"
 }
 
 // Returns how often a task borrowed a core, and for how long in all.
@@ -47,11 +49,24 @@ fn guaranteed(report: Report) -> List<Text> {
 
 test "a holder spends its first ticks on a borrowed core moving" {
   report = report_of(pair() + [brake()])
-  expect waits(report, writer) == "spin 0 / 8, wait 0 / 58"
+  expect waits(report, writer) == "spin 0 / 8, wait 0 / 58, moving 3 / 6"
   expect loans(report, writer) == (1, 6)
   expect response(report, writer) == "8 / 63"
-  expect waits(report, reader) == "spin 8 / 11, wait 8 / 11"
+  expect waits(report, reader) == "spin 8 / 11, wait 8 / 11, moving 3 / 6"
   expect response(report, reader) == "10 / 13"
+}
+
+test "with a cost of 0, no time is spent moving" {
+  report = report_of(pair() + [brake()], move_cost: 0)
+  expect moving(report, writer) == "0 / 0" and moving(report, reader) == "0 / 0"
+}
+
+// The writer moves from 2 to 5.
+test "a request that's made partway through a move counts only the rest of it" {
+  offset = each(2..=5)
+  tasks = pair() + [brake(), Task { ..user("latecomer", 2, 1), offset }]
+  report = lendlock.simulate_for(TaskSet.new(3, ["position"], tasks, move_cost: 3), 99)
+  expect moving(report, 3) == "{5 - offset} / 6"
 }
 
 test "a release on a borrowed core is followed by a trip home, if the job has steps left" {
@@ -85,8 +100,8 @@ test "a hold that follows a trip home is only requested when that ends" {
 test "a preempted move carries on if the holder next runs on the same core" {
   report = report_of(pair() + [brake(), valve()])
   expect loans(report, writer) == (1, 6)
-  expect response(report, writer) == "18 / 69"
-  expect waits(report, reader) == "spin 8 / 17, wait 18 / 27"
+  expect moving(report, writer) == "3 / 12" and response(report, writer) == "18 / 69"
+  expect waits(report, reader) == "spin 8 / 17, wait 18 / 27, moving 3 / 12"
   expect response(report, reader) == "20 / 29"
   expect response(report, 3) == "10 / 10"
 }
@@ -94,8 +109,8 @@ test "a preempted move carries on if the holder next runs on the same core" {
 test "going home drops the rest of a move and starts a whole new one, which isn't a loan" {
   report = report_of(pair() + [brake(4), valve()])
   expect loans(report, writer) == (1, 1)
-  expect response(report, writer) == "12 / 23"
-  expect waits(report, reader) == "spin 3 / 17, wait 12 / 27"
+  expect moving(report, writer) == "4 / 12" and response(report, writer) == "12 / 23"
+  expect waits(report, reader) == "spin 3 / 17, wait 12 / 27, moving 4 / 12"
   expect response(report, reader) == "15 / 29"
 }
 
@@ -106,8 +121,8 @@ test "a holder can be kept moving forever" {
     expect report.tasks[task].finished == 0 and response(report, task) == "99 / none"
   }
 
-  expect waits(report, writer) == "spin 0 / none, wait 0 / none"
-  expect waits(report, reader) == "spin 51 / none, wait 99 / none"
+  expect waits(report, writer) == "spin 0 / none, wait 0 / none, moving 97 / none"
+  expect waits(report, reader) == "spin 51 / none, wait 99 / none, moving 97 / none"
   expect loans(report, writer) == (25, 49)
   expect response(report, 2) == "2 / 2" and response(report, 3) == "2 / 2"
   expect guaranteed(report) == ["brake", "valve"]
@@ -116,7 +131,7 @@ test "a holder can be kept moving forever" {
 test "the largest cost doesn't overflow" {
   tasks = pair() + [brake()]
   report = report_of(tasks, Int.max_value())
-  expect loans(report, writer) == (1, 97)
+  expect loans(report, writer) == (1, 97) and moving(report, writer) == "97 / none"
   expect guaranteed(report) == ["brake"]
 
   var run = Simulation.new(TaskSet.new(2, ["position"], tasks, Int.max_value()))
@@ -133,17 +148,18 @@ test "nor does it with the longest hold, in a run to the last Time" {
   })
 
   report = lendlock.simulate_for(TaskSet.new(2, ["position"], tasks, most), most)
-  expect loans(report, writer) == (1, 8)
+  expect loans(report, writer) == (1, 8) and moving(report, writer) == "8 / none"
 }
 
 test "a lock with no interrupters has no allowance" {
   report = report_of(pair(), Int.max_value())
   expect response(report, writer) == "5 / 7" and response(report, reader) == "7 / 7"
+  expect moving(report, writer) == "0 / 0" and moving(report, reader) == "0 / 0"
 }
 
 test "a lock that only one core uses has no allowance or trip home" {
   var lone = user("writer", 0, 5)
   lone.steps.push(:work(4))
   report = report_of([lone, brake()], Int.max_value())
-  expect response(report, writer) == "59 / 59"
+  expect response(report, writer) == "59 / 59" and moving(report, writer) == "0 / 0"
 }

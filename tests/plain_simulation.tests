@@ -16,6 +16,7 @@ data PlainTask {
   lock: Size = 0,  // The place in the report of the lock that it last requested.
   asked: Int = 0,
   spun: Int = 0,
+  moves_seen: Int = 0,  // In ticks.
   host: CoreId? = none,
   move_left: Int = 0,
 }
@@ -58,6 +59,7 @@ pub fn PlainSimulation.new(set: TaskSet) -> PlainSimulation {
           wait: Measure { longest: 0, bound: lock.wait },
           loans: 0,
           borrowed: 0,
+          moving: Measure { longest: 0, bound: lock.moving },
         }),
       },
     })
@@ -93,11 +95,12 @@ pub fn PlainSimulation.report(self) -> Report {
 
 fn PlainSimulation.pass_time(edit self, time: Int) {
   ticks = time - replace(edit @now, time)
-  for activity in @activities {
+  for activity in copy @activities {
     if executing(activity) is some(task) {
       moving = min(ticks, @tasks[task].move_left)
       @tasks[task].move_left -= moving
       @tasks[task].ticks_run += ticks - moving
+      if activity is :holding(_, lock) | :lending(_, lock, _) { @see_move(lock, moving) }
     }
 
     if activity is :lending(_, _, holder) { @tasks[holder].lock_report().borrowed += ticks }
@@ -111,6 +114,14 @@ fn PlainSimulation.pass_time(edit self, time: Int) {
       report.spin.longest = max(report.spin.longest, spun)
       report.wait.longest = max(report.wait.longest, time - asked)
     }
+  }
+}
+
+fn PlainSimulation.see_move(edit self, lock: LockId, ticks: Int) {
+  for id in @scheduler.model.lines[lock] {
+    edit task = @tasks[id]
+    task.moves_seen += ticks
+    task.lock_report().moving.longest = max(task.lock_report().moving.longest, task.moves_seen)
   }
 }
 
@@ -173,7 +184,7 @@ fn PlainSimulation.start(edit self, core: CoreId) {
     task.lock = task.report.locks.find_where(each => each.name == @set.locks[lock])
       else panic("each lock in a task's steps is in its report")
     task.lock_report().requests += 1
-    (task.asked, task.spun, task.host) = (@now, 0, core)
+    (task.asked, task.spun, task.moves_seen, task.host) = (@now, 0, 0, core)
   }
 
   @activities[core] = @scheduler.activity(core)

@@ -49,17 +49,43 @@ pub fn with_interrupt(set: TaskSet, edit rng: Rng) -> TaskSet {
 
 // Makes a set of any of these kinds whose moves have a cost, which may be longer than its steps.
 pub fn costly_set(edit rng: Rng) -> TaskSet {
-  var set = match rng.below(6) {
+  var set = match rng.below(7) {
     0 => sample_set(edit rng)
     1 => crowded_set(edit rng)
     2 => stampede_set(edit rng)
     3 => tangled_set(edit rng)
     4 => backlogged_set(edit rng)
+    5 => harried_set(edit rng)
     else => roomy_set(edit rng)
   }
 
   if rng.chance(0.2) { set = with_interrupt(set, edit rng) }
   TaskSet.new(set.core_count, set.locks, set.tasks, move_cost: [1, 1, 1, 2, 3, 7][rng.below(6)])
+}
+
+// Makes a small set whose holders are often chased from core to core, at a cost. Its deadlines are
+// long, so that most of its tasks have bounds all the same.
+pub fn harried_set(edit rng: Rng) -> TaskSet {
+  cores = rng.between(2, 4)
+  locks = List.filled_by(rng.between(1, 2), id => "lock {id}")
+  var tasks = List<Task>()
+  for core in 0..cores {
+    for priority in 0..rng.between(1, 3) {
+      period = if priority == 0 { rng.between(30, 120) } else { rng.between(15, 150) }
+      hold_chance = if priority == 0 { 0.8 } else { 0.15 }
+      tasks.push(Task {
+        name: "task {core}.{priority}",
+        core,
+        priority,
+        period,
+        offset: rng.below(8),
+        deadline: 1000,
+        steps: List.filled_by(rng.between(1, 3), _ => sample_step(edit rng, locks, hold_chance)),
+      })
+    }
+  }
+
+  TaskSet.new(cores, locks, tasks, move_cost: rng.between(1, 6))
 }
 
 // Makes a set whose cores line up for one or two locks in bursts, with calm between them. Its

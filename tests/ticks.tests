@@ -22,6 +22,7 @@ data Request {
   borrowed: Int = 0,
   hosts: List<CoreId> = [],  // The cores that it has held the lock on, in order.
   move_left: Int = 0,
+  moving: Int = 0,  // Its own ticks of moving, and those of the holders ahead of it.
 }
 
 data Plain { model: Model, jobs: List<Job> = [], requests: List<Request> = [] }
@@ -99,6 +100,7 @@ fn Plain.run_tick(edit self, hosts: [CoreId?]) {
     if hosts[lock] is some(host) {
       if @current_request(line[0]).move_left > 0 {
         @current_request(line[0]).move_left -= 1
+        for task in line { @current_request(task).moving += 1 }
       } else {
         @run(line[0])
       }
@@ -135,6 +137,7 @@ fn Plain.check_report(self, id: TaskId, report: TaskReport, now: Int) {
     expect lock.requests == requests.size
     expect lock.spin.longest == (requests.map(request => request.spun).max() else 0)
     expect lock.wait.longest == (requests.map(request => request.waited).max() else 0)
+    expect lock.moving.longest == (requests.map(request => request.moving).max() else 0)
     expect lock.borrowed == requests.sum(request => request.borrowed)
     expect lock.loans == requests.sum(request => request.hosts.count(host => host != task.core))
   }

@@ -3,7 +3,8 @@
 import lendlock { Measure, Report, Step, Task, TaskSet }
 import random
 import ./samples {
-  backlogged_set, crowded_set, roomy_set, sample_set, stampede_set, with_interrupt,
+  backlogged_set, costly_set, crowded_set, harried_set, roomy_set, sample_set, stampede_set,
+  with_interrupt,
 }
 
 fn checked_report(set: TaskSet, duration: Int) -> Report {
@@ -12,7 +13,8 @@ fn checked_report(set: TaskSet, duration: Int) -> Report {
     expect is_within(task.response)
     expect task.missed == 0 or not task.guarantees_deadline()
     for lock in task.locks {
-      expect lock.spin.bound is not none and is_within(lock.spin) and is_within(lock.wait)
+      expect (lock.spin.bound is none) == (set.move_cost > 0 and lock.moving.bound is none)
+      expect is_within(lock.spin) and is_within(lock.wait) and is_within(lock.moving)
     }
   }
 
@@ -69,6 +71,26 @@ test "those sets' backlogs often get bounds, and their runs often reach them" {
   responses = List.filled_by(200, seed => seed).flat_map(seed => backlog_responses(seed))
   expect responses.size > 200
   expect responses.count(response => response.bound == response.longest) > responses.size / 10
+}
+
+fn costly_reports(seed: Int) -> List<Report> {
+  var rng = random.new(seed)
+  [costly_set(edit rng), harried_set(edit rng)].map(set => checked_report(set, 10_000))
+}
+
+test "no measured time exceeds its bound when moves have a cost" (seed: Int) {
+  _ = costly_reports(seed)
+}
+
+test "those sets' moves often get allowances, and their runs often use half of one" {
+  tasks = List
+    .filled_by(100, seed => seed)
+    .flat_map(seed => costly_reports(seed))
+    .flat_map(report => report.tasks)
+  moved = tasks.flat_map(task => task.locks).filter(lock => lock.moving.longest > 0)
+  expect moved.count(lock => lock.moving.bound is not none) > 300
+  expect moved.count(lock => lock.moving.bound is some(bound) and 2 * lock.moving.longest >= bound)
+    > 50
 }
 
 test "with no locks or offsets, a run reaches every response bound exactly" (seed: Int) {
