@@ -28,6 +28,29 @@ test "the report sets measured waits beside their bounds" {
     """
 }
 
+test "with a move cost, the report's last column for a lock is the time spent moving" {
+  set = TaskSet.new(2, ["position"], shared_position().tasks, move_cost: 3)
+  expect "{simulate_for(set, 999)}" == """
+    Longest measured / calculated bound, over 999 ticks
+
+    task    lock      requests    spin    wait  loans  borrowed  moving
+    writer  position        10   0 / 8  0 / 58     10        60   3 / 6
+    reader  position        10  8 / 11  8 / 11      0         0   3 / 6
+
+    task    core  jobs  response  deadline  missed  guaranteed
+    writer     0    10    8 / 63       100       0  yes
+    brake      0    10   50 / 50       100       0  yes
+    reader     1    10   10 / 13       100       0  yes
+
+    """
+}
+
+test "that column is there for any cost above 0, even if nothing can move" {
+  move_cost = each(0, 1, Int.max_value())
+  set = TaskSet.new(2, ["position"], [shared_position().tasks[0]], move_cost)
+  expect "{simulate_for(set, 99)}".contains("moving") == (move_cost > 0)
+}
+
 test "a deadline is only guaranteed if the bound meets it, whatever was measured" {
   var tasks = copy shared_position().tasks
   tasks[0].deadline = each(56, 57)

@@ -1,9 +1,10 @@
 // Sets what a simulation measured beside the calculated bounds.
 
+import unicode { Align }
 import ../bounds { LockBounds, bounds_of }
 import ./ledger { Ledger, LockRecord }
 import ./simulation { Simulation }
-import ./table { Cell, Row, add_table, columns }
+import ./table { Cell, add_table }
 import ../task_set { CoreId, Length, TaskSet, Time }
 
 // The longest time that was seen, even if it hasn't ended, and the longest that's possible. The
@@ -54,7 +55,7 @@ pub data TaskReport {
 }
 
 // The tasks are in the order that they were given.
-pub data Report { duration: Time, tasks: List<TaskReport> }
+pub data Report { duration: Time, tasks: List<TaskReport>, move_cost: Time = 0 }
 
 // Says whether the bounds show that no job can be late, however long the system runs.
 pub fn Report.guarantees_deadlines(self) -> Bool { @tasks.all(task => task.guarantees_deadline()) }
@@ -89,7 +90,7 @@ pub fn report_of(set: TaskSet, ledger: Ledger, now: Time) -> Report {
     })
   }
 
-  Report { duration: now, tasks }
+  Report { duration: now, tasks, move_cost: set.move_cost }
 }
 
 fn lock_report(set: TaskSet, record: LockRecord, bounds: LockBounds) -> LockReport {
@@ -115,17 +116,19 @@ fn Measure.cell(self) -> Cell { :pair(@longest, @bound) }
 Report is Shown {
   fn text(self) -> Text {
     var text = "Longest measured / calculated bound, over {@duration} ticks\n\n".into_bytes()
-    add_table(edit text, lock_rows(@tasks), [:left, :left, :right, :right, :right, :right, :right])
+    lock_columns: [Align; 8] = [:left, :left, :right, :right, :right, :right, :right, :right]
+    shown = if @move_cost > 0 { 8 } else { 7 }  // The last is `moving`.
+    add_table(edit text, lock_rows(@tasks), lock_columns[..shown])
     text.push('\n')
     add_table(edit text, task_rows(@tasks), [:left, :right, :right, :right, :right, :right, :left])
     text.into_text() else panic("the tables are made of whole names and of ASCII")
   }
 }
 
-fn lock_rows(tasks: [TaskReport]) -> List<Row> {
-  var rows = List<Row>()
+fn lock_rows(tasks: [TaskReport]) -> List<[Cell; 8]> {
+  var rows = List<[Cell; 8]>()
   rows.reserve(1 + tasks.sum(task => task.locks.size))
-  rows.push(heading(["task", "lock", "requests", "spin", "wait", "loans", "borrowed"]))
+  rows.push(heading(["task", "lock", "requests", "spin", "wait", "loans", "borrowed", "moving"]))
   for task in tasks {
     for lock in task.locks {
       rows.push([
@@ -136,6 +139,7 @@ fn lock_rows(tasks: [TaskReport]) -> List<Row> {
         lock.wait.cell(),
         :number(lock.loans),
         :number(lock.borrowed),
+        lock.moving.cell(),
       ])
     }
   }
@@ -143,8 +147,8 @@ fn lock_rows(tasks: [TaskReport]) -> List<Row> {
   rows
 }
 
-fn task_rows(tasks: [TaskReport]) -> List<Row> {
-  var rows = List<Row>()
+fn task_rows(tasks: [TaskReport]) -> List<[Cell; 7]> {
+  var rows = List<[Cell; 7]>()
   rows.reserve(1 + tasks.size)
   rows.push(heading(["task", "core", "jobs", "response", "deadline", "missed", "guaranteed"]))
   for task in tasks {
@@ -162,7 +166,7 @@ fn task_rows(tasks: [TaskReport]) -> List<Row> {
   rows
 }
 
-fn heading(words: [Str; columns]) -> Row {
+fn heading<columns>(words: [Str; columns]) -> [Cell; columns] {
   var row = [Cell.word(""); columns]
   for column, word in words { row[column] = :word(word) }
   row

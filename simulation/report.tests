@@ -8,15 +8,17 @@ import ./pieces { run_for }
 
 fn plain_text(report: Report) -> Text {
   title = "Longest measured / calculated bound, over {report.duration} ticks"
-  "{title}\n\n{lock_table(report.tasks)}\n{task_table(report.tasks)}"
+  "{title}\n\n{lock_table(report.tasks, report.move_cost)}\n{task_table(report.tasks)}"
 }
 
 fn measure(of: Measure) -> Text {
   if of.bound is some(bound) { "{of.longest} / {bound}" } else { "{of.longest} / none" }
 }
 
-fn lock_table(tasks: [TaskReport]) -> Text {
-  var rows: List<List<Text>> = [["task", "lock", "requests", "spin", "wait", "loans", "borrowed"]]
+fn lock_table(tasks: [TaskReport], move_cost: Time) -> Text {
+  var rows: List<List<Text>> = [
+    ["task", "lock", "requests", "spin", "wait", "loans", "borrowed", "moving"],
+  ]
   for task in tasks {
     for lock in task.locks {
       rows.push([
@@ -27,11 +29,16 @@ fn lock_table(tasks: [TaskReport]) -> Text {
         measure(lock.wait),
         "{lock.loans}",
         "{lock.borrowed}",
+        measure(lock.moving),
       ])
     }
   }
 
-  unicode.format_table(rows, [:left, :left, :right, :right, :right, :right, :right])
+  if move_cost == 0 {
+    for edit row in rows { _ = row.pop() }
+  }
+
+  unicode.format_table(rows, [:left, :left, :right, :right, :right, :right, :right, :right])
 }
 
 fn task_table(tasks: [TaskReport]) -> Text {
@@ -54,12 +61,13 @@ fn task_table(tasks: [TaskReport]) -> Text {
   unicode.format_table(rows, [:left, :right, :right, :right, :right, :right, :left])
 }
 
-test "any report is laid out as the plain version does it" (report: Report) {
+test "any report is laid out as the plain version does it" (drawn: Report) {
+  report = Report { ..drawn, move_cost: each(0, 1) }
   expect "{report}" == plain_text(report)
 }
 
 test "so is one with any numbers and plain names" (report: Report) {
-  var renamed = copy report
+  var renamed = Report { ..report, move_cost: each(0, 1) }
   for edit task in renamed.tasks {
     task.name = "a ".repeat(task.name.size % 4)
     for edit lock in task.locks { lock.name = " ~".repeat(lock.name.size % 4) }

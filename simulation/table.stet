@@ -5,20 +5,20 @@ import unicode { Align }
 // A pair is written as "12 / 34", or as "12 / none".
 pub type Cell = word(Str) | number(Int) | pair(Int, Int?)
 
-pub const columns = 7
-
-pub type Row = [Cell; columns]
-
 const gap = 2
 const one_column_each = ascii_set_where(byte => byte is ' '..='~')
 
-// A row's last cell mustn't be empty, or end in a space.
-pub fn add_table(edit text: List<u8>, rows: [Row], alignments: [Align; columns]) {
-  var widths = [0; columns]
+// Only the cells that have an alignment are shown. The last of those in a row mustn't be empty, or
+// end in a space.
+pub fn add_table<n>(edit text: List<u8>, rows: [[Cell; n]], alignments: [Align]) {
+  require alignments.size <= n
+
+  columns = alignments.size
+  var widths = [0; n]
   for row in rows {
     for column in 0..columns {
       if row[column] is :word(word) and word.bytes.skip(0, one_column_each) < word.size {
-        cells = rows.map(each => each.map(cell => cell.text()))
+        cells = rows.map(each => each[..columns].map(cell => cell.text()))
         return text.extend(unicode.format_table(cells, alignments))
       }
 

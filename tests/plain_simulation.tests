@@ -90,7 +90,7 @@ pub fn PlainSimulation.report(self) -> Report {
     report
   })
 
-  Report { duration: @now, tasks }
+  Report { duration: @now, tasks, move_cost: @set.move_cost }
 }
 
 fn PlainSimulation.pass_time(edit self, time: Int) {
