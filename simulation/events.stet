@@ -1,6 +1,10 @@
 // Runs a task set under the protocol, by going from each event to the next. It leaves long
 // stretches to a Leaper where it can.
+//
+// A set with no move cost mustn't pay for moves. So their code is marked cold, here and in the
+// ledger, and an instant's helpers are `inline`, since that code makes them too long otherwise.
 
+import hint
 import ../protocol/bitmap { Bitmap }
 import ../protocol/scheduler { Activity, Scheduler, prefer_home, set_ready }
 import ../task_set { CoreId, LockId, TaskId, TaskSet, Time }
@@ -179,7 +183,7 @@ fn Events.handle_instant(edit self, edit scheduler: Scheduler) {
   }
 }
 
-fn Events.end_step(edit self, edit scheduler: Scheduler, core: CoreId) {
+inline fn Events.end_step(edit self, edit scheduler: Scheduler, core: CoreId) {
   claim scheduler.lists_changes_since(old scheduler)
 
   task = executing(@stints[core].activity) else panic("only a core that runs a task has a timer")
@@ -196,7 +200,7 @@ fn Events.end_step(edit self, edit scheduler: Scheduler, core: CoreId) {
   if @ledger.accounts[task].progress.unfinished == 0 { scheduler.sleep(task) }
 }
 
-fn Events.arrive(edit self, edit scheduler: Scheduler) {
+inline fn Events.arrive(edit self, edit scheduler: Scheduler) {
   task = @arrivals.take_next()
   @ledger.accounts[task].progress.unfinished += 1
   scheduler.wake(task)
@@ -222,13 +226,13 @@ fn Events.review_loan(self, edit scheduler: Scheduler, core: CoreId) {
   }
 }
 
-fn Events.stop(edit self, core: CoreId) {
+inline fn Events.stop(edit self, core: CoreId) {
   @charge(core)
   @stints[core].activity = :idle
   @stopped.add(core)
 }
 
-fn Events.start(edit self, edit scheduler: Scheduler, core: CoreId) {
+inline fn Events.start(edit self, edit scheduler: Scheduler, core: CoreId) {
   proved require scheduler.core_count() == @stints.size
   claim scheduler.core_count() == @stints.size and @stints.size == old @stints.size
   claim every id, stint in @stints {
@@ -267,7 +271,9 @@ fn Events.start(edit self, edit scheduler: Scheduler, core: CoreId) {
 // Returns when a task's step will end if it keeps its core. A holder has its move to finish first.
 fn Events.end_of_step(self, task: TaskId, activity: Activity) -> u64 {
   var ticks = @ledger.accounts[task].progress.time_left
-  if activity is :holding(_, lock) | :lending(_, lock, _) {
+  if @ledger.move_cost > 0 and activity is :holding(_, lock) | :lending(_, lock, _) {
+    hint.cold_path()
+
     // An end that's beyond the last Time needs no timer.
     ticks = ticks.checked_add(@ledger.transits[lock].time_left) else return unset
   }
@@ -285,10 +291,13 @@ fn Events.charge_all(edit self) {
 // A request that's made partway through a move only counts the rest of it.
 fn Events.charge_move(edit self, lock: LockId) {
   transit = @ledger.transits[lock]
-  if transit.time_left > 0 { @charge(transit.destination) }
+  if transit.time_left > 0 {
+    hint.cold_path()
+    @charge(transit.destination)
+  }
 }
 
-fn Events.charge(edit self, core: CoreId) {
+inline fn Events.charge(edit self, core: CoreId) {
   ticks = @now - replace(edit @stints[core].since, @now)
   match @stints[core].activity {
     :idle | :reserved(_, _) => {}

@@ -1,5 +1,6 @@
 // Follows each task through its jobs, and measures how long it waits.
 
+import hint
 import ../task_set { CoreId, Length, LockId, Segment, Span, TaskId, TaskSet, Time }
 import ./arrivals { Beat }
 
@@ -27,10 +28,8 @@ pub data TaskRecord {
 pub data Progress {
   finished: Int = 0,
   unfinished: Int = 0,
-  segment: Size,  // Its step, as a place among the set's segments.
+  segment: Size,  // Its step, as a place among the ledger's segments.
   time_left: Time,
-  // If so, that comes before the step, and `time_left` is the trip's.
-  owes_trip_home: Bool = false,
 }
 
 // What has been measured of a task's jobs that have ended.
@@ -78,27 +77,47 @@ pub data Ledger {
 }
 
 pub fn Ledger.new(set: TaskSet) -> Ledger {
+  (segments, spans) = segments_with_trips(set)
   accounts = List.filled_by(set.tasks.size, id => {
     task = set.tasks[id]
-    segments = set.segment_spans[id]
+    span = spans[id]
     Account {
       beat: Beat.of(task),
       time_allowed: task.time_allowed(),
-      segments,
-      progress: Progress {
-        segment: segments.start,
-        time_left: set.segments[segments.start].length,
-      },
+      segments: span,
+      progress: Progress { segment: span.start, time_left: segments[span.start].length },
     }
   })
 
   Ledger {
     accounts,
-    segments: set.segments,
+    segments,
     tallies: List.filled(set.uses.size, LockTally {}),
     transits: List.filled(set.locks.size, Transit {}),
     move_cost: set.move_cost,
   }
+}
+
+// Returns the set's segments, and where each task's are. If moves have a cost, each hold that has a
+// step after it is followed by a trip home, which is ordinary work.
+fn segments_with_trips(set: TaskSet) -> (List<Segment>, List<Span>) {
+  if set.move_cost == 0 { return (set.segments, set.segment_spans) }
+
+  var segments = List<Segment>(), spans = List<Span>()
+  for task in 0..set.tasks.size {
+    start = segments.size
+    steps = set.segments_of(task)
+    for at, step in steps {
+      segments.push(step)
+      if step.lock is not none and at + 1 < steps.size {
+        segments.push(Segment { length: set.move_cost })
+      }
+    }
+
+    spans.push(Span { start, end: segments.size })
+  }
+
+  (segments, spans)
 }
 
 // How far every task had got at a moment when none had a request, once its events were handled.
@@ -137,10 +156,9 @@ pub fn Ledger.add_tallies(edit self, tallies: Tallies) {
   }
 }
 
-// Returns the lock that the task's current step needs. A trip home needs none.
+// Returns the lock that the task's current step needs.
 pub fn Ledger.lock(self, task: TaskId) -> LockId? {
-  progress = @accounts[task].progress
-  if progress.owes_trip_home { none } else { @segments[progress.segment].lock }
+  @segments[@accounts[task].progress.segment].lock
 }
 
 fn Ledger.tally(self, task: TaskId) -> edit LockTally {
@@ -163,10 +181,21 @@ pub fn Ledger.grant(edit self, task: TaskId, now: Time) {
   tally.longest_wait = max(tally.longest_wait, now - since)
 }
 
+// This has to come just before the hold's `end_step`.
 pub fn Ledger.release(edit self, task: TaskId, lock: LockId) {
+  is_home = @accounts[task].last_loan.take() is none
+  if @move_cost == 0 { return }
+
+  hint.cold_path()
   moving = @moving_since_request(task, lock)
   edit tally = @tally(task)
   tally.longest_moving = max(tally.longest_moving, moving)
+
+  // Any segment after a hold is its trip home, which only a task that's away has to make.
+  edit account = @accounts[task]
+  if is_home and account.progress.segment + 1 < account.segments.end {
+    account.progress.segment += 1
+  }
 }
 
 fn Ledger.moving_since_request(self, task: TaskId, lock: LockId) -> Time {
@@ -186,6 +215,9 @@ pub fn Ledger.run(edit self, task: TaskId, ticks: Time) {
 
 // A holder's ticks go to its move first, and only then to its hold.
 pub fn Ledger.hold(edit self, task: TaskId, lock: LockId, ticks: Time) {
+  if @move_cost == 0 { return @run(task, ticks) }
+
+  hint.cold_path()
   edit transit = @transits[lock]
   moving = min(ticks, transit.time_left)
   transit.time_left -= moving
@@ -211,21 +243,15 @@ pub fn Ledger.run_next_on(edit self, task: TaskId, core: CoreId, is_borrowed: Bo
   @transits[lock].time_left = @move_cost
 }
 
-// Ends a task's step, or its trip home.
 pub fn Ledger.end_step(edit self, task: TaskId, now: Time) {
   edit account = @accounts[task]
   account.has_request = false
-  was_away = account.last_loan.take() is not none
-  if not replace(edit account.progress.owes_trip_home, false) { account.progress.segment += 1 }
+  account.progress.segment += 1
   if account.progress.segment == account.segments.end {
     account.tally.add(now - account.oldest_arrival(), account.time_allowed)
     account.progress.finished += 1
     account.progress.unfinished -= 1
     account.progress.segment = account.segments.start
-  } else if was_away and @move_cost > 0 {
-    account.progress.owes_trip_home = true
-    account.progress.time_left = @move_cost
-    return
   }
 
   account.progress.time_left = @segments[account.progress.segment].length

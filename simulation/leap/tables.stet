@@ -242,7 +242,7 @@ inline fn Leap.load_task<n>(
 
   prove @tables.is_sound_seat(id, rank)
   account = ledger.accounts[task]
-  Progress { finished, unfinished, segment, time_left, .. } = account.progress
+  Progress { finished, unfinished, segment, time_left } = account.progress
   wait = account.beat.arrival_of(finished + unfinished) - u64(start)
   if wait >= reach / n or unfinished >= reach { return none }
 
