@@ -56,7 +56,6 @@ pub data Account {
   waiting_since: Time? = none,
   spun: Time = 0,
   last_loan: CoreId? = none,  // The core that it last ran on, if that was borrowed.
-  moved_before: Time = 0,     // How long the lock's holders had spent moving when it was made.
 }
 
 // The moves of one lock's holders.
@@ -74,6 +73,9 @@ pub data Ledger {
   tallies: List<LockTally>,  // By use.
   transits: List<Transit>,   // By lock.
   move_cost: Time,
+
+  // By task, the `time_spent` of its lock as of its request. Larger accounts would slow big sets.
+  moved_before: List<Time>,
 }
 
 pub fn Ledger.new(set: TaskSet) -> Ledger {
@@ -95,6 +97,7 @@ pub fn Ledger.new(set: TaskSet) -> Ledger {
     tallies: List.filled(set.uses.size, LockTally {}),
     transits: List.filled(set.locks.size, Transit {}),
     move_cost: set.move_cost,
+    moved_before: List.filled(set.tasks.size, 0),
   }
 }
 
@@ -171,7 +174,7 @@ pub fn Ledger.request(edit self, task: TaskId, lock: LockId, now: Time) {
   account.has_request = true
   account.waiting_since = now
   account.spun = 0
-  account.moved_before = @transits[lock].time_spent
+  @moved_before[task] = @transits[lock].time_spent
 }
 
 pub fn Ledger.grant(edit self, task: TaskId, now: Time) {
@@ -199,7 +202,7 @@ pub fn Ledger.release(edit self, task: TaskId, lock: LockId) {
 }
 
 fn Ledger.moving_since_request(self, task: TaskId, lock: LockId) -> Time {
-  @transits[lock].time_spent - @accounts[task].moved_before
+  @transits[lock].time_spent - @moved_before[task]
 }
 
 pub fn Ledger.spin(edit self, task: TaskId, ticks: Time) {
