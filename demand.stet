@@ -73,6 +73,12 @@ pub data Moves { fixed: i128, loads: List<Load> } where fixed >= 0
 // every job that can arrive during it. Returns none if that time is longer than `limit`.
 pub fn time_spent_moving(moves: Moves, work: i128, loads: [Load], limit: Time) -> Time? {
   require work > 0
+  claim if result is some(moving) {
+    any window in 1..=limit {
+      moving == moves.fixed + moves.loads.sum(load => most_taken(load, window))
+        and has_room(window, Int(work) + moving, loads)
+    }
+  }
 
   time = try time_to_finish(work + moves.fixed, loads + moves.loads, limit)
   demand(Time(moves.fixed), moves.loads, time, limit)

@@ -216,8 +216,21 @@ pub fn Ledger.run(edit self, task: TaskId, ticks: Time) {
   @accounts[task].progress.time_left -= ticks
 }
 
+spec fn Ledger.step_left(self, task: TaskId) -> Int {
+  @accounts.get(task)?.progress.time_left else 0
+}
+
+spec fn Ledger.move_left(self, lock: LockId) -> Int { @transits.get(lock)?.time_left else 0 }
+
 // A holder's ticks go to its move first, and only then to its hold.
 pub fn Ledger.hold(edit self, task: TaskId, lock: LockId, ticks: Time) {
+  spec hold_before = (old self).step_left(task)
+  spec move_before = (old self).move_left(lock)
+
+  claim @step_left(task) + @move_left(lock) == hold_before + move_before - ticks
+  claim @step_left(task) <= hold_before and @move_left(lock) <= move_before
+  claim if @move_cost > 0 and @move_left(lock) > 0 { @step_left(task) == hold_before }
+
   if @move_cost == 0 { return @run(task, ticks) }
 
   hint.cold_path()
@@ -236,6 +249,8 @@ pub fn Ledger.hold_on_loan(edit self, task: TaskId, lock: LockId, ticks: Time) {
 // Notes the core that the task is about to run on. If that isn't where it last ran with its lock, a
 // whole new move starts.
 pub fn Ledger.run_next_on(edit self, task: TaskId, core: CoreId, is_borrowed: Bool) {
+  claim @step_left(task) == (old self).step_left(task)
+
   loan: CoreId? = if is_borrowed { core } else { none }
   if @accounts[task].last_loan == loan { return }
 
