@@ -1,5 +1,5 @@
-// Times the package in heavy use: `heavy long`, `sweep`, `hand` or `unusual`. A digest of the
-// answers is printed and the times are logged, so that `stet profile` can compare two builds.
+// Times the package in heavy use: `heavy long`, `sweep`, `hand`, `moves` or `unusual`. A digest of
+// the answers is printed and the times are logged, so that `stet profile` can compare two builds.
 
 import lendlock { Activity, Report, Scheduler, Simulation, Task, TaskSet }
 import random
@@ -41,6 +41,19 @@ fn simulate_jobs(cores: Size, locks: Size, jobs: Int, others: Size = 7) -> u64 {
   var rng = random.new(cores)
   set = typical_set(edit rng, cores, locks, others)
   digest_of(lendlock.simulate_for(set, time_for_jobs(set, jobs)))
+}
+
+fn simulate_moves(cores: Size, locks: Size, jobs: Int) -> u64 {
+  var rng = random.new(cores)
+  free = typical_set(edit rng, cores, locks)
+  set = TaskSet.new(cores, free.locks, free.tasks, move_cost: 5)
+  report = lendlock.simulate_for(set, time_for_jobs(set, jobs))
+  var digest = digest_of(report)
+  for task in report.tasks {
+    for lock in task.locks { digest = mix(digest, lock.moving.longest) }
+  }
+
+  digest
 }
 
 fn sweep(sets: Int, duration: Int) -> u64 {
@@ -151,6 +164,12 @@ fn main() {
     ["sweep"] => timed("20,000 sets", () => sweep(20_000, 200_000))
     ["hand"] => for (cores, locks) in [(4, 2), (64, 16)] {
       timed("50 million handoffs on {cores} cores", () => drive_by_hand(cores, locks, 50_000_000))
+    }
+    ["moves"] => for (cores, locks) in [(4, 2), (64, 16), (1024, 1)] {
+      timed(
+        "3 million jobs with moves on {cores} cores",
+        () => simulate_moves(cores, locks, 3_000_000),
+      )
     }
     ["unusual"] => {
       timed("20,000 sets for 100 ticks", () => sweep(20_000, 100))

@@ -6,7 +6,7 @@ set -eu
 folder=$(mktemp -d)
 trap 'rm -r "$folder"' EXIT
 stet build bench/heavy.stet -o "$folder/heavy"
-for load in long sweep hand unusual; do "$folder/heavy" "$load"; done > "$folder/digests"
+for load in long sweep hand unusual moves; do "$folder/heavy" "$load"; done > "$folder/digests"
 
 diff - "$folder/digests" <<'END'
 30 million jobs on 4 cores: 6531638262262673858
@@ -21,4 +21,7 @@ one event at a time: 15434202495253531796
 64 cores on one lock: 8959358850000360968
 13 tasks a core: 2155798731062547658
 41 tasks a core: 16542641604434082162
+3 million jobs with moves on 4 cores: 10327483458176441689
+3 million jobs with moves on 64 cores: 12817388934935705842
+3 million jobs with moves on 1024 cores: 11651878835472712301
 END
