@@ -28,7 +28,7 @@
 - Every step takes exactly its stated length, besides a hold's moves. A job that arrives before its task's last one has ended waits for it, and a late job still runs to its end.
 - A job that ends exactly at its deadline is on time.
 - A run includes the events at its last instant. Waits and jobs that haven't ended count toward the longest times, but an unfinished job only counts as missed once its deadline has come.
-- A task's limit is the longer of its period and its deadline. A wait or a response bound is `none` if it's beyond the limit.
+- A task's limit is the longer of its period and its deadline. A wait or a response bound is `none` if it's beyond the limit, and an allowance is if the time that it's worked out for is.
 - A response bound is the longest response in a backlog of the task's jobs, and is `none` if that hasn't cleared with its 1,000th job. The backlog as a whole may last longer than the largest Int.
 - A Scheduler panics at a request for a lock that isn't in the task's steps. A task may request those that are in any order and any number of times, though the bounds only cover its steps as they're given.
 - Memory grows with the number of cores and tasks, times the number of locks.

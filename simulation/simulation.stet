@@ -24,7 +24,8 @@ pub fn Simulation.new(take set: TaskSet) -> Simulation {
   simulation
 }
 
-// Returns when a job will next arrive or a step end, or none if that's beyond the last Time.
+// Returns when a job will next arrive or a step or a trip home end, or none if that's beyond the
+// last Time.
 pub fn Simulation.next_event(self) -> Time? { @events.next() }
 
 // Handles every event up to and including `time`. The scheduler then shows the tick that starts
