@@ -1,10 +1,9 @@
 // Runs a task set under the protocol, by going from each event to the next. It leaves long
 // stretches to a Leaper where it can.
 //
-// A set with no move cost mustn't pay for moves. So their code is marked cold, here and in the
-// ledger, and an instant's helpers are `inline`, since that code makes them too long otherwise.
+// An instant's helpers are `inline`, since the code for moves would otherwise make them too long
+// for that, and slow the sets that have no move cost.
 
-import hint
 import ../protocol/bitmap { Bitmap }
 import ../protocol/scheduler { Activity, Scheduler, prefer_home, set_ready }
 import ../task_set { CoreId, LockId, TaskId, TaskSet, Time }
@@ -272,8 +271,6 @@ inline fn Events.start(edit self, edit scheduler: Scheduler, core: CoreId) {
 fn Events.end_of_step(self, task: TaskId, activity: Activity) -> u64 {
   var ticks = @ledger.accounts[task].progress.time_left
   if @ledger.move_cost > 0 and activity is :holding(_, lock) | :lending(_, lock, _) {
-    hint.cold_path()
-
     // An end that's beyond the last Time needs no timer.
     ticks = ticks.checked_add(@ledger.transits[lock].time_left) else return unset
   }
@@ -291,10 +288,7 @@ fn Events.charge_all(edit self) {
 // A request that's made partway through a move only counts the rest of it.
 fn Events.charge_move(edit self, lock: LockId) {
   transit = @ledger.transits[lock]
-  if transit.time_left > 0 {
-    hint.cold_path()
-    @charge(transit.destination)
-  }
+  if transit.time_left > 0 { @charge(transit.destination) }
 }
 
 inline fn Events.charge(edit self, core: CoreId) {

@@ -1,6 +1,5 @@
 // Follows each task through its jobs, and measures how long it waits.
 
-import hint
 import ../task_set { CoreId, Length, LockId, Segment, Span, TaskId, TaskSet, Time }
 import ./arrivals { Beat }
 
@@ -189,7 +188,6 @@ pub fn Ledger.release(edit self, task: TaskId, lock: LockId) {
   is_home = @accounts[task].last_loan.take() is none
   if @move_cost == 0 { return }
 
-  hint.cold_path()
   moving = @moving_since_request(task, lock)
   edit tally = @tally(task)
   tally.longest_moving = max(tally.longest_moving, moving)
@@ -233,7 +231,6 @@ pub fn Ledger.hold(edit self, task: TaskId, lock: LockId, ticks: Time) {
 
   if @move_cost == 0 { return @run(task, ticks) }
 
-  hint.cold_path()
   edit transit = @transits[lock]
   moving = min(ticks, transit.time_left)
   transit.time_left -= moving
