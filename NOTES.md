@@ -1,5 +1,11 @@
 # Notes
 
+## Open question
+Whose cost does an allowance use when a lock's users have different ones? The ticket for tasks' own move costs has no case of that. An allowance also covers the moves of the holders ahead in line, so using just the waiter's cost would break rule 7. For now, each move that it counts takes the largest cost of the tasks that could make that move:
+- The one move for a core that has an interrupter is made by that core's holder. On the task's own core that's the task itself, and on another it's any of the lock's users there.
+- The move for an interrupter's job is made by any of those holders.
+- A user whose core has no interrupter never moves with that lock, so its cost isn't counted, even in its own allowance.
+
 ## Rules that must always hold
 1. Each lock is granted in the order that it was requested.
 2. A lock has at most one holder, which runs on at most one core at a time.
@@ -7,19 +13,21 @@
 4. A borrowed core remains available to its own higher-priority tasks, which are those above the lock's ceiling on that core.
 5. A holder that borrowed a core is back home, at its own priority, once it releases the lock.
 6. Handoffs take constant time, and don't allocate.
-7. No measured time is longer than the bound that's reported beside it, with a backlog or without, and at any move cost.
+7. No measured time is longer than the bound that's reported beside it, with a backlog or without, and at any mix of move costs.
 8. In a simulation, a holder never starts a loan at a tick when its own core could run it.
 9. A task holds one lock at a time.
 10. A report is the same however its run was stopped, leapt or split, and on any number of processors.
 11. A hold runs for exactly its stated length besides its moves, and never advances on a core until its move there is complete.
+12. Giving a task the move cost that it already has from the set changes nothing.
 
 ## Other rules
 - Two tasks on one core can't have the same priority. `TaskSet.new` refuses that, along with repeated names, unknown cores and locks, and a task with no steps.
 - On a borrowed core, a task that's above the waiter's own priority but not above the lock's ceiling waits, just as it would if the core weren't lent.
-- In the simulation and the bounds, a holder's move and a trip home each take the set's move cost, which is 0 unless it's given. Handoffs and context switches take no time.
+- In the simulation and the bounds, a holder's move and a trip home each take that task's move cost. It's the set's unless the task gives its own, even of 0, and the set's is 0 unless it's given. Handoffs and context switches take no time.
+- A Report's `move_cost` is the largest of the set's cost and its tasks', and the text has the `moving` column if that's above 0. That's all that the cost of a task with no holds can change in a report.
 - Each hold starts out from its task's own core, even if the task's last job ended on a borrowed one.
 - A trip home ends as a step does, so `next_event` stops there, and a hold that follows it is only requested then. The end of a move isn't an event, since no core's activity changes.
-- An allowance that's `none` takes away that task's spin and wait bounds for the lock, and the response bound of every task on its core at or below the lock's ceiling. For a lock that the task interrupts, it also takes away the allowances on that core, unless no other core uses that lock. Then they and the waits are still 0.
+- An allowance that's `none` takes away that task's spin and wait bounds for the lock, and the response bound of every task on its core at or below the lock's ceiling. For a lock that the task interrupts, it also takes away the allowances on that core, unless no other core uses that lock. Then they and the waits are still 0. An allowance whose moves are all free is still 0 too.
 - While a holder is on a borrowed core, its own core runs nothing at or below the lock's ceiling, even if it's otherwise idle.
 - A holder stays on a borrowed core until it finishes or is preempted there. When it has to move, it prefers its own core, and otherwise takes any waiter's.
 - A simulation judges where a holder runs once all of an instant's events have happened. It stays where it ran with the lock in the tick before, if it still can. Otherwise it runs on its own core if it can, and otherwise on any waiter's. When a Scheduler is driven by hand, each call takes effect at once.
