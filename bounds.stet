@@ -8,7 +8,8 @@
 // A request also has an *allowance* for the holders' moves. A holder only leaves a core that has
 // been taken by an *interrupter*, which is a task above the lock's ceiling there. Each holder can
 // make one move for a job that came before its turn or before the request, and a line has one
-// holder from each core. Any other move takes a new job of an interrupter.
+// holder from each core. Any other move takes a new job of an interrupter. A move takes its
+// holder's cost, so a task whose own moves are free may still need an allowance.
 
 import ./demand { Load, Moves, longest_response, time_spent_moving, time_to_finish }
 import ./task_set { CoreId, LockId, Rank, Span, TaskId, TaskSet, Time }
@@ -37,7 +38,7 @@ pub fn bounds_of(set: TaskSet) -> List<TaskBounds> {
   var analysis = Analysis {
     spins: longest_spins(set),
     allowances: List.filled(set.uses.size, i128(0)),
-    hosts: if set.move_cost > 0 { hosts_of(set) } else { [] },
+    hosts: if set.largest_move_cost > 0 { hosts_of(set) } else { [] },
   }
 
   var bounds = List.filled_by(set.tasks.size, _ => TaskBounds { response: none, locks: [] })
@@ -75,31 +76,48 @@ fn longest_spins(set: TaskSet) -> List<i128> {
 }
 
 // A core that uses a lock. The tasks that rank before `ceiling` are the lock's interrupters there.
-type Host { core: CoreId, ceiling: Rank }
+type Host {
+  core: CoreId,
+  ceiling: Rank,
+  move_cost: Time = 0,  // The largest of the lock's users there.
+}
 
 fn hosts_of(set: TaskSet) -> List<List<Host>> {
   var hosts = List.filled(set.locks.size, List<Host>())
   for core in 0..set.core_count {
-    set.each_use_on(core, (_, use) => {
-      host = Host { core, ceiling: use.ceiling }
-      if hosts[use.lock].last() != host { hosts[use.lock].push(host) }
-    })
+    for task in set.tasks_on(core) {
+      for use in set.uses_of(task) {
+        edit found = hosts[use.lock]
+        if found.last()?.core != core { found.push(Host { core, ceiling: use.ceiling }) }
+        edit host = found[found.size - 1]
+        host.move_cost = max(host.move_cost, set.move_cost_of(task))
+      }
+    }
   }
 
   hosts
 }
 
-// Allows one move for each core that has an interrupter, and one for each job of any interrupter.
-fn moves_among(set: TaskSet, hosts: [Host]) -> Moves {
-  cost = i128(set.move_cost)
+// Allows one move for the holder from each core that has an interrupter, since no other holder ever
+// leaves home. Each job of any interrupter allows one more, for the costliest of them.
+fn moves_among(set: TaskSet, hosts: [Host], requester: TaskId) -> Moves {
+  home = set.tasks[requester].core
+  var fixed = i128(0), largest = 0
+  for host in hosts {
+    if host.ceiling == 0 { continue }
+    cost = if host.core == home { set.move_cost_of(requester) } else { host.move_cost }
+    fixed += cost
+    largest = max(largest, cost)
+  }
+
   var loads = List<Load>()
   for host in hosts {
     for task in set.tasks_on(host.core)[..host.ceiling] {
-      loads.push(Load { cost, period: set.tasks[task].period })
+      loads.push(Load { cost: largest, period: set.tasks[task].period })
     }
   }
 
-  Moves { fixed: cost * hosts.count(host => host.ceiling > 0), loads }
+  Moves { fixed, loads }
 }
 
 fn limit_of(set: TaskSet, task: TaskId) -> Time {
@@ -123,10 +141,12 @@ fn Analysis.allow_for_moves(edit self, set: TaskSet, task: TaskId) {
   for at in set.use_spans[task].start..set.use_spans[task].end {
     use = set.uses[at]
     hosts = @hosts[use.lock]
-    if hosts.size == 1 or hosts.all(host => host.ceiling == 0) { continue }
+    if hosts.size == 1 { continue }
+
+    moves = moves_among(set, hosts, task)
+    if moves.fixed == 0 { continue }  // Every holder either stays home or moves for free.
 
     holds = @spins[at] + use.longest_hold
-    moves = moves_among(set, hosts)
     allowance = time_spent_moving(moves, holds, @loads[..use.ceiling], limit_of(set, task))
     @allowances[at] = if allowance is some(time) { i128(time) } else { unbounded }
     @spins[at] += @allowances[at]
@@ -144,9 +164,9 @@ fn Analysis.trips_home(self, set: TaskSet, task: TaskId) -> Int {
 fn Analysis.add_task(edit self, set: TaskSet, task: TaskId) {
   rank = @loads.size
   var cost = i128(0)
-  if set.move_cost > 0 {
+  if set.largest_move_cost > 0 {
     @allow_for_moves(set, task)
-    cost = i128(set.move_cost) * @trips_home(set, task)
+    cost = i128(set.move_cost_of(task)) * @trips_home(set, task)
   }
 
   for segment in set.segments_of(task) {

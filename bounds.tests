@@ -209,3 +209,46 @@ test "blocking has no trip home" {
   bounds = bounds_of(TaskSet.new(2, ["x"], tasks, move_cost: 3))
   expect bounds[3].response == 9 + 13 + 50 and bounds[0].response == 13 + 3 + 4 + 9 + 50
 }
+
+fn user(name: Str, core: CoreId, priority: Int, move_cost: Time) -> Task {
+  Task { ..task(name, core, priority, 1000, [:hold("x", 1)]), move_cost }
+}
+
+fn timer(core: CoreId) -> Task { task("timer {core}", core, 9, 1000, [:work(1)]) }
+
+fn allowances(set: TaskSet) -> List<Time?> {
+  bounds_of(set).flat_map(bounds => bounds.locks.map(lock => lock.moving))
+}
+
+test "an allowance takes the cost of the holder that can move, and not of one that can't" {
+  tasks = [user("mover", 0, 1, 3), user("stayer", 1, 1, each(0, 1, Int.max_value())), timer(0)]
+  expect allowances(TaskSet.new(2, ["x"], tasks, move_cost: each(0, 7))) == [some(6), some(6)]
+}
+
+test "each core's move takes its own holder's cost, and each job's takes the largest" {
+  tasks = [user("heavy", 0, 1, 10), user("light", 1, 1, 1), timer(0), timer(1)]
+  allowance = 10 + 1 + 2 * 10
+  expect allowances(TaskSet.new(2, ["x"], tasks)) == [some(allowance), some(allowance)]
+}
+
+test "a costly task's moves block a task on its own core, but aren't in that one's allowance" {
+  tasks = [user("heavy", 0, 1, 10), user("light", 0, 2, 1), user("other", 1, 1, 0), timer(0)]
+  set = TaskSet.new(2, ["x"], tasks)
+  expect allowances(set) == [some(20), some(2), some(20)]
+  expect bounds_of(set)[1].response == (1 + 2 + 1) + (1 + 20 + 1) + 1
+}
+
+test "an allowance whose moves are all free is 0, even if its request may outlast the limit" {
+  hurried = Task { ..user("hurried", 0, 1, 0), period: 2 }
+  set = TaskSet.new(2, ["x"], [hurried, user("other", 1, 1, 0), brake()], move_cost: 3)
+  expect allowances(set) == [some(0), some(0)]
+}
+
+test "a trip home takes its own task's cost" {
+  cost = each(0, 1, 4)
+  var light = user("light", 0, 1, cost)
+  light.steps.push(:work(1))
+  set = TaskSet.new(2, ["x"], [light, user("heavy", 1, 1, 10), timer(0), timer(1)], move_cost: 7)
+  spin = 1 + (cost + 10 + 2 * 10)
+  expect bounds_of(set)[0].response == spin + 2 + cost + 1
+}

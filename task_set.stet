@@ -27,6 +27,8 @@ pub data Task {
   offset: Time = 0,
   // This is counted from a job's arrival, and is the period if it's none.
   deadline: Length? = none,
+  // How long it takes to move to another core, which is the set's move cost if it's none.
+  move_cost: Time? = none,
 }
 
 pub fn Task.time_allowed(self) -> Length { @deadline else @period }
@@ -66,7 +68,8 @@ pub type TaskSet {
   pub readonly core_count: Size,
   pub readonly locks: List<Text>,
   pub readonly tasks: List<Task>,
-  pub readonly move_cost: Time,  // How long a holder takes to move to another core.
+  pub readonly move_cost: Time,               // This is for the tasks that don't give their own.
+  internal readonly largest_move_cost: Time,  // Of the set's and its tasks'.
   ranked: List<TaskId>,
   core_spans: List<Span>,
   internal readonly segments: List<Segment>,
@@ -111,11 +114,13 @@ pub fn TaskSet.new(
   var steps = resolve_steps(tasks, lock_ids, proof_only(locks))
   steps.find_ceilings(ranked, core_spans, locks.size, proof_only(tasks))
   Steps { segments, segment_spans, uses, use_spans } = take steps
+  largest_move_cost = largest_cost(tasks, move_cost)
   TaskSet {
     core_count: cores,
     locks,
     tasks,
     move_cost,
+    largest_move_cost,
     ranked,
     core_spans,
     segments,
@@ -123,6 +128,12 @@ pub fn TaskSet.new(
     uses,
     use_spans,
   }
+}
+
+fn largest_cost(tasks: [Task], set_cost: Time) -> Time {
+  var largest = set_cost
+  for task in tasks { largest = max(largest, task.move_cost else set_cost) }
+  largest
 }
 
 fn number_locks(locks: [Text]) -> Map<Str, LockId> {
@@ -370,6 +381,10 @@ fn Steps.find_ceilings(
 // Returns a core's tasks, from the highest priority to the lowest.
 internal fn TaskSet.tasks_on(self, core: CoreId) -> [TaskId] {
   @ranked[@core_spans[core].start..@core_spans[core].end]
+}
+
+internal fn TaskSet.move_cost_of(self, task: TaskId) -> Time {
+  @tasks[task].move_cost else @move_cost
 }
 
 internal fn TaskSet.segments_of(self, task: TaskId) -> [Segment] {

@@ -85,3 +85,5 @@ pub fn Model.activity(self, core: CoreId, hosts: [CoreId?]) -> Activity {
     if holder == task { :reserved(task, lock) } else { :spinning(task, lock) }
   }
 }
+
+pub fn move_cost(set: TaskSet, task: Task) -> Int { task.move_cost else set.move_cost }

@@ -1,7 +1,7 @@
 // The bounds, worked out plainly from the tasks as they were given.
 
 import lendlock { CoreId, LockBounds, Task, TaskBounds, TaskSet, Time }
-import ./model { is_user }
+import ./model { is_user, move_cost }
 
 // What a job of each task costs, by name. A task is left out if its cost has no bound.
 type Costs = Map<Text, i128>
@@ -82,10 +82,18 @@ fn cores_using(set: TaskSet, lock: Str) -> List<CoreId> {
 }
 
 fn allowance(set: TaskSet, costs: Costs, task: Task, lock: Str) -> i128? {
-  if set.move_cost == 0 { return 0 }
   cores = cores_using(set, lock)
   interrupters = cores.flat_map(core => tasks_above(set, core, ceiling(set, core, lock)))
   if cores.size == 1 or interrupters.is_empty() { return 0 }
+
+  // These can be preempted with the lock between the task's request and its release.
+  movers = set.tasks.filter(other => {
+    is_user(other, lock)
+      and (other.name == task.name or other.core != task.core)
+      and interrupters.any(each => each.core == other.core)
+  })
+
+  if costliest(set, movers) == 0 { return 0 }
 
   var hold = 0
   for step in task.steps {
@@ -93,17 +101,21 @@ fn allowance(set: TaskSet, costs: Costs, task: Task, lock: Str) -> i128? {
   }
 
   work = other_holds(set, task.core, lock) + hold
-  interrupted_cores = Set.of(interrupters.map(each => each.core)).size
+  first_moves = cores.sum(core => costliest(set, movers.filter(each => each.core == core)))
   own_interrupters = interrupters.filter(each => each.core == task.core)
   var time = work
   while time <= limit(task) {
-    moves = interrupted_cores + interrupters.sum(each => jobs_in(time, each))
-    needed = work + moves * set.move_cost + (try cost_of_jobs_in(time, costs, own_interrupters))
-    if needed == time { return moves * set.move_cost }
+    moving = first_moves + costliest(set, movers) * interrupters.sum(each => jobs_in(time, each))
+    needed = work + moving + (try cost_of_jobs_in(time, costs, own_interrupters))
+    if needed == time { return moving }
     time = needed
   }
 
   none
+}
+
+fn costliest(set: TaskSet, tasks: [Task]) -> i128 {
+  tasks.map(task => move_cost(set, task)).max() else 0
 }
 
 fn spin(set: TaskSet, costs: Costs, task: Task, lock: Str) -> i128? {
@@ -134,7 +146,7 @@ fn cost(set: TaskSet, costs: Costs, task: Task) -> i128? {
     if step is :hold(lock, _) and at + 1 < task.steps.size {
       is_shared = cores_using(set, lock).any(core => core != task.core)
       own_interrupters = tasks_above(set, task.core, ceiling(set, task.core, lock))
-      if is_shared and not own_interrupters.is_empty() { total += set.move_cost }
+      if is_shared and not own_interrupters.is_empty() { total += move_cost(set, task) }
     }
   }
 

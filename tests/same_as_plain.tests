@@ -5,8 +5,8 @@ import random { Rng }
 import ./plain_bounds { plain_bounds }
 import ./plain_simulation { PlainSimulation }
 import ./samples {
-  backlogged_set, costly_set, crowded_set, roomy_set, sample_set, stampede_set, tangled_set,
-  with_interrupt,
+  backlogged_set, costly_set, crowded_set, mixed_cost_set, roomy_set, sample_set, stampede_set,
+  tangled_set, with_interrupt,
 }
 
 // Stops both runs at a few drawn times, and compares all that a caller can see.
@@ -61,6 +61,12 @@ test "sets whose jobs queue up within long deadlines" (seed: Int) {
 test "sets whose moves have a cost" (seed: Int) {
   var rng = random.new(seed)
   compare(costly_set(edit rng), 1000, edit rng)
+}
+
+test "sets whose tasks have their own move costs" (seed: Int) {
+  var rng = random.new(seed)
+  set = mixed_cost_set(edit rng)
+  expect lendlock.bounds_of(set) == plain_bounds(set)
 }
 
 fn user(core: CoreId, offset: Time, length: Length) -> Task {

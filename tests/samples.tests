@@ -63,6 +63,19 @@ pub fn costly_set(edit rng: Rng) -> TaskSet {
   TaskSet.new(set.core_count, set.locks, set.tasks, move_cost: [1, 1, 1, 2, 3, 7][rng.below(6)])
 }
 
+// Makes a set in which a few tasks, or most, give their own move cost. Those and the set's are
+// often 0, and often far apart.
+pub fn mixed_cost_set(edit rng: Rng) -> TaskSet {
+  set = if rng.chance(0.5) { harried_set(edit rng) } else { costly_set(edit rng) }
+  chance = [0.2, 0.5, 0.9][rng.below(3)]
+  tasks = set.tasks.map(task => Task {
+    ..task,
+    move_cost: if rng.chance(chance) { [0, 0, 1, 2, 4, 9][rng.below(6)] } else { none },
+  })
+
+  TaskSet.new(set.core_count, set.locks, tasks, if rng.chance(0.5) { set.move_cost } else { 0 })
+}
+
 // Makes a small set whose holders are often chased from core to core, at a cost. Its deadlines are
 // long, so that most of its tasks have bounds all the same.
 pub fn harried_set(edit rng: Rng) -> TaskSet {
