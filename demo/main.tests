@@ -44,3 +44,19 @@ test "a minute of that is the same in one go as when it's stopped at every event
   run.run_until(minute)
   expect lendlock.Report.of(run) == lendlock.simulate_for(set, minute)
 }
+
+test "the report is the same if just the tasks that hold locks give that cost" {
+  set_time_limit(120s)
+  set = trailer()
+  var tasks = copy set.tasks
+  for edit task in tasks {
+    if task.name == "locate" or task.name.ends_with("steer") { task.move_cost = 10 }
+  }
+
+  minute = 60_000_000
+  report = lendlock.simulate_for(TaskSet.new(set.core_count, set.locks, tasks), minute)
+  expect "{report}" == "{lendlock.simulate_for(trailer_with_slow_moves(), minute)}"
+
+  locate = report.tasks[1]
+  expect "{locate.locks[0].moving}" == "30 / 200" and "{locate.response}" == "1937 / 2220"
+}

@@ -270,7 +270,7 @@ inline fn Events.start(edit self, edit scheduler: Scheduler, core: CoreId) {
 // Returns when a task's step will end if it keeps its core. A holder has its move to finish first.
 fn Events.end_of_step(self, task: TaskId, activity: Activity) -> u64 {
   var ticks = @ledger.accounts[task].progress.time_left
-  if @ledger.move_cost > 0 and activity is :holding(_, lock) | :lending(_, lock, _) {
+  if @ledger.has_move_costs and activity is :holding(_, lock) | :lending(_, lock, _) {
     // An end that's beyond the last Time needs no timer.
     ticks = ticks.checked_add(@ledger.transits[lock].time_left) else return unset
   }

@@ -25,7 +25,7 @@ pub type Leaper {
 // Returns none if leaps don't suit the set, or wouldn't pay in a run of this length.
 pub fn Leaper.new(set: TaskSet, duration: Time) -> Leaper? {
   // A leap's moves take no time.
-  if set.move_cost > 0 { return none }
+  if set.largest_move_cost > 0 { return none }
 
   jobs_per_tick = set.tasks.sum(task => 1.0 / F64(task.period))
   jobs_per_round = set.tasks.size + set.core_count + set.locks.size

@@ -71,7 +71,8 @@ pub data Ledger {
   segments: List<Segment>,
   tallies: List<LockTally>,  // By use.
   transits: List<Transit>,   // By lock.
-  move_cost: Time,
+  move_costs: List<Time>,    // By task.
+  has_move_costs: Bool,      // If this is false, every move is free.
 
   // By task, the `time_spent` of its lock as of its request. Larger accounts would slow big sets.
   moved_before: List<Time>,
@@ -95,24 +96,26 @@ pub fn Ledger.new(set: TaskSet) -> Ledger {
     segments,
     tallies: List.filled(set.uses.size, LockTally {}),
     transits: List.filled(set.locks.size, Transit {}),
-    move_cost: set.move_cost,
+    move_costs: List.filled_by(set.tasks.size, task => set.move_cost_of(task)),
+    has_move_costs: set.largest_move_cost > 0,
     moved_before: List.filled(set.tasks.size, 0),
   }
 }
 
-// Returns the set's segments, and where each task's are. If moves have a cost, each hold that has a
-// step after it is followed by a trip home, which is ordinary work.
+// Returns the set's segments, and where each task's are. If a task's moves have a cost, each of its
+// holds that has a step after it is followed by a trip home, which is ordinary work.
 fn segments_with_trips(set: TaskSet) -> (List<Segment>, List<Span>) {
-  if set.move_cost == 0 { return (set.segments, set.segment_spans) }
+  if set.largest_move_cost == 0 { return (set.segments, set.segment_spans) }
 
   var segments = List<Segment>(), spans = List<Span>()
   for task in 0..set.tasks.size {
     start = segments.size
     steps = set.segments_of(task)
+    cost = set.move_cost_of(task)
     for at, step in steps {
       segments.push(step)
-      if step.lock is not none and at + 1 < steps.size {
-        segments.push(Segment { length: set.move_cost })
+      if cost > 0 and step.lock is not none and at + 1 < steps.size {
+        segments.push(Segment { length: cost })
       }
     }
 
@@ -186,13 +189,14 @@ pub fn Ledger.grant(edit self, task: TaskId, now: Time) {
 // This has to come just before the hold's `end_step`.
 pub fn Ledger.release(edit self, task: TaskId, lock: LockId) {
   is_home = @accounts[task].last_loan.take() is none
-  if @move_cost == 0 { return }
+  if not @has_move_costs { return }
 
   moving = @moving_since_request(task, lock)
   edit tally = @tally(task)
   tally.longest_moving = max(tally.longest_moving, moving)
+  if @move_costs[task] == 0 { return }
 
-  // Any segment after a hold is its trip home, which only a task that's away has to make.
+  // Any segment after this hold is its trip home, which only a task that's away has to make.
   edit account = @accounts[task]
   if is_home and account.progress.segment + 1 < account.segments.end {
     account.progress.segment += 1
@@ -227,9 +231,9 @@ pub fn Ledger.hold(edit self, task: TaskId, lock: LockId, ticks: Time) {
 
   claim @step_left(task) + @move_left(lock) == hold_before + move_before - ticks
   claim @step_left(task) <= hold_before and @move_left(lock) <= move_before
-  claim if @move_cost > 0 and @move_left(lock) > 0 { @step_left(task) == hold_before }
+  claim if @has_move_costs and @move_left(lock) > 0 { @step_left(task) == hold_before }
 
-  if @move_cost == 0 { return @run(task, ticks) }
+  if not @has_move_costs { return @run(task, ticks) }
 
   edit transit = @transits[lock]
   moving = min(ticks, transit.time_left)
@@ -255,7 +259,7 @@ pub fn Ledger.run_next_on(edit self, task: TaskId, core: CoreId, is_borrowed: Bo
   if is_borrowed { @tally(task).loans += 1 }
   lock = @lock(task) else panic("only a holder changes cores")
   @transits[lock].destination = core
-  @transits[lock].time_left = @move_cost
+  @transits[lock].time_left = @move_costs[task]
 }
 
 pub fn Ledger.end_step(edit self, task: TaskId, now: Time) {

@@ -1,6 +1,8 @@
 import random
 import ../task_set { Task }
-import /tests/samples { costly_set, crowded_set, roomy_set, sample_set, with_interrupt }
+import /tests/samples {
+  costly_set, crowded_set, mixed_cost_set, roomy_set, sample_set, with_interrupt,
+}
 import ./report { report_of }
 
 // Compares a run that follows a plan with a whole one, and returns how many of its pieces could be
@@ -41,6 +43,13 @@ test "those runs use all of their pieces, some of them and none" {
 test "a run in pieces measures the same when moves have a cost" (seed: Int) {
   var rng = random.new(seed)
   set = costly_set(edit rng)
+  warm_up = rng.between(2, 100)
+  _ = follow(set, Plan { count: 4, warm_up, length: warm_up + rng.below(400) })
+}
+
+test "a run in pieces measures the same when tasks have their own move costs" (seed: Int) {
+  var rng = random.new(seed)
+  set = mixed_cost_set(edit rng)
   warm_up = rng.between(2, 100)
   _ = follow(set, Plan { count: 4, warm_up, length: warm_up + rng.below(400) })
 }

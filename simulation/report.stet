@@ -54,7 +54,8 @@ pub data TaskReport {
   locks: List<LockReport>,
 }
 
-// The tasks are in the order that they were given.
+// The tasks are in the order that they were given. `move_cost` is the largest of the set's and
+// theirs.
 pub data Report { duration: Time, tasks: List<TaskReport>, move_cost: Time = 0 }
 
 // Says whether the bounds show that no job can be late, however long the system runs.
@@ -90,7 +91,7 @@ pub fn report_of(set: TaskSet, ledger: Ledger, now: Time) -> Report {
     })
   }
 
-  Report { duration: now, tasks, move_cost: set.move_cost }
+  Report { duration: now, tasks, move_cost: set.largest_move_cost }
 }
 
 fn lock_report(set: TaskSet, record: LockRecord, bounds: LockBounds) -> LockReport {

@@ -1,6 +1,8 @@
-// Runs whose moves have a cost, worked out by hand.
+// Runs whose moves have a cost, most of them worked out by hand.
 
 import lendlock { CoreId, Length, Report, Simulation, Task, TaskSet, Time }
+import random
+import ./samples { mixed_cost_set, roomy_set }
 
 const writer = 0
 const reader = 1
@@ -162,4 +164,105 @@ test "a lock that only one core uses has no allowance or trip home" {
   lone.steps.push(:work(4))
   report = report_of([lone, brake()], Int.max_value())
   expect response(report, writer) == "59 / 59" and moving(report, writer) == "0 / 0"
+}
+
+fn costing(task: Task, move_cost: Time?) -> Task { Task { ..task, move_cost } }
+
+fn pair_costing(writer_cost: Time?, reader_cost: Time?) -> List<Task> {
+  [costing(pair()[writer], writer_cost), costing(pair()[reader], reader_cost)]
+}
+
+test "a task's own cost applies even if the set's is 0" {
+  report = report_of(pair_costing(3, 3) + [brake()], move_cost: 0)
+  expect "{report}" == "{report_of(pair() + [brake()], move_cost: 3)}"
+  expect loans(report, writer) == (1, 6)
+  expect moving(report, writer) == "3 / 6" and response(report, writer) == "8 / 63"
+  expect waits(report, reader) == "spin 8 / 11, wait 8 / 11, moving 3 / 6"
+  expect response(report, reader) == "10 / 13"
+}
+
+test "a task that gives 0 moves for free, and has no trip home, whatever the set's cost is" {
+  var tasks = pair_costing(0, 0) + [brake()]
+  tasks[writer].steps.push(:work(4))
+  report = report_of(tasks)
+  expect loans(report, writer) == (1, 3) and response(report, writer) == "56 / 61"
+  expect waits(report, reader) == "spin 5 / 5, wait 5 / 5, moving 0 / 0"
+  expect response(report, reader) == "7 / 7"
+  expect "{report}".contains("moving") and moving(report, writer) == "0 / 0"
+}
+
+test "the cost of a task that holds no lock changes no figure" {
+  report = report_of(pair_costing(3, none) + [costing(brake(), Int.max_value())])
+  expect "{report}" == "{report_of(pair_costing(3, 3) + [brake()], move_cost: 0)}"
+}
+
+test "that cost is still enough to show the moving column" {
+  report = report_of(pair() + [costing(brake(), 7)], move_cost: 0)
+  expect response(report, writer) == "5 / 57" and response(report, reader) == "7 / 7"
+  expect "{report}".contains("moving")
+  expect moving(report, writer) == "0 / 0" and moving(report, reader) == "0 / 0"
+}
+
+test "the users of one lock don't pay for the moves of another's" {
+  var tasks = pair() + [
+    brake(),
+    Task { ..user("second writer", 2, 5), steps: [:hold("bus", 5), :work(4)], move_cost: 1 },
+    Task { ..user("second reader", 3, 2), steps: [:hold("bus", 2)], move_cost: 1 },
+    Task { ..brake(), name: "second brake", core: 2 },
+  ]
+
+  tasks[writer].steps.push(:work(4))
+  set = TaskSet.new(4, ["position", "bus"], tasks, move_cost: 3)
+  report = lendlock.simulate_for(set, 99)
+  expect moving(report, writer) == "3 / 6" and response(report, writer) == "59 / 70"
+  expect response(report, reader) == "10 / 13"
+
+  (second_writer, second_reader) = (3, 4)
+  expect loans(report, second_writer) == (1, 4)
+  expect moving(report, second_writer) == "1 / 2" and response(report, second_writer) == "57 / 64"
+  expect waits(report, second_reader) == "spin 6 / 7, wait 6 / 7, moving 1 / 2"
+  expect response(report, second_reader) == "8 / 9"
+
+  var run = Simulation.new(set)
+  run.run_until(52)
+  expect run.scheduler.activity(2) == :running(second_writer) and run.next_event() == 53
+}
+
+test "the largest cost doesn't overflow when a task gives it" {
+  report = report_of(pair_costing(Int.max_value(), 1), move_cost: 0)
+  expect response(report, writer) == "5 / 7" and response(report, reader) == "7 / 7"
+  expect moving(report, writer) == "0 / 0" and moving(report, reader) == "0 / 0"
+}
+
+test "nor does it when both tasks can move" {
+  tasks = pair_costing(Int.max_value(), each(0, 1, Int.max_value())) + [brake(), valve()]
+  report = report_of(tasks, move_cost: 0)
+  expect moving(report, writer) == "87 / none" and moving(report, reader) == "87 / none"
+  expect guaranteed(report) == ["brake", "valve"]
+}
+
+test "a task that moves for free still waits for a costly holder's move, and its bounds say so" {
+  report = report_of(pair_costing(3, 0) + [brake()], move_cost: each(0, 9))
+  expect waits(report, reader) == "spin 8 / 11, wait 8 / 11, moving 3 / 6"
+}
+
+// The writer moves from 2 to 5, and releases at 8. The valve then sends the reader to the third
+// core.
+test "each holder in a line moves at its own cost" {
+  tasks = pair_costing(3, 1) + [user("last", 2, 1), brake(), Task { ..valve(), offset: 9 }]
+  report = lendlock.simulate_for(TaskSet.new(3, ["position"], tasks, move_cost: 20), 99)
+  expect response(report, reader) == "11 / 28"
+  expect waits(report, 2) == "spin 11 / 17, wait 11 / 17, moving 4 / 10"
+}
+
+test "giving tasks the cost that they already have from the set changes nothing" (seed: Int) {
+  var rng = random.new(seed)
+  set = if rng.chance(0.3) { roomy_set(edit rng) } else { mixed_cost_set(edit rng) }
+  var tasks = copy set.tasks
+  for edit task in tasks {
+    if task.move_cost is none and rng.chance(0.5) { task.move_cost = set.move_cost }
+  }
+
+  given = TaskSet.new(set.core_count, set.locks, tasks, set.move_cost)
+  expect lendlock.simulate_for(given, 3000) == lendlock.simulate_for(set, 3000)
 }

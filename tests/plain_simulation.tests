@@ -4,6 +4,7 @@
 import lendlock {
   Activity, CoreId, LockId, LockReport, Measure, Report, Step, TaskId, TaskReport, TaskSet,
 }
+import ./model { move_cost }
 import ./plain_scheduler { PlainScheduler }
 
 const unset: i128 = 1 << 100
@@ -90,7 +91,8 @@ pub fn PlainSimulation.report(self) -> Report {
     report
   })
 
-  Report { duration: @now, tasks, move_cost: @set.move_cost }
+  largest_given = @set.tasks.filter_map(task => task.move_cost).max() else 0
+  Report { duration: @now, tasks, move_cost: max(@set.move_cost, largest_given) }
 }
 
 fn PlainSimulation.pass_time(edit self, time: Int) {
@@ -162,10 +164,8 @@ fn PlainSimulation.end_step(edit self, id: TaskId) {
   task.ticks_run = 0
   _ = task.steps.remove(0)
   if not task.steps.is_empty() {
-    if task.host != task.report.core and @set.move_cost > 0 {
-      task.steps.insert(0, :work(@set.move_cost))
-    }
-
+    cost = move_cost(@set, @set.tasks[id])
+    if task.host != task.report.core and cost > 0 { task.steps.insert(0, :work(cost)) }
     return
   }
 
@@ -192,7 +192,10 @@ fn PlainSimulation.start(edit self, core: CoreId) {
   id = executing(@activities[core]) else return
   edit task = @tasks[id]
   if core != task.report.core and task.host != core { task.lock_report().loans += 1 }
-  if @activities[core] is not :running(_) and task.host != core { task.move_left = @set.move_cost }
+  if @activities[core] is not :running(_) and task.host != core {
+    task.move_left = move_cost(@set, @set.tasks[id])
+  }
+
   task.host = core
   length = match task.steps[0] {
     :work(length) | :hold(_, length) => length

@@ -65,8 +65,7 @@ test "sets whose moves have a cost" (seed: Int) {
 
 test "sets whose tasks have their own move costs" (seed: Int) {
   var rng = random.new(seed)
-  set = mixed_cost_set(edit rng)
-  expect lendlock.bounds_of(set) == plain_bounds(set)
+  compare(mixed_cost_set(edit rng), 1000, edit rng)
 }
 
 fn user(core: CoreId, offset: Time, length: Length) -> Task {

@@ -2,8 +2,8 @@
 
 import lendlock { CoreId, LockId, Report, Simulation, Step, TaskId, TaskReport, TaskSet }
 import random
-import ./model { Model }
-import ./samples { costly_set, sample_set, with_interrupt }
+import ./model { Model, move_cost }
+import ./samples { costly_set, mixed_cost_set, sample_set, with_interrupt }
 
 data Job {
   task: TaskId,
@@ -68,14 +68,15 @@ fn Plain.end_step_if_done(edit self, at: Size, now: Int) {
   id = @jobs[at].task
   is_away =
     @step_of(at) is :hold(_, _) and @current_request(id).hosts.last() != @model.set.tasks[id].core
+  cost = move_cost(@model.set, @model.set.tasks[id])
   edit job = @jobs[at]
   for edit line in @model.lines { line.retain(task => task != job.task) }
   job.step += 1
   job.ticks_run = 0
   if job.step == job.steps.size {
     job.end = now
-  } else if is_away and @model.set.move_cost > 0 {
-    job.steps.insert(job.step, :work(@model.set.move_cost))
+  } else if is_away and cost > 0 {
+    job.steps.insert(job.step, :work(cost))
   }
 }
 
@@ -84,7 +85,7 @@ fn Plain.note_hosts(edit self, hosts: [CoreId?]) {
     host = running_on else continue
     holder = @model.lines[lock][0]
     home = @model.set.tasks[holder].core
-    cost = @model.set.move_cost
+    cost = move_cost(@model.set, @model.set.tasks[holder])
     edit request = @current_request(holder)
     if (request.hosts.last() else home) != host { request.move_left = cost }
     if request.hosts.last() != host { request.hosts.push(host) }
@@ -179,5 +180,11 @@ test "they agree when every core is interrupted at the same moment" (seed: Int) 
 test "they agree when moves have a cost" (seed: Int) {
   var rng = random.new(seed)
   set = costly_set(edit rng)
+  compare_with_plain(set, rng.below(150))
+}
+
+test "they agree when tasks have their own move costs" (seed: Int) {
+  var rng = random.new(seed)
+  set = mixed_cost_set(edit rng)
   compare_with_plain(set, rng.below(150))
 }

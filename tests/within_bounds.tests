@@ -3,17 +3,18 @@
 import lendlock { Measure, Report, Step, Task, TaskSet }
 import random
 import ./samples {
-  backlogged_set, costly_set, crowded_set, harried_set, roomy_set, sample_set, stampede_set,
-  with_interrupt,
+  backlogged_set, costly_set, crowded_set, harried_set, mixed_cost_set, roomy_set, sample_set,
+  stampede_set, with_interrupt,
 }
 
 fn checked_report(set: TaskSet, duration: Int) -> Report {
   report = lendlock.simulate_for(set, duration)
+  has_cost = set.move_cost > 0 or set.tasks.any(task => task.move_cost is some(cost) and cost > 0)
   for task in report.tasks {
     expect is_within(task.response)
     expect task.missed == 0 or not task.guarantees_deadline()
     for lock in task.locks {
-      expect (lock.spin.bound is none) == (set.move_cost > 0 and lock.moving.bound is none)
+      expect (lock.spin.bound is none) == (has_cost and lock.moving.bound is none)
       expect is_within(lock.spin) and is_within(lock.wait) and is_within(lock.moving)
     }
   }
@@ -91,6 +92,11 @@ test "those sets' moves often get allowances, and their runs often use half of o
   expect moved.count(lock => lock.moving.bound is not none) > 300
   expect moved.count(lock => lock.moving.bound is some(bound) and 2 * lock.moving.longest >= bound)
     > 50
+}
+
+test "no measured time exceeds its bound when tasks have their own move costs" (seed: Int) {
+  var rng = random.new(seed)
+  _ = checked_report(mixed_cost_set(edit rng), 10_000)
 }
 
 test "with no locks or offsets, a run reaches every response bound exactly" (seed: Int) {
