@@ -77,6 +77,8 @@ pub type TaskSet {
   internal readonly uses: List<LockUse>,
   internal readonly use_spans: List<Span>,
 }
+  claim every task in @tasks { (task.move_cost else @move_cost) <= @largest_move_cost }
+
   // Each core has just its own tasks, from the highest priority to the lowest.
   claim @core_spans.size == @core_count and is_ranking(@ranked, @core_spans, @tasks)
 
@@ -131,6 +133,8 @@ pub fn TaskSet.new(
 }
 
 fn largest_cost(tasks: [Task], set_cost: Time) -> Time {
+  claim every task in tasks { (task.move_cost else set_cost) <= result }
+
   var largest = set_cost
   for task in tasks { largest = max(largest, task.move_cost else set_cost) }
   largest

@@ -79,6 +79,13 @@ pub data Ledger {
 }
 
 pub fn Ledger.new(set: TaskSet) -> Ledger {
+  // A task has the cost that it gave, even if that or the set's is 0, and otherwise the set's.
+  claim every id, task in set.tasks {
+    result.move_costs.get(id) == (task.move_cost else set.move_cost)
+  }
+
+  claim result.has_move_costs or every cost in result.move_costs { cost == 0 }
+
   (segments, spans) = segments_with_trips(set)
   accounts = List.filled_by(set.tasks.size, id => {
     task = set.tasks[id]
@@ -251,6 +258,9 @@ pub fn Ledger.hold_on_loan(edit self, task: TaskId, lock: LockId, ticks: Time) {
 // whole new move starts.
 pub fn Ledger.run_next_on(edit self, task: TaskId, core: CoreId, is_borrowed: Bool) {
   claim @step_left(task) == (old self).step_left(task)
+  claim if @accounts[task].last_loan != (old @accounts)[task].last_loan {
+    @lock(task) is some(held) and @move_left(held) == @move_costs[task]
+  }
 
   loan: CoreId? = if is_borrowed { core } else { none }
   if @accounts[task].last_loan == loan { return }
