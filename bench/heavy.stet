@@ -46,7 +46,17 @@ fn simulate_jobs(cores: Size, locks: Size, jobs: Int, others: Size = 7) -> u64 {
 fn simulate_moves(cores: Size, locks: Size, jobs: Int) -> u64 {
   var rng = random.new(cores)
   free = typical_set(edit rng, cores, locks)
-  set = TaskSet.new(cores, free.locks, free.tasks, move_cost: 5)
+  digest_with_moves(TaskSet.new(cores, free.locks, free.tasks, move_cost: 5), jobs)
+}
+
+fn simulate_mixed_moves(cores: Size, locks: Size, jobs: Int) -> u64 {
+  var rng = random.new(cores)
+  free = typical_set(edit rng, cores, locks)
+  tasks = free.tasks.map(task => Task { ..task, move_cost: rng.below(11) })
+  digest_with_moves(TaskSet.new(cores, free.locks, tasks), jobs)
+}
+
+fn digest_with_moves(set: TaskSet, jobs: Int) -> u64 {
   report = lendlock.simulate_for(set, time_for_jobs(set, jobs))
   var digest = digest_of(report)
   for task in report.tasks {
@@ -170,6 +180,7 @@ fn main() {
         "3 million jobs with moves on {cores} cores",
         () => simulate_moves(cores, locks, 3_000_000),
       )
+      timed("the same with tasks' own costs", () => simulate_mixed_moves(cores, locks, 3_000_000))
     }
     ["unusual"] => {
       timed("20,000 sets for 100 ticks", () => sweep(20_000, 100))

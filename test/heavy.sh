@@ -22,6 +22,9 @@ one event at a time: 15434202495253531796
 13 tasks a core: 2155798731062547658
 41 tasks a core: 16542641604434082162
 3 million jobs with moves on 4 cores: 10327483458176441689
+the same with tasks' own costs: 2635860374950043860
 3 million jobs with moves on 64 cores: 12817388934935705842
+the same with tasks' own costs: 16680999731917540013
 3 million jobs with moves on 1024 cores: 11651878835472712301
+the same with tasks' own costs: 14714635113356122196
 END
