@@ -42,12 +42,12 @@ The brake takes the writer's core for 50 ticks in the middle of its hold, but th
 | spin | The time that one request spent spinning, or lending its core |
 | wait | The time from a request to its grant, which includes being preempted on its own core |
 | loans, borrowed | How often the task moved to a borrowed core, and how long it ran on one in all |
-| moving | The time that the lock's holders, this task included, spent moving between one request and its release. The text only has this column if moves have a cost |
+| moving | The time that the lock's holders, this task included, spent moving between one request and its release. The text only has this column if the set's move cost, or any task's, is above 0 |
 | response | The time from a job's arrival to its end |
 | missed | The jobs that hadn't ended when their deadline came |
 | guaranteed | Whether there's a response bound, and it's at most the deadline, which is the period unless you give one |
 
-The bounds hold for any offsets. A wait or a response bound is `none` if the analysis can't keep it within the task's *limit*, which is the longer of its period and its deadline. Handoffs and context switches take no simulated time, so add your hardware's costs for those to the steps. For moves, give the set a `move_cost`. A task holds one lock at a time.
+The bounds hold for any offsets. A wait or a response bound is `none` if the analysis can't keep it within the task's *limit*, which is the longer of its period and its deadline. Handoffs and context switches take no simulated time, so add your hardware's costs for those to the steps. For moves, give the set or its tasks a `move_cost`. A task holds one lock at a time.
 
 A deadline may be longer than the period. The response bound covers a *backlog*, in which a job also waits for its task's earlier jobs.
 - Counting from the first job's arrival, the nth ends by the least time that has room for n of the task's jobs with their spinning, for blocking by a less urgent task once, and for all the more urgent jobs that can arrive meanwhile. Its response is that time, less n − 1 periods.
@@ -63,7 +63,7 @@ The Report has all of these as fields, and `lendlock.bounds_of(set)` gives the b
     stet build demo/main.stet -o tmp/demo && tmp/demo
 
 ## Moves that take time
-A set's *move cost* is the ticks that a holder takes to change cores. It's 0 unless you give one. Don't pad your holds instead, since one hold can move many times. With the set above:
+A set's *move cost* is the ticks that a holder takes to change cores. It's 0 unless you give one, and a task can [give its own](#a-tasks-own-move-cost). Don't pad your holds instead, since one hold can move many times. With the set above:
 
 ```stet
 slow = TaskSet.new(cores: 2, locks: ["position"], tasks: set.tasks, move_cost: 3)
@@ -91,11 +91,37 @@ The writer now moves to the reader's core from tick 2 to 5, and releases at 8.
 **A holder can be kept moving forever.** Where it runs is chosen whatever that costs. Say that a move takes 3 ticks, and urgent tasks take the writer's core and the reader's in turn, for 2 ticks each. Then no move is ever complete, and the lock is never released. The report shows `none` for those two tasks' bounds, and doesn't guarantee them.
 
 The bound on `moving` is the task's *allowance* for that lock, which `bounds_of` also gives as `moving`. It depends on the lock's *interrupters*, which are the tasks above its ceiling on the cores that use it.
-- The allowance is 0 if the cost is 0, only one core uses the lock, or the lock has no interrupters.
+- The allowance is 0 if only one core uses the lock, the lock has no interrupters, or all the moves that it would count are free.
 - Otherwise, a stretch of time allows one move for each core that has an interrupter, and one for each job that any interrupter can start in it. The analysis finds the least time with room for one hold from each other core, the task's longest hold of the lock, those moves, and the jobs of its own core's interrupters. The allowance is the cost of those moves.
 - If that time is beyond the task's limit, the allowance is `none`, and so is every bound that needs it. Other bounds still stand.
 - The spin bound includes the allowance, and so waits, blocking and responses do too.
 - A job's cost has a trip home for each hold with a step after it, if another core uses that lock and the task's own core has one of its interrupters. Blocking never includes a trip home.
+
+### A task's own move cost
+Give a Task a `move_cost` of 0 or more, as in `Task { name: "filter", …, move_cost: 20 }`. All of its moves and trips home then take that long, for every lock and core. A task that gives none has the set's. Giving 0 makes its moves free, and a cost applies even if the set's is 0. A task that holds no lock never moves, so its cost changes no figure.
+
+```stet
+var tasks = copy set.tasks
+tasks[0].move_cost = 1  // The writer has little to carry.
+mixed = TaskSet.new(cores: 2, locks: ["position"], tasks: tasks, move_cost: 3)
+Console.print("{lendlock.simulate_for(mixed, 999)}")
+```
+```text
+Longest measured / calculated bound, over 999 ticks
+
+task    lock      requests   spin    wait  loans  borrowed  moving
+writer  position        10  0 / 4  0 / 54     10        40   1 / 2
+reader  position        10  6 / 7   6 / 7      0         0   1 / 2
+
+task    core  jobs  response  deadline  missed  guaranteed
+writer     0    10    6 / 59       100       0  yes
+brake      0    10   50 / 50       100       0  yes
+reader     1    10     8 / 9       100       0  yes
+```
+A task still waits for the moves of the holders ahead of it, so a light task's allowance can depend on a heavy task's cost. Each move in an allowance takes the largest cost of the tasks that could make it.
+- The one move for a core that has an interrupter is that core's holder's. On the task's own core it takes the task's cost, and on another, the largest among the lock's users there.
+- The move for an interrupter's job takes the largest of those costs.
+- A user whose core has no interrupter never moves with that lock, so its cost isn't counted. That's why the reader's cost of 3 doesn't show above.
 
 ## Driving the protocol yourself
 A `Scheduler` is the protocol without the clock, so a move cost makes no difference to it. Tasks and locks are numbered in the order that you listed them. With the first set:
@@ -128,7 +154,7 @@ bench/heavy.stet times these on sets with eight tasks a core, which keep it abou
 | 50 million handoffs by hand on 4 and 64 cores, reading every change | 2.2 s and 2.3 s | 2 MB |
 
 Two things make a long run fast, and neither changes its report.
-- **Leaps.** Between two moments when no lock is requested, each core runs ahead by itself, and only the requests are taken in order (simulation/leap/). That needs a move cost of 0, at most 32 tasks on a core, and periods under 33 million ticks with 8 tasks a core, or 8 million with 32. Other sets go an event at a time, which takes about ten times as long. So do those whose locks are never all free, as with 1,024 cores, and stretches in which more than eight cores line up for a lock and are interrupted, or a tie decides which of them lends.
+- **Leaps.** Between two moments when no lock is requested, each core runs ahead by itself, and only the requests are taken in order (simulation/leap/). That needs every move cost to be 0, at most 32 tasks on a core, and periods under 33 million ticks with 8 tasks a core, or 8 million with 32. Other sets go an event at a time, which takes about ten times as long. So do those whose locks are never all free, as with 1,024 cores, and stretches in which more than eight cores line up for a lock and are interrupted, or a tie decides which of them lends.
 - **Pieces.** `simulate_for` splits a long run among the machine's processors, and checks that each piece starts where the last one ended (simulation/pieces.stet). Set `STET_CORES=1` to keep it to one. A Simulation's `run_until` always uses one.
 
 A response bound takes a search for each job of its backlog. With long deadlines, a core that's all but full can take many seconds, as it does with thousands of tasks. With a move cost, each allowance takes a search over its lock's interrupters. For 8,192 tasks on 1,024 cores that share one lock, the bounds took about 0.2 s.
@@ -151,7 +177,7 @@ The compiler also checks that a Scheduler's calls after `new`, and a Simulation'
 ### A simulation
 Where it goes an event at a time, its record of what each core is doing is the Scheduler's. Once an instant's events are handled, no loan has started whose holder could run at home.
 
-Each tick that's charged to a holder comes off either its move or its hold, and none comes off the hold while any of the move is left. Changing cores leaves the rest of the hold as it was. That moves start when they should, and take the whole cost, is only tested.
+Each tick that's charged to a holder comes off either its move or its hold, and none comes off the hold while any of the move is left. Changing cores leaves the rest of the hold as it was. A run starts with each task's cost as you gave it, or else the set's, and a holder that's recorded as changing cores has the whole of its cost left to move. That this is recorded when it should be, and that the right ticks are charged, is only tested.
 
 A leap doesn't call the Scheduler, and has its own proofs. They're about the leap's record of each core's work and each lock's requests, at every event.
 - It always takes the earliest request that's pending, and the lowest core's in a tie. That one goes behind all that the lock has already taken, and a hold only starts when the one before it is over.
@@ -162,7 +188,7 @@ A leap doesn't call the Scheduler, and has its own proofs. They're about the lea
 - Its times fit in 32 bits, and its main loop has no overflow or bad index. That leaves out adding up the measurements, and reading and writing the ledger at each end of a leap.
 
 ### The bounds
-Any time that the search for a wait or a response bound finds has room for the work that it was given, and for every job that the interrupting tasks can start meanwhile. A response bound is only given if, by that measure, one of a backlog's first 1,000 jobs ends by the next one's arrival, and no job up to there takes longer than the bound. An allowance is the cost of the moves in some time within the limit, which has room for them as well. Working out that work, those tasks and moves, and the limit from the set is only tested.
+Any time that the search for a wait or a response bound finds has room for the work that it was given, and for every job that the interrupting tasks can start meanwhile. A response bound is only given if, by that measure, one of a backlog's first 1,000 jobs ends by the next one's arrival, and no job up to there takes longer than the bound. An allowance is the cost of the moves in some time within the limit, which has room for them as well. Working out that work, those tasks, the moves and what each costs, and the limit from the set is only tested.
 
 ## What's checked as it runs
 Only a bug in this package could fail these checks, which panic.
@@ -171,11 +197,12 @@ Only a bug in this package could fail these checks, which panic.
 
 ## What's only tested
 - That a simulation follows your tasks' steps and periods, so that each request and release comes at the right tick, and its measurements. Both are compared with a simulation that goes a tick at a time.
-- When a holder moves or makes a trip home, and what `moving` measures. They're compared with that simulation, and with cases worked by hand. Runs with a move cost are also stopped at every tick, at every event and at random, and split into pieces, and have to give the same report.
+- When a holder moves or makes a trip home, and what `moving` measures. They're compared with that simulation, and with cases worked by hand. Runs with move costs are also stopped at every tick, at every event and at random, and split into pieces, and have to give the same report.
 - That an instant's steps end in order of core, and its jobs arrive in order of task. Cases worked by hand check whose core that lends, and so does a plain version.
 - That leaps and pieces change no answer. Reports, and which waiter lends its core, are compared with a plain version that handles every event. The sets include full lines, ties, and work that piles up beyond what a leap can count. test/heavy.sh checks the loads above against answers that were recorded with leaps and pieces turned off.
 - That splitting a run adds at most 5% to its work when cores have the same periods, which test/ties.sh counts.
 - That a simulated holder stays on a core that it ran on in the tick before, for as long as it can.
-- That the bounds are right, no larger than the analysis needs, and only `none` for the reasons above. They're compared with a plain version, with cases worked by hand, and with what random sets measure, with and without backlogs and move costs.
+- That the bounds are right, no larger than the analysis needs, and only `none` for the reasons above. They're compared with a plain version, with cases worked by hand, and with what random sets measure, with and without backlogs and move costs, which may differ from task to task.
+- That giving a task the cost that it already has from the set changes nothing.
 - That `TaskSet.new` accepts just the sets that make sense, and that building, simulating and bounding one doesn't panic or run forever.
 - That handoffs take constant time. `wake`, `request` and `release` have no loops, and `sleep` reads about one word for each 64 tasks on its core. test/constant-time.sh counts their work with 8 cores in line and with 512, and fails if it grows by over 3%. In bench/main.stet, a loan and a handoff together took about 36 ns, with 2 cores or 1,024.

@@ -51,6 +51,25 @@ test "that column is there for any cost above 0, even if nothing can move" {
   expect "{simulate_for(set, 99)}".contains("moving") == (move_cost > 0)
 }
 
+test "the report follows a task's own move cost" {
+  var tasks = copy shared_position().tasks
+  tasks[0].move_cost = 1
+  set = TaskSet.new(2, ["position"], tasks, move_cost: 3)
+  expect "{simulate_for(set, 999)}" == """
+    Longest measured / calculated bound, over 999 ticks
+
+    task    lock      requests   spin    wait  loans  borrowed  moving
+    writer  position        10  0 / 4  0 / 54     10        40   1 / 2
+    reader  position        10  6 / 7   6 / 7      0         0   1 / 2
+
+    task    core  jobs  response  deadline  missed  guaranteed
+    writer     0    10    6 / 59       100       0  yes
+    brake      0    10   50 / 50       100       0  yes
+    reader     1    10     8 / 9       100       0  yes
+
+    """
+}
+
 test "a deadline is only guaranteed if the bound meets it, whatever was measured" {
   var tasks = copy shared_position().tasks
   tasks[0].deadline = each(56, 57)
