@@ -175,20 +175,32 @@ These hold after any sequence of a Scheduler's calls, for the priorities and ste
 The compiler also checks that a Scheduler's calls after `new`, and a Simulation's `run_until`, never allocate.
 
 ### A simulation
-Where it goes an event at a time, its record of what each core is doing is the Scheduler's. Once an instant's events are handled, no loan has started whose holder could run at home.
+Where it goes an event at a time:
+- Its record of what each core is doing is the Scheduler's.
+- Once an instant's events are handled, no loan has started whose holder could run at home.
 
-Each tick that's charged to a holder comes off either its move or its hold, and none comes off the hold while any of the move is left. Changing cores leaves the rest of the hold as it was. A run starts with each task's cost as you gave it, or else the set's, and a holder that's recorded as changing cores has the whole of its cost left to move. That this is recorded when it should be, and that the right ticks are charged, is only tested.
+A hold never advances on a core until its move there is complete. Three steps of that rule are proved. That a simulation takes them whenever it should, at home or on a borrowed core, is only tested.
+- A run starts with each task's move cost as you gave it, or else the set's.
+- Recording a change of cores starts a move of the holder's whole cost, and leaves the rest of its hold as it was.
+- Dividing a holder's ticks gives them to its move first, and only what's left to its hold.
 
-A leap doesn't call the Scheduler, and has its own proofs. They're about the leap's record of each core's work and each lock's requests, at every event.
-- It always takes the earliest request that's pending, and the lowest core's in a tie. That one goes behind all that the lock has already taken, and a hold only starts when the one before it is over.
-- A request that's *booked*, which settles it at once, ends before any job arrives on its core, and no task above its ceiling has work meanwhile.
-- A request that isn't booked joins a line. Its holder runs on one core, and does so whenever anyone in that line has their core. It never starts a loan while its own core could run it.
+### A leap
+A leap doesn't call the Scheduler, and keeps its own record of each core's work and each lock's requests. It either *books* a request, which settles it at once, or puts it in a line. These are proved about that record:
+- It takes the earliest request that's pending, and the lowest core's in a tie.
+- That request goes behind those on the lock's record, and its hold only starts when theirs are over. That a booking stays on record until it's over is only tested, so a leap isn't fully proved to keep a lock to one holder.
+- A line's holder runs on one core, and does so whenever anyone in that line has their core. It never starts a loan while its own core could run it.
 - A line only uses a core while no task above the ceiling has work there, and that core is looked at again by the tick that a job arrives.
-- A hold that may be preempted is only booked if its lock is free. If another request comes before its last preemption is over, that *tentative* booking is taken back. Working out when those preemptions are is only tested.
-- Its times fit in 32 bits, and its main loop has no overflow or bad index. That leaves out adding up the measurements, and reading and writing the ledger at each end of a leap.
+- An ordinary booking ends before any job arrives on its core, and no task above its ceiling has work meanwhile.
+- A hold that may be preempted can only be booked *tentatively*, on a free lock. That's taken back if another request comes before its last preemption is over. Working out when those preemptions are is only tested.
+- A leap's times fit in 32 bits, and its main loop has no overflow or bad index. That leaves out adding up the measurements, and copying the run's state in and out at each end of a leap.
 
 ### The bounds
-Any time that the search for a wait or a response bound finds has room for the work that it was given, and for every job that the interrupting tasks can start meanwhile. A response bound is only given if, by that measure, one of a backlog's first 1,000 jobs ends by the next one's arrival, and no job up to there takes longer than the bound. An allowance is the cost of the moves in some time within the limit, which has room for them as well. Working out that work, those tasks, the moves and what each costs, and the limit from the set is only tested.
+The bounds that you're given, and so `guaranteed`, aren't proved to hold. Only the searches behind them are proved:
+- A time that's found for a wait or a response has room for the work, and for every job that the interrupting tasks can start meanwhile.
+- A response is only found if, by that measure, one of a backlog's first 1,000 jobs ends by the next one's arrival, and no job up to there has a longer response.
+- An allowance that's found is the cost of the moves in some time within the limit, which has room for those moves as well.
+
+The rest is only tested: the spin bounds, when an allowance is 0 with no search, the work, tasks, moves and limit that each search is given, and how its answer becomes a bound.
 
 ## What's checked as it runs
 Only a bug in this package could fail these checks, which panic.
