@@ -338,3 +338,37 @@ proof fn layout_follows_set(
       and task_at[tasks[id].position] == id
   }
 }
+
+// The claims speak of priorities, where the code compares positions.
+proof fn ceilings_follow_positions(scheduler: Scheduler) {
+  claim every request in scheduler.tasks {
+    every id, task in scheduler.tasks {
+      if request.lock != nil and task.core == request.core {
+        scheduler.set.is_above_ceiling(id, request.lock) == (task.position < request.ceiling)
+      }
+    }
+  }
+
+  // The task at a request's ceiling is one of the lock's users on that core.
+  prove every request in scheduler.tasks {
+    if request.lock != nil {
+      first = scheduler.task_at[request.ceiling]
+      scheduler.set.is_user(first, request.lock)
+        and scheduler.tasks[first].core == request.core
+        and scheduler.tasks[first].position == request.ceiling
+    }
+  }
+}
+
+proof fn is_above_requests_by_position(scheduler: Scheduler, task: TaskId) {
+  require task < scheduler.tasks.size
+  require every id, other in scheduler.tasks {
+    if id != task and other.lock != nil and other.core == scheduler.tasks[task].core {
+      scheduler.tasks[task].position < other.ceiling
+    }
+  }
+
+  claim scheduler.is_above_other_requests(task)
+
+  ceilings_follow_positions(scheduler)
+}

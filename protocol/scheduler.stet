@@ -293,6 +293,14 @@ pub inline fn Scheduler.activity(self, core: CoreId) -> Activity {
   claim @is_rightful(core, result)
 
   Core { ready_task, top, offered_to: lock, .. } = @cores[core]
+
+  // Without these steps, the last two claims take too long a search for a caller's release.
+  spec owner = if lock >= @locks.size { ready_task } else { top }
+  proof ceilings_follow_positions(self)
+  prove if owner != nil { @is_above_other_requests(owner) } by {
+    is_above_requests_by_position(self, owner)
+  }
+
   if lock >= @locks.size {
     return if ready_task == nil { :idle } else { :running(ready_task) }
   }

@@ -4,6 +4,8 @@ part of task_set
 
 // Says whether a lock is in a task's steps.
 internal spec fn TaskSet.is_user(self, task: Int, lock: Int) -> Bool {
+  opaque
+
   0 <= task < @tasks.size and 0 <= lock < @locks.size and has_hold(@tasks[task].steps, @locks[lock])
 }
 
