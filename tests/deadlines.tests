@@ -1,6 +1,9 @@
 // Checks that a task's bounds don't depend on any other task's deadline.
 
 import lendlock { Report, Task, TaskReport, TaskSet }
+import random
+import ./plain_bounds { plain_bounds }
+import ./samples { mixed_cost_set, uneven_set }
 
 fn writer() -> Task {
   Task { name: "writer", core: 0, priority: 1, period: 100, steps: [:hold("position", 5)] }
@@ -81,4 +84,45 @@ test "holders that move forever are noticed at once, however long a bystander's 
   patient = Task { ..logger(), period: 100, deadline: Int.max_value(), steps: [:work(1)] }
   tasks = report_for([writer(), reader(), patient] + timers).tasks
   expect tasks[..3].all(task => "{task.response}" == "999 / none")
+}
+
+test "changing one task's deadline changes no figure or bound of any other" (seed: Int) {
+  var rng = random.new(seed)
+  set = if rng.chance(0.7) { uneven_set(edit rng) } else { mixed_cost_set(edit rng) }
+  before = lendlock.simulate_for(set, 300).tasks
+  for changed in 0..set.tasks.size {
+    var tasks = copy set.tasks
+    tasks[changed].deadline = [1, rng.between(1, 2000), Int.max_value()][rng.below(3)]
+    after = lendlock.simulate_for(TaskSet.new(set.core_count, set.locks, tasks, set.move_cost), 300)
+    for id, task in after.tasks { expect id == changed or task == before[id] }
+  }
+}
+
+test "every allowance that a task needs is judged against that task's limit" (seed: Int) {
+  var rng = random.new(seed)
+  set = uneven_set(edit rng)
+  expect lendlock.bounds_of(set) == plain_bounds(set)
+}
+
+// Returns the tasks that have a response bound, though a more urgent one has no allowance.
+fn bounded_below_none(seed: Int) -> List<TaskReport> {
+  var rng = random.new(seed)
+  set = uneven_set(edit rng)
+  tasks = lendlock.simulate_for(set, 10_000).tasks
+  hurried = tasks.filter(task => task.locks.any(lock => lock.moving.bound is none))
+  tasks.filter(
+    task => task.response.bound is not none and hurried.any(other => {
+      other.core == task.core and priority_of(set, other) > priority_of(set, task)
+    })
+  )
+}
+
+fn priority_of(set: TaskSet, report: TaskReport) -> Int {
+  set.tasks.first_where(task => task.name == report.name)?.priority else panic("it's in the set")
+}
+
+test "those sets often have a bound that needs such an allowance, and their runs stay within it" {
+  tasks = List.filled_by(200, seed => seed).flat_map(seed => bounded_below_none(seed))
+  expect tasks.size > 50
+  expect tasks.all(task => task.response.bound is some(bound) and task.response.longest <= bound)
 }

@@ -3,19 +3,19 @@
 import lendlock { CoreId, LockBounds, Task, TaskBounds, TaskSet, Time }
 import ./model { is_user, move_cost }
 
-// What a job of each task costs, by name. A task is left out if its cost has no bound.
-type Costs = Map<Text, i128>
+// What's known while one task's bounds are worked out. Every allowance is judged against that
+// task's limit. `jobs` has what a job of each task costs, by name, unless that has no bound.
+type Costs { limit: Time, jobs: Map<Text, i128> = Map() }
 
-pub fn plain_bounds(set: TaskSet) -> List<TaskBounds> {
-  var costs = Costs()
-  for task in set.tasks.sorted_by(each => each.priority).reversed() {
-    if cost(set, costs, task) is some(ticks) { costs[task.name] = ticks }
+pub fn plain_bounds(set: TaskSet) -> List<TaskBounds> { set.tasks.map(task => bounds(set, task)) }
+
+fn bounds(set: TaskSet, task: Task) -> TaskBounds {
+  var costs = Costs { limit: limit(task) }
+  above = tasks_above(set, task.core, task.priority).sorted_by(each => each.priority).reversed()
+  for other in above + [task] {
+    if cost(set, costs, other) is some(ticks) { costs.jobs[other.name] = ticks }
   }
 
-  set.tasks.map(task => bounds(set, costs, task))
-}
-
-fn bounds(set: TaskSet, costs: Costs, task: Task) -> TaskBounds {
   names = Set.of(task.steps.filter_map(step => if step is :hold(lock, _) {
     some(copy lock)
   } else {
@@ -53,7 +53,7 @@ fn response(set: TaskSet, costs: Costs, task: Task) -> Time? {
   var responses = List<Time>()
   for n in 1..=1000 {
     arrival = i128(n - 1) * task.period
-    work = n * (try costs.get(task.name)) + blocking
+    work = n * (try costs.jobs.get(task.name)) + blocking
     end = try time_to_finish(costs, work, above, arrival + limit(task))
     responses.push(Time(end - arrival))
     if end <= arrival + task.period { return responses.max() }
@@ -104,7 +104,7 @@ fn allowance(set: TaskSet, costs: Costs, task: Task, lock: Str) -> i128? {
   first_moves = cores.sum(core => costliest(set, movers.filter(each => each.core == core)))
   own_interrupters = interrupters.filter(each => each.core == task.core)
   var time = work
-  while time <= limit(task) {
+  while time <= costs.limit {
     moving = first_moves + costliest(set, movers) * interrupters.sum(each => jobs_in(time, each))
     needed = work + moving + (try cost_of_jobs_in(time, costs, own_interrupters))
     if needed == time { return moving }
@@ -159,7 +159,7 @@ fn cost_of_jobs_in(time: i128, costs: Costs, tasks: [Task]) -> i128? {
   var total = i128(0)
   for task in tasks {
     jobs = jobs_in(time, task)
-    if jobs > 0 { total += jobs * (try costs.get(task.name)) }
+    if jobs > 0 { total += jobs * (try costs.jobs.get(task.name)) }
   }
 
   total

@@ -101,6 +101,40 @@ pub fn harried_set(edit rng: Rng) -> TaskSet {
   TaskSet.new(cores, locks, tasks, move_cost: rng.between(1, 6))
 }
 
+// Makes a set with a move cost, whose cores are now and then taken for longer than some of their
+// tasks' periods. An allowance is often beyond its own task's limit, and within another's.
+pub fn uneven_set(edit rng: Rng) -> TaskSet {
+  cores = rng.between(2, 3)
+  locks = List.filled_by(rng.between(1, 3), id => "lock {id}")
+  var tasks = List<Task>()
+  for core in 0..cores {
+    count = rng.between(2, 5)
+    for priority in 0..count {
+      is_brake = priority == count - 1
+      tasks.push(Task {
+        name: "task {core}.{priority}",
+        core,
+        priority,
+        period: if is_brake or rng.chance(0.6) {
+          rng.between(300, 1500)
+        } else {
+          rng.between(20, 150)
+        },
+        offset: rng.below(20),
+        deadline: if rng.chance(0.4) { rng.between(1, 2000) } else { none },
+        move_cost: if rng.chance(0.2) { rng.below(5) } else { none },
+        steps: if is_brake {
+          [:work(rng.between(20, 200))]
+        } else {
+          List.filled_by(rng.between(1, 2), _ => sample_step(edit rng, locks, 0.7))
+        },
+      })
+    }
+  }
+
+  TaskSet.new(cores, locks, tasks, move_cost: rng.between(1, 3))
+}
+
 // Makes a set whose cores line up for one or two locks in bursts, with calm between them. Its
 // periods and offsets are multiples of one beat, so that many events share an instant.
 pub fn crowded_set(edit rng: Rng) -> TaskSet {
