@@ -19,6 +19,7 @@ Whose cost does an allowance use when a lock's users have different ones? The ti
 10. A report is the same however its run was stopped, leapt or split, and on any number of processors.
 11. A hold runs for exactly its stated length besides its moves, and never advances on a core until its move there is complete.
 12. Giving a task the move cost that it already has from the set changes nothing.
+13. Changing one task's deadline changes no figure or bound of any other task.
 
 ## Other rules
 - Two tasks on one core can't have the same priority. `TaskSet.new` refuses that, along with repeated names, unknown cores and locks, and a task with no steps.
@@ -27,7 +28,8 @@ Whose cost does an allowance use when a lock's users have different ones? The ti
 - A Report's `move_cost` is the largest of the set's cost and its tasks', and the text has the `moving` column if that's above 0. That's all that the cost of a task with no holds can change in a report.
 - Each hold starts out from its task's own core, even if the task's last job ended on a borrowed one.
 - A trip home ends as a step does, so `next_event` stops there, and a hold that follows it is only requested then. The end of a move isn't an event, since no core's activity changes.
-- An allowance that's `none` takes away that task's spin and wait bounds for the lock, and the response bound of every task on its core at or below the lock's ceiling. For a lock that the task interrupts, it also takes away the allowances on that core, unless no other core uses that lock. Then they and the waits are still 0. An allowance whose moves are all free is still 0 too.
+- In working out a task's bounds, every allowance that they need is judged against that task's limit, whichever task's allowance it is. That goes for blocking by a less urgent task, and for the cost of a more urgent one's jobs, in responses, waits and allowances alike.
+- A task's own allowance that's `none` takes away its spin and wait bounds for that lock, and its response bound. If no other core uses a lock, its allowances and waits are 0 whatever interrupts it. An allowance whose moves are all free is 0 too.
 - While a holder is on a borrowed core, its own core runs nothing at or below the lock's ceiling, even if it's otherwise idle.
 - A holder stays on a borrowed core until it finishes or is preempted there. When it has to move, it prefers its own core, and otherwise takes any waiter's.
 - A simulation judges where a holder runs once all of an instant's events have happened. It stays where it ran with the lock in the tick before, if it still can. Otherwise it runs on its own core if it can, and otherwise on any waiter's. When a Scheduler is driven by hand, each call takes effect at once.

@@ -93,7 +93,8 @@ The writer now moves to the reader's core from tick 2 to 5, and releases at 8.
 The bound on `moving` is the task's *allowance* for that lock, which `bounds_of` also gives as `moving`. It depends on the lock's *interrupters*, which are the tasks above its ceiling on the cores that use it.
 - The allowance is 0 if only one core uses the lock, the lock has no interrupters, or all the moves that it would count are free.
 - Otherwise, a stretch of time allows one move for each core that has an interrupter, and one for each job that any interrupter can start in it. The analysis finds the least time with room for one hold from each other core, the task's longest hold of the lock, those moves, and the jobs of its own core's interrupters. The allowance is the cost of those moves.
-- If that time is beyond the task's limit, the allowance is `none`, and so is every bound that needs it. Other bounds still stand.
+- If that time is beyond the task's limit, the allowance is `none`, and so are the task's own bounds that need it. Other bounds still stand.
+- Another task that needs the allowance, because this one blocks it or is more urgent, judges it against its own limit. So a task's deadline never changes another's bounds, and a task can be guaranteed beside one whose allowance is `none`.
 - The spin bound includes the allowance, and so waits, blocking and responses do too.
 - A job's cost has a trip home for each hold with a step after it, if another core uses that lock and the task's own core has one of its interrupters. Blocking never includes a trip home.
 
@@ -157,7 +158,7 @@ Two things make a long run fast, and neither changes its report.
 - **Leaps.** Between two moments when no lock is requested, each core runs ahead by itself, and only the requests are taken in order (simulation/leap/). That needs every move cost to be 0, at most 32 tasks on a core, and periods under 33 million ticks with 8 tasks a core, or 8 million with 32. Other sets go an event at a time, which takes about ten times as long. So do those whose locks are never all free, as with 1,024 cores, and stretches in which more than eight cores line up for a lock and are interrupted, or a tie decides which of them lends.
 - **Pieces.** `simulate_for` splits a long run among the machine's processors, and checks that each piece starts where the last one ended (simulation/pieces.stet). Set `STET_CORES=1` to keep it to one. A Simulation's `run_until` always uses one.
 
-A response bound takes a search for each job of its backlog. With long deadlines, a core that's all but full can take many seconds, as it does with thousands of tasks. With a move cost, each allowance takes a search over its lock's interrupters. For 8,192 tasks on 1,024 cores that share one lock, the bounds took about 0.2 s.
+A response bound takes a search for each job of its backlog. With long deadlines, a core that's all but full can take many seconds, as it does with thousands of tasks. With a move cost, each allowance takes a search over its lock's interrupters, and a second if it's `none` but a task with a longer limit could use it. For 8,192 tasks on 1,024 cores that share one lock, the bounds took about 0.2 s.
 
 ## What's proved
 ### The protocol
@@ -215,6 +216,7 @@ Only a bug in this package could fail these checks, which panic.
 - That splitting a run adds at most 5% to its work when cores have the same periods, which test/ties.sh counts.
 - That a simulated holder stays on a core that it ran on in the tick before, for as long as it can.
 - That the bounds are right, no larger than the analysis needs, and only `none` for the reasons above. They're compared with a plain version, with cases worked by hand, and with what random sets measure, with and without backlogs and move costs, which may differ from task to task.
+- That changing one task's deadline changes no figure or bound of any other.
 - That giving a task the cost that it already has from the set changes nothing.
 - That `TaskSet.new` accepts just the sets that make sense, and that building, simulating and bounding one doesn't panic or run forever.
 - That handoffs take constant time. `wake`, `request` and `release` have no loops, and `sleep` reads about one word for each 64 tasks on its core. test/constant-time.sh counts their work with 8 cores in line and with 512, and fails if it grows by over 3%. In bench/main.stet, a loan and a handoff together took about 36 ns, with 2 cores or 1,024.

@@ -10,13 +10,19 @@
 // make one move for a job that came before its turn or before the request, and a line has one
 // holder from each core. Any other move takes a new job of an interrupter. A move takes its
 // holder's cost, so a task whose own moves are free may still need an allowance.
+//
+// Each task judges the allowances that it needs against its own limit, whoever they belong to. That
+// takes no test of its own, since a time that has room for another task's request and for the jobs
+// that interrupt it is at least as long as the one that its allowance was worked out for.
 
-import ./demand { Load, Moves, longest_response, time_spent_moving, time_to_finish }
-import ./task_set { CoreId, LockId, Rank, Span, TaskId, TaskSet, Time }
+import ./demand {
+  Load, Moves, longest_backlog, longest_response, time_spent_moving, time_to_finish,
+}
+import ./task_set { CoreId, LockId, LockUse, Rank, Span, Task, TaskId, TaskSet, Time }
 
 // A bound is none if it's too large for an Int, or for `wait` and `response`, if it's longer than
 // both the task's period and its deadline. `moving` is none if the whole request may take that
-// long, and then so is every bound that needs it.
+// long, and then so are `spin`, `wait` and the task's response.
 pub data LockBounds {
   lock: LockId,
   spin: Time?,        // The time that one request spends spinning or lending its core.
@@ -29,15 +35,15 @@ pub data TaskBounds {
   locks: List<LockBounds>,  // These are in the order that the task first uses them.
 }
 
-// This stands for an allowance that's none. It's beyond every Time, so any bound that counts it is
-// none too.
+// This stands for an allowance that no task can use. It's beyond every Time, so any bound that
+// counts it is none.
 const unbounded: i128 = 1 << 63
 
 // Returns the bounds of each task, in the order that the tasks were given.
 pub fn bounds_of(set: TaskSet) -> List<TaskBounds> {
   var analysis = Analysis {
     spins: longest_spins(set),
-    allowances: List.filled(set.uses.size, i128(0)),
+    allowances: List<Time?>.filled(set.uses.size, 0),
     hosts: if set.largest_move_cost > 0 { hosts_of(set) } else { [] },
   }
 
@@ -124,12 +130,33 @@ fn limit_of(set: TaskSet, task: TaskId) -> Time {
   max(set.tasks[task].period, set.tasks[task].time_allowed())
 }
 
+// Returns the longest time for which a task's allowance could give another task a bound. A search
+// that went further could take many seconds, and would change no answer.
+fn limit_for_others(set: TaskSet, task: TaskId, use: LockUse, holds: i128, moves: Moves) -> Time {
+  Task { core, priority, period, .. } = set.tasks[task]
+
+  // A job that costs its whole period leaves nothing for the less urgent tasks.
+  overrun = moves.time_to_spend(period - holds)
+  var longest = 0
+  for other in set.tasks_on(core)[use.ceiling..] {
+    if other == task { continue }
+
+    // A blocked task's backlog outlasts the request, and has only so many jobs in which to clear.
+    is_blocked = set.tasks[other].priority > priority
+    useful = if is_blocked { i128(longest_backlog) * set.tasks[other].period } else { overrun }
+    longest = max(longest, Time(min(useful, i128(limit_of(set, other)))))
+  }
+
+  longest
+}
+
 type Analysis {
   hosts: List<List<Host>>,  // By lock, if moves have a cost.
 
-  // These are by use. A spin includes its allowance once its task has been added.
+  // These are by use. A spin includes its allowance once its task has been added, even one that's
+  // none for that task, since others may still use it.
   spins: List<i128>,
-  allowances: List<i128>,
+  allowances: List<Time?>,
 
   // These are by rank, for one core at a time.
   loads: List<Load> = [],
@@ -147,9 +174,18 @@ fn Analysis.allow_for_moves(edit self, set: TaskSet, task: TaskId) {
     if moves.fixed == 0 { continue }  // Every holder either stays home or moves for free.
 
     holds = @spins[at] + use.longest_hold
-    allowance = time_spent_moving(moves, holds, @loads[..use.ceiling], limit_of(set, task))
-    @allowances[at] = if allowance is some(time) { i128(time) } else { unbounded }
-    @spins[at] += @allowances[at]
+    interrupters = @loads[..use.ceiling]
+    limit = limit_of(set, task)
+    var allowance = time_spent_moving(moves, holds, interrupters, limit)
+    @allowances[at] = allowance
+    if allowance is none {
+      further = limit_for_others(set, task, use, holds, moves)
+      if further > limit {
+        allowance = time_spent_moving(moves, holds, interrupters, further)
+      }
+    }
+
+    @spins[at] += if allowance is some(time) { i128(time) } else { unbounded }
   }
 }
 
@@ -189,12 +225,13 @@ fn Analysis.bounds(self, set: TaskSet, task: TaskId, rank: Rank) -> TaskBounds {
   Span { start, end } = set.use_spans[task]
   locks = List.filled_by(end - start, at => {
     use = set.uses[start + at]
-    spin = @spins[start + at]
+    moving = @allowances[start + at]
+    spin = if moving is none { unbounded } else { @spins[start + at] }
     LockBounds {
       lock: use.lock,
       spin: Time.of(spin),
       wait: time_to_finish(spin, @loads[..use.ceiling], limit),
-      moving: Time.of(@allowances[start + at]),
+      moving,
     }
   })
 

@@ -160,7 +160,7 @@ test "an allowance is only none if its request may last beyond both the period a
   expect bounds[0].locks[0].moving == moving and bounds[1].locks[0].moving == 6
 }
 
-test "an allowance that's none takes away just the bounds that need it" {
+test "an allowance that's none takes away just its own task's bounds that need it" {
   bounds = bounds_of(
     TaskSet.new(
       2,
@@ -176,13 +176,54 @@ test "an allowance that's none takes away just the bounds that need it" {
     )
   )
 
-  expect bounds.map(each => each.response) == [some(10), none, none, none, some(9 + 15)]
+  expect bounds.map(each => each.response) == [some(10), some(28), none, some(164), some(9 + 15)]
   expect bounds[1].locks == [LockBounds { lock: 0, spin: 8, wait: 18, moving: 6 }]
   expect bounds[2].locks == [LockBounds { lock: 0, spin: none, wait: none, moving: none }]
   expect bounds[3].locks == [
     LockBounds { lock: 2, spin: 0, wait: 0, moving: 0 },
-    LockBounds { lock: 1, spin: none, wait: none, moving: none },
+    LockBounds { lock: 1, spin: 44, wait: 162, moving: 42 },
   ]
+}
+
+// The writer's allowance is 3 + 3 + 3 * 9, for 90 ticks, so its job costs 40. With a period of 41,
+// that leaves a tick of each for the brake's 50 and the patient task's 1.
+test "a less urgent task can use an allowance for as long as the job leaves any time over" {
+  (period, response) = each((40, none), (41, some(51 * 41)))
+  var tasks = writer_and_reader() + [brake(), task("timer", 1, 9, 10, [:work(1)])]
+  tasks[0].period = period
+  tasks[1].move_cost = 0
+  tasks[2].period = 100_000
+  tasks.push(task("patient", 0, 0, 100_000, [:work(1)]))
+  bounds = bounds_of(TaskSet.new(2, ["x"], tasks, move_cost: 3))
+  expect bounds[0].locks[0].moving is none and bounds[4].response == response
+}
+
+// Each job of the blocked task costs 2 of its 6 ticks, so 1,000 of them can make up for 4,000
+// ticks. The writer's request takes 8 of those.
+test "a blocked task can use an allowance for as long as its backlog can clear" {
+  (braking, response) = each((3992, some(4002)), (3993, none))
+  tasks = [
+    task("writer", 0, 1, 100, [:hold("x", 1)]),
+    Task { ..task("blocked", 0, 2, 6, [:hold("x", 1)]), deadline: Int.max_value(), move_cost: 0 },
+    task("brake", 0, 3, 100_000, [:work(braking)]),
+    task("reader", 1, 1, 100, [:hold("x", 1)]),
+  ]
+
+  bounds = bounds_of(TaskSet.new(2, ["x"], tasks, move_cost: 3))
+  expect bounds[0].locks[0].moving is none and bounds[1].response == response
+}
+
+// These periods leave the moves about one part in 10^11 to spare, which takes minutes to search.
+test "an allowance isn't searched for beyond where it could give some task a bound" {
+  timers = [61_557, 66_706, 74_763, 77_235, 85_977, 94_463, 98_014, 99_792].map(period => {
+    task("timer {period}", 1, period, period, [:work(1)])
+  })
+
+  var tasks = writer_and_reader() + timers
+  tasks[1].move_cost = 10_000
+  tasks.push(task("user", 0, 3, 100, [:hold("x", 1)]))
+  tasks.push(Task { ..task("patient", 0, each(0, 2), 100, [:work(1)]), deadline: Int.max_value() })
+  expect bounds_of(TaskSet.new(2, ["x"], tasks)).last()?.response is none
 }
 
 test "moves that could fill all of the time are noticed at once, however far off the limit is" {

@@ -12,7 +12,7 @@ const whole_core: i128 = 1 << 126
 const quick_rounds = 16
 
 // A task has no response bound if its backlog hasn't cleared with this many jobs.
-const longest_backlog = 1000
+pub const longest_backlog = 1000
 
 // Returns the most that a task's jobs can take of a window, if one arrives as it starts.
 spec fn most_taken(load: Load, window: Int) -> Int {
@@ -68,6 +68,13 @@ pub fn longest_response(own: Load, blocking: i128, loads: [Load], limit: Time) -
 // What a lock's holders can spend moving: `fixed` in any stretch of time, and a load's cost for
 // each job that it can start there.
 pub data Moves { fixed: i128, loads: List<Load> } where fixed >= 0
+
+// Returns a time in which the moves cost at least `ticks`. None of the loads may be free.
+pub fn Moves.time_to_spend(self, ticks: i128) -> i128 {
+  if ticks <= @fixed { return 0 }
+  load = @loads.min_by(each => each.period) else panic("only an interrupter makes a holder move")
+  ((ticks - @fixed - 1) / load.cost + 1) * load.period
+}
 
 // Returns the cost of the moves in the shortest time that has room for them, for the work and for
 // every job that can arrive during it. Returns none if that time is longer than `limit`.
