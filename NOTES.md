@@ -1,10 +1,7 @@
 # Notes
 
-## Open question
-Whose cost does an allowance use when a lock's users have different ones? The ticket for tasks' own move costs has no case of that. An allowance also covers the moves of the holders ahead in line, so using just the waiter's cost would break rule 7. For now, each move that it counts takes the largest cost of the tasks that could make that move:
-- The one move for a core that has an interrupter is made by that core's holder. On the task's own core that's the task itself, and on another it's any of the lock's users there.
-- The move for an interrupter's job is made by any of those holders.
-- A user whose core has no interrupter never moves with that lock, so its cost isn't counted, even in its own allowance.
+## Open questions
+None.
 
 ## Rules that must always hold
 1. Each lock is granted in the order that it was requested.
@@ -28,6 +25,7 @@ Whose cost does an allowance use when a lock's users have different ones? The ti
 - A Report's `move_cost` is the largest of the set's cost and its tasks', and the text has the `moving` column if that's above 0. That's all that the cost of a task with no holds can change in a report.
 - Each hold starts out from its task's own core, even if the task's last job ended on a borrowed one.
 - A trip home ends as a step does, so `next_event` stops there, and a hold that follows it is only requested then. The end of a move isn't an event, since no core's activity changes.
+- Each move in an allowance takes the largest cost of the tasks that could make it. A user whose core has no interrupter never moves with that lock, so its cost isn't counted, even in its own allowance.
 - In working out a task's bounds, every allowance that they need is judged against that task's limit, whichever task's allowance it is. That goes for blocking by a less urgent task, and for the cost of a more urgent one's jobs, in responses, waits and allowances alike.
 - A task's own allowance that's `none` takes away its spin and wait bounds for that lock, and its response bound. If no other core uses a lock, its allowances and waits are 0 whatever interrupts it. An allowance whose moves are all free is 0 too.
 - While a holder is on a borrowed core, its own core runs nothing at or below the lock's ceiling, even if it's otherwise idle.
