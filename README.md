@@ -158,6 +158,10 @@ Two things make a long run fast, and neither changes its report.
 - **Leaps.** Between two moments when no lock is requested, each core runs ahead by itself, and only the requests are taken in order (simulation/leap/). That needs every move cost to be 0, at most 32 tasks on a core, and periods under 33 million ticks with 8 tasks a core, or 8 million with 32. Other sets go an event at a time, which takes about ten times as long. So do those whose locks are never all free, as with 1,024 cores, and stretches in which more than eight cores line up for a lock and are interrupted, or a tie decides which of them lends.
 - **Pieces.** `simulate_for` splits a long run among the machine's processors, and checks that each piece starts where the last one ended (simulation/pieces.stet). Set `STET_CORES=1` to keep it to one. A Simulation's `run_until` always uses one.
 
+Two more things slow a run down.
+- **A very late offset** turns leaps off until shortly before it. With one such task, a run of 26 million jobs took 0.8 s in place of 0.08 s.
+- **Taking one event at a time** gets slower with each core, since every `run_until` ends by bringing all of the cores' measurements up to date. A million events, taken by `next_event` and `run_until`, took 0.04 s on 4 cores and 5 s on 4,096.
+
 A response bound takes a search for each job of its backlog. With long deadlines, a core that's all but full can take many seconds, as it does with thousands of tasks. With a move cost, each allowance takes a search over its lock's interrupters, and a second if it's `none` but a task with a longer limit could use it. For 8,192 tasks on 1,024 cores that share one lock, the bounds took about 0.2 s.
 
 ## What's proved
