@@ -17,6 +17,7 @@ None.
 11. A hold runs for exactly its stated length besides its moves, and never advances on a core until its move there is complete.
 12. Giving a task the move cost that it already has from the set changes nothing.
 13. Changing one task's deadline changes no figure or bound of any other task.
+14. A program that imports the package can be released, with nothing beyond what README.md tells it to do.
 
 ## Other rules
 - Two tasks on one core can't have the same priority. `TaskSet.new` refuses that, along with repeated names, unknown cores and locks, and a task with no steps.

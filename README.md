@@ -8,7 +8,7 @@ Real-time spin locks for fixed-priority cores, where a waiting task lends its co
 So a waiter spins for at most one hold from each other core, however long the holder's own core is busy. If [moves take time](#moves-that-take-time), it spins for those too.
 
 ## Simulating
-Add the package to a project with `stet add PATH/TO/THIS/FOLDER local/lendlock`.
+Add the package to a project with `stet add PATH/TO/THIS/FOLDER local/lendlock`. If your program simulates, its first `stet release` takes about a minute, since it proves the package's claims that it relies on.
 
 ```stet
 import local/lendlock { Task, TaskSet }
@@ -223,4 +223,5 @@ Only a bug in this package could fail these checks, which panic.
 - That changing one task's deadline changes no figure or bound of any other.
 - That giving a task the cost that it already has from the set changes nothing.
 - That `TaskSet.new` accepts just the sets that make sense, and that building, simulating and bounding one doesn't panic or run forever.
+- That a program that imports the package can be released. test/release.sh releases this page's first example as a project of its own, and slow/callers.sh does so for the demo and the other ways of using the package. A caller doesn't get our saved proofs, so slow/unaided-proofs.sh checks that no claim needs one. `stet test --scripts` leaves out slow/, so run those two after changing a claim or the code under one.
 - That handoffs take constant time. `wake`, `request` and `release` have no loops, and `sleep` reads about one word for each 64 tasks on its core. test/constant-time.sh counts their work with 8 cores in line and with 512, and fails if it grows by over 3%. In bench/main.stet, a loan and a handoff together took about 36 ns, with 2 cores or 1,024.
