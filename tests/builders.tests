@@ -1,0 +1,53 @@
+// The tasks that hand-worked tests are built from. Pass their numbers by label, so that a test can
+// be read without this file.
+
+import lendlock { CoreId, Length, Step, Task, TaskSet, Time }
+
+pub fn task(
+  name: Str,
+  steps: List<Step>,
+  core: CoreId,
+  priority: Int,
+  period: Length = 100,
+  offset: Time = 0,
+) -> Task {
+  Task { name, core, priority, period, offset, steps }
+}
+
+// A task that only holds the lock "position".
+pub fn user(
+  name: Str,
+  hold: Length,
+  core: CoreId,
+  priority: Int = 1,
+  period: Length = 100,
+  offset: Time = 0,
+) -> Task {
+  task(name, [:hold("position", hold)], core, priority, period, offset)
+}
+
+// A task that only works. Unless their priorities are given, it preempts a `user`.
+pub fn worker(
+  name: Str,
+  work: Length,
+  core: CoreId,
+  priority: Int = 2,
+  period: Length = 100,
+  offset: Time = 0,
+) -> Task {
+  task(name, [:work(work)], core, priority, period, offset)
+}
+
+// These are the tasks of README.md's first set.
+pub fn writer() -> Task { user("writer", hold: 5, core: 0) }
+pub fn brake(work: Length = 50) -> Task { worker("brake", work, core: 0, offset: 2) }
+pub fn reader() -> Task { user("reader", hold: 2, core: 1) }
+
+pub fn followed_by(first: Task, step: Step) -> Task {
+  Task { ..first, steps: first.steps + [step] }
+}
+
+// A set whose one lock is "position".
+pub fn set_of(tasks: List<Task>, cores: Size = 2, move_cost: Time = 0) -> TaskSet {
+  TaskSet.new(cores, ["position"], tasks, move_cost)
+}
