@@ -11,14 +11,13 @@
 // holder from each core. Any other move takes a new job of an interrupter. A move takes its
 // holder's cost, so a task whose own moves are free may still need an allowance.
 //
-// Each task judges the allowances that it needs against its own limit, whoever they belong to. That
-// takes no test of its own, since a time that has room for another task's request and for the jobs
-// that interrupt it is at least as long as the one that its allowance was worked out for.
+// A task can only use an allowance whose window is within its own limit, whoever that belongs to.
+// `lock_bounds` tests that for the task's own. A response, or a wait behind another task's jobs,
+// needs no such test, since it has room for the whole request and so is no shorter than the window.
 
-import ./demand {
-  Load, Moves, longest_backlog, longest_response, time_spent_moving, time_to_finish,
-}
-import ./task_set { CoreId, LockId, LockUse, Rank, Span, Task, TaskId, TaskSet, Time }
+import ./cutoffs { Cutoffs, cutoffs_of }
+import ./demand { Allowance, Load, Moves, find_allowance, longest_response, time_to_finish }
+import ./task_set { CoreId, LockId, Rank, Span, Task, TaskId, TaskSet, Time }
 
 // A bound is none if it's too large for an Int, or for `wait` and `response`, if it's longer than
 // both the task's period and its deadline. `moving` is none if the whole request may take that
@@ -35,25 +34,28 @@ pub data TaskBounds {
   locks: List<LockBounds>,  // These are in the order that the task first uses them.
 }
 
-// This stands for an allowance that no task can use. It's beyond every Time, so any bound that
+// This stands for a spin whose allowance no task can use. It's beyond every Time, so any bound that
 // counts it is none.
 const unbounded: i128 = 1 << 63
+
+// The allowance of a request whose holders all stay home or move for free. It suits any limit.
+const no_moves = Allowance { moving: 0, window: 0 }
 
 // Returns the bounds of each task, in the order that the tasks were given.
 pub fn bounds_of(set: TaskSet) -> List<TaskBounds> {
   var analysis = Analysis {
-    spins: longest_spins(set),
-    allowances: List<Time?>.filled(set.uses.size, 0),
-    hosts: if set.largest_move_cost > 0 { hosts_of(set) } else { [] },
+    user_cores: if set.largest_move_cost > 0 { user_cores_of(set) } else { [] },
+    cutoffs: if set.largest_move_cost > 0 { cutoffs_of(set) } else { [] },
+    holds_ahead: holds_ahead_of(set),
+    allowances: List<Allowance?>.filled(set.uses.size, no_moves),
   }
 
   var bounds = List.filled_by(set.tasks.size, _ => TaskBounds { response: none, locks: [] })
   for core in 0..set.core_count {
     tasks = set.tasks_on(core)
-    analysis.loads.clear()
-    analysis.blocking.clear()
+    analysis.start_core(tasks.size)
     for task in tasks { analysis.add_task(set, task) }
-    for rank, task in tasks { bounds[task] = analysis.bounds(set, task, rank) }
+    for rank, task in tasks { bounds[task] = analysis.task_bounds(set, task, rank) }
   }
 
   bounds
@@ -62,9 +64,9 @@ pub fn bounds_of(set: TaskSet) -> List<TaskBounds> {
 // The longest hold of one lock on the core that's being looked at, and the sum of every core's.
 type Holds { longest_here: Int = 0, whole_line: i128 = 0 }
 
-// Returns the longest that each of the set's uses can spin, which is one hold from each other core.
-fn longest_spins(set: TaskSet) -> List<i128> {
-  var locks = List.filled(set.locks.size, Holds {}), spins = List.filled(set.uses.size, i128(0))
+// Adds up, for each of the set's uses, the longest hold of its lock on each other core.
+fn holds_ahead_of(set: TaskSet) -> List<i128> {
+  var locks = List.filled(set.locks.size, Holds {}), ahead = List.filled(set.uses.size, i128(0))
   for core in 0..set.core_count {
     set.each_use_on(core, (_, use) => {
       edit holds = locks[use.lock]
@@ -73,52 +75,53 @@ fn longest_spins(set: TaskSet) -> List<i128> {
       holds.whole_line += growth
     })
 
-    set.each_use_on(core, (at, use) => { spins[at] = -locks[use.lock].longest_here })
+    set.each_use_on(core, (at, use) => { ahead[at] = -locks[use.lock].longest_here })
     set.each_use_on(core, (_, use) => { locks[use.lock].longest_here = 0 })
   }
 
-  for at, use in set.uses { spins[at] += locks[use.lock].whole_line }
-  spins
+  for at, use in set.uses { ahead[at] += locks[use.lock].whole_line }
+  ahead
 }
 
 // A core that uses a lock. The tasks that rank before `ceiling` are the lock's interrupters there.
-type Host {
+type UserCore {
   core: CoreId,
   ceiling: Rank,
   move_cost: Time = 0,  // The largest of the lock's users there.
 }
 
-fn hosts_of(set: TaskSet) -> List<List<Host>> {
-  var hosts = List.filled(set.locks.size, List<Host>())
+fn user_cores_of(set: TaskSet) -> List<List<UserCore>> {
+  var by_lock = List.filled(set.locks.size, List<UserCore>())
   for core in 0..set.core_count {
     for task in set.tasks_on(core) {
       for use in set.uses_of(task) {
-        edit found = hosts[use.lock]
-        if found.last()?.core != core { found.push(Host { core, ceiling: use.ceiling }) }
-        edit host = found[found.size - 1]
-        host.move_cost = max(host.move_cost, set.move_cost_of(task))
+        edit found = by_lock[use.lock]
+        if found.last()?.core != core { found.push(UserCore { core, ceiling: use.ceiling }) }
+        edit latest = found[found.size - 1]
+        latest.move_cost = max(latest.move_cost, set.move_cost_of(task))
       }
     }
   }
 
-  hosts
+  by_lock
 }
 
 // Allows one move for the holder from each core that has an interrupter, since no other holder ever
 // leaves home. Each job of any interrupter allows one more, for the costliest of them.
-fn moves_among(set: TaskSet, hosts: [Host], requester: TaskId) -> Moves {
+fn moves_among(set: TaskSet, user_cores: [UserCore], requester: TaskId) -> Moves {
   home = set.tasks[requester].core
   var fixed = i128(0), largest = 0
-  for host in hosts {
-    if host.ceiling == 0 { continue }
-    cost = if host.core == home { set.move_cost_of(requester) } else { host.move_cost }
+  for each in user_cores {
+    if each.ceiling == 0 { continue }
+    cost = if each.core == home { set.move_cost_of(requester) } else { each.move_cost }
     fixed += cost
     largest = max(largest, cost)
   }
 
   var loads = List<Load>()
-  for host in hosts {
-    for task in set.tasks_on(host.core)[..host.ceiling] {
+  loads.reserve(user_cores.sum(each => each.ceiling))
+  for each in user_cores {
+    for task in set.tasks_on(each.core)[..each.ceiling] {
       loads.push(Load { cost: largest, period: set.tasks[task].period })
     }
   }
@@ -126,93 +129,81 @@ fn moves_among(set: TaskSet, hosts: [Host], requester: TaskId) -> Moves {
   Moves { fixed, loads }
 }
 
-fn limit_of(set: TaskSet, task: TaskId) -> Time {
-  max(set.tasks[task].period, set.tasks[task].time_allowed())
-}
+// Returns the longest window in which an allowance could give a bound to its own task or another.
+fn longest_useful_window(task: Task, cutoffs: Cutoffs, holds: i128, moves: Moves) -> Time {
+  longest = max(task.limit(), cutoffs.for_blocked)
+  if cutoffs.for_less_urgent <= longest { return longest }
 
-// Returns the longest time for which a task's allowance could give another task a bound. A search
-// that went further could take many seconds, and would change no answer.
-fn limit_for_others(set: TaskSet, task: TaskId, use: LockUse, holds: i128, moves: Moves) -> Time {
-  Task { core, priority, period, .. } = set.tasks[task]
-
-  // A job that costs its whole period leaves nothing for the less urgent tasks.
-  overrun = moves.time_to_spend(period - holds)
-  var longest = 0
-  for other in set.tasks_on(core)[use.ceiling..] {
-    if other == task { continue }
-
-    // A blocked task's backlog outlasts the request, and has only so many jobs in which to clear.
-    is_blocked = set.tasks[other].priority > priority
-    useful = if is_blocked { i128(longest_backlog) * set.tasks[other].period } else { overrun }
-    longest = max(longest, Time(min(useful, i128(limit_of(set, other)))))
-  }
-
-  longest
+  // Once a job costs its whole period, it leaves nothing for the less urgent tasks.
+  fills_period = moves.time_to_spend(task.period - holds)
+  max(longest, Time(min(fills_period, i128(cutoffs.for_less_urgent))))
 }
 
 type Analysis {
-  hosts: List<List<Host>>,  // By lock, if moves have a cost.
+  // These are empty unless moves have a cost.
+  user_cores: List<List<UserCore>>,  // By lock.
+  cutoffs: List<Cutoffs>,            // By use.
 
-  // These are by use. A spin includes its allowance once its task has been added, even one that's
-  // none for that task, since others may still use it.
-  spins: List<i128>,
-  allowances: List<Time?>,
+  // These are by use. An allowance is none if its window is too long for any task.
+  holds_ahead: List<i128>,
+  allowances: List<Allowance?>,
 
   // These are by rank, for one core at a time.
   loads: List<Load> = [],
   blocking: List<i128> = [],
 }
 
+// Returns the longest that one of a use's requests can spend spinning or lending its core.
+fn Analysis.spin(self, at: Size) -> i128 {
+  allowance = @allowances[at] else return unbounded
+  @holds_ahead[at] + allowance.moving
+}
+
 // The core's more urgent tasks have to have been added, since an allowance needs their costs.
-fn Analysis.allow_for_moves(edit self, set: TaskSet, task: TaskId) {
-  for at in set.use_spans[task].start..set.use_spans[task].end {
-    use = set.uses[at]
-    hosts = @hosts[use.lock]
-    if hosts.size == 1 { continue }
+fn Analysis.allowance(self, set: TaskSet, task: TaskId, at: Size) -> Allowance? {
+  use = set.uses[at]
+  if @user_cores[use.lock].size == 1 { return no_moves }
 
-    moves = moves_among(set, hosts, task)
-    if moves.fixed == 0 { continue }  // Every holder either stays home or moves for free.
+  moves = moves_among(set, @user_cores[use.lock], task)
+  if moves.fixed == 0 { return no_moves }
 
-    holds = @spins[at] + use.longest_hold
-    interrupters = @loads[..use.ceiling]
-    limit = limit_of(set, task)
-    var allowance = time_spent_moving(moves, holds, interrupters, limit)
-    @allowances[at] = allowance
-    if allowance is none {
-      further = limit_for_others(set, task, use, holds, moves)
-      if further > limit {
-        allowance = time_spent_moving(moves, holds, interrupters, further)
-      }
-    }
-
-    @spins[at] += if allowance is some(time) { i128(time) } else { unbounded }
-  }
+  holds = @holds_ahead[at] + use.longest_hold
+  limit = longest_useful_window(set.tasks[task], @cutoffs[at], holds, moves)
+  find_allowance(moves, holds, @loads[..use.ceiling], limit)
 }
 
 // Counts the holds that can end on a borrowed core with steps still to come.
 fn Analysis.trips_home(self, set: TaskSet, task: TaskId) -> Int {
   segments = set.segments_of(task)
   segments[..segments.size - 1].count(segment => {
-    segment.lock is some(lock) and @hosts[lock].size > 1 and set.uses[segment.use].ceiling > 0
+    segment.lock is some(lock) and @user_cores[lock].size > 1 and set.uses[segment.use].ceiling > 0
   })
 }
 
-fn Analysis.add_task(edit self, set: TaskSet, task: TaskId) {
+fn Analysis.start_core(edit self, task_count: Size) {
+  @loads.clear()
+  @loads.reserve(task_count)
+  @blocking.clear()
+  @blocking.reserve(task_count)
+}
+
+inline fn Analysis.add_task(edit self, set: TaskSet, task: TaskId) {
   rank = @loads.size
+  Span { start, end } = set.use_spans[task]
   var cost = i128(0)
   if set.largest_move_cost > 0 {
-    @allow_for_moves(set, task)
+    for at in start..end { @allowances[at] = @allowance(set, task, at) }
     cost = i128(set.move_cost_of(task)) * @trips_home(set, task)
   }
 
   for segment in set.segments_of(task) {
     cost += segment.length
-    if segment.lock is not none { cost += @spins[segment.use] }
+    if segment.lock is not none { cost += @spin(segment.use) }
   }
 
   // A request holds up the more urgent tasks as far as its ceiling, but each only once a backlog.
   for at, use in set.uses_of(task) {
-    request = @spins[set.use_spans[task].start + at] + use.longest_hold
+    request = @spin(start + at) + use.longest_hold
     for edit blocking in @blocking[use.ceiling..rank] { blocking = max(blocking, request) }
   }
 
@@ -220,21 +211,22 @@ fn Analysis.add_task(edit self, set: TaskSet, task: TaskId) {
   @blocking.push(0)
 }
 
-fn Analysis.bounds(self, set: TaskSet, task: TaskId, rank: Rank) -> TaskBounds {
-  limit = limit_of(set, task)
+fn Analysis.task_bounds(self, set: TaskSet, task: TaskId, rank: Rank) -> TaskBounds {
+  limit = set.tasks[task].limit()
   Span { start, end } = set.use_spans[task]
-  locks = List.filled_by(end - start, at => {
-    use = set.uses[start + at]
-    moving = @allowances[start + at]
-    spin = if moving is none { unbounded } else { @spins[start + at] }
-    LockBounds {
-      lock: use.lock,
-      spin: Time.of(spin),
-      wait: time_to_finish(spin, @loads[..use.ceiling], limit),
-      moving,
-    }
-  })
+  TaskBounds {
+    response: longest_response(@loads[rank], @blocking[rank], @loads[..rank], limit),
+    locks: List.filled_by(end - start, at => @lock_bounds(set, start + at, limit)),
+  }
+}
 
-  response = longest_response(@loads[rank], @blocking[rank], @loads[..rank], limit)
-  TaskBounds { response, locks }
+inline fn Analysis.lock_bounds(self, set: TaskSet, at: Size, limit: Time) -> LockBounds {
+  use = set.uses[at]
+  if @allowances[at] is some(allowance) and allowance.window <= limit {
+    spin = @spin(at)
+    wait = time_to_finish(spin, @loads[..use.ceiling], limit)
+    LockBounds { lock: use.lock, spin: Time.of(spin), wait, moving: allowance.moving }
+  } else {
+    LockBounds { lock: use.lock, spin: none, wait: none, moving: none }
+  }
 }

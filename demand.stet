@@ -76,24 +76,31 @@ pub fn Moves.time_to_spend(self, ticks: i128) -> i128 {
   ((ticks - @fixed - 1) / load.cost + 1) * load.period
 }
 
-// Returns the cost of the moves in the shortest time that has room for them, for the work and for
-// every job that can arrive during it. Returns none if that time is longer than `limit`.
-pub fn time_spent_moving(moves: Moves, work: i128, loads: [Load], limit: Time) -> Time? {
+// A request lasts for at most `window`, and holders spend at most `moving` of that on their moves.
+pub data Allowance { moving: Time, window: Time }
+
+// Finds the shortest window that has room for its moves, for the work and for every job that can
+// arrive during it. Returns none if that's longer than `limit`.
+pub fn find_allowance(moves: Moves, work: i128, loads: [Load], limit: Time) -> Allowance? {
   require work > 0
-  claim if result is some(moving) {
-    any window in 1..=limit {
-      moving == moves.fixed + moves.loads.sum(load => most_taken(load, window))
-        and has_room(window, Int(work) + moving, loads)
-    }
+  claim if result is some(Allowance { moving, window }) {
+    1 <= window <= limit
+      and moving == moves.fixed + moves.loads.sum(load => most_taken(load, window))
+      and has_room(window, Int(work) + moving, loads)
   }
 
-  time = try time_to_finish(work + moves.fixed, loads + moves.loads, limit)
-  demand(Time(moves.fixed), moves.loads, time, limit)
+  // Joining them with `+` would allocate twice.
+  var all_loads = List<Load>()
+  all_loads.reserve(loads.size + moves.loads.size)
+  all_loads.extend(loads)
+  all_loads.extend(moves.loads)
+  window = try time_to_finish(work + moves.fixed, all_loads, limit)
+  Allowance { moving: try demand(Time(moves.fixed), moves.loads, window, limit), window }
 }
 
 // Returns the shortest time that has room for the work and for every job that can arrive during it,
 // or none if that's longer than `limit`.
-pub fn time_to_finish(work: i128, loads: [Load], limit: Time) -> Time? {
+pub inline fn time_to_finish(work: i128, loads: [Load], limit: Time) -> Time? {
   require work >= 0
   claim if result is some(time) { has_room(time, Int(work), loads) and time <= limit }
 

@@ -33,6 +33,9 @@ pub data Task {
 
 pub fn Task.time_allowed(self) -> Length { @deadline else @period }
 
+// No wait or response bound is given beyond this.
+internal fn Task.limit(self) -> Length { max(@period, @time_allowed()) }
+
 pub type Problem =
   | duplicate_lock(Text)
   | duplicate_task(Text)
