@@ -3,18 +3,10 @@
 import ../task_set { CoreId, Length, LockId, Segment, Span, TaskId, TaskSet, Time }
 import ./arrivals { Beat }
 
-// The longest times include a wait or a job that hasn't ended, so that starvation can't hide.
-pub data LockRecord {
-  lock: LockId,
-  requests: Int = 0,
-  longest_spin: Time = 0,
-  longest_wait: Time = 0,
-  loans: Int = 0,
-  borrowed: Time = 0,
-  longest_moving: Time = 0,
-}
+pub data LockRecord { lock: LockId, requests: Int = 0, tally: LockTally }
 
-// The locks are in the order that the task first uses them.
+// What has been measured of a task. Its longest times include a wait or a job that hasn't ended, so
+// that starvation can't hide. The locks are in the order that the task first uses them.
 pub data TaskRecord {
   finished: Int = 0,
   missed: Int = 0,
@@ -322,16 +314,9 @@ pub fn Ledger.record_of(self, set: TaskSet, task: TaskId, now: Time) -> TaskReco
 fn Ledger.lock_records(self, set: TaskSet, task: TaskId, now: Time) -> List<LockRecord> {
   account = @accounts[task]
   Span { start: first, end } = set.use_spans[task]
-  var records = List.filled_by(end - first, at => {
-    LockTally { longest_spin, longest_wait, loans, borrowed, longest_moving } = @tallies[first + at]
-    LockRecord {
-      lock: set.uses[first + at].lock,
-      longest_spin,
-      longest_wait,
-      loans,
-      borrowed,
-      longest_moving,
-    }
+  var records = List.filled_by(end - first, at => LockRecord {
+    lock: set.uses[first + at].lock,
+    tally: @tallies[first + at],
   })
 
   // Every job makes the same requests, so they needn't be counted as they're made.
@@ -343,10 +328,10 @@ fn Ledger.lock_records(self, set: TaskSet, task: TaskId, now: Time) -> List<Lock
 
   if account.has_request {
     edit record = records[@segments[account.progress.segment].use - first]
-    record.longest_moving = max(record.longest_moving, @moving_since_request(task, record.lock))
-    if account.waiting_since is some(since) {
-      record.longest_wait = max(record.longest_wait, now - since)
-    }
+    record.tally.add(LockTally {
+      longest_wait: if account.waiting_since is some(since) { now - since } else { 0 },
+      longest_moving: @moving_since_request(task, record.lock),
+    })
   }
 
   records

@@ -100,11 +100,11 @@ fn lock_report(set: TaskSet, record: LockRecord, bounds: LockBounds) -> LockRepo
   LockReport {
     name: set.locks[record.lock],
     requests: record.requests,
-    spin: checked_measure(record.longest_spin, bounds.spin),
-    wait: checked_measure(record.longest_wait, bounds.wait),
-    loans: record.loans,
-    borrowed: record.borrowed,
-    moving: checked_measure(record.longest_moving, bounds.moving),
+    spin: checked_measure(record.tally.longest_spin, bounds.spin),
+    wait: checked_measure(record.tally.longest_wait, bounds.wait),
+    loans: record.tally.loans,
+    borrowed: record.tally.borrowed,
+    moving: checked_measure(record.tally.longest_moving, bounds.moving),
   }
 }
 

@@ -1,5 +1,5 @@
 import ../task_set { Task, TaskId }
-import ./ledger { LockRecord, TaskRecord }
+import ./ledger { LockRecord, LockTally, TaskRecord }
 
 fn Simulation.record_of(self, task: TaskId) -> TaskRecord {
   @events.ledger.record_of(@set, task, @now)
@@ -37,8 +37,13 @@ fn preempted_writer() -> Simulation {
 test "a waiter isn't delayed by the task that preempted the holder" {
   var simulation = preempted_writer()
   simulation.run_until(99)
-  writer = LockRecord { lock: 0, requests: 1, loans: 1, borrowed: 3 }
-  reader = LockRecord { lock: 0, requests: 1, longest_spin: 4, longest_wait: 4 }
+  writer = LockRecord { lock: 0, requests: 1, tally: LockTally { loans: 1, borrowed: 3 } }
+  reader = LockRecord {
+    lock: 0,
+    requests: 1,
+    tally: LockTally { longest_spin: 4, longest_wait: 4 },
+  }
+
   expect simulation.record_of(0)
     == TaskRecord { finished: 1, longest_response: 53, locks: [writer] }
   expect simulation.record_of(1) == TaskRecord { finished: 1, longest_response: 6, locks: [reader] }
@@ -48,7 +53,12 @@ test "a waiter isn't delayed by the task that preempted the holder" {
 test "a wait that hasn't ended is counted" {
   var simulation = preempted_writer()
   simulation.run_until(4)
-  reader = LockRecord { lock: 0, requests: 1, longest_spin: 3, longest_wait: 3 }
+  reader = LockRecord {
+    lock: 0,
+    requests: 1,
+    tally: LockTally { longest_spin: 3, longest_wait: 3 },
+  }
+
   expect simulation.record_of(1) == TaskRecord { longest_response: 3, locks: [reader] }
   expect simulation.next_event() == 5
 }
