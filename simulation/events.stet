@@ -191,11 +191,12 @@ inline fn Events.end_step(edit self, edit scheduler: Scheduler, core: CoreId) {
   if @ledger.lock(task) is some(lock) {
     scheduler.release(lock)
     @requests -= 1
-    @ledger.release(task, lock)
+    @ledger.end_hold(task, lock, @now)
     if scheduler.holder(lock) is some(next) { @ledger.grant(next, @now) }
+  } else {
+    @ledger.end_work(task, @now)
   }
 
-  @ledger.end_step(task, @now)
   if @ledger.accounts[task].progress.unfinished == 0 { scheduler.sleep(task) }
 }
 

@@ -19,8 +19,9 @@ pub data TaskRecord {
 pub data Progress {
   finished: Int = 0,
   unfinished: Int = 0,
-  segment: Size,  // Its step, as a place among the ledger's segments.
-  time_left: Time,
+  segment: Size,                  // Its step, as a place among the ledger's segments.
+  is_on_trip_home: Bool = false,  // If so, the step only starts once that's over.
+  time_left: Time,                // Of the trip, or else of the step.
 }
 
 // What has been measured of a task's jobs that have ended.
@@ -78,50 +79,26 @@ pub fn Ledger.new(set: TaskSet) -> Ledger {
 
   claim result.has_move_costs or every cost in result.move_costs { cost == 0 }
 
-  (segments, spans) = segments_with_trips(set)
   accounts = List.filled_by(set.tasks.size, id => {
     task = set.tasks[id]
-    span = spans[id]
+    span = set.segment_spans[id]
     Account {
       beat: Beat.of(task),
       time_allowed: task.time_allowed(),
       segments: span,
-      progress: Progress { segment: span.start, time_left: segments[span.start].length },
+      progress: Progress { segment: span.start, time_left: set.segments[span.start].length },
     }
   })
 
   Ledger {
     accounts,
-    segments,
+    segments: set.segments,
     tallies: List.filled(set.uses.size, LockTally {}),
     transits: List.filled(set.locks.size, Transit {}),
     move_costs: List.filled_by(set.tasks.size, task => set.move_cost_of(task)),
     has_move_costs: set.largest_move_cost > 0,
     moved_before: List.filled(set.tasks.size, 0),
   }
-}
-
-// Returns the set's segments, and where each task's are. If a task's moves have a cost, each of its
-// holds that has a step after it is followed by a trip home, which is ordinary work.
-fn segments_with_trips(set: TaskSet) -> (List<Segment>, List<Span>) {
-  if set.largest_move_cost == 0 { return (set.segments, set.segment_spans) }
-
-  var segments = List<Segment>(), spans = List<Span>()
-  for task in 0..set.tasks.size {
-    start = segments.size
-    steps = set.segments_of(task)
-    cost = set.move_cost_of(task)
-    for at, step in steps {
-      segments.push(step)
-      if cost > 0 and step.lock is not none and at + 1 < steps.size {
-        segments.push(Segment { length: cost })
-      }
-    }
-
-    spans.push(Span { start, end: segments.size })
-  }
-
-  (segments, spans)
 }
 
 // How far every task had got at a moment when none had a request, once its events were handled.
@@ -160,9 +137,10 @@ pub fn Ledger.add_tallies(edit self, tallies: Tallies) {
   }
 }
 
-// Returns the lock that the task's current step needs.
+// Returns the lock that the task needs now.
 pub fn Ledger.lock(self, task: TaskId) -> LockId? {
-  @segments[@accounts[task].progress.segment].lock
+  progress = @accounts[task].progress
+  if progress.is_on_trip_home { none } else { @segments[progress.segment].lock }
 }
 
 fn Ledger.tally(self, task: TaskId) -> edit LockTally {
@@ -183,23 +161,6 @@ pub fn Ledger.grant(edit self, task: TaskId, now: Time) {
     else panic("a lock is only granted to a task that's waiting")
   edit tally = @tally(task)
   tally.longest_wait = max(tally.longest_wait, now - since)
-}
-
-// This has to come just before the hold's `end_step`.
-pub fn Ledger.release(edit self, task: TaskId, lock: LockId) {
-  is_home = @accounts[task].last_loan.take() is none
-  if not @has_move_costs { return }
-
-  moving = @moving_since_request(task, lock)
-  edit tally = @tally(task)
-  tally.longest_moving = max(tally.longest_moving, moving)
-  if @move_costs[task] == 0 { return }
-
-  // Any segment after this hold is its trip home, which only a task that's away has to make.
-  edit account = @accounts[task]
-  if is_home and account.progress.segment + 1 < account.segments.end {
-    account.progress.segment += 1
-  }
 }
 
 fn Ledger.moving_since_request(self, task: TaskId, lock: LockId) -> Time {
@@ -264,18 +225,48 @@ pub fn Ledger.run_next_on(edit self, task: TaskId, core: CoreId, is_borrowed: Bo
   @transits[lock].time_left = @move_costs[task]
 }
 
-pub fn Ledger.end_step(edit self, task: TaskId, now: Time) {
-  edit account = @accounts[task]
-  account.has_request = false
-  account.progress.segment += 1
-  if account.progress.segment == account.segments.end {
-    account.tally.add(now - account.oldest_arrival(), account.time_allowed)
-    account.progress.finished += 1
-    account.progress.unfinished -= 1
-    account.progress.segment = account.segments.start
+// A task that releases its lock on a borrowed core makes a trip home before its job's next step.
+pub fn Ledger.end_hold(edit self, task: TaskId, lock: LockId, now: Time) {
+  var trip = 0
+  is_away = @accounts[task].last_loan.take() is not none
+  if @has_move_costs {
+    moving = @moving_since_request(task, lock)
+    edit tally = @tally(task)
+    tally.longest_moving = max(tally.longest_moving, moving)
+    if is_away and not @accounts[task].is_on_last_step() { trip = @move_costs[task] }
   }
 
+  edit account = @accounts[task]
+  account.has_request = false
+  account.end_step(@segments, now)
+  if trip > 0 {
+    account.progress.is_on_trip_home = true
+    account.progress.time_left = trip
+  }
+}
+
+// Ends what the task was doing without a lock, which is a step or a trip home.
+pub fn Ledger.end_work(edit self, task: TaskId, now: Time) {
+  edit account = @accounts[task]
+  if not account.progress.is_on_trip_home { return account.end_step(@segments, now) }
+
+  account.progress.is_on_trip_home = false
   account.progress.time_left = @segments[account.progress.segment].length
+}
+
+fn Account.is_on_last_step(self) -> Bool { @progress.segment + 1 == @segments.end }
+
+fn Account.end_step(edit self, segments: [Segment], now: Time) {
+  if @is_on_last_step() {
+    @tally.add(now - @oldest_arrival(), @time_allowed)
+    @progress.finished += 1
+    @progress.unfinished -= 1
+    @progress.segment = @segments.start
+  } else {
+    @progress.segment += 1
+  }
+
+  @progress.time_left = segments[@progress.segment].length
 }
 
 pub fn LockTally.add(edit self, other: LockTally) {

@@ -242,7 +242,9 @@ inline fn Leap.load_task<n>(
 
   prove @tables.is_sound_seat(id, rank)
   account = ledger.accounts[task]
-  Progress { finished, unfinished, segment, time_left } = account.progress
+
+  // A set that leaps has no move cost, and so no trips home.
+  Progress { finished, unfinished, segment, time_left, .. } = account.progress
   wait = account.beat.arrival_of(finished + unfinished) - u64(start)
   if wait >= reach / n or unfinished >= reach { return none }
 
