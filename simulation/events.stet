@@ -192,7 +192,7 @@ inline fn Events.end_step(edit self, edit scheduler: Scheduler, core: CoreId) {
     scheduler.release(lock)
     @requests -= 1
     @ledger.end_hold(task, lock, @now)
-    if scheduler.holder(lock) is some(next) { @ledger.grant(next, @now) }
+    if scheduler.holder(lock) is some(next) { @ledger.grant(next, lock, @now) }
   } else {
     @ledger.end_work(task, @now)
   }
@@ -255,7 +255,7 @@ inline fn Events.start(edit self, edit scheduler: Scheduler, core: CoreId) {
     @requests += 1
     @charge_move(lock)
     @ledger.request(task, lock, @now)
-    if scheduler.holder(lock) == task { @ledger.grant(task, @now) }
+    if scheduler.holder(lock) == task { @ledger.grant(task, lock, @now) }
 
     // A request changes no other core, and this one is being dealt with.
     _ = scheduler.next_changed()
@@ -263,20 +263,23 @@ inline fn Events.start(edit self, edit scheduler: Scheduler, core: CoreId) {
   }
 
   @stints[core].activity = activity
-  task = executing(activity) else return @step_ends.set(core, unset)
-  @ledger.run_next_on(task, core, is_borrowed: activity is :lending(_, _, _))
-  @step_ends.set(core, @end_of_step(task, activity))
+  @step_ends.set(core, begin(edit @ledger, activity, core, @now))
 }
 
-// Returns when a task's step will end if it keeps its core. A holder has its move to finish first.
-fn Events.end_of_step(self, task: TaskId, activity: Activity) -> u64 {
-  var ticks = @ledger.accounts[task].progress.time_left
-  if @ledger.has_move_costs and activity is :holding(_, lock) | :lending(_, lock, _) {
-    // An end that's beyond the last Time needs no timer.
-    ticks = ticks.checked_add(@ledger.transits[lock].time_left) else return unset
+// Tells the ledger what a core does from now, and returns when that will end unless it's preempted.
+inline fn begin(edit ledger: Ledger, activity: Activity, core: CoreId, now: Time) -> u64 {
+  ticks = match activity {
+    :idle | :spinning(_, _) | :reserved(_, _) => return unset
+    :running(task) => ledger.work_left(task)
+    :holding(task, lock) | :lending(_, lock, task) => {
+      ledger.hold_next_on(task, lock, core)
+
+      // An end that's beyond the last Time needs no timer.
+      ledger.time_to_release(task, lock) else return unset
+    }
   }
 
-  u64(@now) + u64(ticks)
+  u64(now) + u64(ticks)
 }
 
 fn Events.charge_all(edit self) {
@@ -288,8 +291,7 @@ fn Events.charge_all(edit self) {
 
 // A request that's made partway through a move only counts the rest of it.
 fn Events.charge_move(edit self, lock: LockId) {
-  transit = @ledger.transits[lock]
-  if transit.time_left > 0 { @charge(transit.destination) }
+  if @ledger.moving_to(lock) is some(core) { @charge(core) }
 }
 
 inline fn Events.charge(edit self, core: CoreId) {

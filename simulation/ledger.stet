@@ -2,6 +2,7 @@
 
 import ../task_set { CoreId, Length, LockId, Segment, Span, TaskId, TaskSet, Time }
 import ./arrivals { Beat }
+import ./transits { Transits }
 
 pub data LockRecord { lock: LockId, requests: Int = 0, tally: LockTally }
 
@@ -37,6 +38,7 @@ pub data LockTally {
 }
 
 pub data Account {
+  home: CoreId,
   beat: Beat,
   time_allowed: Length,
   segments: Span,
@@ -47,42 +49,23 @@ pub data Account {
   has_request: Bool = false,
   waiting_since: Time? = none,
   spun: Time = 0,
-  last_loan: CoreId? = none,  // The core that it last ran on, if that was borrowed.
-}
-
-// The moves of one lock's holders.
-pub data Transit {
-  time_spent: Time = 0,
-
-  // These describe the latest.
-  destination: CoreId = 0,
-  time_left: Time = 0,
 }
 
 pub data Ledger {
   accounts: List<Account>,  // By task.
   segments: List<Segment>,
   tallies: List<LockTally>,  // By use.
-  transits: List<Transit>,   // By lock.
-  move_costs: List<Time>,    // By task.
-  has_move_costs: Bool,      // If this is false, every move is free.
-
-  // By task, the `time_spent` of its lock as of its request. Larger accounts would slow big sets.
-  moved_before: List<Time>,
+  transits: Transits,
 }
 
 pub fn Ledger.new(set: TaskSet) -> Ledger {
-  // A task has the cost that it gave, even if that or the set's is 0, and otherwise the set's.
-  claim every id, task in set.tasks {
-    result.move_costs.get(id) == (task.move_cost else set.move_cost)
-  }
-
-  claim result.has_move_costs or every cost in result.move_costs { cost == 0 }
+  claim result.transits.has_costs_of(set)
 
   accounts = List.filled_by(set.tasks.size, id => {
     task = set.tasks[id]
     span = set.segment_spans[id]
     Account {
+      home: task.core,
       beat: Beat.of(task),
       time_allowed: task.time_allowed(),
       segments: span,
@@ -94,10 +77,7 @@ pub fn Ledger.new(set: TaskSet) -> Ledger {
     accounts,
     segments: set.segments,
     tallies: List.filled(set.uses.size, LockTally {}),
-    transits: List.filled(set.locks.size, Transit {}),
-    move_costs: List.filled_by(set.tasks.size, task => set.move_cost_of(task)),
-    has_move_costs: set.largest_move_cost > 0,
-    moved_before: List.filled(set.tasks.size, 0),
+    transits: Transits.new(set),
   }
 }
 
@@ -153,18 +133,15 @@ pub fn Ledger.request(edit self, task: TaskId, lock: LockId, now: Time) {
   account.has_request = true
   account.waiting_since = now
   account.spun = 0
-  @moved_before[task] = @transits[lock].time_spent
+  @transits.request(task, lock)
 }
 
-pub fn Ledger.grant(edit self, task: TaskId, now: Time) {
+pub fn Ledger.grant(edit self, task: TaskId, lock: LockId, now: Time) {
   since = @accounts[task].waiting_since.take()
     else panic("a lock is only granted to a task that's waiting")
   edit tally = @tally(task)
   tally.longest_wait = max(tally.longest_wait, now - since)
-}
-
-fn Ledger.moving_since_request(self, task: TaskId, lock: LockId) -> Time {
-  @transits[lock].time_spent - @moved_before[task]
+  @transits.start_hold(lock, @accounts[task].home)
 }
 
 pub fn Ledger.spin(edit self, task: TaskId, ticks: Time) {
@@ -182,24 +159,17 @@ spec fn Ledger.step_left(self, task: TaskId) -> Int {
   @accounts.get(task)?.progress.time_left else 0
 }
 
-spec fn Ledger.move_left(self, lock: LockId) -> Int { @transits.get(lock)?.time_left else 0 }
-
 // A holder's ticks go to its move first, and only then to its hold.
 pub fn Ledger.hold(edit self, task: TaskId, lock: LockId, ticks: Time) {
   spec hold_before = (old self).step_left(task)
-  spec move_before = (old self).move_left(lock)
+  spec move_before = (old @transits).move_left(lock)
 
-  claim @step_left(task) + @move_left(lock) == hold_before + move_before - ticks
-  claim @step_left(task) <= hold_before and @move_left(lock) <= move_before
-  claim if @has_move_costs and @move_left(lock) > 0 { @step_left(task) == hold_before }
+  claim @step_left(task) + @transits.move_left(lock) == hold_before + move_before - ticks
+  claim @step_left(task) <= hold_before and @transits.move_left(lock) <= move_before
+  claim if @transits.has_costs and @transits.move_left(lock) > 0 { @step_left(task) == hold_before }
 
-  if not @has_move_costs { return @run(task, ticks) }
-
-  edit transit = @transits[lock]
-  moving = min(ticks, transit.time_left)
-  transit.time_left -= moving
-  transit.time_spent += moving
-  @run(task, ticks - moving)
+  rest = @transits.advance(lock, ticks)
+  @run(task, rest)
 }
 
 pub fn Ledger.hold_on_loan(edit self, task: TaskId, lock: LockId, ticks: Time) {
@@ -207,33 +177,48 @@ pub fn Ledger.hold_on_loan(edit self, task: TaskId, lock: LockId, ticks: Time) {
   @tally(task).borrowed += ticks
 }
 
-// Notes the core that the task is about to run on. If that isn't where it last ran with its lock, a
-// whole new move starts.
-pub fn Ledger.run_next_on(edit self, task: TaskId, core: CoreId, is_borrowed: Bool) {
-  claim @step_left(task) == (old self).step_left(task)
-  claim if @accounts[task].last_loan != (old @accounts)[task].last_loan {
-    @lock(task) is some(held) and @move_left(held) == @move_costs[task]
+// Notes the core that a holder is about to run on. If that isn't its host, a whole new move starts,
+// which is a loan unless it's going home.
+pub fn Ledger.hold_next_on(edit self, task: TaskId, lock: LockId, core: CoreId) {
+  claim @step_left(task) == (old self).step_left(task) and @transits.is_host(lock, core)
+  claim if not (old @transits).is_host(lock, core) {
+    @lock(task) == lock and @transits.move_left(lock) == @transits.costs[task]
   }
 
-  loan: CoreId? = if is_borrowed { core } else { none }
-  if @accounts[task].last_loan == loan { return }
+  if @transits.host(lock) == core { return }
+  if @lock(task) != lock { panic("only a holder changes cores") }
 
-  @accounts[task].last_loan = loan
-  if is_borrowed { @tally(task).loans += 1 }
-  lock = @lock(task) else panic("only a holder changes cores")
-  @transits[lock].destination = core
-  @transits[lock].time_left = @move_costs[task]
+  @transits.start_move(task, lock, core)
+  if core != @accounts[task].home { @tally(task).loans += 1 }
+}
+
+// Returns the core that a lock's holder is partway through moving to.
+pub fn Ledger.moving_to(self, lock: LockId) -> CoreId? {
+  if @transits.time_left(lock) > 0 { @transits.host(lock) } else { none }
+}
+
+// Returns how long a task has to run to end its step or its trip home, apart from any move.
+pub fn Ledger.work_left(self, task: TaskId) -> Time { @accounts[task].progress.time_left }
+
+// Returns how long a holder has to run on its host, or none if that's too long for a Time.
+pub fn Ledger.time_to_release(self, task: TaskId, lock: LockId) -> Time? {
+  try @work_left(task).checked_add(@transits.time_left(lock))
 }
 
 // A task that releases its lock on a borrowed core makes a trip home before its job's next step.
+fn Ledger.trip_home_after_hold(self, task: TaskId, lock: LockId) -> Time {
+  account = @accounts[task]
+  is_away = @transits.host(lock) != account.home
+  if is_away and not account.is_on_last_step() { @transits.costs[task] } else { 0 }
+}
+
 pub fn Ledger.end_hold(edit self, task: TaskId, lock: LockId, now: Time) {
   var trip = 0
-  is_away = @accounts[task].last_loan.take() is not none
-  if @has_move_costs {
-    moving = @moving_since_request(task, lock)
+  if @transits.has_costs {
+    moving = @transits.spent_since_request(task, lock)
     edit tally = @tally(task)
     tally.longest_moving = max(tally.longest_moving, moving)
-    if is_away and not @accounts[task].is_on_last_step() { trip = @move_costs[task] }
+    trip = @trip_home_after_hold(task, lock)
   }
 
   edit account = @accounts[task]
@@ -321,7 +306,7 @@ fn Ledger.lock_records(self, set: TaskSet, task: TaskId, now: Time) -> List<Lock
     edit record = records[@segments[account.progress.segment].use - first]
     record.tally.add(LockTally {
       longest_wait: if account.waiting_since is some(since) { now - since } else { 0 },
-      longest_moving: @moving_since_request(task, record.lock),
+      longest_moving: @transits.spent_since_request(task, record.lock),
     })
   }
 
