@@ -38,6 +38,11 @@ pub fn worker(
   task(name, [:work(work)], core, priority, period, offset)
 }
 
+// A `worker` that's named after its core.
+pub fn timer(work: Length, core: CoreId, period: Length = 100, offset: Time = 0) -> Task {
+  worker("timer {core}", work, core, period: period, offset: offset)
+}
+
 // These are the tasks of README.md's first set.
 pub fn writer() -> Task { user("writer", hold: 5, core: 0) }
 pub fn brake(work: Length = 50) -> Task { worker("brake", work, core: 0, offset: 2) }

@@ -2,88 +2,72 @@
 
 import lendlock { Report, Task, TaskReport, TaskSet }
 import random
+import ./builders { brake, followed_by, reader, task, timer, user, worker, writer }
+import ./figures { guaranteed, jobs, response, task_named, waits }
 import ./plain_bounds { plain_bounds }
 import ./samples { mixed_cost_set, uneven_set }
 
-fn writer() -> Task {
-  Task { name: "writer", core: 0, priority: 1, period: 100, steps: [:hold("position", 5)] }
-}
-
-fn brake() -> Task {
-  Task { name: "brake", core: 0, priority: 2, period: 100, offset: 2, steps: [:work(50)] }
-}
-
-fn reader() -> Task {
-  Task { name: "reader", core: 1, priority: 1, period: 100, steps: [:hold("position", 2)] }
-}
-
-fn logger() -> Task {
-  Task { name: "logger", core: 0, priority: 0, period: 50, steps: [:hold("position", 1)] }
-}
+fn logger() -> Task { user("logger", hold: 1, core: 0, priority: 0, period: 50) }
 
 fn report_for(tasks: List<Task>) -> Report {
   lendlock.simulate_for(TaskSet.new(2, ["position", "samples"], tasks, move_cost: 3), 999)
 }
 
-// Returns a task's spin, wait and moving for its first lock, and then its response.
-fn figures(task: TaskReport) -> Text {
-  lock = task.locks[0]
-  "{lock.spin}, {lock.wait}, {lock.moving}, {task.response}"
-}
-
 test "a less urgent task with no allowance of its own doesn't take a guarantee away" {
-  tasks = report_for([writer(), brake(), reader(), logger()]).tasks
-  expect figures(tasks[0]) == "0 / 8, 0 / 58, 3 / 6, 8 / 72" and tasks[0].guarantees_deadline()
-  expect figures(tasks[3]) == "0 / none, 0 / none, 0 / none, 53 / none"
-  expect tasks[3].missed == 10 and tasks[3].finished == 20
+  report = report_for([writer(), brake(), reader(), logger()])
+  expect waits(report, "writer") == "spin 0 / 8, wait 0 / 58, moving 3 / 6"
+  expect response(report, "writer") == "8 / 72" and guaranteed(report).has("writer")
+  expect waits(report, "logger") == "spin 0 / none, wait 0 / none, moving 0 / none"
+  expect response(report, "logger") == "53 / none"
+  expect jobs(report, "logger") == "ended 20, missed 10"
 }
 
 test "that task's deadline only decides its own bounds" {
-  (deadline, expected) = each(
-    (58, "0 / none, 0 / none, 0 / none, 53 / none"),
-    (59, "0 / 8, 0 / 58, 0 / 6, 53 / none"),
-    (100, "0 / 8, 0 / 58, 0 / 6, 53 / 72"),
+  (deadline, its_waits, its_response) = each(
+    (58, "spin 0 / none, wait 0 / none, moving 0 / none", "53 / none"),
+    (59, "spin 0 / 8, wait 0 / 58, moving 0 / 6", "53 / none"),
+    (100, "spin 0 / 8, wait 0 / 58, moving 0 / 6", "53 / 72"),
   )
 
-  tasks = report_for([writer(), brake(), reader(), Task { ..logger(), deadline }]).tasks
-  expect tasks[..3] == report_for([writer(), brake(), reader(), logger()]).tasks[..3]
-  expect figures(tasks[3]) == expected and tasks[3].guarantees_deadline() == (deadline == 100)
+  report = report_for([writer(), brake(), reader(), Task { ..logger(), deadline }])
+  expect report.tasks[..3] == report_for([writer(), brake(), reader(), logger()]).tasks[..3]
+  expect waits(report, "logger") == its_waits and response(report, "logger") == its_response
+  expect guaranteed(report).has("logger") == (deadline == 100)
 }
 
 test "a response that's blocked beyond its own task's limit still has no bound" {
-  tasks = report_for([Task { ..writer(), period: 71 }, brake(), reader(), logger()]).tasks
-  expect figures(tasks[0]) == "0 / 8, 0 / 58, 3 / 6, 47 / none"
+  report = report_for([Task { ..writer(), period: 71 }, brake(), reader(), logger()])
+  expect waits(report, "writer") == "spin 0 / 8, wait 0 / 58, moving 3 / 6"
+  expect response(report, "writer") == "47 / none"
 }
 
 test "an interrupter with no allowance of its own doesn't take any bound away" {
-  sampler = Task { name: "sampler", core: 0, priority: 2, period: 50, steps: [:hold("samples", 1)] }
-  tasks = report_for([
+  report = report_for([
     Task { ..writer(), period: 200 },
     Task { ..brake(), period: 200, priority: 3 },
-    Task { ..reader(), period: 200, steps: [:hold("position", 2), :hold("samples", 2)] },
-    sampler,
-  ]).tasks
+    Task { ..followed_by(reader(), :hold("samples", 2)), period: 200 },
+    task("sampler", [:hold("samples", 1)], core: 0, priority: 2, period: 50),
+  ])
 
-  expect figures(tasks[0]) == "1 / 14, 1 / 82, 0 / 12, 58 / 87" and tasks[0].guarantees_deadline()
-  expect "{tasks[2].response}" == "4 / 25"
+  expect waits(report, "writer") == "spin 1 / 14, wait 1 / 82, moving 0 / 12"
+  expect response(report, "writer") == "58 / 87" and guaranteed(report).has("writer")
+  expect response(report, "reader") == "4 / 25"
 
-  lock = tasks[3].locks[0]
-  expect [lock.spin, lock.wait, lock.moving, tasks[3].response].all(each => each.bound is none)
+  sampler = task_named(report, "sampler")
+  lock = sampler.locks[0]
+  expect [lock.spin, lock.wait, lock.moving, sampler.response].all(each => each.bound is none)
 }
 
 test "holders that move forever are noticed at once, however long a bystander's deadline is" {
-  timers = [0, 1].map(core => Task {
-    name: "timer {core}",
-    core,
-    priority: 2,
-    period: 4,
-    offset: 2 + 2 * core,
-    steps: [:work(2)],
-  })
+  report = report_for([
+    writer(),
+    reader(),
+    Task { ..worker("patient", work: 1, core: 0, priority: 0), deadline: Int.max_value() },
+    timer(work: 2, core: 0, period: 4, offset: 2),
+    timer(work: 2, core: 1, period: 4, offset: 4),
+  ])
 
-  patient = Task { ..logger(), period: 100, deadline: Int.max_value(), steps: [:work(1)] }
-  tasks = report_for([writer(), reader(), patient] + timers).tasks
-  expect tasks[..3].all(task => "{task.response}" == "999 / none")
+  for name in ["writer", "reader", "patient"] { expect response(report, name) == "999 / none" }
 }
 
 test "changing one task's deadline changes no figure or bound of any other" (seed: Int) {
