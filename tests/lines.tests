@@ -1,18 +1,15 @@
 // A lock's line and its holder's moves, and the requests that pile up on one core.
 
-import lendlock { CoreId, LockId, Scheduler, Step, Task, TaskId, TaskSet }
-
-fn task(name: Str, core: CoreId, priority: Int, step: Step) -> Task {
-  Task { name, core, priority, period: 9, steps: [step] }
-}
+import lendlock { CoreId, LockId, Scheduler, Step, TaskId, TaskSet }
+import ./builders { set_of, task, timer, user }
 
 const position = 0
 
 // Task n uses the lock from core n, and task 3 + n can preempt it.
 fn line_up(homes: [CoreId]) -> Scheduler {
-  users = List.filled_by(3, core => task("user {core}", core, 1, :hold("position", 1)))
-  urgent = List.filled_by(3, core => task("urgent {core}", core, 2, :work(1)))
-  var scheduler = Scheduler.new(TaskSet.new(3, ["position"], users + urgent))
+  users = List.filled_by(3, core => user("user {core}", hold: 1, core: core))
+  urgent = List.filled_by(3, core => timer(work: 1, core: core))
+  var scheduler = Scheduler.new(set_of(users + urgent, cores: 3))
   for home in homes { join(edit scheduler, home, position) }
   scheduler
 }
@@ -80,8 +77,11 @@ test "the last holder leaves the lock free" {
 fn five_tasks() -> Scheduler {
   locks: List<Text> = ["a", "b", "c"]
   steps: List<Step> = [:work(1), :hold("c", 1), :hold("b", 1), :hold("a", 1), :hold("a", 1)]
-  five = List.filled_by(5, id => task("task {id}", 0, -id, steps[id]))
-  helpers = List.filled_by(3, lock => task("helper {lock}", 1 + lock, 0, :hold(locks[lock], 1)))
+  five = List.filled_by(5, id => task("task {id}", [steps[id]], core: 0, priority: -id))
+  helpers = List.filled_by(
+    3,
+    lock => task("helper {lock}", [:hold(locks[lock], 1)], core: 1 + lock, priority: 0),
+  )
   Scheduler.new(TaskSet.new(4, locks, five + helpers))
 }
 

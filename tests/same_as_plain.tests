@@ -1,7 +1,8 @@
 // Checks that the bounds and the simulation give exactly the plain ones' answers.
 
-import lendlock { CoreId, Length, Report, Simulation, Step, Task, TaskSet, Time }
+import lendlock { Report, Simulation, Step, Task, TaskSet, Time }
 import random { Rng }
+import ./builders { set_of, task, timer, user }
 import ./plain_bounds { plain_bounds }
 import ./plain_simulation { PlainSimulation }
 import ./samples {
@@ -68,41 +69,53 @@ test "sets whose tasks have their own move costs" (seed: Int) {
   compare(mixed_cost_set(edit rng), 1000, edit rng)
 }
 
-fn user(core: CoreId, offset: Time, length: Length) -> Task {
-  Task { name: "user {core}", core, priority: 0, period: 500, offset, steps: [:hold("x", length)] }
-}
-
-fn timer(core: CoreId, offset: Time, length: Length) -> Task {
-  Task { name: "timer {core}", core, priority: 1, period: 500, offset, steps: [:work(length)] }
-}
-
 // The first user is booked. The others are interrupted as they wait, so they have to join a line.
 test "a line that just fits in a leap, and those that don't" {
   cores = each(7..=12)
-  users = List.filled_by(cores, core => user(core, core, 30 - core))
-  timers = List.filled_by(cores - 1, at => timer(1 + at, 15 + at, 1))
+  users = List.filled_by(cores, core => {
+    user("user {core}", hold: 30 - core, core: core, period: 500, offset: core)
+  })
+
+  timers =
+    List.filled_by(cores - 1, at => timer(work: 1, core: 1 + at, period: 500, offset: 15 + at))
   var rng = random.new(0)
-  compare(TaskSet.new(cores, ["x"], users + timers), 10_000, edit rng)
+  compare(set_of(users + timers, cores), 10_000, edit rng)
+}
+
+// Task n holds the lock for 10 ticks from core n.
+fn users_arriving_at(offsets: [Time]) -> List<Task> {
+  List.filled_by(offsets.size, core => {
+    user("user {core}", hold: 10, core: core, period: 500, offset: offsets[core])
+  })
 }
 
 // Each booked request that ends moves the offers behind it, unseen by the line. Their order decides
 // whose core the third user borrows, and only one of those cores is then taken from it.
 test "a line that forms behind several booked requests" {
-  users = List.filled_by(5, core => user(core, [0, 1, 2, 4, 5][core], 10))
+  users = users_arriving_at([0, 1, 2, 4, 5])
 
   // The third user is also preempted from 3 to 7, so for a tick the line has just the booked offer.
-  timers = [Task { ..timer(2, 3, 4), period: 19 }, timer(each(3, 4), 23, 2)]
+  timers = [
+    timer(work: 4, core: 2, period: 19, offset: 3),
+    timer(work: 2, core: each(3, 4), period: 500, offset: 23),
+  ]
+
   var rng = random.new(0)
-  compare(TaskSet.new(5, ["x"], users + timers), 10_000, edit rng)
+  compare(set_of(users + timers, cores: 5), 10_000, edit rng)
 }
 
 // Both happen at 10. Their order decides that of the offers, and so whose core the next holder
 // borrows at 11.
 test "a waiter that gets its core back just as the lock is handed on" {
-  users = List.filled_by(4, core => user(core, [0, 3, 2, 1][core], 10))
-  timers = [timer(1, 9, 1), timer(2, 17, 6), timer(3, 11, 5)]
+  users = users_arriving_at([0, 3, 2, 1])
+  timers = [
+    timer(work: 1, core: 1, period: 500, offset: 9),
+    timer(work: 6, core: 2, period: 500, offset: 17),
+    timer(work: 5, core: 3, period: 500, offset: 11),
+  ]
+
   var rng = random.new(0)
-  compare(TaskSet.new(4, ["x"], users + timers), 10_000, edit rng)
+  compare(set_of(users + timers, cores: 4), 10_000, edit rng)
 }
 
 fn stretched(step: Step, factor: Int) -> Step {
@@ -116,11 +129,15 @@ fn stretched(step: Step, factor: Int) -> Step {
 // far past both, in a leap or between two.
 test "sets that fall hopelessly behind" {
   period = each(1 << 10, 1 << 17, 1 << 20, 1 << 22)
-  steps: List<Step> = [:hold("x", 1000), :work(each(1 << 23, 15 << 20, 31 << 20))]
-  hopeless = Task { name: "hopeless", core: 0, priority: 0, period, steps }
-  others = [user(1, 0, 100), timer(0, 50, 100)].map(task => Task { ..task, period: period + 1 })
+  work = each(1 << 23, 15 << 20, 31 << 20)
+  tasks = [
+    user("user 1", hold: 100, core: 1, period: period + 1),
+    timer(work: 100, core: 0, period: period + 1, offset: 50),
+    task("hopeless", [:hold("position", 1000), :work(work)], core: 0, priority: 0, period: period),
+  ]
+
   var rng = random.new(0)
-  compare(TaskSet.new(2, ["x"], others + [hopeless]), 300 * period, edit rng)
+  compare(set_of(tasks), 300 * period, edit rng)
 }
 
 test "sets whose times are near the most that a leap can count, or beyond" (seed: Int) {
