@@ -1,7 +1,6 @@
-import ./task_set { CoreId, Step, Task }
-
-fn task(name: Str, core: CoreId, priority: Int, period: Int, steps: List<Step>) -> Task {
-  Task { name, core, priority, period, steps }
+import ./task_set { Step }
+import /tests/builders {
+  brake, followed_by, reader, set_of, task, timer, user, with_move_cost, worker, writer,
 }
 
 test "a textbook set without locks gets the textbook's response times" {
@@ -9,9 +8,9 @@ test "a textbook set without locks gets the textbook's response times" {
     1,
     [],
     [
-      task("a", 0, 3, 7, [:work(3)]),
-      task("b", 0, 2, 12, [:work(3)]),
-      task("c", 0, 1, 20, [:work(5)]),
+      worker("a", work: 3, core: 0, priority: 3, period: 7),
+      worker("b", work: 3, core: 0, priority: 2, period: 12),
+      worker("c", work: 5, core: 0, priority: 1, period: 20),
     ],
   )
 
@@ -19,20 +18,16 @@ test "a textbook set without locks gets the textbook's response times" {
 }
 
 test "bounds that were worked out by hand" {
-  bounds = bounds_of(
-    TaskSet.new(
-      3,
-      ["x"],
-      [
-        task("top", 0, 4, 10, [:work(2)]),
-        task("user", 0, 3, 100, [:hold("x", 1), :hold("x", 2)]),
-        task("bystander", 0, 2, 100, [:work(1)]),
-        task("bottom", 0, 1, 100, [:hold("x", 4)]),
-        task("second", 1, 1, 100, [:hold("x", 3), :hold("x", 1)]),
-        task("third", 2, 1, 100, [:hold("x", 6)]),
-      ],
-    )
-  )
+  tasks = [
+    worker("top", work: 2, core: 0, priority: 4, period: 10),
+    task("user", [:hold("position", 1), :hold("position", 2)], core: 0, priority: 3),
+    worker("bystander", work: 1, core: 0, priority: 2),
+    user("bottom", hold: 4, core: 0, priority: 1),
+    task("second", [:hold("position", 3), :hold("position", 1)], core: 1, priority: 1),
+    user("third", hold: 6, core: 2, priority: 1),
+  ]
+
+  bounds = bounds_of(set_of(tasks, cores: 3))
 
   // A task above the ceiling is never held up.
   expect bounds[0] == TaskBounds { response: 2, locks: [] }
@@ -50,33 +45,30 @@ test "bounds that were worked out by hand" {
 }
 
 test "a lock that only one core uses is never waited for" {
-  bounds = bounds_of(
-    TaskSet.new(
-      2,
-      ["x"],
-      [task("high", 0, 2, 50, [:hold("x", 1)]), task("low", 0, 1, 50, [:hold("x", 5)])],
-    )
-  )
-
+  high = user("high", hold: 1, core: 0, priority: 2, period: 50)
+  low = user("low", hold: 5, core: 0, priority: 1, period: 50)
+  bounds = bounds_of(set_of([high, low]))
   expect bounds[0] == TaskBounds { response: 6, locks: [LockBounds { lock: 0, spin: 0, wait: 0 }] }
 }
 
 test "a task that may overrun its period has no response bound, if that's its deadline" {
-  set = TaskSet.new(1, [], [task("a", 0, 2, 4, [:work(2)]), task("b", 0, 1, 6, [:work(3)])])
+  high = worker("high", work: 2, core: 0, priority: 2, period: 4)
+  low = worker("low", work: 3, core: 0, priority: 1, period: 6)
+  set = TaskSet.new(1, [], [high, low])
   expect bounds_of(set).map(bounds => bounds.response) == [some(2), none]
 }
 
 test "bounds that don't fit in an Int are none" {
   most = Int.max_value()
-  tasks = List.filled_by(3, core => task("t{core}", core, 1, most, [:hold("x", most)]))
-  expect bounds_of(TaskSet.new(3, ["x"], tasks))[0]
+  tasks = List.filled_by(3, core => user("t{core}", hold: most, core: core, period: most))
+  expect bounds_of(set_of(tasks, cores: 3))[0]
     == TaskBounds { response: none, locks: [LockBounds { lock: 0, spin: none, wait: none }] }
 }
 
 // Returns the response bound of the less urgent of two tasks, each given as its work and period.
 fn response_under(urgent: (Int, Int), own: (Int, Int), deadline: Int) -> Time? {
-  high = task("high", 0, 2, urgent.1, [:work(urgent.0)])
-  low = Task { ..task("low", 0, 1, own.1, [:work(own.0)]), deadline }
+  high = worker("high", work: urgent.0, core: 0, priority: 2, period: urgent.1)
+  low = Task { ..worker("low", work: own.0, core: 0, priority: 1, period: own.1), deadline }
   bounds_of(TaskSet.new(1, [], [high, low]))[1].response
 }
 
@@ -107,23 +99,26 @@ test "a backlog may last longer than the largest Int" {
 
 test "a task that falls ever further behind has no bound, however long its deadline" {
   period = each(10, Int.max_value() - 1)
-  alone = Task { ..task("alone", 0, 1, period, [:work(period + 1)]), deadline: Int.max_value() }
+  alone = Task {
+    ..worker("alone", work: period + 1, core: 0, priority: 1, period: period),
+    deadline: Int.max_value(),
+  }
+
   expect bounds_of(TaskSet.new(1, [], [alone]))[0].response is none
 }
 
 test "a backlog is blocked once, and a wait may be longer than the period" {
-  bounds = bounds_of(
-    TaskSet.new(
-      2,
-      ["x"],
-      [
-        task("top", 0, 3, 50, [:work(20)]),
-        Task { ..task("late", 0, 2, 20, [:work(4), :hold("x", 2)]), deadline: 60 },
-        task("bottom", 0, 1, 1000, [:hold("x", 4)]),
-        task("other", 1, 1, 100, [:hold("x", 3)]),
-      ],
-    )
-  )
+  tasks = [
+    worker("top", work: 20, core: 0, priority: 3, period: 50),
+    Task {
+      ..task("late", [:work(4), :hold("position", 2)], core: 0, priority: 2, period: 20),
+      deadline: 60,
+    },
+    user("bottom", hold: 4, core: 0, priority: 1, period: 1000),
+    user("other", hold: 3, core: 1, priority: 1),
+  ]
+
+  bounds = bounds_of(set_of(tasks))
 
   expect bounds.map(each => each.response) == [some(20), some(36), some(92), some(7)]
   expect bounds[1].locks == [LockBounds { lock: 0, spin: 3, wait: 23 }]
@@ -131,20 +126,14 @@ test "a backlog is blocked once, and a wait may be longer than the period" {
 
 test "a wait bound is only none if it's beyond both the period and the deadline" {
   (period, deadline, wait) = each((5, 9, some(9)), (9, 5, some(9)), (5, 8, none), (8, 5, none))
-  waiter = Task { ..task("waiter", 0, 1, period, [:hold("x", 1)]), deadline }
-  set = TaskSet.new(2, ["x"], [waiter, task("holder", 1, 1, 100, [:hold("x", 9)])])
+  waiter = Task { ..user("waiter", hold: 1, core: 0, priority: 1, period: period), deadline }
+  set = set_of([waiter, user("holder", hold: 9, core: 1, priority: 1)])
   expect bounds_of(set)[0].locks[0].wait == wait
 }
 
-fn writer_and_reader() -> List<Task> {
-  [task("writer", 0, 1, 100, [:hold("x", 5)]), task("reader", 1, 1, 100, [:hold("x", 2)])]
-}
-
-fn brake() -> Task { task("brake", 0, 9, 100, [:work(50)]) }
-
 // There's one move for the brake's core, and one for its job.
 test "spins, waits and responses allow for moves" {
-  expect bounds_of(TaskSet.new(2, ["x"], writer_and_reader() + [brake()], move_cost: 3)) == [
+  expect bounds_of(set_of([writer(), reader(), brake()], move_cost: 3)) == [
     TaskBounds { response: 63, locks: [LockBounds { lock: 0, spin: 8, wait: 58, moving: 6 }] },
     TaskBounds { response: 13, locks: [LockBounds { lock: 0, spin: 11, wait: 11, moving: 6 }] },
     TaskBounds { response: 50, locks: [] },
@@ -154,27 +143,27 @@ test "spins, waits and responses allow for moves" {
 test "an allowance is only none if its request may last beyond both the period and the deadline" {
   (period, deadline, moving) =
     each((5, 63, some(6)), (63, 5, some(6)), (5, 62, none), (62, 5, none))
-  var tasks = writer_and_reader() + [brake()]
-  tasks[0] = Task { ..tasks[0], period, deadline }
-  bounds = bounds_of(TaskSet.new(2, ["x"], tasks, move_cost: 3))
+  tasks = [Task { ..writer(), period, deadline }, reader(), brake()]
+  bounds = bounds_of(set_of(tasks, move_cost: 3))
   expect bounds[0].locks[0].moving == moving and bounds[1].locks[0].moving == 6
 }
 
 test "an allowance that's none takes away just its own task's bounds that need it" {
-  bounds = bounds_of(
-    TaskSet.new(
-      2,
-      ["x", "shared", "local"],
-      [
-        task("top", 0, 4, 1000, [:work(10)]),
-        task("blocked", 0, 3, 1000, [:hold("x", 1)]),
-        task("hurried", 0, 2, 15, [:hold("x", 1)]),
-        task("bottom", 0, 1, Int.max_value(), [:hold("local", 1), :hold("shared", 1)]),
-        task("other", 1, 1, 1000, [:hold("x", 2), :hold("shared", 2)]),
-      ],
-      move_cost: 3,
-    )
-  )
+  tasks = [
+    worker("top", work: 10, core: 0, priority: 4, period: 1000),
+    user("blocked", hold: 1, core: 0, priority: 3, period: 1000),
+    user("hurried", hold: 1, core: 0, priority: 2, period: 15),
+    task(
+      "bottom",
+      [:hold("local", 1), :hold("shared", 1)],
+      core: 0,
+      priority: 1,
+      period: Int.max_value(),
+    ),
+    task("other", [:hold("position", 2), :hold("shared", 2)], core: 1, priority: 1, period: 1000),
+  ]
+
+  bounds = bounds_of(TaskSet.new(2, ["position", "shared", "local"], tasks, move_cost: 3))
 
   expect bounds.map(each => each.response) == [some(10), some(28), none, some(164), some(9 + 15)]
   expect bounds[1].locks == [LockBounds { lock: 0, spin: 8, wait: 18, moving: 6 }]
@@ -189,55 +178,69 @@ test "an allowance that's none takes away just its own task's bounds that need i
 // that leaves a tick of each for the brake's 50 and the patient task's 1.
 test "a less urgent task can use an allowance for as long as the job leaves any time over" {
   (period, response) = each((40, none), (41, some(51 * 41)))
-  var tasks = writer_and_reader() + [brake(), task("timer", 1, 9, 10, [:work(1)])]
-  tasks[0].period = period
-  tasks[1].move_cost = 0
-  tasks[2].period = 100_000
-  tasks.push(task("patient", 0, 0, 100_000, [:work(1)]))
-  bounds = bounds_of(TaskSet.new(2, ["x"], tasks, move_cost: 3))
+  tasks = [
+    Task { ..writer(), period },
+    with_move_cost(reader(), 0),
+    Task { ..brake(), period: 100_000 },
+    timer(work: 1, core: 1, period: 10),
+    worker("patient", work: 1, core: 0, priority: 0, period: 100_000),
+  ]
+
+  bounds = bounds_of(set_of(tasks, move_cost: 3))
   expect bounds[0].locks[0].moving is none and bounds[4].response == response
 }
 
 // Each job of the blocked task costs 2 of its 6 ticks, so 1,000 of them can make up for 4,000
-// ticks. The writer's request takes 8 of those.
+// ticks. The blocker's request takes 8 of those.
 test "a blocked task can use an allowance for as long as its backlog can clear" {
   (braking, response) = each((3992, some(4002)), (3993, none))
   tasks = [
-    task("writer", 0, 1, 100, [:hold("x", 1)]),
-    Task { ..task("blocked", 0, 2, 6, [:hold("x", 1)]), deadline: Int.max_value(), move_cost: 0 },
-    task("brake", 0, 3, 100_000, [:work(braking)]),
-    task("reader", 1, 1, 100, [:hold("x", 1)]),
+    user("blocker", hold: 1, core: 0, priority: 1),
+    Task {
+      ..user("blocked", hold: 1, core: 0, priority: 2, period: 6),
+      deadline: Int.max_value(),
+      move_cost: 0,
+    },
+    Task { ..brake(work: braking), priority: 3, period: 100_000 },
+    user("other", hold: 1, core: 1, priority: 1),
   ]
 
-  bounds = bounds_of(TaskSet.new(2, ["x"], tasks, move_cost: 3))
+  bounds = bounds_of(set_of(tasks, move_cost: 3))
   expect bounds[0].locks[0].moving is none and bounds[1].response == response
 }
 
 // These periods leave the moves about one part in 10^11 to spare, which takes minutes to search.
 test "an allowance isn't searched for beyond where it could give some task a bound" {
   timers = [61_557, 66_706, 74_763, 77_235, 85_977, 94_463, 98_014, 99_792].map(period => {
-    task("timer {period}", 1, period, period, [:work(1)])
+    worker("timer {period}", work: 1, core: 1, priority: period, period: period)
   })
 
-  var tasks = writer_and_reader() + timers
-  tasks[1].move_cost = 10_000
-  tasks.push(task("user", 0, 3, 100, [:hold("x", 1)]))
-  tasks.push(Task { ..task("patient", 0, each(0, 2), 100, [:work(1)]), deadline: Int.max_value() })
-  expect bounds_of(TaskSet.new(2, ["x"], tasks)).last()?.response is none
+  patient = Task {
+    ..worker("patient", work: 1, core: 0, priority: each(0, 2)),
+    deadline: Int.max_value(),
+  }
+
+  top = user("top", hold: 1, core: 0, priority: 3)
+  tasks = [writer(), with_move_cost(reader(), 10_000)] + timers + [top, patient]
+  expect bounds_of(set_of(tasks)).last()?.response is none
 }
 
 test "moves that could fill all of the time are noticed at once, however far off the limit is" {
-  var tasks = writer_and_reader() + [task("timer", 0, 2, 6, [:work(1)])]
-  tasks.push(task("other timer", 0, 3, 6, [:work(1)]))
-  tasks[1].deadline = Int.max_value()
-  set = TaskSet.new(2, ["x"], tasks, move_cost: each(3, 4, 6, 1 << 61, Int.max_value()))
+  tasks = [
+    writer(),
+    Task { ..reader(), deadline: Int.max_value() },
+    worker("timer", work: 1, core: 0, priority: 2, period: 6),
+    worker("other timer", work: 1, core: 0, priority: 3, period: 6),
+  ]
+
+  set = set_of(tasks, move_cost: each(3, 4, 6, 1 << 61, Int.max_value()))
   expect bounds_of(set)[1].locks[0].moving is none
 }
 
 test "a job has a trip home for each hold that can end away with a step after it" {
-  steps: List<Step> = [:hold("x", 1), :hold("x", 1), :work(1), :hold("x", 1)]
-  users = [0, 1].map(core => task("user {core}", core, 1, 100, steps))
-  bounds = bounds_of(TaskSet.new(2, ["x"], users + [brake()], move_cost: 3))
+  steps: List<Step> = [:hold("position", 1), :hold("position", 1), :work(1), :hold("position", 1)]
+  users = [0, 1].map(core => task("user {core}", steps, core: core, priority: 1))
+  bounds = bounds_of(set_of(users + [brake()], move_cost: 3))
 
   // Each has three spins of 1 + 6, but only the brake's core can lose its holder.
   expect bounds[0].response == 4 + 3 * 7 + 2 * 3 + 50
@@ -245,51 +248,60 @@ test "a job has a trip home for each hold that can end away with a step after it
 }
 
 test "blocking has no trip home" {
-  var tasks = writer_and_reader() + [brake(), task("middle", 0, 2, 100, [:hold("x", 1)])]
-  tasks[0].steps.push(:work(4))
-  bounds = bounds_of(TaskSet.new(2, ["x"], tasks, move_cost: 3))
+  middle = user("middle", hold: 1, core: 0, priority: 2)
+  tasks = [followed_by(writer(), :work(4)), reader(), Task { ..brake(), priority: 3 }, middle]
+  bounds = bounds_of(set_of(tasks, move_cost: 3))
   expect bounds[3].response == 9 + 13 + 50 and bounds[0].response == 13 + 3 + 4 + 9 + 50
 }
-
-fn user(name: Str, core: CoreId, priority: Int, move_cost: Time) -> Task {
-  Task { ..task(name, core, priority, 1000, [:hold("x", 1)]), move_cost }
-}
-
-fn timer(core: CoreId) -> Task { task("timer {core}", core, 9, 1000, [:work(1)]) }
 
 fn allowances(set: TaskSet) -> List<Time?> {
   bounds_of(set).flat_map(bounds => bounds.locks.map(lock => lock.moving))
 }
 
 test "an allowance takes the cost of the holder that can move, and not of one that can't" {
-  tasks = [user("mover", 0, 1, 3), user("stayer", 1, 1, each(0, 1, Int.max_value())), timer(0)]
-  expect allowances(TaskSet.new(2, ["x"], tasks, move_cost: each(0, 7))) == [some(6), some(6)]
+  tasks = [
+    user("mover", hold: 1, core: 0, move_cost: 3),
+    user("stayer", hold: 1, core: 1, move_cost: each(0, 1, Int.max_value())),
+    timer(work: 1, core: 0),
+  ]
+  expect allowances(set_of(tasks, move_cost: each(0, 7))) == [some(6), some(6)]
 }
 
 test "each core's move takes its own holder's cost, and each job's takes the largest" {
-  tasks = [user("heavy", 0, 1, 10), user("light", 1, 1, 1), timer(0), timer(1)]
+  tasks = [
+    user("heavy", hold: 1, core: 0, move_cost: 10),
+    user("light", hold: 1, core: 1, move_cost: 1),
+    timer(work: 1, core: 0),
+    timer(work: 1, core: 1),
+  ]
   allowance = 10 + 1 + 2 * 10
-  expect allowances(TaskSet.new(2, ["x"], tasks)) == [some(allowance), some(allowance)]
+  expect allowances(set_of(tasks)) == [some(allowance), some(allowance)]
 }
 
 test "a costly task's moves block a task on its own core, but aren't in that one's allowance" {
-  tasks = [user("heavy", 0, 1, 10), user("light", 0, 2, 1), user("other", 1, 1, 0), timer(0)]
-  set = TaskSet.new(2, ["x"], tasks)
+  tasks = [
+    user("heavy", hold: 1, core: 0, priority: 0, move_cost: 10),
+    user("light", hold: 1, core: 0, move_cost: 1),
+    user("other", hold: 1, core: 1, move_cost: 0),
+    timer(work: 1, core: 0),
+  ]
+  set = set_of(tasks)
   expect allowances(set) == [some(20), some(2), some(20)]
   expect bounds_of(set)[1].response == (1 + 2 + 1) + (1 + 20 + 1) + 1
 }
 
 test "an allowance whose moves are all free is 0, even if its request may outlast the limit" {
-  hurried = Task { ..user("hurried", 0, 1, 0), period: 2 }
-  set = TaskSet.new(2, ["x"], [hurried, user("other", 1, 1, 0), brake()], move_cost: 3)
+  hurried = user("hurried", hold: 1, core: 0, period: 2, move_cost: 0)
+  other = user("other", hold: 1, core: 1, move_cost: 0)
+  set = set_of([hurried, other, brake()], move_cost: 3)
   expect allowances(set) == [some(0), some(0)]
 }
 
 test "a trip home takes its own task's cost" {
   cost = each(0, 1, 4)
-  var light = user("light", 0, 1, cost)
-  light.steps.push(:work(1))
-  set = TaskSet.new(2, ["x"], [light, user("heavy", 1, 1, 10), timer(0), timer(1)], move_cost: 7)
+  light = followed_by(user("light", hold: 1, core: 0, move_cost: cost), :work(1))
+  heavy = user("heavy", hold: 1, core: 1, move_cost: 10)
+  set = set_of([light, heavy, timer(work: 1, core: 0), timer(work: 1, core: 1)], move_cost: 7)
   spin = 1 + (cost + 10 + 2 * 10)
   expect bounds_of(set)[0].response == spin + 2 + cost + 1
 }

@@ -22,8 +22,9 @@ pub fn user(
   priority: Int = 1,
   period: Length = 100,
   offset: Time = 0,
+  move_cost: Time? = none,
 ) -> Task {
-  task(name, [:hold("position", hold)], core, priority, period, offset)
+  Task { name, core, priority, period, offset, move_cost, steps: [:hold("position", hold)] }
 }
 
 // A task that only works. Unless their priorities are given, it preempts a `user`.
@@ -48,9 +49,9 @@ pub fn writer() -> Task { user("writer", hold: 5, core: 0) }
 pub fn brake(work: Length = 50) -> Task { worker("brake", work, core: 0, offset: 2) }
 pub fn reader() -> Task { user("reader", hold: 2, core: 1) }
 
-pub fn followed_by(first: Task, step: Step) -> Task {
-  Task { ..first, steps: first.steps + [step] }
-}
+pub fn followed_by(base: Task, step: Step) -> Task { Task { ..base, steps: base.steps + [step] } }
+
+pub fn with_move_cost(base: Task, move_cost: Time) -> Task { Task { ..base, move_cost } }
 
 // A set whose one lock is "position".
 pub fn set_of(tasks: List<Task>, cores: Size = 2, move_cost: Time = 0) -> TaskSet {

@@ -2,7 +2,7 @@
 
 import lendlock { Length, Report, Simulation, Task, TaskSet, Time }
 import random
-import ./builders { brake, followed_by, reader, set_of, task, user, worker, writer }
+import ./builders { brake, followed_by, reader, set_of, task, user, with_move_cost, worker, writer }
 import ./figures { guaranteed, loans, moving, requests, response, task_named, waits }
 import ./samples { mixed_cost_set, roomy_set }
 
@@ -133,10 +133,9 @@ test "a lock that only one core uses has no allowance or trip home" {
   expect response(report, "writer") == "59 / 59" and moving(report, "writer") == "0 / 0"
 }
 
-fn costing(base: Task, move_cost: Time) -> Task { Task { ..base, move_cost } }
-
 test "a task's own cost applies even if the set's is 0" {
-  report = one_period([costing(writer(), 3), costing(reader(), 3), brake()], move_cost: 0)
+  report =
+    one_period([with_move_cost(writer(), 3), with_move_cost(reader(), 3), brake()], move_cost: 0)
   expect "{report}" == "{one_period([writer(), reader(), brake()], move_cost: 3)}"
   expect loans(report, "writer") == (1, 6)
   expect moving(report, "writer") == "3 / 6" and response(report, "writer") == "8 / 63"
@@ -145,7 +144,7 @@ test "a task's own cost applies even if the set's is 0" {
 }
 
 test "a task that gives 0 moves for free, and has no trip home, whatever the set's cost is" {
-  tasks = [costing(followed_by(writer(), :work(4)), 0), costing(reader(), 0), brake()]
+  tasks = [with_move_cost(followed_by(writer(), :work(4)), 0), with_move_cost(reader(), 0), brake()]
   report = one_period(tasks)
   expect loans(report, "writer") == (1, 3) and response(report, "writer") == "56 / 61"
   expect waits(report, "reader") == "spin 5 / 5, wait 5 / 5, moving 0 / 0"
@@ -154,13 +153,14 @@ test "a task that gives 0 moves for free, and has no trip home, whatever the set
 }
 
 test "the cost of a task that holds no lock changes no figure" {
-  report = one_period([costing(writer(), 3), reader(), costing(brake(), Int.max_value())])
+  report =
+    one_period([with_move_cost(writer(), 3), reader(), with_move_cost(brake(), Int.max_value())])
   expect "{report}"
-    == "{one_period([costing(writer(), 3), costing(reader(), 3), brake()], move_cost: 0)}"
+    == "{one_period([with_move_cost(writer(), 3), with_move_cost(reader(), 3), brake()], move_cost: 0)}"
 }
 
 test "that cost is still enough to show the moving column" {
-  report = one_period([writer(), reader(), costing(brake(), 7)], move_cost: 0)
+  report = one_period([writer(), reader(), with_move_cost(brake(), 7)], move_cost: 0)
   expect response(report, "writer") == "5 / 57" and response(report, "reader") == "7 / 7"
   expect "{report}".contains("moving")
   expect moving(report, "writer") == "0 / 0" and moving(report, "reader") == "0 / 0"
@@ -171,8 +171,8 @@ test "the users of one lock don't pay for the moves of another's" {
     followed_by(writer(), :work(4)),
     reader(),
     brake(),
-    costing(task("second writer", [:hold("bus", 5), :work(4)], core: 2, priority: 1), 1),
-    costing(task("second reader", [:hold("bus", 2)], core: 3, priority: 1), 1),
+    with_move_cost(task("second writer", [:hold("bus", 5), :work(4)], core: 2, priority: 1), 1),
+    with_move_cost(task("second reader", [:hold("bus", 2)], core: 3, priority: 1), 1),
     Task { ..brake(), name: "second brake", core: 2 },
   ]
 
@@ -194,21 +194,32 @@ test "the users of one lock don't pay for the moves of another's" {
 }
 
 test "the largest cost doesn't overflow when a task gives it" {
-  report = one_period([costing(writer(), Int.max_value()), costing(reader(), 1)], move_cost: 0)
+  report = one_period(
+    [with_move_cost(writer(), Int.max_value()), with_move_cost(reader(), 1)],
+    move_cost: 0,
+  )
   expect response(report, "writer") == "5 / 7" and response(report, "reader") == "7 / 7"
   expect moving(report, "writer") == "0 / 0" and moving(report, "reader") == "0 / 0"
 }
 
 test "nor does it when both tasks can move" {
   most = Int.max_value()
-  tasks = [costing(writer(), most), costing(reader(), each(0, 1, most)), brake(), valve()]
+  tasks = [
+    with_move_cost(writer(), most),
+    with_move_cost(reader(), each(0, 1, most)),
+    brake(),
+    valve(),
+  ]
   report = one_period(tasks, move_cost: 0)
   expect moving(report, "writer") == "87 / none" and moving(report, "reader") == "87 / none"
   expect guaranteed(report) == ["brake", "valve"]
 }
 
 test "a task that moves for free still waits for a costly holder's move, and its bounds say so" {
-  report = one_period([costing(writer(), 3), costing(reader(), 0), brake()], move_cost: each(0, 9))
+  report = one_period(
+    [with_move_cost(writer(), 3), with_move_cost(reader(), 0), brake()],
+    move_cost: each(0, 9),
+  )
   expect waits(report, "reader") == "spin 8 / 11, wait 8 / 11, moving 3 / 6"
 }
 
@@ -216,8 +227,8 @@ test "a task that moves for free still waits for a costly holder's move, and its
 // core.
 test "each holder in a line moves at its own cost" {
   tasks = [
-    costing(writer(), 3),
-    costing(reader(), 1),
+    with_move_cost(writer(), 3),
+    with_move_cost(reader(), 1),
     user("last", hold: 1, core: 2),
     brake(),
     Task { ..valve(), offset: 9 },
