@@ -1,17 +1,7 @@
-fn shared_position() -> TaskSet {
-  TaskSet.new(
-    2,
-    ["position"],
-    [
-      Task { name: "writer", core: 0, priority: 1, period: 100, steps: [:hold("position", 5)] },
-      Task { name: "brake", core: 0, priority: 2, period: 100, offset: 2, steps: [:work(50)] },
-      Task { name: "reader", core: 1, priority: 1, period: 100, steps: [:hold("position", 2)] },
-    ],
-  )
-}
+import /tests/builders { brake, reader, set_of, with_move_cost, worker, writer }
 
 test "the report sets measured waits beside their bounds" {
-  report = simulate_for(shared_position(), 999)
+  report = simulate_for(set_of([writer(), brake(), reader()]), 999)
   expect report.guarantees_deadlines()
   expect "{report}" == """
     Longest measured / calculated bound, over 999 ticks
@@ -29,7 +19,7 @@ test "the report sets measured waits beside their bounds" {
 }
 
 test "with a move cost, the report's last column for a lock is the time spent moving" {
-  set = TaskSet.new(2, ["position"], shared_position().tasks, move_cost: 3)
+  set = set_of([writer(), brake(), reader()], move_cost: 3)
   expect "{simulate_for(set, 999)}" == """
     Longest measured / calculated bound, over 999 ticks
 
@@ -47,14 +37,12 @@ test "with a move cost, the report's last column for a lock is the time spent mo
 
 test "that column is there for any cost above 0, even if nothing can move" {
   move_cost = each(0, 1, Int.max_value())
-  set = TaskSet.new(2, ["position"], [shared_position().tasks[0]], move_cost)
+  set = set_of([writer()], move_cost: move_cost)
   expect "{simulate_for(set, 99)}".contains("moving") == (move_cost > 0)
 }
 
 test "the report follows a task's own move cost" {
-  var tasks = copy shared_position().tasks
-  tasks[0].move_cost = 1
-  set = TaskSet.new(2, ["position"], tasks, move_cost: 3)
+  set = set_of([with_move_cost(writer(), 1), brake(), reader()], move_cost: 3)
   expect "{simulate_for(set, 999)}" == """
     Longest measured / calculated bound, over 999 ticks
 
@@ -71,21 +59,23 @@ test "the report follows a task's own move cost" {
 }
 
 test "a deadline is only guaranteed if the bound meets it, whatever was measured" {
-  var tasks = copy shared_position().tasks
-  tasks[0].deadline = each(56, 57)
-  report = simulate_for(TaskSet.new(2, ["position"], tasks), 999)
+  deadline = each(56, 57)
+  report = simulate_for(set_of([Task { ..writer(), deadline }, brake(), reader()]), 999)
   expect report.tasks[0].missed == 0
-  expect report.guarantees_deadlines() == (tasks[0].deadline == 57)
+  expect report.guarantees_deadlines() == (deadline == 57)
 }
 
 test "a task without a bound has no guarantee" {
-  task = Task { name: "too long", core: 0, priority: 1, period: 2, steps: [:work(3)] }
+  task = worker("too long", work: 3, core: 0, period: 2)
   report = simulate_for(TaskSet.new(1, [], [task]), 6)
   expect "{report.tasks[0].response}" == "4 / none" and not report.guarantees_deadlines()
 }
 
 // A constant can't hold just anything, so this would stop compiling if a set held a Frozen.
-const fixed_set: TaskSet = shared_position() catch _ { panic("the set is valid") }
+const fixed_set: TaskSet = set_of([writer(), brake(), reader()]) catch _ {
+  panic("the set is valid")
+}
+
 const fixed_start: Simulation = Simulation.new(fixed_set)
 const fixed_report: Report = simulate_for(fixed_set, 999)
 

@@ -1,5 +1,6 @@
 import random
 import ../task_set { Task }
+import /tests/builders { brake, followed_by, reader, set_of, writer }
 import /tests/samples {
   costly_set, crowded_set, mixed_cost_set, roomy_set, sample_set, with_interrupt,
 }
@@ -56,19 +57,7 @@ test "a run in pieces measures the same when tasks have their own move costs" (s
 
 // In each period the writer owes a trip home from 8, and makes it from 52 to 55.
 test "a piece can start at any tick of a trip home" {
-  tasks: List<Task> = [
-    Task {
-      name: "writer",
-      core: 0,
-      priority: 1,
-      period: 100,
-      steps: [:hold("x", 5), :hold("x", 3)],
-    },
-    Task { name: "reader", core: 1, priority: 1, period: 100, steps: [:hold("x", 2)] },
-    Task { name: "brake", core: 0, priority: 2, period: 100, offset: 2, steps: [:work(50)] },
-  ]
-
-  set = TaskSet.new(2, ["x"], tasks, move_cost: 3)
+  set = set_of([followed_by(writer(), :hold("position", 3)), reader(), brake()], move_cost: 3)
   expect follow(set, Plan { count: 4, warm_up: 200, length: 200 + each(51..=55) }) == 4
 }
 

@@ -2,8 +2,8 @@ import random
 import sim
 import tasks as isolation
 import unicode
+import /tests/builders { set_of, user }
 import /tests/samples { sample_set }
-import ../task_set { Task }
 import ./pieces { run_for }
 
 fn plain_text(report: Report) -> Text {
@@ -87,11 +87,7 @@ type Column = spin | wait | moving | response
 
 // A task that's alone never waits, and responds in the length of its job.
 test "a time that exceeds its bound is never reported" {
-  set = TaskSet.new(
-    1,
-    ["x"],
-    [Task { name: "alone", core: 0, priority: 0, period: 9, steps: [:hold("x", 2)] }],
-  )
+  set = set_of([user("alone", hold: 2, core: 0, period: 9)], cores: 1)
   var ledger = run_for(set, 5)
   match each(Column.all) {
     :spin => ledger.tallies[0].longest_spin += 1
