@@ -1,9 +1,13 @@
-// Times the package in heavy use: `heavy long`, `sweep`, `hand`, `moves` or `unusual`. A digest of
-// the answers is printed and the times are logged, so that `stet profile` can compare two builds.
+// Times the package in heavy use. Run this to see whether a change made anything slower, or changed
+// an answer. To see how costs grow with the number of cores, run main.stet.
+//
+// A digest of the answers is printed and the times are logged, so that two builds can be compared:
+//
+//     stet build bench/heavy.stet -o tmp/new && stet profile tmp/old tmp/new -- moves
 
 import lendlock { Activity, Report, Scheduler, Simulation, Task, TaskSet }
-import random
-import ./loads { time_for_jobs, typical_set }
+import random { Rng }
+import ./loads { time_for_jobs, typical_set, users_and_interrupts }
 
 fn timed(name: Str, work: fn() -> u64 fails lendlock.Problem) {
   start = Clock.monotonic()
@@ -34,36 +38,40 @@ fn digest_of(report: Report) -> u64 {
     }
   }
 
-  digest
-}
-
-fn simulate_jobs(cores: Size, locks: Size, jobs: Int, others: Size = 7) -> u64 {
-  var rng = random.new(cores)
-  set = typical_set(edit rng, cores, locks, others)
-  digest_of(lendlock.simulate_for(set, time_for_jobs(set, jobs)))
-}
-
-fn simulate_moves(cores: Size, locks: Size, jobs: Int) -> u64 {
-  var rng = random.new(cores)
-  free = typical_set(edit rng, cores, locks)
-  digest_with_moves(TaskSet.new(cores, free.locks, free.tasks, move_cost: 5), jobs)
-}
-
-fn simulate_mixed_moves(cores: Size, locks: Size, jobs: Int) -> u64 {
-  var rng = random.new(cores)
-  free = typical_set(edit rng, cores, locks)
-  tasks = free.tasks.map(task => Task { ..task, move_cost: rng.below(11) })
-  digest_with_moves(TaskSet.new(cores, free.locks, tasks), jobs)
-}
-
-fn digest_with_moves(set: TaskSet, jobs: Int) -> u64 {
-  report = lendlock.simulate_for(set, time_for_jobs(set, jobs))
-  var digest = digest_of(report)
-  for task in report.tasks {
-    for lock in task.locks { digest = mix(digest, lock.moving.longest) }
+  // These come last, and only with a cost, since that's how test/heavy.sh's digests were recorded.
+  if report.move_cost > 0 {
+    for task in report.tasks {
+      for lock in task.locks { digest = mix(digest, lock.moving.longest) }
+    }
   }
 
   digest
+}
+
+type MoveCosts = free | by_set | by_task
+
+fn with_costs(take set: TaskSet, costs: MoveCosts, edit rng: Rng) -> TaskSet {
+  match costs {
+    :free => set
+    :by_set => TaskSet.new(set.core_count, set.locks, set.tasks, move_cost: 5)
+    :by_task => {
+      tasks = set.tasks.map(task => Task { ..task, move_cost: rng.below(11) })
+      TaskSet.new(set.core_count, set.locks, tasks)
+    }
+  }
+}
+
+fn simulate_jobs(
+  cores: Size,
+  locks: Size,
+  jobs: Int,
+  costs: MoveCosts = :free,
+  others: Size = 7,
+) -> u64 {
+  var rng = random.new(cores)
+  free = typical_set(edit rng, cores, locks, others)
+  set = with_costs(free, costs, edit rng)
+  digest_of(lendlock.simulate_for(set, time_for_jobs(set, jobs)))
 }
 
 fn sweep(sets: Int, duration: Int) -> u64 {
@@ -86,18 +94,6 @@ fn step_through(events: Int) -> u64 {
   }
 
   digest_of(Report.of(run))
-}
-
-// Task n uses every lock from core n, and task `cores + n` can preempt it.
-fn users_and_interrupts(cores: Size, lock_count: Size) -> TaskSet {
-  locks = List.filled_by(lock_count, id => "lock {id}")
-  TaskSet.new(cores, locks, List.filled_by(2 * cores, id => Task {
-    name: "task {id}",
-    core: id % cores,
-    priority: id / cores,
-    period: 1000,
-    steps: if id < cores { locks.map(lock => :hold(lock, 1)) } else { [:work(1)] },
-  }))
 }
 
 // Makes a scheduler's calls as a kernel would, and looks at the changed cores after each.
@@ -178,18 +174,21 @@ fn main() {
     ["moves"] => for (cores, locks) in [(4, 2), (64, 16), (1024, 1)] {
       timed(
         "3 million jobs with moves on {cores} cores",
-        () => simulate_moves(cores, locks, 3_000_000),
+        () => simulate_jobs(cores, locks, 3_000_000, :by_set),
       )
-      timed("the same with tasks' own costs", () => simulate_mixed_moves(cores, locks, 3_000_000))
+      timed(
+        "the same with tasks' own costs",
+        () => simulate_jobs(cores, locks, 3_000_000, :by_task),
+      )
     }
     ["unusual"] => {
       timed("20,000 sets for 100 ticks", () => sweep(20_000, 100))
       timed("one event at a time", () => step_through(5_000_000))
       timed("1,024 cores", () => simulate_jobs(1024, 256, 2_000_000))
       timed("64 cores on one lock", () => simulate_jobs(64, 1, 2_000_000))
-      timed("13 tasks a core", () => simulate_jobs(4, 2, 2_000_000, 12))
-      timed("41 tasks a core", () => simulate_jobs(4, 8, 2_000_000, 40))
+      timed("13 tasks a core", () => simulate_jobs(4, 2, 2_000_000, others: 12))
+      timed("41 tasks a core", () => simulate_jobs(4, 8, 2_000_000, others: 40))
     }
-    else => Log.line("usage: heavy long | sweep | hand | unusual")
+    else => Log.line("usage: heavy long | sweep | hand | moves | unusual")
   }
 }

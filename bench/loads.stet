@@ -1,11 +1,24 @@
-// Draws task sets like those of heavy use: eight tasks on each core, which keep it about 60% busy.
+// The task sets that both benchmarks use.
 
 import lendlock { CoreId, Step, Task, TaskSet }
 import random { Rng }
 
 const round_periods = [1000, 2000, 2500, 5000, 10_000, 20_000, 25_000, 50_000, 100_000]
 
-// Each core has a timer, and `others` more tasks. All but the two most urgent of those hold locks.
+// Task n uses every lock from core n, and task `cores + n` can preempt it.
+pub fn users_and_interrupts(cores: Size, lock_count: Size) -> TaskSet {
+  locks = List.filled_by(lock_count, id => "lock {id}")
+  TaskSet.new(cores, locks, List.filled_by(2 * cores, id => Task {
+    name: "task {id}",
+    core: id % cores,
+    priority: id / cores,
+    period: 1000,
+    steps: if id < cores { locks.map(lock => :hold(lock, 1)) } else { [:work(1)] },
+  }))
+}
+
+// Draws a set like those of heavy use. Each core has a timer and `others` more tasks, which keep it
+// about 60% busy. All but the two most urgent of those hold locks.
 pub fn typical_set(edit rng: Rng, cores: Size, lock_count: Size, others: Size = 7) -> TaskSet {
   locks = List.filled_by(lock_count, id => "lock {id}")
   var tasks = List<Task>()

@@ -1,34 +1,18 @@
-// Times handoffs and whole simulations, from 2 cores to 1,024, and checks the large runs' bounds.
+// Prints what one handoff and one simulated job cost, from 2 cores to 1,024, and checks the large
+// runs' bounds. Run this to see how those grow with the number of cores. To compare two builds, run
+// heavy.stet.
+//
+//     stet build bench/main.stet -o tmp/bench && tmp/bench
 
-import lendlock { Measure, Scheduler, Task, TaskSet }
+import lendlock { Measure, Scheduler }
 import random
+import ./loads { time_for_jobs, typical_set, users_and_interrupts }
 
 const handoffs = 2_000_000
 
-// Task n is the user of the lock on core n, and task `cores + n` can preempt it.
-fn one_contended_lock(cores: Size) -> TaskSet {
-  users = List.filled_by(cores, core => Task {
-    name: "user {core}",
-    core,
-    priority: 0,
-    period: 1,
-    steps: [:hold("x", 1)],
-  })
-
-  urgent = List.filled_by(cores, core => Task {
-    name: "urgent {core}",
-    core,
-    priority: 1,
-    period: 1,
-    steps: [:work(1)],
-  })
-
-  TaskSet.new(cores, ["x"], users + urgent)
-}
-
 // In each round the holder is preempted, finishes on a borrowed core, and rejoins the line.
 fn time_handoffs(cores: Size) {
-  var scheduler = Scheduler.new(one_contended_lock(cores))
+  var scheduler = Scheduler.new(users_and_interrupts(cores, lock_count: 1))
   for user in 0..cores {
     scheduler.wake(user)
     scheduler.request(user, 0)
@@ -47,35 +31,13 @@ fn time_handoffs(cores: Size) {
   Console.print("{cores} cores: {nanoseconds_each(elapsed, handoffs)} ns for a loan and a handoff")
 }
 
-// Each core has eight tasks, whose four less urgent ones share locks with other cores.
-fn busy_system(cores: Size) -> TaskSet {
-  var rng = random.new(1), tasks = List<Task>()
-  locks = List.filled_by(cores, id => "lock {id}")
-  for core in 0..cores {
-    for priority in 0..8 {
-      var task = Task {
-        name: "{core}.{priority}",
-        core,
-        priority,
-        period: rng.between(1000, 1500) * (9 - priority),
-        steps: [:work(rng.between(100, 400))],
-      }
-
-      if priority < 4 {
-        task.steps.push(:hold(locks[rng.below(cores)], rng.between(20, 100)))
-      }
-
-      tasks.push(task)
-    }
-  }
-
-  TaskSet.new(cores, locks, tasks)
-}
-
 fn time_simulation(cores: Size) {
-  set = busy_system(cores)
+  // With fewer locks, some of the tasks with short periods could spin too long to have a bound.
+  var rng = random.new(1)
+  set = typical_set(edit rng, cores, lock_count: 8 * cores)
+  duration = time_for_jobs(set, 1_500_000)
   start = Clock.monotonic()
-  report = lendlock.simulate_for(set, 1_000_000_000 / cores)
+  report = lendlock.simulate_for(set, duration)
   elapsed = Clock.monotonic() - start
 
   for task in report.tasks {
