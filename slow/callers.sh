@@ -3,24 +3,7 @@
 # checks what it prints. Run it from the project's top.
 set -eu
 
-package=$PWD
-folder=$(mktemp -d)
-trap 'rm -rf "$folder"' EXIT
-
-first_block() {
-  awk -v fence='```'"$1" '$0 == fence { inside = 1; next } inside && /^```/ { exit } inside' \
-    "$package/README.md"
-}
-
-# Each program gets a new project, so that it has no proofs that another one saved.
-release() (
-  stet new "$folder/$1" tool empty
-  cd "$folder/$1"
-  stet add "$package" local/lendlock
-  cat > src/main.stet
-  stet release
-  out/main | diff "$folder/expected" -
-)
+. test/caller-steps.sh
 
 # Prints README.md's first example, with these lines in place of the one that simulates.
 example_with() {
@@ -29,7 +12,7 @@ example_with() {
   echo '}'
 }
 
-{ first_block text; echo; } > "$folder/expected"
+first_report > "$folder/expected"
 example_with \
   'var run = lendlock.Simulation.new(set)' \
   'while run.next_event() is some(next) and next <= 999 { run.run_until(next) }' \
