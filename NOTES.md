@@ -20,7 +20,6 @@ None.
 14. A program that imports the package can be released, with nothing beyond what README.md tells it to do.
 
 ## Other rules
-- Two tasks on one core can't have the same priority. `TaskSet.new` refuses that, along with repeated names, unknown cores and locks, and a task with no steps.
 - While a holder is on a borrowed core, its own core runs nothing at or below the lock's ceiling, even if it's otherwise idle.
 - Each hold starts out from its task's own core, even if the task's last job ended on a borrowed one.
 - A trip home ends as a step does, so `next_event` stops there, and a hold that follows it is only requested then. The end of a move isn't an event, since no core's activity changes.
