@@ -61,8 +61,8 @@ pub fn bounds_of(set: TaskSet) -> List<TaskBounds> {
   bounds
 }
 
-// The longest hold of one lock on the core that's being looked at, and the sum of every core's.
-type Holds { longest_here: Int = 0, whole_line: i128 = 0 }
+// The longest hold of one lock on the latest core to use it, and the sum of every core's.
+type Holds { core: CoreId = 0, longest_here: Int = 0, whole_line: i128 = 0 }
 
 // Adds up, for each of the set's uses, the longest hold of its lock on each other core.
 fn holds_ahead_of(set: TaskSet) -> List<i128> {
@@ -70,13 +70,13 @@ fn holds_ahead_of(set: TaskSet) -> List<i128> {
   for core in 0..set.core_count {
     set.each_use_on(core, (_, use) => {
       edit holds = locks[use.lock]
+      if replace(edit holds.core, core) != core { holds.longest_here = 0 }
       growth = max(use.longest_hold - holds.longest_here, 0)
       holds.longest_here += growth
       holds.whole_line += growth
     })
 
     set.each_use_on(core, (at, use) => { ahead[at] = -locks[use.lock].longest_here })
-    set.each_use_on(core, (_, use) => { locks[use.lock].longest_here = 0 })
   }
 
   for at, use in set.uses { ahead[at] += locks[use.lock].whole_line }
@@ -108,7 +108,7 @@ fn user_cores_of(set: TaskSet) -> List<List<UserCore>> {
 
 // Allows one move for the holder from each core that has an interrupter, since no other holder ever
 // leaves home. Each job of any interrupter allows one more, for the costliest of them.
-fn moves_among(set: TaskSet, user_cores: [UserCore], requester: TaskId) -> Moves {
+fn list_moves(edit moves: Moves, set: TaskSet, user_cores: [UserCore], requester: TaskId) {
   home = set.tasks[requester].core
   var fixed = i128(0), largest = 0
   for each in user_cores {
@@ -118,15 +118,14 @@ fn moves_among(set: TaskSet, user_cores: [UserCore], requester: TaskId) -> Moves
     largest = max(largest, cost)
   }
 
-  var loads = List<Load>()
-  loads.reserve(user_cores.sum(each => each.ceiling))
+  moves.fixed = fixed
+  moves.loads.clear()
+  moves.loads.reserve(user_cores.sum(each => each.ceiling))
   for each in user_cores {
     for task in set.tasks_on(each.core)[..each.ceiling] {
-      loads.push(Load { cost: largest, period: set.tasks[task].period })
+      moves.loads.push(Load { cost: largest, period: set.tasks[task].period })
     }
   }
-
-  Moves { fixed, loads }
 }
 
 // Returns the longest window in which an allowance could give a bound to its own task or another.
@@ -151,6 +150,9 @@ type Analysis {
   // These are by rank, for one core at a time.
   loads: List<Load> = [],
   blocking: List<i128> = [],
+
+  // This is for one allowance at a time, and is only kept to reuse its memory.
+  moves: Moves = Moves { fixed: 0, loads: [] },
 }
 
 // Returns the longest that one of a use's requests can spend spinning or lending its core.
@@ -160,16 +162,16 @@ fn Analysis.spin(self, at: Size) -> i128 {
 }
 
 // The core's more urgent tasks have to have been added, since an allowance needs their costs.
-fn Analysis.allowance(self, set: TaskSet, task: TaskId, at: Size) -> Allowance? {
+fn Analysis.allowance(edit self, set: TaskSet, task: TaskId, at: Size) -> Allowance? {
   use = set.uses[at]
   if @user_cores[use.lock].size == 1 { return no_moves }
 
-  moves = moves_among(set, @user_cores[use.lock], task)
-  if moves.fixed == 0 { return no_moves }
+  list_moves(edit @moves, set, @user_cores[use.lock], task)
+  if @moves.fixed == 0 { return no_moves }
 
   holds = @holds_ahead[at] + use.longest_hold
-  limit = longest_useful_window(set.tasks[task], @cutoffs[at], holds, moves)
-  find_allowance(moves, holds, @loads[..use.ceiling], limit)
+  limit = longest_useful_window(set.tasks[task], @cutoffs[at], holds, @moves)
+  find_allowance(@moves, holds, @loads[..use.ceiling], limit)
 }
 
 // Counts the holds that can end on a borrowed core with steps still to come.

@@ -20,7 +20,8 @@ pub fn cutoffs_of(set: TaskSet) -> List<Cutoffs> {
 
 // A blocked task's backlog outlasts the request, and has only so many jobs in which to clear.
 fn cutoff_when_blocked(task: Task) -> Time {
-  Time(min(i128(longest_backlog) * task.period, i128(task.limit())))
+  backlog = task.period.checked_mul(longest_backlog) else return task.limit()
+  min(backlog, task.limit())
 }
 
 // A task whose cutoff is longer than any that has come after it so far. So the first peak from a
